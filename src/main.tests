@@ -1,0 +1,65 @@
+// These tests run the real main on a simulated network, disk and clock.
+import json
+import tasks
+import server/scenarios { checkpoint, send_sigterm, write_bytes }
+
+with scenarios
+
+const ok = `{"ok":true}`
+
+fn with_server(scenario: fn()) {
+  scenarios.run(main, settings: ["--listen", "127.0.0.1:8090"], scenario)
+}
+
+// Sends a request on the named connection, which stays open. Returns the reply, which is empty if
+// there wasn't one.
+fn send(connection: Str, request: Str) -> Text {
+  write_bytes(connection, "{request}\n", 10s).bytes().utf8_lossy().trim_end()
+}
+
+fn error_of(reply: Str) -> Text { json.parse(reply).at("error").opt_text() else "none" }
+
+fn migration(version: Int, change: Str) -> Text {
+  `{"op":"migrate","table":"people","version":` + "{version}" + `,"change":` + change + "}"
+}
+
+const create_people = `{"kind":"create","columns":[{"name":"name","type":"text(20)"},`
+  + `{"name":"age","type":"int8","default":0}]}`
+
+test "of administrators who register the same version at once, only one succeeds" {
+  with_server(() => {
+    replies = simulate(only: [], () => {
+      tasks.map_index(3, i => send("admin-{i}", migration(1, create_people)))
+    })
+
+    expect replies.map(reply => error_of(reply)).sorted() == ["conflict", "conflict", "none"]
+  })
+}
+
+test "a version can't be skipped" {
+  with_server(() => {
+    expect send("admin", migration(2, create_people))
+      == `{"error":"conflict","message":"the next migration is number 1"}`
+    expect send("admin", migration(1, create_people)) == ok
+  })
+}
+
+test "a line that isn't a request closes the connection, and the lines after it aren't run" {
+  with_server(() => {
+    line = each("HELLO", `{}`, `{"op":"eat"}`, `{"op":"migrate"}`)
+    reply = write_bytes("stranger", "{line}\n{migration(1, create_people)}\n", 1s)
+    expect error_of(reply.bytes().utf8_lossy()) == "bad_request"
+    expect reply.is_closed()
+    expect send("admin", migration(1, create_people)) == ok
+  })
+}
+
+test "a shutdown doesn't wait for an idle client" {
+  with_server(() => {
+    expect send("admin", migration(1, create_people)) == ok
+    since = checkpoint()
+    send_sigterm()
+    expect since.exit_codes() == [0]
+    expect checkpoint().at - since.at < 1000
+  })
+}

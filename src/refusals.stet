@@ -1,0 +1,14 @@
+// Why a request was refused. A Refusal is sent to the client as it is.
+import json { Json }
+
+pub type Code =
+  | bad_request    // The line isn't a request.
+  | bad_migration  // The migration doesn't suit the newest version.
+  | conflict       // The migration's number isn't the next one.
+  | limit          // The request would go over one of the server's limits.
+  | unavailable    // Nothing was done, and a later try may work.
+  | unknown        // The write may or may not have been saved.
+
+pub data Refusal is Json { error: Code, message: Text }
+
+pub fn Refusal.new(error: Code, take message: Text) -> Refusal { Refusal { error, message } }

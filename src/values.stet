@@ -1,0 +1,68 @@
+// What a column can hold, and the names and version numbers that the whole server uses.
+import json { Json }
+
+pub const max_text_size = 4_096
+
+// Version 0 has no tables, and migration n turns version n - 1 into version n.
+pub type Version = Size
+
+pub type Name = Text where is_name(it), "must be 1 to 64 ASCII letters, digits or underscores"
+
+fn is_name(text: Str) -> Bool {
+  1 <= text.size <= 64 and text.bytes.all(c => c.is_letter() or c.is_digit() or c == '_')
+}
+
+pub type Value = bool(Bool) | int(Int) | text(Text)
+pub Value is Json { tag = :untagged }
+
+// One column of one row, where none is null.
+pub type Cell = Value?
+
+pub table IntWidth | min: Int        | max: Int {
+  int8             | -128            | 127
+  int16            | -32_768         | 32_767
+  int32            | -2_147_483_648  | 2_147_483_647
+  int64            | Int.min_value() | Int.max_value()
+}
+
+pub type TextSize = Int where 1 <= it <= max_text_size
+pub type BaseType = bool | int(IntWidth) | text(TextSize)
+
+// It's written as "bool", "int16" or "text(40)", with a "?" at the end if it allows null.
+pub data ColumnType { base: BaseType, is_nullable: Bool }
+
+pub ColumnType is Shown, FromText {
+  misfit = "must be bool, int8, int16, int32, int64 or text(1) to text(4096), with an optional ?"
+
+  fn text(self) -> Text {
+    base: Text = match @base {
+      :bool => "bool"
+      :int(width) => width.name
+      :text(size) => "text({size})"
+    }
+
+    if @is_nullable { "{base}?" } else { base }
+  }
+
+  fn read(text: Str) -> ColumnType? {
+    base = try parse_base_type(text.trim_suffix("?"))
+    ColumnType { base, is_nullable: text.ends_with("?") }
+  }
+}
+
+fn parse_base_type(text: Str) -> BaseType? {
+  if text == "bool" { return :bool }
+  if IntWidth.from_name(text) is some(width) { return :int(width) }
+  digits = try (try text.strip_prefix("text(")).strip_suffix(")")
+  :text(try TextSize.of(try digits.parse_digits(10)))
+}
+
+pub fn ColumnType.holds(self, cell: Cell) -> Bool {
+  value = cell else return @is_nullable
+  match (@base, value) {
+    (:bool, :bool(_)) => true
+    (:int(width), :int(number)) => width.min <= number <= width.max
+    (:text(size), :text(text)) => text.size <= size
+    else => false
+  }
+}
