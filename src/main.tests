@@ -7,14 +7,24 @@ with scenarios
 
 const ok = `{"ok":true}`
 
+const token = "0123456789abcdef0123456789abcdef"
+
+// The connection "admin" is signed in.
 fn with_server(scenario: fn()) {
-  scenarios.run(main, settings: ["--listen", "127.0.0.1:8090"], scenario)
+  scenarios.run(main, settings: ["ADMIN_TOKEN={token}", "--listen", "127.0.0.1:8090"], () => {
+    sign_in("admin")
+    scenario()
+  })
 }
 
 // Sends a request on the named connection, which stays open. Returns the reply, which is empty if
 // there wasn't one.
 fn send(connection: Str, request: Str) -> Text {
   write_bytes(connection, "{request}\n", 10s).bytes().utf8_lossy().trim_end()
+}
+
+fn sign_in(connection: Str) {
+  expect send(connection, `{"op":"sign_in","token":"` + token + `"}`) == ok
 }
 
 fn error_of(reply: Str) -> Text { json.parse(reply).at("error").opt_text() else "none" }
@@ -28,6 +38,7 @@ const create_people = `{"kind":"create","columns":[{"name":"name","type":"text(2
 
 test "of administrators who register the same version at once, only one succeeds" {
   with_server(() => {
+    for i in 0..3 { sign_in("admin-{i}") }
     replies = simulate(only: [], () => {
       tasks.map_index(3, i => send("admin-{i}", migration(1, create_people)))
     })
@@ -47,8 +58,21 @@ test "a version can't be skipped" {
 test "a line that isn't a request closes the connection, and the lines after it aren't run" {
   with_server(() => {
     line = each("HELLO", `{}`, `{"op":"eat"}`, `{"op":"migrate"}`)
-    reply = write_bytes("stranger", "{line}\n{migration(1, create_people)}\n", 1s)
+    reply = write_bytes("admin", "{line}\n{migration(1, create_people)}\n", 1s)
     expect error_of(reply.bytes().utf8_lossy()) == "bad_request"
+    expect reply.is_closed()
+
+    sign_in("second admin")
+    expect send("second admin", migration(1, create_people)) == ok
+  })
+}
+
+test "only an administrator can migrate" {
+  with_server(() => {
+    expect error_of(send("stranger", migration(1, create_people))) == "forbidden"
+
+    reply = write_bytes("stranger", `{"op":"sign_in","token":"guess"}` + "\n", 10s)
+    expect error_of(reply.bytes().utf8_lossy()) == "bad_token"
     expect reply.is_closed()
     expect send("admin", migration(1, create_people)) == ok
   })

@@ -1,6 +1,14 @@
 // The requests. Each is one line with a JSON object, whose member "op" says which it is.
 import json { Json }
 import ./migrations { Migration }
+import ./refusals { Refusal }
 
-pub type Request = migrate(Migration)
+pub type Request = sign_in(SignIn) | migrate(Migration)
 pub Request is Json { tag = :member("op") }
+
+pub data SignIn { token: Text }
+
+pub fn parse(line: [u8]) -> Request {
+  // allow(mass-assignment): the administrator sets every field of a Migration.
+  json.decode_strict<Request>(line) catch e { fail Refusal(:bad_request, "{e}") }
+}

@@ -3,6 +3,8 @@ import json { Json }
 
 pub type Code =
   | bad_request    // The line isn't a request.
+  | bad_token      // The token isn't an administrator's.
+  | forbidden      // Only an administrator may do that.
   | bad_migration  // The migration doesn't suit the newest version.
   | conflict       // The migration's number isn't the next one.
   | limit          // The request would go over one of the server's limits.
@@ -12,3 +14,6 @@ pub type Code =
 pub data Refusal is Json { error: Code, message: Text }
 
 pub fn Refusal.new(error: Code, take message: Text) -> Refusal { Refusal { error, message } }
+
+// Such a client may be speaking another protocol or guessing tokens, so its later lines don't run.
+pub fn Refusal.ends_connection(self) -> Bool { @error is :bad_request | :bad_token }

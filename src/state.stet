@@ -1,6 +1,7 @@
 // The stored data, and the rules that every change to it has to follow.
 import server/saved_state
 import server/store
+import ./admins { Admin }
 import ./migrations { Migration }
 import ./refusals { Refusal }
 import ./values { Version }
@@ -20,7 +21,7 @@ pub State is saved_state.Stored {
 pub fn State.newest(self) -> Version { @migrations.size() }
 
 // A migration carries its own number, so one that's sent twice is only applied once.
-pub fn State.migrate(edit self, migration: Migration) {
+pub fn State.migrate(edit self, _by: Admin, migration: Migration) {
   if migration.version != @newest() + 1 {
     fail Refusal(:conflict, "the next migration is number {@newest() + 1}")
   }

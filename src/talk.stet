@@ -2,8 +2,9 @@
 import json
 import net
 import tasks
+import server/config
 import server/listener
-import ./protocol { Request }
+import ./protocol
 import ./refusals { Refusal }
 import ./session { Session }
 
@@ -18,20 +19,18 @@ pub const options: listener.Options = listener.Options {
   limits: tasks.Limits { cpu: :per_slice(10s), memory: 128 << 20 },
 }
 
-pub fn handle_connection(edit connection: listener.Connection) {
+pub fn handle_connection(edit connection: listener.Connection, admin_tokens: config.Tokens) {
   var session = Session()
   loop {
     connection.mark_idle()  // A shutdown doesn't wait for a connection that is between requests.
     line = connection.read_line(max_line_size)
-
-    // The client may be speaking another protocol, so its later lines mustn't run as requests.
-    // allow(mass-assignment): the administrator sets every field of a Migration.
-    request = json.decode_strict<Request>(line) catch e {
-      return connection.send(refusal_line(Refusal(:bad_request, "{e}")))
+    reply = session.respond(protocol.parse(line), connection.socket, admin_tokens) catch refusal {
+      connection.send(refusal_line(refusal))
+      if refusal.ends_connection() { return }
+      continue
     }
 
-    reply = "{session.respond(request)}\n" catch refusal { refusal_line(refusal) }
-    connection.send(reply)
+    connection.send("{reply}\n")
   }
 }
 

@@ -1,0 +1,16 @@
+// Who may change the schema.
+import net
+import server/auth_throttle
+import server/config
+import ./refusals { Refusal }
+
+// Only `sign_in` makes one, so a function that takes one can't be reached without a valid token.
+pub type Admin { name: Text }
+
+pub fn sign_in(socket: net.Conn, token: Str, tokens: config.Tokens) -> Admin {
+  match auth_throttle.verify_token_text(socket, token, tokens) {
+    :valid(name) => Admin { name }
+    :invalid => fail Refusal(:bad_token, "that isn't an administrator's token")
+    :try_later => fail Refusal(:bad_token, "there have been too many wrong tokens, so try later")
+  }
+}
