@@ -47,6 +47,23 @@ test "of administrators who register the same version at once, only one succeeds
   })
 }
 
+test "a session announces one version, and sees that version's tables" {
+  with_server(() => {
+    describe = `{"op":"describe","table":"people"}`
+    expect send("admin", migration(1, create_people)) == ok
+    expect send("new", `{"op":"versions"}`) == `{"newest":1}`
+    expect error_of(send("new", describe)) == "no_version"
+    expect error_of(send("new", `{"op":"hello","version":2}`)) == "no_version"
+    expect send("new", `{"op":"hello","version":1}`) == `{"tables":["people"]}`
+    expect error_of(send("new", `{"op":"hello","version":0}`)) == "version_fixed"
+    expect send("new", describe)
+      == `{"columns":[{"name":"name","type":"text(20)"},{"name":"age","type":"int8"}]}`
+
+    expect send("old", `{"op":"hello","version":0}`) == `{"tables":[]}`
+    expect error_of(send("old", describe)) == "no_table"
+  })
+}
+
 test "a version can't be skipped" {
   with_server(() => {
     expect send("admin", migration(2, create_people))

@@ -2,10 +2,19 @@
 import json { Json }
 import ./migrations { Migration }
 import ./refusals { Refusal }
+import ./values { Name, Version }
 
-pub type Request = sign_in(SignIn) | migrate(Migration)
+pub type Request =
+  | versions
+  | hello(Hello)
+  | describe(Describe)
+  | sign_in(SignIn)
+  | migrate(Migration)
+
 pub Request is Json { tag = :member("op") }
 
+pub data Hello { version: Version }
+pub data Describe { table: Name }
 pub data SignIn { token: Text }
 
 pub fn parse(line: [u8]) -> Request {

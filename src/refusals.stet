@@ -7,6 +7,9 @@ pub type Code =
   | forbidden      // Only an administrator may do that.
   | bad_migration  // The migration doesn't suit the newest version.
   | conflict       // The migration's number isn't the next one.
+  | no_version     // There's no such version, or the session hasn't announced one.
+  | version_fixed  // The session has already announced its version.
+  | no_table       // The session's version has no such table.
   | limit          // The request would go over one of the server's limits.
   | unavailable    // Nothing was done, and a later try may work.
   | unknown        // The write may or may not have been saved.

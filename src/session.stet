@@ -1,15 +1,16 @@
 // Carries out one client's requests. A write is answered only once it's on disk.
 import error
-import json
 import net
 import server/config
 import server/rules
 import ./admins { Admin }
 import ./protocol { Request }
 import ./refusals { Refusal }
+import ./replies
 import ./state { database, State }
+import ./values { Version }
 
-pub type Session { admin: Admin? = none }
+pub type Session { version: Version? = none, admin: Admin? = none }
 
 pub fn Session.new() -> Session { Session {} }
 
@@ -21,15 +22,33 @@ pub fn Session.respond(
   admin_tokens: config.Tokens,
 ) -> Text fails Refusal {
   match request {
+    :versions => replies.versions(database.state().newest())
+    :hello(hello) => @announce(hello.version)
+    :describe(describe) => replies.columns(database.state().view(describe.table, @announced()))
     :sign_in(sign_in) => {
       @admin = admins.sign_in(socket, sign_in.token, admin_tokens)
-      confirmation()
+      replies.ok
     }
     :migrate(migration) => {
       admin = @signed_in_admin()
       save(state => state.migrate(admin, migration))
     }
   }
+}
+
+fn Session.announce(edit self, version: Version) -> Text {
+  if @version is some(earlier) {
+    fail Refusal(:version_fixed, "this session speaks version {earlier}")
+  }
+
+  state = database.state()
+  state.check_served(version)
+  @version = version
+  replies.tables(state.table_names(version))
+}
+
+fn Session.announced(self) -> Version {
+  @version else fail Refusal(:no_version, "announce a version with hello first")
 }
 
 fn Session.signed_in_admin(self) -> Admin {
@@ -47,7 +66,5 @@ fn save(change: pure fn(edit State) fails Refusal uses nothing) -> Text fails Re
     fail Refusal(:unavailable, "the server can't save that now")
   }
 
-  confirmation()
+  replies.ok
 }
-
-fn confirmation() -> Text { json.object().put("ok", true).finish() }

@@ -2,11 +2,20 @@
 import server/saved_state
 import server/store
 import ./admins { Admin }
+import ./lineages { Lineage }
 import ./migrations { Migration }
 import ./refusals { Refusal }
-import ./values { Version }
+import ./schemas { Schema }
+import ./values { Name, Version }
+import ./views { View }
 
-pub type State { migrations: store.Table<Version, Migration> = store.Table() }
+pub type State {
+  migrations: store.Table<Version, Migration> = store.Table(),
+  // A table has a view for each version that changed it, which lasts until its next one.
+  views: store.Table<(Name, Version), View> = store.Table(),
+  lineages: store.Table<Name, Lineage> = store.Table(),
+}
+
 pub State is store.Tables
 
 pub const database = saved_state.Database<State>.new()
@@ -14,11 +23,34 @@ pub const database = saved_state.Database<State>.new()
 pub State is saved_state.Stored {
   fn rules(before: State, after: State, edit tx: saved_state.Tx) {
     history_is_fixed = after.migrations.all_old_rows(before.migrations, _ => false)
+      and after.views.all_old_rows(before.views, _ => false)
     tx.guard_rule("a version never changes once it's registered", history_is_fixed)
   }
 }
 
+// ## Versions
+
 pub fn State.newest(self) -> Version { @migrations.size() }
+
+pub fn State.check_served(self, version: Version) {
+  if version > @newest() {
+    fail Refusal(:no_version, "the newest version is {@newest()}")
+  }
+}
+
+pub fn State.table_names(self, version: Version) -> List<Name> {
+  @lineages.all().keys().filter(name => @find_view(name, version) is not none)
+}
+
+pub fn State.view(self, table: Name, version: Version) -> View {
+  @check_served(version)
+  @find_view(table, version) else fail Refusal(:no_table, "version {version} has no table {table}")
+}
+
+fn State.find_view(self, table: Name, version: Version) -> View? {
+  var earlier = @views.all().under(table).through((table, version)).reversed()
+  (try earlier.next()).value()
+}
 
 // A migration carries its own number, so one that's sent twice is only applied once.
 pub fn State.migrate(edit self, _by: Admin, migration: Migration) {
@@ -26,5 +58,12 @@ pub fn State.migrate(edit self, _by: Admin, migration: Migration) {
     fail Refusal(:conflict, "the next migration is number {@newest() + 1}")
   }
 
+  schema = schemas.after(@newest_schema(migration.table), migration.change)
+  @views.insert((migration.table, migration.version), schema.view)
+  @lineages.put(migration.table, schema.lineage)
   @migrations.insert(migration.version, migration)
+}
+
+fn State.newest_schema(self, table: Name) -> Schema? {
+  Schema { view: try @find_view(table, @newest()), lineage: try @lineages.get(table) }
 }

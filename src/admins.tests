@@ -1,0 +1,1 @@
+pub fn test_admin() -> Admin { Admin { name: "admin" } }

@@ -1,0 +1,21 @@
+// How one table's rows are stored, whatever version reads or writes them.
+//
+// Each column that the table has ever had owns a slot, and a stored row has a cell for each slot.
+// A slot is never reused, so each version is a choice of slots, with a name and a type for each.
+import server/store
+import ./values { Cell }
+
+pub type Slot = Size
+
+pub type Lineage {
+  pub readonly defaults: List<Cell> = [],  // one for each slot
+}
+
+pub Lineage is store.Row
+
+pub fn Lineage.new() -> Lineage { Lineage {} }
+
+pub fn Lineage.add_slot(edit self, default: Cell) -> Slot {
+  @defaults.push(default)
+  @defaults.size - 1
+}

@@ -1,0 +1,17 @@
+// The replies to requests that succeed. Each is a JSON object.
+import json { Json }
+import ./values { ColumnType, Name, Version }
+import ./views { View }
+
+pub const ok: Str = `{"ok":true}`
+
+data ShownColumn is Json { name: Name, type: ColumnType }
+
+pub fn versions(newest: Version) -> Text { json.object().put("newest", newest).finish() }
+
+pub fn tables(names: [Name]) -> Text { json.object().put("tables", names).finish() }
+
+pub fn columns(view: View) -> Text {
+  shown = view.columns.map(column => ShownColumn { name: column.name, type: column.type })
+  json.object().put("columns", shown).finish()
+}

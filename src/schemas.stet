@@ -1,0 +1,43 @@
+// What each kind of migration does to a table. None of them reads or rewrites a row.
+import ./lineages { Lineage }
+import ./migrations { Change, NewColumn }
+import ./refusals { Refusal }
+import ./views { Column, View }
+
+const max_columns = 100
+
+// A table's newest view, and the lineage that all of its views share.
+pub data Schema { view: View, lineage: Lineage }
+
+// Returns the table's schema after the change. `before` is none if there's no such table yet.
+pub fn after(take before: Schema?, change: Change) -> Schema {
+  match change {
+    :create(create) => {
+      if before is not none { fail Refusal(:bad_migration, "that table already exists") }
+      var schema = Schema { view: View { columns: [] }, lineage: Lineage() }
+      for column in create.columns { schema.append(column) }
+      schema
+    }
+  }
+}
+
+fn Schema.append(edit self, column: NewColumn) {
+  if column.default is not none and not column.type.holds(column.default) {
+    fail Refusal(:bad_migration, "the default of {column.name} isn't a value of {column.type}")
+  }
+
+  slot = @lineage.add_slot(column.default)
+  @insert(@view.columns.size, Column { name: column.name, type: column.type, slot })
+}
+
+fn Schema.insert(edit self, position: Size, take column: Column) {
+  if @view.columns.any(other => other.name == column.name) {
+    fail Refusal(:bad_migration, "there's already a column called {column.name}")
+  }
+
+  if @view.columns.size >= max_columns {
+    fail Refusal(:limit, "a table may have at most {max_columns} columns in one version")
+  }
+
+  @view.columns.insert(position, column)
+}

@@ -1,0 +1,68 @@
+import json
+import ./admins { test_admin }
+import ./migrations { Change }
+
+// Registers a change to the table "people" as the next version.
+pub fn register(edit state: State, change: Str) {
+  version = state.newest() + 1
+  parsed = json.decode_strict<Change>(change) catch e { panic("{e}") }
+  state.migrate(test_admin(), Migration { version, table: "people", change: parsed })
+}
+
+// Returns a State whose version 1 has the table "people", with a version more for each change.
+pub fn people(changes: [Str] = []) -> State {
+  var state = State {}
+  register(
+    edit state,
+    `{"kind":"create","columns":[{"name":"name","type":"text(12)"},`
+      + `{"name":"age","type":"int8","default":0}]}`,
+  )
+  for change in changes { register(edit state, change) }
+  state
+}
+
+fn columns_of(state: State, version: Version) -> Text {
+  state.view("people", version).columns.map(column => "{column.name} {column.type}").join(", ")
+}
+
+test "a table exists from the version that creates it" {
+  state = people()
+  expect columns_of(state, 1) == "name text(12), age int8"
+  expect state.view("people", 0) fails Refusal { error: :no_table, .. }
+  expect state.view("pets", 1) fails Refusal { error: :no_table, .. }
+  expect state.table_names(0) == [] and state.table_names(1) == ["people"]
+}
+
+test "a table can't be created twice" {
+  expect people([`{"kind":"create","columns":[]}`]) fails Refusal { error: :bad_migration, .. }
+}
+
+test "a new table's columns need different names, and defaults that fit" {
+  columns = each(
+    `{"name":"a","type":"bool"},{"name":"a","type":"int8"}`,
+    `{"name":"a","type":"int8","default":128}`,
+  )
+  var state = State {}
+  expect register(edit state, `{"kind":"create","columns":[` + columns + "]}") fails Refusal {
+    error: :bad_migration,
+    ..,
+  }
+}
+
+test "a table may have 100 columns" {
+  columns = List.filled_by(101, i => `{"type":"bool","name":"c` + "{i}" + `"}`)
+  var state = State {}
+  expect register(
+    edit state,
+    `{"kind":"create","columns":[` + columns.join(",") + "]}",
+  ) fails Refusal { error: :limit, .. }
+  register(edit state, `{"kind":"create","columns":[` + columns[1..].join(",") + "]}")
+}
+
+test "the store refuses to change a version that's registered" {
+  before = people()
+  var after = copy before, tx = saved_state.fake_tx("", Moment.epoch())
+  _ = after.views.update(("people", 1), view => view.columns.clear())
+  saved_state.run_rules(before, after, edit tx)
+  expect tx.broken_rule is not none
+}
