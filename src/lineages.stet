@@ -7,6 +7,13 @@ import ./values { Cell }
 
 pub type Slot = Size
 
+pub data Row { cells: List<Cell> }
+pub data Assignment { slot: Slot, cell: Cell }
+
+pub fn Row.assign(edit self, assignments: [Assignment]) {
+  for assignment in assignments { @cells[assignment.slot] = assignment.cell }
+}
+
 pub type Lineage {
   pub readonly defaults: List<Cell> = [],  // one for each slot
 }
@@ -19,3 +26,5 @@ pub fn Lineage.add_slot(edit self, default: Cell) -> Slot {
   @defaults.push(default)
   @defaults.size - 1
 }
+
+pub fn Lineage.new_row(self) -> Row { Row { cells: @defaults } }

@@ -1,7 +1,7 @@
 // These tests run the real main on a simulated network, disk and clock.
 import json
 import tasks
-import server/scenarios { checkpoint, send_sigterm, write_bytes }
+import server/scenarios { checkpoint, power_loss, send_sigterm, set_disk_fault, start, write_bytes }
 
 with scenarios
 
@@ -35,6 +35,61 @@ fn migration(version: Int, change: Str) -> Text {
 
 const create_people = `{"kind":"create","columns":[{"name":"name","type":"text(20)"},`
   + `{"name":"age","type":"int8","default":0}]}`
+
+fn hello(connection: Str, version: Int) {
+  expect send(connection, `{"op":"hello","version":` + "{version}}") == `{"tables":["people"]}`
+}
+
+// These are about the row whose key is "k".
+fn insert(row: Str) -> Text {
+  `{"op":"insert","table":"people","key":"k","row":` + row + "}"
+}
+
+fn update(row: Str) -> Text {
+  `{"op":"update","table":"people","key":"k","row":` + row + "}"
+}
+
+const get = `{"op":"get","table":"people","key":"k"}`
+
+// The connection "old" speaks version 1, and has inserted Ann Lee.
+fn with_ann(scenario: fn()) {
+  with_server(() => {
+    expect send("admin", migration(1, create_people)) == ok
+    hello("old", 1)
+    expect send("old", insert(`{"name":"Ann Lee","age":30}`)) == ok
+    scenario()
+  })
+}
+
+test "confirmed writes survive a power failure" {
+  with_ann(() => {
+    expect send("old", update(`{"age":31}`)) == ok
+    power_loss()
+    start([])
+    hello("after", 1)
+    expect send("after", get) == `{"row":{"name":"Ann Lee","age":31}}`
+    expect send("after", `{"op":"delete","table":"people","key":"k"}`) == ok
+    expect error_of(send("after", get)) == "no_row"
+  })
+}
+
+test "a write that can't be saved isn't visible to later reads" {
+  with_ann(() => {
+    set_disk_fault(:full)
+    expect error_of(send("old", update(`{"age":31}`))) == "unavailable"
+    expect send("old", get) == `{"row":{"name":"Ann Lee","age":30}}`
+
+    set_disk_fault(:ok)
+    expect send("old", update(`{"age":32}`)) == ok
+  })
+}
+
+test "a value that no column could hold is a bad request, and is never rounded" {
+  with_ann(() => {
+    row = each(`{"age":1.5}`, `{"age":9223372036854775808}`, `{"age":[1]}`, `{"age":1,"age":2}`)
+    expect error_of(send("old", update(row))) == "bad_request"
+  })
+}
 
 test "of administrators who register the same version at once, only one succeeds" {
   with_server(() => {

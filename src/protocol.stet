@@ -2,12 +2,16 @@
 import json { Json }
 import ./migrations { Migration }
 import ./refusals { Refusal }
-import ./values { Name, Version }
+import ./values { Name, RowKey, Values, Version }
 
 pub type Request =
   | versions
   | hello(Hello)
   | describe(Describe)
+  | get(Lookup)
+  | insert(Write)
+  | update(Write)
+  | delete(Lookup)
   | sign_in(SignIn)
   | migrate(Migration)
 
@@ -15,6 +19,8 @@ pub Request is Json { tag = :member("op") }
 
 pub data Hello { version: Version }
 pub data Describe { table: Name }
+pub data Lookup { table: Name, key: RowKey }
+pub data Write { table: Name, key: RowKey, row: Values }
 pub data SignIn { token: Text }
 
 pub fn parse(line: [u8]) -> Request {

@@ -10,6 +10,10 @@ pub type Code =
   | no_version     // There's no such version, or the session hasn't announced one.
   | version_fixed  // The session has already announced its version.
   | no_table       // The session's version has no such table.
+  | no_column      // The table has no such column in that version.
+  | no_row         // No row has that key.
+  | exists         // A row already has that key.
+  | bad_value      // A value is missing, or doesn't fit its column in the session's own version.
   | limit          // The request would go over one of the server's limits.
   | unavailable    // Nothing was done, and a later try may work.
   | unknown        // The write may or may not have been saved.

@@ -1,6 +1,6 @@
 // The replies to requests that succeed. Each is a JSON object.
 import json { Json }
-import ./values { ColumnType, Name, Version }
+import ./values { ColumnType, Name, Values, Version }
 import ./views { View }
 
 pub const ok: Str = `{"ok":true}`
@@ -15,3 +15,5 @@ pub fn columns(view: View) -> Text {
   shown = view.columns.map(column => ShownColumn { name: column.name, type: column.type })
   json.object().put("columns", shown).finish()
 }
+
+pub fn row(values: Values) -> Text { json.object().put("row", values).finish() }

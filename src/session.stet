@@ -25,6 +25,19 @@ pub fn Session.respond(
     :versions => replies.versions(database.state().newest())
     :hello(hello) => @announce(hello.version)
     :describe(describe) => replies.columns(database.state().view(describe.table, @announced()))
+    :get(get) => replies.row(database.state().get(get.table, @announced(), get.key))
+    :insert(insert) => {
+      version = @announced()
+      save(state => state.insert(insert.table, version, insert.key, insert.row))
+    }
+    :update(update) => {
+      version = @announced()
+      save(state => state.update(update.table, version, update.key, update.row))
+    }
+    :delete(delete) => {
+      version = @announced()
+      save(state => state.delete(delete.table, version, delete.key))
+    }
     :sign_in(sign_in) => {
       @admin = admins.sign_in(socket, sign_in.token, admin_tokens)
       replies.ok

@@ -2,11 +2,12 @@
 import server/saved_state
 import server/store
 import ./admins { Admin }
-import ./lineages { Lineage }
+import ./lineages { Lineage, Row }
 import ./migrations { Migration }
 import ./refusals { Refusal }
 import ./schemas { Schema }
-import ./values { Name, Version }
+import ./translators { Translator }
+import ./values { Name, RowKey, Values, Version }
 import ./views { View }
 
 pub type State {
@@ -14,6 +15,7 @@ pub type State {
   // A table has a view for each version that changed it, which lasts until its next one.
   views: store.Table<(Name, Version), View> = store.Table(),
   lineages: store.Table<Name, Lineage> = store.Table(),
+  rows: store.Table<(Name, RowKey), Row> = store.Table(),
 }
 
 pub State is store.Tables
@@ -66,4 +68,38 @@ pub fn State.migrate(edit self, _by: Admin, migration: Migration) {
 
 fn State.newest_schema(self, table: Name) -> Schema? {
   Schema { view: try @find_view(table, @newest()), lineage: try @lineages.get(table) }
+}
+
+// ## Rows
+
+pub fn State.get(self, table: Name, version: Version, key: RowKey) -> Values {
+  @translator(table, version).read(@row(table, key))
+}
+
+// It never replaces a row, which would erase the columns that this version can't see.
+pub fn State.insert(edit self, table: Name, version: Version, key: RowKey, values: Values) {
+  translator = @translator(table, version)
+  if @rows.has((table, key)) { fail Refusal(:exists, "a row already has that key") }
+  @rows.insert((table, key), translator.insert(values))
+}
+
+pub fn State.update(edit self, table: Name, version: Version, key: RowKey, values: Values) {
+  row = @translator(table, version).update(@row(table, key), values)
+  @rows.put((table, key), row)
+}
+
+pub fn State.delete(edit self, table: Name, version: Version, key: RowKey) {
+  _ = @view(table, version)
+  _ = @row(table, key)
+  @rows.remove((table, key))
+}
+
+fn State.translator(self, table: Name, version: Version) -> Translator {
+  view = @view(table, version)
+  lineage = @lineages.get(table) else panic("a table that has a view has a lineage")
+  Translator { view, lineage }
+}
+
+fn State.row(self, table: Name, key: RowKey) -> Row {
+  @rows.get((table, key)) else fail Refusal(:no_row, "no row has that key")
 }

@@ -18,6 +18,12 @@ pub Value is Json { tag = :untagged }
 // One column of one row, where none is null.
 pub type Cell = Value?
 
+// Some or all of a row, as a client sees it.
+pub type Values = Map<Name, Cell>
+
+// A row's key isn't a column, so no migration changes it.
+pub type RowKey = Text where 1 <= it.size <= 256, "must have 1 to 256 bytes"
+
 pub table IntWidth | min: Int        | max: Int {
   int8             | -128            | 127
   int16            | -32_768         | 32_767

@@ -1,0 +1,42 @@
+// Translates between a table's stored rows and the named values that one version sees.
+import ./lineages { Assignment, Lineage, Row }
+import ./refusals { Refusal }
+import ./values { Values }
+import ./views { View }
+
+pub data Translator { view: View, lineage: Lineage }
+
+pub fn Translator.read(self, stored: Row) -> Values { @view.show(stored) }
+
+pub fn Translator.insert(self, values: Values) -> Row {
+  var row = @lineage.new_row()
+  row.assign(@assignments(values))
+  for column in @view.columns {
+    if not column.type.holds(row.cells[column.slot]) {
+      fail Refusal(:bad_value, "{column.name} needs a value")
+    }
+  }
+
+  row
+}
+
+// Only the columns in `values` are written.
+pub fn Translator.update(self, stored: Row, values: Values) -> Row {
+  var row = stored
+  row.assign(@assignments(values))
+  row
+}
+
+fn Translator.assignments(self, values: Values) -> List<Assignment> {
+  var assignments = List<Assignment>()
+  for name, cell in values {
+    column = @view.column(name)
+    if not column.type.holds(cell) {
+      fail Refusal(:bad_value, "{name} has to be a value of {column.type}")
+    }
+
+    assignments.push(Assignment { slot: column.slot, cell })
+  }
+
+  assignments
+}
