@@ -28,3 +28,11 @@ pub fn Lineage.add_slot(edit self, default: Cell) -> Slot {
 }
 
 pub fn Lineage.new_row(self) -> Row { Row { cells: @defaults } }
+
+// A migration doesn't rewrite rows, so a stored row lacks the slots that were added since it was
+// last written. This returns it with all of them.
+pub fn Lineage.complete(self, stored: Row) -> Row {
+  var row = stored
+  row.cells.extend(@defaults[stored.cells.size..])
+  row
+}

@@ -1,6 +1,6 @@
 // What each kind of migration does to a table. None of them reads or rewrites a row.
 import ./lineages { Lineage }
-import ./migrations { Change, NewColumn }
+import ./migrations { Change, NewColumn, Rename }
 import ./refusals { Refusal }
 import ./views { Column, View }
 
@@ -11,14 +11,37 @@ pub data Schema { view: View, lineage: Lineage }
 
 // Returns the table's schema after the change. `before` is none if there's no such table yet.
 pub fn after(take before: Schema?, change: Change) -> Schema {
-  match change {
-    :create(create) => {
-      if before is not none { fail Refusal(:bad_migration, "that table already exists") }
-      var schema = Schema { view: View { columns: [] }, lineage: Lineage() }
-      for column in create.columns { schema.append(column) }
-      schema
-    }
+  if before is not none and change is :create(_) {
+    fail Refusal(:bad_migration, "that table already exists")
   }
+
+  if before is none and change is not :create(_) {
+    fail Refusal(:no_table, "the newest version has no such table")
+  }
+
+  var schema = before else Schema { view: View { columns: [] }, lineage: Lineage() }
+  match change {
+    :create(create) => for column in create.columns { schema.append(column) }
+    :add(column) => schema.add(column)
+    :rename(rename) => schema.rename(rename)
+  }
+
+  schema
+}
+
+// The rows that exist, and those that older versions insert, all get the default.
+fn Schema.add(edit self, column: NewColumn) {
+  if not column.type.holds(column.default) {
+    fail Refusal(:bad_migration, "{column.name} needs a default that's a value of {column.type}")
+  }
+
+  @append(column)
+}
+
+fn Schema.rename(edit self, rename: Rename) {
+  position = @view.position(rename.column)
+  column = @view.columns.remove(position)
+  @insert(position, Column { ..column, name: rename.to })
 }
 
 fn Schema.append(edit self, column: NewColumn) {

@@ -49,6 +49,22 @@ test "a new table's columns need different names, and defaults that fit" {
   }
 }
 
+test "a migration that would leave an ambiguous name or a row with no value is refused" {
+  change = each(
+    `{"kind":"rename","column":"name","to":"age"}`,
+    `{"kind":"add","name":"age","type":"bool?"}`,
+    `{"kind":"add","name":"pets","type":"int8"}`,
+  )
+  expect people([change]) fails Refusal { error: :bad_migration, .. }
+}
+
+test "a migration needs its table and its column" {
+  rename = `{"kind":"rename","column":"pet","to":"cat"}`
+  var state = State {}
+  expect register(edit state, rename) fails Refusal { error: :no_table, .. }
+  expect people([rename]) fails Refusal { error: :no_column, .. }
+}
+
 test "a table may have 100 columns" {
   columns = List.filled_by(101, i => `{"type":"bool","name":"c` + "{i}" + `"}`)
   var state = State {}

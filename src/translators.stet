@@ -6,7 +6,7 @@ import ./views { View }
 
 pub data Translator { view: View, lineage: Lineage }
 
-pub fn Translator.read(self, stored: Row) -> Values { @view.show(stored) }
+pub fn Translator.read(self, stored: Row) -> Values { @view.show(@lineage.complete(stored)) }
 
 pub fn Translator.insert(self, values: Values) -> Row {
   var row = @lineage.new_row()
@@ -22,7 +22,7 @@ pub fn Translator.insert(self, values: Values) -> Row {
 
 // Only the columns in `values` are written.
 pub fn Translator.update(self, stored: Row, values: Values) -> Row {
-  var row = stored
+  var row = @lineage.complete(stored)
   row.assign(@assignments(values))
   row
 }

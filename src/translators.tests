@@ -1,6 +1,6 @@
 // These tests go through a State, which builds each version's Translator from the migrations.
 import json
-import ./state { people, State }
+import ./state { people, register, State }
 import ./values { Version }
 
 // Each of these is about the row whose key is "k".
@@ -50,4 +50,38 @@ test "a value has to fit the type in the writer's own version" {
   )
   expect insert(edit state, 1, row) fails Refusal { error: :bad_value, .. }
   expect insert(edit state, 1, `{"name":"Ann","pet":1}`) fails Refusal { error: :no_column, .. }
+}
+
+// ## Renaming and adding
+
+const add_email = `{"kind":"add","name":"email","type":"text(20)","default":"unknown"}`
+
+test "a renamed column has each version's name" {
+  var state = people([`{"kind":"rename","column":"name","to":"title"}`])
+  insert(edit state, 1, `{"name":"Ann"}`)
+  expect get(state, 2) == `{"title":"Ann","age":0}`
+  update(edit state, 2, `{"title":"Bo"}`)
+  expect get(state, 1) == `{"name":"Bo","age":0}`
+  expect update(edit state, 1, `{"title":"Cy"}`) fails Refusal { error: :no_column, .. }
+}
+
+test "a name that's used again is a different column" {
+  var state = people([
+    `{"kind":"rename","column":"age","to":"years"}`,
+    `{"kind":"add","name":"age","type":"bool?"}`,
+  ])
+  insert(edit state, 3, `{"name":"Ann","years":5,"age":true}`)
+  update(edit state, 1, `{"age":6}`)
+  expect get(state, 3) == `{"name":"Ann","years":6,"age":true}`
+}
+
+test "a row gets a new column's default, and an old client's update keeps what's there" {
+  var state = people()
+  insert(edit state, 1, `{"name":"Ann"}`)
+  register(edit state, add_email)
+  expect get(state, 2) == `{"name":"Ann","age":0,"email":"unknown"}`
+
+  update(edit state, 2, `{"email":"ann@example.com"}`)
+  update(edit state, 1, `{"name":"Anne","age":1}`)
+  expect get(state, 2) == `{"name":"Anne","age":1,"email":"ann@example.com"}`
 }
