@@ -4,11 +4,26 @@ import ./values { Cell, ColumnType, Name, Version }
 
 pub data Migration is Json { version: Version, table: Name, change: Change }
 
-pub type Change = create(Create) | add(NewColumn) | rename(Rename)
+pub type Change = create(Create) | add(NewColumn) | rename(Rename) | widen(Widen) | drop(Drop)
 pub Change is Json { tag = :member("kind") }
 
 pub data Create { columns: List<NewColumn> }
 pub data Rename { column: Name, to: Name }
+pub data Widen { column: Name, to: ColumnType }
+
+// `fill` is what older versions see in a row that's inserted by a version without the column. If
+// it's null, they see the column's default.
+pub data Drop { column: Name, fill: Cell }
 
 // If the default is null and the type doesn't allow that, every insert has to give a value.
 pub data NewColumn { name: Name, type: ColumnType, default: Cell }
+
+pub fn Change.summary(self) -> Text {
+  match self {
+    :create(_) => "create the table"
+    :add(column) => "add {column.name}"
+    :rename(rename) => "rename {rename.column} to {rename.to}"
+    :widen(widen) => "widen {widen.column} to {widen.to}"
+    :drop(drop) => "drop {drop.column}"
+  }
+}

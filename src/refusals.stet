@@ -1,5 +1,6 @@
 // Why a request was refused. A Refusal is sent to the client as it is.
 import json { Json }
+import ./values { Version }
 
 pub type Code =
   | bad_request    // The line isn't a request.
@@ -14,11 +15,16 @@ pub type Code =
   | no_row         // No row has that key.
   | exists         // A row already has that key.
   | bad_value      // A value is missing, or doesn't fit its column in the session's own version.
+  | unfaithful     // An older version couldn't hold the row.
   | limit          // The request would go over one of the server's limits.
   | unavailable    // Nothing was done, and a later try may work.
   | unknown        // The write may or may not have been saved.
 
-pub data Refusal is Json { error: Code, message: Text }
+pub data Refusal is Json {
+  error: Code,
+  migration: Version? = none,  // the one that's responsible, if the write was unfaithful
+  message: Text,
+}
 
 pub fn Refusal.new(error: Code, take message: Text) -> Refusal { Refusal { error, message } }
 

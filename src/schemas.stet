@@ -1,7 +1,8 @@
 // What each kind of migration does to a table. None of them reads or rewrites a row.
 import ./lineages { Lineage }
-import ./migrations { Change, NewColumn, Rename }
+import ./migrations { Drop, Migration, NewColumn, Rename, Widen }
 import ./refusals { Refusal }
+import ./values { Version }
 import ./views { Column, View }
 
 const max_columns = 100
@@ -9,8 +10,9 @@ const max_columns = 100
 // A table's newest view, and the lineage that all of its views share.
 pub data Schema { view: View, lineage: Lineage }
 
-// Returns the table's schema after the change. `before` is none if there's no such table yet.
-pub fn after(take before: Schema?, change: Change) -> Schema {
+// Returns the table's schema after the migration. `before` is none if there's no such table yet.
+pub fn after(take before: Schema?, migration: Migration) -> Schema {
+  change = migration.change
   if before is not none and change is :create(_) {
     fail Refusal(:bad_migration, "that table already exists")
   }
@@ -24,6 +26,8 @@ pub fn after(take before: Schema?, change: Change) -> Schema {
     :create(create) => for column in create.columns { schema.append(column) }
     :add(column) => schema.add(column)
     :rename(rename) => schema.rename(rename)
+    :widen(widen) => schema.widen(migration.version, widen)
+    :drop(drop) => schema.drop(migration.version, drop)
   }
 
   schema
@@ -42,6 +46,27 @@ fn Schema.rename(edit self, rename: Rename) {
   position = @view.position(rename.column)
   column = @view.columns.remove(position)
   @insert(position, Column { ..column, name: rename.to })
+}
+
+fn Schema.widen(edit self, version: Version, widen: Widen) {
+  position = @view.position(widen.column)
+  column = @view.columns[position]
+  if not widen.to.is_wider_than(column.type) {
+    fail Refusal(:bad_migration, "{widen.to} isn't wider than {column.type}")
+  }
+
+  @lineage.record(version, column.slot, column.type, :widened)
+  @view.columns[position].type = widen.to
+}
+
+// The slot stays, since older versions still read and write it.
+fn Schema.drop(edit self, version: Version, drop: Drop) {
+  column = @view.columns.remove(@view.position(drop.column))
+  if drop.fill is not none and not column.type.holds(drop.fill) {
+    fail Refusal(:bad_migration, "the fill of {column.name} isn't a value of {column.type}")
+  }
+
+  @lineage.record(version, column.slot, column.type, :dropped(drop.fill))
 }
 
 fn Schema.append(edit self, column: NewColumn) {

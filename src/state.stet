@@ -2,7 +2,7 @@
 import server/saved_state
 import server/store
 import ./admins { Admin }
-import ./lineages { Lineage, Row }
+import ./lineages { Lineage, Row, Unfaithful }
 import ./migrations { Migration }
 import ./refusals { Refusal }
 import ./schemas { Schema }
@@ -60,7 +60,7 @@ pub fn State.migrate(edit self, _by: Admin, migration: Migration) {
     fail Refusal(:conflict, "the next migration is number {@newest() + 1}")
   }
 
-  schema = schemas.after(@newest_schema(migration.table), migration.change)
+  schema = schemas.after(@newest_schema(migration.table), migration)
   @views.insert((migration.table, migration.version), schema.view)
   @lineages.put(migration.table, schema.lineage)
   @migrations.insert(migration.version, migration)
@@ -80,11 +80,13 @@ pub fn State.get(self, table: Name, version: Version, key: RowKey) -> Values {
 pub fn State.insert(edit self, table: Name, version: Version, key: RowKey, values: Values) {
   translator = @translator(table, version)
   if @rows.has((table, key)) { fail Refusal(:exists, "a row already has that key") }
-  @rows.insert((table, key), translator.insert(values))
+  row = translator.insert(values) catch Unfaithful(reason) { fail @blame(reason) }
+  @rows.insert((table, key), row)
 }
 
 pub fn State.update(edit self, table: Name, version: Version, key: RowKey, values: Values) {
-  row = @translator(table, version).update(@row(table, key), values)
+  translator = @translator(table, version)
+  row = translator.update(@row(table, key), values) catch Unfaithful(reason) { fail @blame(reason) }
   @rows.put((table, key), row)
 }
 
@@ -97,9 +99,17 @@ pub fn State.delete(edit self, table: Name, version: Version, key: RowKey) {
 fn State.translator(self, table: Name, version: Version) -> Translator {
   view = @view(table, version)
   lineage = @lineages.get(table) else panic("a table that has a view has a lineage")
-  Translator { view, lineage }
+  Translator { view, lineage, version }
 }
 
 fn State.row(self, table: Name, key: RowKey) -> Row {
   @rows.get((table, key)) else fail Refusal(:no_row, "no row has that key")
+}
+
+fn State.blame(self, reason: Unfaithful) -> Refusal {
+  number = reason.migration
+  migration = @migrations.get(number) else panic("each step comes from a saved migration")
+  message = "migration {number} ({migration.change.summary()}) can't carry this write back to "
+    + "version {number - 1}"
+  Refusal { error: :unfaithful, migration: number, message }
 }

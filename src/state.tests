@@ -58,6 +58,16 @@ test "a migration that would leave an ambiguous name or a row with no value is r
   expect people([change]) fails Refusal { error: :bad_migration, .. }
 }
 
+test "a widening has to be wider, and a fill has to fit" {
+  change = each(
+    `{"kind":"widen","column":"age","to":"int8"}`,
+    `{"kind":"widen","column":"age","to":"text(9)"}`,
+    `{"kind":"widen","column":"name","to":"text(11)?"}`,
+    `{"kind":"drop","column":"age","fill":128}`,
+  )
+  expect people([change]) fails Refusal { error: :bad_migration, .. }
+}
+
 test "a migration needs its table and its column" {
   rename = `{"kind":"rename","column":"pet","to":"cat"}`
   var state = State {}

@@ -1,15 +1,15 @@
 // Translates between a table's stored rows and the named values that one version sees.
 import ./lineages { Assignment, Lineage, Row }
 import ./refusals { Refusal }
-import ./values { Values }
+import ./values { Values, Version }
 import ./views { View }
 
-pub data Translator { view: View, lineage: Lineage }
+pub data Translator { view: View, lineage: Lineage, version: Version }
 
 pub fn Translator.read(self, stored: Row) -> Values { @view.show(@lineage.complete(stored)) }
 
 pub fn Translator.insert(self, values: Values) -> Row {
-  var row = @lineage.new_row()
+  var row = @lineage.new_row(@version)
   row.assign(@assignments(values))
   for column in @view.columns {
     if not column.type.holds(row.cells[column.slot]) {
@@ -17,6 +17,7 @@ pub fn Translator.insert(self, values: Values) -> Row {
     }
   }
 
+  @lineage.check(row)
   row
 }
 
@@ -24,6 +25,7 @@ pub fn Translator.insert(self, values: Values) -> Row {
 pub fn Translator.update(self, stored: Row, values: Values) -> Row {
   var row = @lineage.complete(stored)
   row.assign(@assignments(values))
+  @lineage.check(row)
   row
 }
 

@@ -1,7 +1,6 @@
 // These tests go through a State, which builds each version's Translator from the migrations.
 import json
 import ./state { people, register, State }
-import ./values { Version }
 
 // Each of these is about the row whose key is "k".
 pub fn insert(edit state: State, version: Version, row: Str) {
@@ -84,4 +83,48 @@ test "a row gets a new column's default, and an old client's update keeps what's
   update(edit state, 2, `{"email":"ann@example.com"}`)
   update(edit state, 1, `{"name":"Anne","age":1}`)
   expect get(state, 2) == `{"name":"Anne","age":1,"email":"ann@example.com"}`
+}
+
+// ## Widening and dropping
+
+test "a value that an older version can't hold is refused, and the widening is named" {
+  var state = people([add_email, `{"kind":"widen","column":"age","to":"int16"}`])
+  insert(edit state, 3, `{"name":"Ann","age":127}`)
+  expect update(edit state, 3, `{"age":128}`) fails Refusal {
+    error: :unfaithful,
+    migration: 3,
+    message: "migration 3 (widen age to int16) can't carry this write back to version 2",
+  }
+
+  expect get(state, 1) == `{"name":"Ann","age":127}`
+}
+
+test "of several widenings, the newest that objects is named" {
+  var state = people([
+    `{"kind":"widen","column":"age","to":"int16"}`,
+    `{"kind":"widen","column":"age","to":"int32"}`,
+    `{"kind":"widen","column":"age","to":"int32?"}`,
+  ])
+  insert(edit state, 4, `{"name":"Ann"}`)
+  expect update(edit state, 4, `{"age":200}`) fails Refusal { migration: 2, .. }
+  expect update(edit state, 4, `{"age":40000}`) fails Refusal { migration: 3, .. }
+  expect update(edit state, 4, `{"age":null}`) fails Refusal { migration: 4, .. }
+}
+
+test "a dropped column lives on for older versions, and a new client's update keeps it" {
+  var state = people([`{"kind":"drop","column":"age"}`])
+  insert(edit state, 1, `{"name":"Ann","age":30}`)
+  update(edit state, 2, `{"name":"Anne"}`)
+  expect get(state, 1) == `{"name":"Anne","age":30}`
+  expect get(state, 2) == `{"name":"Anne"}`
+}
+
+test "an insert without a column that older versions need is refused, unless it has a fill" {
+  var without_fill = people([`{"kind":"drop","column":"name"}`])
+  expect insert(edit without_fill, 2, `{}`) fails Refusal { error: :unfaithful, migration: 2, .. }
+
+  var with_fill = people([`{"kind":"drop","column":"name","fill":"nobody"}`])
+  expect insert(edit with_fill, 1, `{}`) fails Refusal { error: :bad_value, .. }
+  insert(edit with_fill, 2, `{}`)
+  expect get(with_fill, 1) == `{"name":"nobody","age":0}`
 }

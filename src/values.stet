@@ -72,3 +72,19 @@ pub fn ColumnType.holds(self, cell: Cell) -> Bool {
     else => false
   }
 }
+
+// Whether this type holds all that `other` does, and more.
+pub fn ColumnType.is_wider_than(self, other: ColumnType) -> Bool {
+  claim if result {
+    every cell: Cell { not other.holds(cell) or @holds(cell) }
+  }
+
+  covers_base = match (@base, other.base) {
+    (:bool, :bool) => true
+    (:int(width), :int(other_width)) => width.max >= other_width.max
+    (:text(size), :text(other_size)) => size >= other_size
+    else => false
+  }
+
+  covers_base and (@is_nullable or not other.is_nullable) and self != other
+}
