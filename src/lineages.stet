@@ -3,6 +3,7 @@
 // Each column that the table has ever had owns a slot, and a stored row has a cell for each slot.
 // A slot is never reused, so each version is a choice of slots, with a name and a type for each.
 import server/store
+import ./separators { Parts, Separator }
 import ./values { Cell, ColumnType, Version }
 
 pub type Slot = Size
@@ -16,10 +17,34 @@ pub fn Row.assign(edit self, assignments: [Assignment]) {
 
 // A migration after which a client can write something that the version before it can't hold.
 pub data Step { migration: Version, slot: Slot, earlier_type: ColumnType, effect: Effect }
-pub type Effect = widened | dropped(fill: Cell)
 
-// Whether the version before this step can hold the row.
-pub fn Step.accepts(self, row: Row) -> Bool { @earlier_type.holds(row.cells[@slot]) }
+pub type Effect =
+  | widened
+  | dropped(fill: Cell)
+  | split(separator: Separator, head: Slot)  // The tail's slot is the one after the head's.
+
+fn Row.parts(self, head: Slot) -> Parts { Parts { head: @cells[head], tail: @cells[head + 1] } }
+
+// Whether the version before this step can hold the row, and sees the same thing in it.
+pub fn Step.accepts(self, row: Row) -> Bool {
+  cell = row.cells[@slot]
+  if not @earlier_type.holds(cell) { return false }
+  :split(separator, head) = @effect else return true
+  separators.cut(cell, separator) == row.parts(head)
+}
+
+// Only a split has to move values, since the other steps keep a column in its slot.
+fn Step.carry_forward(self, edit row: Row) {
+  :split(separator, head) = @effect else return
+  parts = separators.cut(row.cells[@slot], separator)
+  row.cells[head] = parts.head
+  row.cells[head + 1] = parts.tail
+}
+
+fn Step.carry_back(self, edit row: Row) {
+  :split(separator, head) = @effect else return
+  row.cells[@slot] = separators.join(row.parts(head), separator)
+}
 
 // A write that couldn't be carried back across this migration.
 pub data Unfaithful { migration: Version }
@@ -48,6 +73,21 @@ pub fn Lineage.record(
   @steps.push(Step { migration, slot, earlier_type, effect })
 }
 
+// Adds slots for the two parts, and returns the head's.
+pub fn Lineage.split(
+  edit self,
+  migration: Version,
+  whole: Slot,
+  whole_type: ColumnType,
+  separator: Separator,
+) -> Slot {
+  defaults = separators.cut(@defaults[whole], separator)
+  head = @add_slot(defaults.head)
+  _ = @add_slot(defaults.tail)
+  @record(migration, whole, whole_type, :split(separator, head))
+  head
+}
+
 // Returns the row that an insert by this version starts from.
 pub fn Lineage.new_row(self, version: Version) -> Row {
   var row = Row { cells: @defaults }
@@ -65,11 +105,24 @@ pub fn Lineage.new_row(self, version: Version) -> Row {
 pub fn Lineage.complete(self, stored: Row) -> Row {
   var row = stored
   row.cells.extend(@defaults[stored.cells.size..])
+  for step in @steps {
+    if step.effect is :split(_, head) and head >= stored.cells.size { step.carry_forward(edit row) }
+  }
+
   row
 }
 
-// Fails with the newest migration that can't carry the row back.
-pub fn Lineage.check(self, row: Row) fails Unfaithful {
+// Takes a row that `version` has written to, and carries that to the versions on both sides of it.
+// Fails with the newest migration that can't carry it faithfully.
+pub fn Lineage.carry(self, edit row: Row, version: Version) fails Unfaithful {
+  for step in reverse @steps {
+    if step.migration <= version { step.carry_back(edit row) }
+  }
+
+  for step in @steps {
+    if step.migration > version { step.carry_forward(edit row) }
+  }
+
   for step in reverse @steps {
     if not step.accepts(row) { fail Unfaithful { migration: step.migration } }
   }

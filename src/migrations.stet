@@ -1,15 +1,24 @@
 // A migration, as an administrator sends it and as it's saved.
 import json { Json }
+import ./separators { Separator }
 import ./values { Cell, ColumnType, Name, Version }
 
 pub data Migration is Json { version: Version, table: Name, change: Change }
 
-pub type Change = create(Create) | add(NewColumn) | rename(Rename) | widen(Widen) | drop(Drop)
+pub type Change =
+  | create(Create)
+  | add(NewColumn)
+  | rename(Rename)
+  | widen(Widen)
+  | drop(Drop)
+  | split(Split)
+
 pub Change is Json { tag = :member("kind") }
 
 pub data Create { columns: List<NewColumn> }
 pub data Rename { column: Name, to: Name }
 pub data Widen { column: Name, to: ColumnType }
+pub data Split { column: Name, at: Separator, into: (Name, Name) }
 
 // `fill` is what older versions see in a row that's inserted by a version without the column. If
 // it's null, they see the column's default.
@@ -25,5 +34,6 @@ pub fn Change.summary(self) -> Text {
     :rename(rename) => "rename {rename.column} to {rename.to}"
     :widen(widen) => "widen {widen.column} to {widen.to}"
     :drop(drop) => "drop {drop.column}"
+    :split(split) => "split {split.column} into {split.into.0} and {split.into.1}"
   }
 }

@@ -1,8 +1,8 @@
 // What each kind of migration does to a table. None of them reads or rewrites a row.
 import ./lineages { Lineage }
-import ./migrations { Drop, Migration, NewColumn, Rename, Widen }
+import ./migrations { Drop, Migration, NewColumn, Rename, Split, Widen }
 import ./refusals { Refusal }
-import ./values { Version }
+import ./values { ColumnType, Version }
 import ./views { Column, View }
 
 const max_columns = 100
@@ -28,6 +28,7 @@ pub fn after(take before: Schema?, migration: Migration) -> Schema {
     :rename(rename) => schema.rename(rename)
     :widen(widen) => schema.widen(migration.version, widen)
     :drop(drop) => schema.drop(migration.version, drop)
+    :split(split) => schema.split(migration.version, split)
   }
 
   schema
@@ -67,6 +68,18 @@ fn Schema.drop(edit self, version: Version, drop: Drop) {
   }
 
   @lineage.record(version, column.slot, column.type, :dropped(drop.fill))
+}
+
+// The whole keeps its slot for older versions, and each part gets a new one.
+fn Schema.split(edit self, version: Version, split: Split) {
+  position = @view.position(split.column)
+  whole = @view.columns.remove(position)
+  if whole.type.base is not :text(_) { fail Refusal(:bad_migration, "only text can be split") }
+
+  head = @lineage.split(version, whole.slot, whole.type, split.at)
+  tail_type = ColumnType { ..whole.type, is_nullable: true }
+  @insert(position, Column { name: split.into.0, type: whole.type, slot: head })
+  @insert(position + 1, Column { name: split.into.1, type: tail_type, slot: head + 1 })
 }
 
 fn Schema.append(edit self, column: NewColumn) {

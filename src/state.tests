@@ -68,6 +68,15 @@ test "a widening has to be wider, and a fill has to fit" {
   expect people([change]) fails Refusal { error: :bad_migration, .. }
 }
 
+test "only text is split, and its parts need names of their own" {
+  change = each(
+    `{"kind":"split","column":"age","at":" ","into":["a","b"]}`,
+    `{"kind":"split","column":"name","at":" ","into":["a","a"]}`,
+    `{"kind":"split","column":"name","at":" ","into":["a","age"]}`,
+  )
+  expect people([change]) fails Refusal { error: :bad_migration, .. }
+}
+
 test "a migration needs its table and its column" {
   rename = `{"kind":"rename","column":"pet","to":"cat"}`
   var state = State {}

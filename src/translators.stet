@@ -17,7 +17,7 @@ pub fn Translator.insert(self, values: Values) -> Row {
     }
   }
 
-  @lineage.check(row)
+  @lineage.carry(edit row, @version)
   row
 }
 
@@ -25,7 +25,7 @@ pub fn Translator.insert(self, values: Values) -> Row {
 pub fn Translator.update(self, stored: Row, values: Values) -> Row {
   var row = @lineage.complete(stored)
   row.assign(@assignments(values))
-  @lineage.check(row)
+  @lineage.carry(edit row, @version)
   row
 }
 

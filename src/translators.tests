@@ -128,3 +128,50 @@ test "an insert without a column that older versions need is refused, unless it 
   insert(edit with_fill, 2, `{}`)
   expect get(with_fill, 1) == `{"name":"nobody","age":0}`
 }
+
+// ## Splitting
+
+pub const split_name: Str = `{"kind":"split","column":"name","at":" ","into":["first","last"]}`
+
+test "a write on either side of a split is seen on the other" {
+  var state = people()
+  insert(edit state, 1, `{"name":"Ann van Lee"}`)
+  register(edit state, split_name)
+  expect get(state, 2) == `{"first":"Ann","last":"van Lee","age":0}`
+
+  update(edit state, 2, `{"last":"Ng"}`)
+  expect get(state, 1) == `{"name":"Ann Ng","age":0}`
+  update(edit state, 1, `{"name":"Cher"}`)
+  expect get(state, 2) == `{"first":"Cher","last":null,"age":0}`
+}
+
+test "parts that wouldn't join and split back are refused, and the split is named" {
+  var state = people([split_name, `{"kind":"widen","column":"first","to":"text(12)?"}`])
+  row = each(
+    `{"first":"Mary Ann"}`,
+    `{"first":"A B","last":"C"}`,
+    `{"first":"123456","last":"123456"}`,
+  )
+  expect insert(edit state, 3, row) fails Refusal { error: :unfaithful, migration: 2, .. }
+}
+
+test "a head that ends with part of the separator can't move the cut" {
+  var state = people([`{"kind":"split","column":"name","at":"--","into":["a","b"]}`])
+  expect insert(edit state, 2, `{"a":"x-","b":"y"}`) fails Refusal { migration: 2, .. }
+  insert(edit state, 2, `{"a":"x","b":"-y"}`)
+  expect get(state, 1) == `{"name":"x---y","age":0}`
+}
+
+test "a write crosses a split of a split, and keeps a part that its version dropped" {
+  var state = people()
+  insert(edit state, 1, `{"name":"Ann Lee-Ng"}`)
+  register(edit state, split_name)
+  register(edit state, `{"kind":"split","column":"last","at":"-","into":["last","other"]}`)
+  register(edit state, `{"kind":"drop","column":"other"}`)
+
+  update(edit state, 4, `{"last":"Wu"}`)
+  expect get(state, 1) == `{"name":"Ann Wu-Ng","age":0}`
+  expect update(edit state, 4, `{"last":null}`) fails Refusal { migration: 3, .. }
+  update(edit state, 2, `{"last":"Li-Po"}`)
+  expect get(state, 3) == `{"first":"Ann","last":"Li","other":"Po","age":0}`
+}
