@@ -113,10 +113,11 @@ pub fn Lineage.complete(self, stored: Row) -> Row {
 }
 
 // Takes a row that `version` has written to, and carries that to the versions on both sides of it.
-// Fails with the newest migration that can't carry it faithfully.
-pub fn Lineage.carry(self, edit row: Row, version: Version) fails Unfaithful {
+// Fails with the newest migration that can't carry it faithfully. Nothing is carried to the
+// versions before `oldest`, which are retired.
+pub fn Lineage.carry(self, edit row: Row, version: Version, oldest: Version) fails Unfaithful {
   for step in reverse @steps {
-    if step.migration <= version { step.carry_back(edit row) }
+    if oldest < step.migration <= version { step.carry_back(edit row) }
   }
 
   for step in @steps {
@@ -124,6 +125,8 @@ pub fn Lineage.carry(self, edit row: Row, version: Version) fails Unfaithful {
   }
 
   for step in reverse @steps {
-    if not step.accepts(row) { fail Unfaithful { migration: step.migration } }
+    if step.migration > oldest and not step.accepts(row) {
+      fail Unfaithful { migration: step.migration }
+    }
   }
 }

@@ -84,6 +84,24 @@ test "a write that can't be saved isn't visible to later reads" {
   })
 }
 
+const widen_age = `{"kind":"widen","column":"age","to":"int16"}`
+
+test "a wide value is refused until the old version is retired, which shuts out its sessions" {
+  with_ann(() => {
+    expect send("admin", migration(2, widen_age)) == ok
+    hello("new", 2)
+    expect send("new", update(`{"age":300}`))
+      == `{"error":"unfaithful","migration":2,"message":`
+        + `"migration 2 (widen age to int16) can't carry this write back to version 1"}`
+
+    expect send("admin", `{"op":"retire","before":2}`) == ok
+    expect send("new", update(`{"age":300}`)) == ok
+    expect error_of(send("old", get)) == "retired"
+    expect error_of(send("old", update(`{"age":1}`))) == "retired"
+    expect error_of(send("late", `{"op":"hello","version":1}`)) == "retired"
+  })
+}
+
 test "a value that no column could hold is a bad request, and is never rounded" {
   with_ann(() => {
     row = each(`{"age":1.5}`, `{"age":9223372036854775808}`, `{"age":[1]}`, `{"age":1,"age":2}`)
@@ -106,7 +124,7 @@ test "a session announces one version, and sees that version's tables" {
   with_server(() => {
     describe = `{"op":"describe","table":"people"}`
     expect send("admin", migration(1, create_people)) == ok
-    expect send("new", `{"op":"versions"}`) == `{"newest":1}`
+    expect send("new", `{"op":"versions"}`) == `{"oldest":0,"newest":1}`
     expect error_of(send("new", describe)) == "no_version"
     expect error_of(send("new", `{"op":"hello","version":2}`)) == "no_version"
     expect send("new", `{"op":"hello","version":1}`) == `{"tables":["people"]}`
@@ -139,9 +157,10 @@ test "a line that isn't a request closes the connection, and the lines after it 
   })
 }
 
-test "only an administrator can migrate" {
+test "only an administrator can migrate or retire" {
   with_server(() => {
     expect error_of(send("stranger", migration(1, create_people))) == "forbidden"
+    expect error_of(send("stranger", `{"op":"retire","before":0}`)) == "forbidden"
 
     reply = write_bytes("stranger", `{"op":"sign_in","token":"guess"}` + "\n", 10s)
     expect error_of(reply.bytes().utf8_lossy()) == "bad_token"

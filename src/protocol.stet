@@ -14,6 +14,7 @@ pub type Request =
   | delete(Lookup)
   | sign_in(SignIn)
   | migrate(Migration)
+  | retire(Retire)
 
 pub Request is Json { tag = :member("op") }
 
@@ -22,6 +23,7 @@ pub data Describe { table: Name }
 pub data Lookup { table: Name, key: RowKey }
 pub data Write { table: Name, key: RowKey, row: Values }
 pub data SignIn { token: Text }
+pub data Retire { before: Version }
 
 pub fn parse(line: [u8]) -> Request {
   // allow(mass-assignment): the administrator sets every field of a Migration.

@@ -9,6 +9,7 @@ pub type Code =
   | bad_migration  // The migration doesn't suit the newest version.
   | conflict       // The migration's number isn't the next one.
   | no_version     // There's no such version, or the session hasn't announced one.
+  | retired        // That version is no longer served.
   | version_fixed  // The session has already announced its version.
   | no_table       // The session's version has no such table.
   | no_column      // The table has no such column in that version.

@@ -7,7 +7,9 @@ pub const ok: Str = `{"ok":true}`
 
 data ShownColumn is Json { name: Name, type: ColumnType }
 
-pub fn versions(newest: Version) -> Text { json.object().put("newest", newest).finish() }
+pub fn versions(oldest: Version, newest: Version) -> Text {
+  json.object().put("oldest", oldest).put("newest", newest).finish()
+}
 
 pub fn tables(names: [Name]) -> Text { json.object().put("tables", names).finish() }
 

@@ -22,7 +22,10 @@ pub fn Session.respond(
   admin_tokens: config.Tokens,
 ) -> Text fails Refusal {
   match request {
-    :versions => replies.versions(database.state().newest())
+    :versions => {
+      state = database.state()
+      replies.versions(state.oldest, state.newest())
+    }
     :hello(hello) => @announce(hello.version)
     :describe(describe) => replies.columns(database.state().view(describe.table, @announced()))
     :get(get) => replies.row(database.state().get(get.table, @announced(), get.key))
@@ -45,6 +48,10 @@ pub fn Session.respond(
     :migrate(migration) => {
       admin = @signed_in_admin()
       save(state => state.migrate(admin, migration))
+    }
+    :retire(retire) => {
+      admin = @signed_in_admin()
+      save(state => state.retire(admin, retire.before))
     }
   }
 }

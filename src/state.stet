@@ -11,6 +11,7 @@ import ./values { Name, RowKey, Values, Version }
 import ./views { View }
 
 pub type State {
+  pub readonly oldest: Version = 0,  // The versions before this one are retired.
   migrations: store.Table<Version, Migration> = store.Table(),
   // A table has a view for each version that changed it, which lasts until its next one.
   views: store.Table<(Name, Version), View> = store.Table(),
@@ -27,6 +28,9 @@ pub State is saved_state.Stored {
     history_is_fixed = after.migrations.all_old_rows(before.migrations, _ => false)
       and after.views.all_old_rows(before.views, _ => false)
     tx.guard_rule("a version never changes once it's registered", history_is_fixed)
+
+    // A retired version's slots go stale, so it can't be served again.
+    tx.guard_rule("a retired version stays retired", after.oldest >= before.oldest)
   }
 }
 
@@ -37,6 +41,10 @@ pub fn State.newest(self) -> Version { @migrations.size() }
 pub fn State.check_served(self, version: Version) {
   if version > @newest() {
     fail Refusal(:no_version, "the newest version is {@newest()}")
+  }
+
+  if version < @oldest {
+    fail Refusal(:retired, "the oldest version that's served is {@oldest}")
   }
 }
 
@@ -64,6 +72,13 @@ pub fn State.migrate(edit self, _by: Admin, migration: Migration) {
   @views.insert((migration.table, migration.version), schema.view)
   @lineages.put(migration.table, schema.lineage)
   @migrations.insert(migration.version, migration)
+}
+
+// Stops serving the versions before this one, so that writes no longer have to suit them.
+pub fn State.retire(edit self, _by: Admin, before: Version) {
+  if before <= @oldest { return }
+  @check_served(before)
+  @oldest = before
 }
 
 fn State.newest_schema(self, table: Name) -> Schema? {
@@ -99,7 +114,7 @@ pub fn State.delete(edit self, table: Name, version: Version, key: RowKey) {
 fn State.translator(self, table: Name, version: Version) -> Translator {
   view = @view(table, version)
   lineage = @lineages.get(table) else panic("a table that has a view has a lineage")
-  Translator { view, lineage, version }
+  Translator { view, lineage, version, oldest: @oldest }
 }
 
 fn State.row(self, table: Name, key: RowKey) -> Row {

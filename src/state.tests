@@ -94,6 +94,18 @@ test "a table may have 100 columns" {
   register(edit state, `{"kind":"create","columns":[` + columns[1..].join(",") + "]}")
 }
 
+test "retiring only moves forward, and never past the newest version" {
+  var state = people()
+  expect state.retire(test_admin(), 2) fails Refusal { error: :no_version, .. }
+  state.retire(test_admin(), 1)
+  state.retire(test_admin(), 0)
+  expect state.oldest == 1
+
+  var tx = saved_state.fake_tx("", Moment.epoch())
+  saved_state.run_rules(state, people(), edit tx)
+  expect tx.broken_rule is not none
+}
+
 test "the store refuses to change a version that's registered" {
   before = people()
   var after = copy before, tx = saved_state.fake_tx("", Moment.epoch())

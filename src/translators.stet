@@ -4,7 +4,12 @@ import ./refusals { Refusal }
 import ./values { Values, Version }
 import ./views { View }
 
-pub data Translator { view: View, lineage: Lineage, version: Version }
+pub data Translator {
+  view: View,
+  lineage: Lineage,
+  version: Version,
+  oldest: Version,  // the oldest version that's still served
+}
 
 pub fn Translator.read(self, stored: Row) -> Values { @view.show(@lineage.complete(stored)) }
 
@@ -17,7 +22,7 @@ pub fn Translator.insert(self, values: Values) -> Row {
     }
   }
 
-  @lineage.carry(edit row, @version)
+  @lineage.carry(edit row, @version, @oldest)
   row
 }
 
@@ -25,7 +30,7 @@ pub fn Translator.insert(self, values: Values) -> Row {
 pub fn Translator.update(self, stored: Row, values: Values) -> Row {
   var row = @lineage.complete(stored)
   row.assign(@assignments(values))
-  @lineage.carry(edit row, @version)
+  @lineage.carry(edit row, @version, @oldest)
   row
 }
 

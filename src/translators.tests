@@ -1,5 +1,6 @@
 // These tests go through a State, which builds each version's Translator from the migrations.
 import json
+import ./admins { test_admin }
 import ./state { people, register, State }
 
 // Each of these is about the row whose key is "k".
@@ -174,4 +175,13 @@ test "a write crosses a split of a split, and keeps a part that its version drop
   expect update(edit state, 4, `{"last":null}`) fails Refusal { migration: 3, .. }
   update(edit state, 2, `{"last":"Li-Po"}`)
   expect get(state, 3) == `{"first":"Ann","last":"Li","other":"Po","age":0}`
+}
+
+test "once a split's older version is retired, its parts are free" {
+  var state = people()
+  insert(edit state, 1, `{"name":"Ann Lee"}`)
+  register(edit state, split_name)
+  state.retire(test_admin(), 2)
+  update(edit state, 2, `{"first":"Mary Ann"}`)
+  expect get(state, 2) == `{"first":"Mary Ann","last":"Lee","age":0}`
 }
