@@ -88,3 +88,14 @@ pub fn ColumnType.is_wider_than(self, other: ColumnType) -> Bool {
 
   covers_base and (@is_nullable or not other.is_nullable) and self != other
 }
+
+// The type that this one can be widened to at most.
+pub fn ColumnType.widest(self) -> ColumnType {
+  base: BaseType = match @base {
+    :bool => :bool
+    :int(_) => :int(:int64)
+    :text(_) => :text(max_text_size)
+  }
+
+  ColumnType { base, is_nullable: true }
+}
