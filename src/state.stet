@@ -111,10 +111,17 @@ pub fn State.delete(edit self, table: Name, version: Version, key: RowKey) {
   @rows.remove((table, key))
 }
 
+pub fn State.rows_after(self, table: Name, key: RowKey?) -> store.Iter<(Name, RowKey), Row> {
+  rows = @rows.all().under(table)
+  if key is some(last) { rows.after((table, last)) } else { rows }
+}
+
+pub fn State.lineage(self, table: Name) -> Lineage {
+  @lineages.get(table) else panic("a table that has a view has a lineage")
+}
+
 fn State.translator(self, table: Name, version: Version) -> Translator {
-  view = @view(table, version)
-  lineage = @lineages.get(table) else panic("a table that has a view has a lineage")
-  Translator { view, lineage, version, oldest: @oldest }
+  Translator { view: @view(table, version), lineage: @lineage(table), version, oldest: @oldest }
 }
 
 fn State.row(self, table: Name, key: RowKey) -> Row {
