@@ -178,3 +178,81 @@ test "a shutdown doesn't wait for an idle client" {
     expect checkpoint().at - since.at < 1000
   })
 }
+
+// ## Filters and cursors
+
+const split_name = `{"kind":"split","column":"name","at":" ","into":["first","last"]}`
+
+fn prepare(filter: Str, conditions: Str = "") -> Text {
+  `{"op":"prepare","table":"people","filter":"` + filter + `","where":[` + conditions + "]}"
+}
+
+fn open(cursor: Str, filter: Str, params: Str = `{}`) -> Text {
+  `{"op":"open","cursor":"` + cursor + `","filter":"` + filter + `","params":` + params + "}"
+}
+
+const fetch_one = `{"op":"fetch","cursor":"c","limit":1}`
+
+test "a filter and a cursor keep their meaning and their columns while migrations commit" {
+  with_ann(() => {
+    expect send("old", `{"op":"insert","table":"people","key":"m","row":{"name":"Bo Ng"}}`) == ok
+    expect send("old", prepare("f", `{"column":"name","is":"starts_with","param":"p"}`)) == ok
+    expect send("old", open("c", "f", `{"p":"Ann L"}`)) == ok
+    expect send("old", fetch_one)
+      == `{"rows":[{"key":"k","row":{"name":"Ann Lee","age":30}}],"done":false}`
+
+    expect send("admin", migration(2, split_name)) == ok
+    expect send("admin", migration(3, `{"kind":"drop","column":"age"}`)) == ok
+    hello("new", 3)
+    expect send(
+      "new",
+      `{"op":"update","table":"people","key":"m","row":{"first":"Ann","last":"Li"}}`,
+    ) == ok
+    expect send("old", fetch_one)
+      == `{"rows":[{"key":"m","row":{"name":"Ann Li","age":0}}],"done":false}`
+    expect send("old", fetch_one) == `{"rows":[],"done":true}`
+
+    expect send("old", `{"op":"close","cursor":"c"}`) == ok
+    expect error_of(send("old", fetch_one)) == "no_cursor"
+    expect send("old", open("c", "f", `{"p":"Ann Li"}`)) == ok
+    expect send("old", `{"op":"fetch","cursor":"c"}`)
+      == `{"rows":[{"key":"m","row":{"name":"Ann Li","age":0}}],"done":true}`
+  })
+}
+
+test "filters and cursors belong to their session, and an open cursor isn't replaced" {
+  with_ann(() => {
+    expect send("old", prepare("f")) == ok
+    expect send("old", open("c", "f")) == ok
+    expect error_of(send("old", open("c", "f"))) == "exists"
+
+    hello("other", 1)
+    expect error_of(send("other", open("c", "f"))) == "no_filter"
+    expect error_of(send("other", fetch_one)) == "no_cursor"
+
+    expect send("old", `{"op":"forget","filter":"f"}`) == ok
+    expect error_of(send("old", open("d", "f"))) == "no_filter"
+    expect error_of(send("old", fetch_one)) == "none"
+  })
+}
+
+test "a cursor gives no more rows once its version is retired" {
+  with_ann(() => {
+    expect send("old", prepare("f")) == ok
+    expect send("old", open("c", "f")) == ok
+    expect send("admin", migration(2, split_name)) == ok
+    expect send("admin", `{"op":"retire","before":2}`) == ok
+    expect error_of(send("old", fetch_one)) == "retired"
+  })
+}
+
+test "a session may have 64 filters and 16 cursors" {
+  with_ann(() => {
+    for i in 0..64 { expect send("old", prepare("f{i}")) == ok }
+    expect error_of(send("old", prepare("more"))) == "limit"
+    expect send("old", prepare("f0")) == ok
+
+    for i in 0..16 { expect send("old", open("c{i}", "f0")) == ok }
+    expect error_of(send("old", open("more", "f0"))) == "limit"
+  })
+}

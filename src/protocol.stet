@@ -1,5 +1,7 @@
 // The requests. Each is one line with a JSON object, whose member "op" says which it is.
 import json { Json }
+import ./cursors { PageLimit }
+import ./filters { Condition }
 import ./migrations { Migration }
 import ./refusals { Refusal }
 import ./values { Name, RowKey, Values, Version }
@@ -12,6 +14,11 @@ pub type Request =
   | insert(Write)
   | update(Write)
   | delete(Lookup)
+  | prepare(Prepare)
+  | forget(Forget)
+  | open(Open)
+  | fetch(Fetch)
+  | close(Close)
   | sign_in(SignIn)
   | migrate(Migration)
   | retire(Retire)
@@ -22,6 +29,15 @@ pub data Hello { version: Version }
 pub data Describe { table: Name }
 pub data Lookup { table: Name, key: RowKey }
 pub data Write { table: Name, key: RowKey, row: Values }
+
+pub data Prepare { filter: Name, table: Name, conditions: List<Condition> = [] }
+pub Prepare is Json { conditions as "where" }
+
+pub data Forget { filter: Name }
+pub data Open { cursor: Name, filter: Name, params: Values = Map() }
+pub data Fetch { cursor: Name, limit: PageLimit = 100 }
+pub data Close { cursor: Name }
+
 pub data SignIn { token: Text }
 pub data Retire { before: Version }
 

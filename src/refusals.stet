@@ -14,7 +14,9 @@ pub type Code =
   | no_table       // The session's version has no such table.
   | no_column      // The table has no such column in that version.
   | no_row         // No row has that key.
-  | exists         // A row already has that key.
+  | no_filter      // The session has no filter of that name.
+  | no_cursor      // The session has no open cursor of that name.
+  | exists         // A row already has that key, or an open cursor that name.
   | bad_value      // A value is missing, or doesn't fit its column in the session's own version.
   | unfaithful     // An older version couldn't hold the row.
   | limit          // The request would go over one of the server's limits.

@@ -1,5 +1,6 @@
 // The replies to requests that succeed. Each is a JSON object.
 import json { Json }
+import ./cursors { Page }
 import ./values { ColumnType, Name, Values, Version }
 import ./views { View }
 
@@ -19,3 +20,5 @@ pub fn columns(view: View) -> Text {
 }
 
 pub fn row(values: Values) -> Text { json.object().put("row", values).finish() }
+
+pub fn page(page: Page) -> Text { json.encode(page) }

@@ -5,12 +5,13 @@ import server/config
 import server/rules
 import ./admins { Admin }
 import ./protocol { Request }
+import ./queries { Queries }
 import ./refusals { Refusal }
 import ./replies
 import ./state { database, State }
 import ./values { Version }
 
-pub type Session { version: Version? = none, admin: Admin? = none }
+pub type Session { version: Version? = none, admin: Admin? = none, queries: Queries = Queries() }
 
 pub fn Session.new() -> Session { Session {} }
 
@@ -40,6 +41,23 @@ pub fn Session.respond(
     :delete(delete) => {
       version = @announced()
       save(state => state.delete(delete.table, version, delete.key))
+    }
+    :prepare(prepare) => {
+      @queries.prepare(database.state(), @announced(), prepare)
+      replies.ok
+    }
+    :forget(forget) => {
+      @queries.forget(forget.filter)
+      replies.ok
+    }
+    :open(open) => {
+      @queries.open(database.state(), @announced(), open)
+      replies.ok
+    }
+    :fetch(fetch) => replies.page(@queries.fetch(database.state(), fetch))
+    :close(close) => {
+      @queries.close(close.cursor)
+      replies.ok
     }
     :sign_in(sign_in) => {
       @admin = admins.sign_in(socket, sign_in.token, admin_tokens)
