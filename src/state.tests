@@ -2,6 +2,8 @@ import json
 import ./admins { test_admin }
 import ./migrations { Change }
 
+pub fn empty_state() -> State { State {} }
+
 // Registers a change to the table "people" as the next version.
 pub fn register(edit state: State, change: Str) {
   version = state.newest() + 1

@@ -1,0 +1,137 @@
+// A slow, obvious model of one table, written from the spec. It has no slots: it keeps a whole copy
+// of each row for every version, and rewrites them all at each write and each migration.
+import ./values { Cell }
+
+pub type RowCopy = Map<Text, Cell>
+
+// `room` is a text's size in bytes, or an integer's in bits.
+pub data Kind { is_text: Bool, room: Int, is_nullable: Bool }
+
+pub type Edit =
+  | add(name: Text, kind: Kind, default: Cell)
+  | rename(name: Text, to: Text)
+  | widen(name: Text, to: Kind)
+  | drop(name: Text, fill: Cell)
+  | split(name: Text, at: Text, head: Text, tail: Text)
+
+pub type Outcome = accepted | bad_value | unfaithful(migration: Int)
+
+// Each list is indexed by version, and edits[n] turns version n into n + 1.
+pub data Model {
+  edits: List<Edit> = [],
+  kinds: List<Map<Text, Kind>> = [Map()],
+  defaults: List<RowCopy> = [Map()],
+  rows: Map<Text, List<RowCopy>> = Map(),
+  oldest: Int = 0,
+}
+
+fn fits(kind: Kind, cell: Cell) -> Bool {
+  match cell {
+    none => kind.is_nullable
+    some(:text(text)) => kind.is_text and text.size <= kind.room
+    some(:int(n)) => not kind.is_text and -(1 << (kind.room - 1)) <= n < 1 << (kind.room - 1)
+    some(:bool(_)) => false
+  }
+}
+
+fn pieces(cell: Cell, at: Str) -> (Cell, Cell) {
+  some(:text(text)) = cell else return (none, none)
+  for i in 0..text.size {
+    if text[i..].starts_with(at) { return (:text(text[..i]), :text(text[i + at.size..])) }
+  }
+
+  (cell, none)
+}
+
+// Returns the newer version's copy. `previous` is what that was before the write.
+fn forward(change: Edit, older: RowCopy, previous: RowCopy) -> RowCopy {
+  var row = older
+  match change {
+    :add(name, _, default) => row[name] = previous.get(name) else default
+    :rename(name, to) => {
+      row.swap_remove(name)
+      row[to] = older[name]
+    }
+    :widen(_, _) => {}
+    :drop(name, _) => row.swap_remove(name)
+    :split(name, at, head, tail) => {
+      row.swap_remove(name)
+      row[head] = pieces(older[name], at).0
+      row[tail] = pieces(older[name], at).1
+    }
+  }
+
+  row
+}
+
+fn backward(change: Edit, newer: RowCopy, previous: RowCopy, is_insert: Bool) -> RowCopy {
+  var row = newer
+  match change {
+    :add(name, _, _) => row.swap_remove(name)
+    :rename(name, to) => {
+      row.swap_remove(to)
+      row[name] = newer[to]
+    }
+    :widen(_, _) => {}
+    :drop(name, fill) => row[name] = if is_insert and fill is not none {
+      fill
+    } else {
+      previous[name]
+    }
+    :split(name, at, head, tail) => {
+      row.swap_remove(head)
+      row.swap_remove(tail)
+      row[name] = match (newer[head], newer[tail]) {
+        (some(:text(a)), some(:text(b))) => :text("{a}{at}{b}")
+        (whole, _) => whole
+      }
+    }
+  }
+
+  row
+}
+
+pub fn Model.migrate(edit self, change: Edit) {
+  newest = @edits.size
+  var kinds = @kinds[newest]
+  match change {
+    :add(name, kind, _) | :widen(name, kind) => kinds[name] = kind
+    :rename(name, to) => {
+      kinds.swap_remove(name)
+      kinds[to] = @kinds[newest][name]
+    }
+    :drop(name, _) => kinds.swap_remove(name)
+    :split(name, _, head, tail) => {
+      kinds.swap_remove(name)
+      kinds[head] = @kinds[newest][name]
+      kinds[tail] = Kind { ..@kinds[newest][name], is_nullable: true }
+    }
+  }
+
+  @edits.push(change)
+  @kinds.push(kinds)
+  @defaults.push(forward(change, @defaults[newest], Map()))
+  for key in @rows.keys() { @rows[key].push(forward(change, @rows[key][newest], Map())) }
+}
+
+pub fn Model.suits(self, version: Int, row: RowCopy) -> Bool {
+  row.all((name, cell) => fits(@kinds[version][name], cell))
+}
+
+// Updates the row, or inserts it if there's none.
+pub fn Model.write(edit self, version: Int, key: Text, values: RowCopy) -> Outcome {
+  is_insert = not @rows.has(key)
+  var copies = @rows.get(key) else @defaults
+  for name, cell in values { copies[version][name] = cell }
+  if not @suits(version, copies[version]) { return :bad_value }
+
+  for n in reverse @oldest..version {
+    copies[n] = backward(@edits[n], copies[n + 1], copies[n], is_insert)
+    reads_back = forward(@edits[n], copies[n], copies[n + 1]) == copies[n + 1]
+    if not reads_back or not @suits(n, copies[n]) { return :unfaithful(n + 1) }
+  }
+
+  for n in version..@edits.size { copies[n + 1] = forward(@edits[n], copies[n], copies[n + 1]) }
+  @rows[key] = copies
+  :accepted
+}
