@@ -256,3 +256,85 @@ test "a session may have 64 filters and 16 cursors" {
     expect error_of(send("old", open("more", "f0"))) == "limit"
   })
 }
+
+// ## Races and faults
+
+const add_email = `{"kind":"add","name":"email","type":"text(20)?"}`
+
+test "old and new clients who update one row during a migration lose nothing of each other's" {
+  with_ann(() => {
+    expect send("admin", migration(2, add_email)) == ok
+    hello("new", 2)
+    requests = [
+      ("old", update(`{"name":"Ann Ng","age":31}`)),
+      ("new", update(`{"email":"ann@example.com"}`)),
+      ("admin", migration(3, split_name)),
+    ]
+    replies = simulate(only: [], () => tasks.map(requests, ((name, line)) => send(name, line)))
+    expect replies.all(reply => reply == ok)
+
+    hello("newest", 3)
+    expect send("newest", get)
+      == `{"row":{"first":"Ann","last":"Ng","age":31,"email":"ann@example.com"}}`
+  })
+}
+
+test "of clients who insert the same key at once, only one succeeds" {
+  with_server(() => {
+    expect send("admin", migration(1, create_people)) == ok
+    for i in 0..3 { hello("client-{i}", 1) }
+    replies = simulate(only: [], () => {
+      tasks.map_index(3, i => send("client-{i}", insert(`{"name":"Ann"}`)))
+    })
+
+    expect replies.map(reply => error_of(reply)).sorted() == ["exists", "exists", "none"]
+  })
+}
+
+test "an old client's write that races its retirement is either carried forward or refused" {
+  with_ann(() => {
+    expect send("admin", migration(2, split_name)) == ok
+    hello("new", 2)
+    (reply, _) = simulate(
+      only: [],
+      () => tasks.all(
+        () => send("old", update(`{"name":"Bo Ng"}`)),
+        () => send("admin", `{"op":"retire","before":2}`),
+      ),
+    )
+
+    if reply == ok {
+      expect send("new", get) == `{"row":{"first":"Bo","last":"Ng","age":30}}`
+    } else {
+      expect error_of(reply) == "retired"
+      expect send("new", get) == `{"row":{"first":"Ann","last":"Lee","age":30}}`
+    }
+  })
+}
+
+// This runs many times, with a crash, a power loss or a bad disk at each write and sync in turn.
+test "whatever fails, a confirmed migration and write are kept, and both versions agree" {
+  with_ann(() => {
+    (migrated, updated) = simulate(() => {
+      (send("admin", migration(2, split_name)), send("old", update(`{"name":"Bo Ng"}`)))
+    })
+
+    hello("old reader", 1)
+    is_updated = send("old reader", get) == `{"row":{"name":"Bo Ng","age":30}}`
+    if not is_updated {
+      expect updated != ok
+      expect send("old reader", get) == `{"row":{"name":"Ann Lee","age":30}}`
+    } else {
+      expect updated == "" or error_of(updated) != "unavailable"
+    }
+
+    if send("new reader", `{"op":"versions"}`) == `{"oldest":0,"newest":1}` {
+      expect migrated != ok
+      return
+    }
+
+    hello("new reader", 2)
+    parts = if is_updated { `"first":"Bo","last":"Ng"` } else { `"first":"Ann","last":"Lee"` }
+    expect send("new reader", get) == `{"row":{` + parts + `,"age":30}}`
+  })
+}
