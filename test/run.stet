@@ -1,0 +1,132 @@
+// Checks the built server for what a simulation can't show: real sockets, the largest requests,
+// many clients, and a real kill.
+//
+// It runs in an empty folder, with the program's path in PROGRAM and a free port in PORT.
+import exec
+import json
+import net
+import settings
+import tasks
+import server/listener
+
+const ok: Str = `{"ok":true}`
+
+type Client { socket: net.Conn, connection: listener.Connection }
+
+fn Client.new(port: net.Port) -> Client {
+  socket = net.connect("127.0.0.1", port)
+  connection = listener.wrap_outgoing(socket.id(), 60s)
+  Client { socket, connection }
+}
+
+fn Client.ask(edit self, request: Str) -> Text {
+  @connection.send("{request}\n")
+  @connection.read_line(8 << 20).utf8_lossy()
+}
+
+fn Client.confirm(edit self, request: Str) {
+  reply = @ask(request)
+  if reply != ok {
+    panic("{request.first_bytes(100)} gave {reply.first_bytes(200)}")
+  }
+}
+
+fn speaking(port: net.Port, version: Int) -> Client {
+  var client = Client(port)
+  reply = client.ask(json.object().put("op", "hello").put("version", version).finish())
+  if not reply.starts_with(`{"tables":`) { panic("hello gave {reply}") }
+  client
+}
+
+fn migration(version: Int, table: Str, change: Str) -> Text {
+  json.object()
+    .put("op", "migrate")
+    .put("version", version)
+    .put("table", table)
+    .raw("change", change)
+    .finish()
+}
+
+fn write(op: Str, table: Str, key: Str, row: Str) -> Text {
+  json.object().put("op", op).put("table", table).put("key", key).raw("row", row).finish()
+}
+
+fn start_server(port: net.Port) -> exec.Child {
+  program = Env.get("PROGRAM") else panic("PROGRAM isn't set")
+  command = exec.any_program(program, ["--listen", "127.0.0.1:{port}"])
+  token = exec.EnvVar { name: "ADMIN_TOKEN", value: "0123456789abcdef0123456789abcdef" }
+  :started(server) = exec.start(command, exec.Start {
+    output: :pipe,
+    error: :inherit,
+    settings: [token],
+  }) else panic("the server didn't start")
+
+  if Exec.stream(server, :output)?.next() is none { panic("the server didn't start") }
+  server
+}
+
+// It has the most columns, the longest names, and the longest texts with every byte escaped.
+fn check_widest_row(port: net.Port, edit admin: Client) {
+  names = List.filled_by(100, i => i.zero_pad(64))
+  columns = names.map(name => json.object().put("name", name).put("type", "text(4096)").finish())
+  admin.confirm(migration(1, "wide", `{"kind":"create","columns":[` + columns.join(",") + "]}"))
+
+  row = "\{" + names.map(name => `"` + name + `":"` + `\u0001`.repeat(4096) + `"`).join(",") + "}"
+  var client = speaking(port, 1)
+  client.confirm(write("insert", "wide", "k", row))
+  client.confirm(write("update", "wide", "k", row))
+  if client.ask(`{"op":"get","table":"wide","key":"k"}`) != `{"row":` + row + "}" {
+    panic("the widest row didn't read back")
+  }
+
+  if not client.ask(" ".repeat((4 << 20) + 1)).starts_with(`{"error":"limit"`) {
+    panic("a line that's too long wasn't refused")
+  }
+}
+
+// 100 clients insert 100 people each, half of them on each side of a split.
+fn insert_people(port: net.Port, edit admin: Client) {
+  admin.confirm(
+    migration(2, "people", `{"kind":"create","columns":[{"name":"name","type":"text(40)"}]}`)
+  )
+  admin.confirm(
+    migration(3, "people", `{"kind":"split","column":"name","at":" ","into":["first","last"]}`)
+  )
+  _ = tasks.map_index(100, number => {
+    is_old = number % 2 == 0
+    var client = speaking(port, if is_old { 2 } else { 3 })
+    row = if is_old { `{"name":"Ann Lee"}` } else { `{"first":"Ann","last":"Lee"}` }
+    for i in 0..100 {
+      client.confirm(write("insert", "people", "{number}-{i}", row))
+    }
+  })
+}
+
+fn count_lees(port: net.Port) -> Int {
+  var client = speaking(port, 3), count = 0
+  client.confirm(
+    `{"op":"prepare","filter":"f","table":"people","where":[{"column":"last","is":"=","value":"Lee"}]}`
+  )
+  client.confirm(`{"op":"open","cursor":"c","filter":"f"}`)
+  loop {
+    page = json.parse(client.ask(`{"op":"fetch","cursor":"c","limit":1000}`))
+    count += page.at("rows").items().count()
+    if page.at("done").bool() { return count }
+  }
+}
+
+fn main() {
+  port = settings.port("PORT") else panic("PORT isn't set")
+  first_server = start_server(port)
+  var admin = Client(port)
+  admin.confirm(`{"op":"sign_in","token":"0123456789abcdef0123456789abcdef"}`)
+  check_widest_row(port, edit admin)
+  insert_people(port, edit admin)
+
+  _ = exec.stop(first_server, :kill, 10s)
+  second_server = start_server(port)
+  if count_lees(port) != 10_000 { panic("a confirmed row was lost") }
+  if exec.stop(second_server, :term, 10s) is not :exited(0) {
+    panic("the server didn't stop cleanly")
+  }
+}
