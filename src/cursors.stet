@@ -22,12 +22,18 @@ pub type Cursor {
   last_key: RowKey? = none,
   is_done: Bool = false,
 }
+  claim every method { @view == old @view }
 
 pub fn open(state: State, table: Name, version: Version, take tests: List<Test>) -> Cursor {
   Cursor { table, version, view: state.view(table, version), tests }
 }
 
 pub fn Cursor.next_page(self, state: State, limit: PageLimit) -> Page {
+  // Every row has exactly the cursor's columns, whatever has happened to the State.
+  claim if succeeds {
+    every found in result.rows { @view.has_names_of(found.row) }
+  }
+
   state.check_served(@version)
   var rows = List<PageRow>(), size = 0
   if @is_done { return Page { rows, done: true } }

@@ -9,11 +9,6 @@ import ./values { Cell, ColumnType, Version }
 pub type Slot = Size
 
 pub data Row { cells: List<Cell> }
-pub data Assignment { slot: Slot, cell: Cell }
-
-pub fn Row.assign(edit self, assignments: [Assignment]) {
-  for assignment in assignments { @cells[assignment.slot] = assignment.cell }
-}
 
 // A migration after which a client can write something that the version before it can't hold.
 pub data Step { migration: Version, slot: Slot, earlier_type: ColumnType, effect: Effect }
@@ -53,6 +48,10 @@ pub type Lineage {
   pub readonly defaults: List<Cell> = [],  // one for each slot
   pub readonly steps: List<Step> = [],     // oldest first
 }
+  claim every step in @steps {
+    step.slot < @defaults.size
+      and if step.effect is :split(_, head) { step.slot < head and head < @defaults.size - 1 }
+  }
 
 pub Lineage is store.Row
 
@@ -70,6 +69,9 @@ pub fn Lineage.record(
   earlier_type: ColumnType,
   effect: Effect,
 ) {
+  require slot < @defaults.size
+  require if effect is :split(_, head) { slot < head and head < @defaults.size - 1 }
+
   @steps.push(Step { migration, slot, earlier_type, effect })
 }
 
@@ -103,6 +105,9 @@ pub fn Lineage.new_row(self, version: Version) -> Row {
 // A migration doesn't rewrite rows, so a stored row lacks the slots that were added since it was
 // last written. This returns it with all of them.
 pub fn Lineage.complete(self, stored: Row) -> Row {
+  claim result.cells.size == @defaults.size
+  claim every slot, cell in stored.cells { result.cells[slot] == cell }
+
   var row = stored
   row.cells.extend(@defaults[stored.cells.size..])
   for step in @steps {
@@ -112,10 +117,59 @@ pub fn Lineage.complete(self, stored: Row) -> Row {
   row
 }
 
+// Whether every served version can hold the row, and they all agree on it.
+pub spec fn Lineage.is_faithful(self, row: Row, oldest: Version) -> Bool {
+  every step in @steps { step.migration <= oldest or step.accepts(row) }
+}
+
+// Whether this step works out the slot from others when `version` writes. That's the whole of a
+// split that the version knows of, or a part of one that it doesn't.
+pub spec fn Step.derives(self, slot: Int, version: Version) -> Bool {
+  :split(_, head) = @effect else return false
+  if @migration <= version { slot == @slot } else { slot == head or slot == head + 1 }
+}
+
+// Whether the slots that this step works from, when `version` writes, are the same in both rows.
+pub spec fn Step.has_same_source(self, a: Row, b: Row, version: Version) -> Bool {
+  :split(_, head) = @effect else return true
+  if @migration <= version {
+    a.cells.get(head) == b.cells.get(head) and a.cells.get(head + 1) == b.cells.get(head + 1)
+  } else {
+    a.cells.get(@slot) == b.cells.get(@slot)
+  }
+}
+
+// Whether what this step works out is the same in both rows, if its source is.
+pub spec fn Step.follows_source(self, a: Row, b: Row, version: Version) -> Bool {
+  not @has_same_source(a, b, version) or every slot in 0..a.cells.size {
+    not @derives(slot, version) or a.cells.get(slot) == b.cells.get(slot)
+  }
+}
+
 // Takes a row that `version` has written to, and carries that to the versions on both sides of it.
 // Fails with the newest migration that can't carry it faithfully. Nothing is carried to the
 // versions before `oldest`, which are retired.
 pub fn Lineage.carry(self, edit row: Row, version: Version, oldest: Version) fails Unfaithful {
+  proved require row.cells.size == @defaults.size
+  claim row.cells.size == @defaults.size
+
+  // A write goes through only if every served version can hold it, and the migration that's blamed
+  // for a refusal is one that really can't.
+  claim succeeds == @is_faithful(row, oldest)
+  claim if fails Unfaithful { migration: blamed } {
+    blamed > oldest and any step in @steps { step.migration == blamed and not step.accepts(row) }
+  }
+
+  // A row on which the versions already agree is left as it is.
+  claim if oldest <= version and @is_faithful(old row, oldest) { row == old row }
+
+  // A slot changes only by being worked out from the other side of a split.
+  claim every slot in 0..row.cells.size {
+    row.cells[slot] == (old row).cells[slot] or any step in @steps {
+      step.migration > min(oldest, version) and step.derives(slot, version)
+    }
+  }
+
   for step in reverse @steps {
     if oldest < step.migration <= version { step.carry_back(edit row) }
   }

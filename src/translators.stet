@@ -1,5 +1,5 @@
 // Translates between a table's stored rows and the named values that one version sees.
-import ./lineages { Assignment, Lineage, Row }
+import ./lineages { Lineage, Row }
 import ./refusals { Refusal }
 import ./values { Values, Version }
 import ./views { View }
@@ -11,11 +11,17 @@ pub data Translator {
   oldest: Version,  // the oldest version that's still served
 }
 
-pub fn Translator.read(self, stored: Row) -> Values { @view.show(@lineage.complete(stored)) }
+pub fn Translator.read(self, stored: Row) -> Values {
+  claim @view.has_names_of(result) and @view.shows(@lineage.complete(stored), result)
+
+  @view.show(@lineage.complete(stored))
+}
 
 pub fn Translator.insert(self, values: Values) -> Row {
+  claim if succeeds { @lineage.is_faithful(result, @oldest) }
+
   var row = @lineage.new_row(@version)
-  row.assign(@assignments(values))
+  @view.assign(edit row, values)
   for column in @view.columns {
     if not column.type.holds(row.cells[column.slot]) {
       fail Refusal(:bad_value, "{column.name} needs a value")
@@ -28,22 +34,38 @@ pub fn Translator.insert(self, values: Values) -> Row {
 
 // Only the columns in `values` are written.
 pub fn Translator.update(self, stored: Row, values: Values) -> Row {
-  var row = @lineage.complete(stored)
-  row.assign(@assignments(values))
-  @lineage.carry(edit row, @version, @oldest)
-  row
-}
+  spec before = @lineage.complete(stored)
+  spec is_sound = @oldest <= @version and @lineage.is_faithful(before, @oldest)
 
-fn Translator.assignments(self, values: Values) -> List<Assignment> {
-  var assignments = List<Assignment>()
-  for name, cell in values {
-    column = @view.column(name)
-    if not column.type.holds(cell) {
-      fail Refusal(:bad_value, "{name} has to be a value of {column.type}")
-    }
-
-    assignments.push(Assignment { slot: column.slot, cell })
+  claim if succeeds {
+    @lineage.is_faithful(result, @oldest) and result.cells.size == before.cells.size
   }
 
-  assignments
+  // **Writing back.** What `read` gave, or any part of it, is accepted and changes no slot.
+  claim if is_sound and @view.can_show(before) and @view.shows(before, values) {
+    succeeds and result == before
+  }
+
+  // **Hidden columns.** A slot changes only if the client named its column, or it's on one side of
+  // a split whose other side changed.
+  claim if succeeds and is_sound {
+    every slot in 0..before.cells.size {
+      result.cells[slot] == before.cells[slot]
+        or any column in @view.columns { column.slot == slot and values.has(column.name) }
+        or any step in @lineage.steps {
+          step.derives(slot, @version) and not step.has_same_source(before, result, @version)
+        }
+    }
+  }
+
+  var row = @lineage.complete(stored)
+  @view.assign(edit row, values)
+  @lineage.carry(edit row, @version, @oldest)
+  prove if is_sound {
+    every step in @lineage.steps {
+      step.migration <= @oldest or step.follows_source(before, row, @version)
+    }
+  }
+
+  row
 }
