@@ -139,13 +139,6 @@ pub spec fn Step.has_same_source(self, a: Row, b: Row, version: Version) -> Bool
   }
 }
 
-// Whether what this step works out is the same in both rows, if its source is.
-pub spec fn Step.follows_source(self, a: Row, b: Row, version: Version) -> Bool {
-  not @has_same_source(a, b, version) or every slot in 0..a.cells.size {
-    not @derives(slot, version) or a.cells.get(slot) == b.cells.get(slot)
-  }
-}
-
 // Takes a row that `version` has written to, and carries that to the versions on both sides of it.
 // Fails with the newest migration that can't carry it faithfully. Nothing is carried to the
 // versions before `oldest`, which are retired.

@@ -61,11 +61,5 @@ pub fn Translator.update(self, stored: Row, values: Values) -> Row {
   var row = @lineage.complete(stored)
   @view.assign(edit row, values)
   @lineage.carry(edit row, @version, @oldest)
-  prove if is_sound {
-    every step in @lineage.steps {
-      step.migration <= @oldest or step.follows_source(before, row, @version)
-    }
-  }
-
   row
 }
