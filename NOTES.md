@@ -20,3 +20,27 @@
 5. My cursor keeps the same columns until it closes.
 6. Only an administrator can migrate or retire, and a version never changes once it's registered.
 7. A write that was confirmed survives a crash.
+
+## Other rules
+- Versions are numbered across all tables, and retiring applies to all of them.
+- If several migrations object to a write, the newest is named, so retiring the versions before it
+  lets the write through. A value that doesn't fit the writer's own version is a `bad_value`.
+- Retiring doesn't wait for sessions. One that speaks a retired version gets `retired` from then on,
+  even from a cursor that's open. Retiring what's already retired is confirmed, and does nothing.
+- A client that writes a column which was later split sets both parts, so a name with no separator
+  makes the second part null.
+- A split's parts have the type of the whole, and the second also allows null. Their defaults are the
+  parts of its default.
+- A column that takes the name of a renamed or dropped one is a different column.
+- A dropped column's values stay in storage until their rows are deleted, even once no served
+  version can read them.
+- A cursor isn't a snapshot. Each page shows the rows after its last key as they are then, and once
+  it's done it stays done. A page ends early after about 1 MiB.
+- In a filter, null equals only null, and is neither less nor greater than anything. Texts and keys
+  are ordered by their bytes. A compared value has to be of the column's sort, but needn't fit it.
+- Filters and cursors belong to their session, and end with it.
+- Names have ASCII letters, digits and underscores, and their case matters.
+- The server closes a connection after a `bad_request`, a `bad_token`, a line that's too long, or ten
+  idle minutes. A request with an unknown member, a fraction or an integer past 64 bits is a
+  `bad_request`.
+- When memory or the disk is nearly full, a write that adds data gets `unavailable`.
