@@ -3,13 +3,15 @@ import random
 import ./admins { test_admin }
 import ./cursors { Cursor }
 import ./filters { Condition }
-import ./migrations { Change, Drop, Migration, NewColumn, Rename, Split, Widen }
-import ./model { Edit, Kind, Model, Outcome, RowCopy }
+import ./migrations { Change, Create, Drop, Migration, NewColumn, Rename, Split, Widen }
+import ./model { Edit, Field, Kind, Model, Outcome, RowCopy }
 import ./refusals { Refusal }
-import ./state { empty_state, register, State }
+import ./state { empty_state, State }
 import ./values { Cell, ColumnType, Name, type_named, Values }
 
-// There are few of each, so that names are reused and texts often contain a separator.
+// There are few of each, so that names are reused and texts often contain a separator. One table's
+// name starts with another's, since the store keeps all of their rows in one order.
+const tables: List<Text> = ["s", "t", "t2"]
 const names: List<Text> = ["a", "b", "c", "d", "e"]
 const separators: List<Text> = [" ", "-", "--"]
 const texts: List<Text> = ["", "x", "y", "x y", "x-", "-y", "x--y", "x y-z", " ", "x-y z w"]
@@ -17,13 +19,14 @@ const numbers: List<Int> = [0, 1, -128, 127, 128, 40_000]
 const keys: List<Text> = ["k", "m"]
 
 // A cursor that picks the rows whose `column` equals `cell` in `version`.
-data Watch { cursor: Cursor, version: Int, column: Text, cell: Cell }
+data Watch { cursor: Cursor, table: Text, version: Int, column: Text, cell: Cell }
 
-// The table is created by the State's version 1, which is the model's version 0.
 type World {
   rng: random.Rng,
   state: State = empty_state(),
-  model: Model = Model {},
+  models: Map<Text, Model> = Map.of(tables, table => (table, Model {})),
+  oldest: Int = 0,
+  newest: Int = 0,
   watches: List<Watch> = [],
   outcomes: List<Outcome> = [],
 }
@@ -33,13 +36,19 @@ fn type_of(kind: Kind) -> ColumnType {
   type_named(if kind.is_nullable { "{base}?" } else { base })
 }
 
+fn column_of(field: Field) -> NewColumn {
+  NewColumn { name: field.name, type: type_of(field.kind), default: field.default }
+}
+
 fn change_of(change: Edit) -> Change {
   match change {
+    :create(fields) => :create(Create { columns: fields.map(column_of) })
     :add(name, kind, default) => :add(NewColumn { name, type: type_of(kind), default })
     :rename(name, to) => :rename(Rename { column: name, to })
     :widen(name, to) => :widen(Widen { column: name, to: type_of(to) })
     :drop(name, fill) => :drop(Drop { column: name, fill })
     :split(name, at, head, tail) => :split(Split { column: name, at, into: (head, tail) })
+    :other_table => panic("only the model is told of this")
   }
 }
 
@@ -49,26 +58,50 @@ fn values_of(row: RowCopy) -> Values {
   values
 }
 
+// ## Random choices
+
 fn World.pick<T: Copy>(edit self, items: [T]) -> T { items[@rng.below(items.size)] }
 
-fn World.pick_version(edit self) -> Int {
-  @model.oldest + @rng.below(@model.kinds.size - @model.oldest)
+// Most steps go to one table, so that its history gets long.
+fn World.pick_table(edit self) -> Text {
+  if @rng.below(2) == 0 { "t" } else { @pick(tables) }
 }
+
+fn World.pick_version(edit self) -> Int { @oldest + @rng.below(@newest + 1 - @oldest) }
 
 fn World.pick_cell(edit self, kind: Kind) -> Cell {
   if @rng.below(8) == 0 { return none }
   if kind.is_text { :text(@pick(texts)) } else { :int(@pick(numbers)) }
 }
 
+fn World.pick_field(edit self, name: Text) -> Field {
+  is_text = @rng.below(4) > 0
+  default: Cell = if is_text { :text(@pick(texts[..7])) } else { :int(1) }
+  Field { name, kind: Kind { is_text, room: 8, is_nullable: @rng.below(3) == 0 }, default }
+}
+
+// Unlike an added column, a new table's may have no default.
+fn World.pick_create(edit self) -> Edit {
+  var fields = List<Field>()
+  for name in names[..@rng.below(3)] {
+    var field = @pick_field(name)
+    if @rng.below(3) == 0 { field.default = none }
+    fields.push(field)
+  }
+
+  :create(fields)
+}
+
 // Returns a migration that suits the newest version, or none if the draw was unlucky.
-fn World.pick_edit(edit self) -> Edit? {
-  kinds = copy @model.kinds[@model.edits.size]
+fn World.pick_edit(edit self, table: Text) -> Edit? {
+  if not @models[table].exists_in(@newest) { return @pick_create() }
+
+  kinds = copy @models[table].kinds[@newest]
   name = @pick(names)
   other = @pick(names)
   kind = kinds.get(name) else {
-    is_text = @rng.below(4) > 0
-    default: Cell = if is_text { :text(@pick(texts[..7])) } else { :int(1) }
-    return :add(name, Kind { is_text, room: 8, is_nullable: @rng.below(3) == 0 }, default)
+    field = @pick_field(name)
+    return :add(name, field.kind, field.default)
   }
 
   match @rng.below(6) {
@@ -81,42 +114,61 @@ fn World.pick_edit(edit self) -> Edit? {
   }
 }
 
-fn World.migrate(edit self) {
-  change = @pick_edit() else return
-  version = @state.newest() + 1
-  @state.migrate(test_admin(), Migration { version, table: "people", change: change_of(change) })
-  @model.migrate(change)
+// ## Steps
+
+fn World.migrate(edit self, table: Text) {
+  change = @pick_edit(table) else return
+  @newest += 1
+  @state.migrate(test_admin(), Migration { version: @newest, table, change: change_of(change) })
+  for name in tables {
+    @models[name].migrate(if name == table { change } else { :other_table })
+  }
 }
 
 fn World.retire(edit self) {
-  @model.oldest = min(@pick_version(), @pick_version())
-  @state.retire(test_admin(), @model.oldest + 1)
-  @watches.retain(watch => watch.version >= @model.oldest)
+  oldest = min(@pick_version(), @pick_version())
+  @oldest = oldest
+  @state.retire(test_admin(), oldest)
+  for table in tables { @models[table].oldest = oldest }
+  @watches.retain(watch => watch.version >= oldest)
 }
 
-fn World.write(edit self) {
+fn World.write(edit self, table: Text) {
   version = max(@pick_version(), @pick_version())  // Newer versions have more steps to cross.
   key = @pick(keys)
   var row = Map<Text, Cell>()
-  for name, kind in copy @model.kinds[version] {
+  for name, kind in copy @models[table].kinds[version] {
     if @rng.below(3) == 0 { row[name] = @pick_cell(kind) }
   }
 
-  outcome = write_to(edit @state, version + 1, key, values_of(row), @model.rows.has(key))
-  expect outcome == @model.write(version, key, row)
+  if not @models[table].exists_in(version) {
+    expect @send_write(table, version, key, row) fails Refusal { error: :no_table, .. }
+    return
+  }
+
+  outcome = @outcome_of_write(table, version, key, row)
+  expect outcome == @models[table].write(version, key, row)
   @outcomes.push(outcome)
 }
 
-fn write_to(edit state: State, version: Int, key: Text, row: Values, exists: Bool) -> Outcome {
-  {
-    if exists {
-      state.update("people", version, key, row)
-    } else {
-      state.insert("people", version, key, row)
-    }
-  } catch refusal {
+fn World.send_write(edit self, table: Text, version: Int, key: Text, row: RowCopy) {
+  if @models[table].rows.has(key) {
+    @state.update(table, version, key, values_of(row))
+  } else {
+    @state.insert(table, version, key, values_of(row))
+  }
+}
+
+fn World.outcome_of_write(
+  edit self,
+  table: Text,
+  version: Int,
+  key: Text,
+  row: RowCopy,
+) -> Outcome {
+  @send_write(table, version, key, row) catch refusal {
     if refusal is Refusal { error: :unfaithful, migration: some(number), .. } {
-      return :unfaithful(number - 1)
+      return :unfaithful(number)
     }
 
     expect refusal.error == :bad_value
@@ -127,39 +179,62 @@ fn write_to(edit state: State, version: Int, key: Text, row: Values, exists: Boo
 }
 
 // The model isn't told, so any change that this makes is a difference between the two.
-fn World.write_back(edit self) {
-  version = @pick_version() + 1
-  for key in @model.rows.keys() {
-    @state.update("people", version, key, @state.get("people", version, key))
+fn World.write_back(edit self, table: Text) {
+  version = @pick_version()
+  if not @models[table].exists_in(version) { return }
+  for key in @models[table].rows.keys() {
+    @state.update(table, version, key, @state.get(table, version, key))
   }
 }
 
-fn World.delete(edit self) {
+fn World.delete(edit self, table: Text) {
+  version = @pick_version()
   key = @pick(keys)
-  if @model.rows.swap_remove(key) is not none { @state.delete("people", @pick_version() + 1, key) }
+  if not @models[table].exists_in(version) {
+    expect @state.delete(table, version, key) fails Refusal { error: :no_table, .. }
+  } else if @models[table].rows.swap_remove(key) is none {
+    expect @state.delete(table, version, key) fails Refusal { error: :no_row, .. }
+  } else {
+    @state.delete(table, version, key)
+  }
 }
 
-fn World.watch(edit self) {
+fn World.watch(edit self, table: Text) {
   version = @pick_version()
   column = @pick(names)
-  cell = @pick_cell(copy @model.kinds[version].get(column) else return)
+  cell = @pick_cell(copy @models[table].kinds[version].get(column) else return)
   condition = Condition { column, comparison: :equal, value: some(cell), param: none }
-  filter = filters.prepare(@state.view("people", version + 1), [condition])
-  cursor = cursors.open(@state, "people", version + 1, filter.bind(Map()))
-  @watches.push(Watch { cursor, version, column, cell })
+  filter = filters.prepare(@state.view(table, version), [condition])
+  cursor = cursors.open(@state, table, version, filter.bind(Map()))
+  @watches.push(Watch { cursor, table, version, column, cell })
 }
 
-fn World.compare(self) {
-  for key, copies in @model.rows {
-    for version in @model.oldest..copies.size {
-      expect @state.get("people", version + 1, key) == values_of(copies[version])
-      expect @model.suits(version, copies[version])
+// ## Comparing
+
+fn World.compare_rows(self) {
+  for table, model in @models {
+    for key in keys {
+      copies = model.rows.get(key) else {
+        if model.exists_in(@newest) {
+          expect @state.get(table, @newest, key) fails Refusal { error: :no_row, .. }
+        }
+
+        continue
+      }
+
+      for version in @oldest..=@newest {
+        if not model.exists_in(version) { continue }
+        expect @state.get(table, version, key) == values_of(copies[version])
+        expect model.suits(version, copies[version])
+      }
     }
   }
+}
 
+fn World.compare_watches(self) {
   for watch in @watches {
     expected = keys.filter_map(key => {
-      row = (try @model.rows.get(key))[watch.version]
+      row = (try @models[watch.table].rows.get(key))[watch.version]
       if row[watch.column] == watch.cell {
         cursors.PageRow { key, row: values_of(row) }
       } else {
@@ -171,32 +246,55 @@ fn World.compare(self) {
   }
 }
 
+fn World.compare_schemas(self) {
+  for version in 0..=@newest {
+    if version < @oldest {
+      for table in tables {
+        expect @state.view(table, version) fails Refusal { error: :retired, .. }
+      }
+
+      continue
+    }
+
+    existing = tables.filter(table => @models[table].exists_in(version))
+    expect @state.table_names(version).join(" ") == existing.join(" ")
+    for table in existing {
+      columns = @state.view(table, version).columns.map(column => "{column.name} {column.type}")
+      expected = @models[table].kinds[version].map((name, kind) => "{name} {type_of(kind)}")
+      expect columns.sorted() == expected.sorted()
+    }
+  }
+}
+
 // Returns how each write ended.
 fn run_history(seed: u64) -> List<Outcome> {
   var world = World { rng: random.new(seed) }
-  register(edit world.state, `{"kind":"create","columns":[]}`)
-  for _ in 0..120 {
+  for _ in 0..180 {
+    table = world.pick_table()
     match world.rng.below(40) {
       0 => world.retire()
-      1 | 2 => world.delete()
-      3..=5 => world.watch()
-      6..=9 => world.write_back()
-      10..=21 => world.migrate()
-      else => world.write()
+      1 | 2 => world.delete(table)
+      3..=5 => world.watch(table)
+      6..=9 => world.write_back(table)
+      10..=21 => world.migrate(table)
+      else => world.write(table)
     }
 
-    world.compare()
+    world.compare_rows()
+    world.compare_watches()
   }
 
+  world.compare_schemas()
   world.outcomes
 }
 
-test "every served version agrees with the model after each step" (seed: u64) {
+test "every served version of every table agrees with the model after each step" (seed: u64) {
   set_time_limit(120s)
   _ = run_history(seed)
 }
 
 test "the histories have many accepted writes, and many unfaithful ones" {
+  set_time_limit(120s)
   var outcomes = List<Outcome>()
   for seed in 0..30 { outcomes.append(run_history(u64(seed))) }
   expect outcomes.count(outcome => outcome is :accepted) > 300

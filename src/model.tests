@@ -7,12 +7,16 @@ pub type RowCopy = Map<Text, Cell>
 // `room` is a text's size in bytes, or an integer's in bits.
 pub data Kind { is_text: Bool, room: Int, is_nullable: Bool }
 
+pub data Field { name: Text, kind: Kind, default: Cell }
+
 pub type Edit =
+  | create(fields: List<Field>)
   | add(name: Text, kind: Kind, default: Cell)
   | rename(name: Text, to: Text)
   | widen(name: Text, to: Kind)
   | drop(name: Text, fill: Cell)
   | split(name: Text, at: Text, head: Text, tail: Text)
+  | other_table
 
 pub type Outcome = accepted | bad_value | unfaithful(migration: Int)
 
@@ -23,7 +27,10 @@ pub data Model {
   defaults: List<RowCopy> = [Map()],
   rows: Map<Text, List<RowCopy>> = Map(),
   oldest: Int = 0,
+  created: Int? = none,  // the first version that has the table
 }
+
+pub fn Model.exists_in(self, version: Int) -> Bool { @created is some(first) and first <= version }
 
 fn fits(kind: Kind, cell: Cell) -> Bool {
   match cell {
@@ -47,12 +54,13 @@ fn pieces(cell: Cell, at: Str) -> (Cell, Cell) {
 fn forward(change: Edit, older: RowCopy, previous: RowCopy) -> RowCopy {
   var row = older
   match change {
+    :create(fields) => for field in fields { row[field.name] = field.default }
     :add(name, _, default) => row[name] = previous.get(name) else default
     :rename(name, to) => {
       row.swap_remove(name)
       row[to] = older[name]
     }
-    :widen(_, _) => {}
+    :widen(_, _) | :other_table => {}
     :drop(name, _) => row.swap_remove(name)
     :split(name, at, head, tail) => {
       row.swap_remove(name)
@@ -67,12 +75,13 @@ fn forward(change: Edit, older: RowCopy, previous: RowCopy) -> RowCopy {
 fn backward(change: Edit, newer: RowCopy, previous: RowCopy, is_insert: Bool) -> RowCopy {
   var row = newer
   match change {
+    :create(_) => panic("no write is carried to a version without the table")
     :add(name, _, _) => row.swap_remove(name)
     :rename(name, to) => {
       row.swap_remove(to)
       row[name] = newer[to]
     }
-    :widen(_, _) => {}
+    :widen(_, _) | :other_table => {}
     :drop(name, fill) => row[name] = if is_insert and fill is not none {
       fill
     } else {
@@ -95,6 +104,11 @@ pub fn Model.migrate(edit self, change: Edit) {
   newest = @edits.size
   var kinds = @kinds[newest]
   match change {
+    :create(fields) => {
+      for field in fields { kinds[field.name] = field.kind }
+      @created = newest + 1
+    }
+    :other_table => {}
     :add(name, kind, _) | :widen(name, kind) => kinds[name] = kind
     :rename(name, to) => {
       kinds.swap_remove(name)
@@ -126,6 +140,7 @@ pub fn Model.write(edit self, version: Int, key: Text, values: RowCopy) -> Outco
   if not @suits(version, copies[version]) { return :bad_value }
 
   for n in reverse @oldest..version {
+    if not @exists_in(n) { break }
     copies[n] = backward(@edits[n], copies[n + 1], copies[n], is_insert)
     reads_back = forward(@edits[n], copies[n], copies[n + 1]) == copies[n + 1]
     if not reads_back or not @suits(n, copies[n]) { return :unfaithful(n + 1) }
