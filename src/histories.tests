@@ -4,7 +4,7 @@ import ./admins { test_admin }
 import ./cursors { Cursor }
 import ./filters { Condition }
 import ./migrations { Change, Create, Drop, Migration, NewColumn, Rename, Split, Widen }
-import ./model { Edit, Field, Kind, Model, Outcome, RowCopy }
+import ./model { Edit, Field, Kind, Model, Outcome, RowCopy, Sort }
 import ./refusals { Refusal }
 import ./state { empty_state, State }
 import ./values { Cell, ColumnType, Name, type_named, Values }
@@ -13,10 +13,19 @@ import ./values { Cell, ColumnType, Name, type_named, Values }
 // name starts with another's, since the store keeps all of their rows in one order.
 const tables: List<Text> = ["s", "t", "t2"]
 const names: List<Text> = ["a", "b", "c", "d", "e"]
-const separators: List<Text> = [" ", "-", "--"]
-const texts: List<Text> = ["", "x", "y", "x y", "x-", "-y", "x--y", "x y-z", " ", "x-y z w"]
+const separators: List<Text> = [" ", "-", "--", "→"]
+const sorts: List<Sort> = [:text, :text, :text, :text, :int, :bool]
+
+// These fit a new column's 8 bytes. "←" has all of the bytes of "→" but its last.
+const short_texts: List<Text> = [
+  "", "x", "y", "x y", "x-", "-y", "x--y", "x y-z", " ", "x-y z w", "é→ñ", "←→", "é😀é",
+]
+
+// These have more than 8 bytes, but not more than 8 characters.
+const long_texts: List<Text> = ["éé éé", "x→😀-y"]
+
 const numbers: List<Int> = [0, 1, -128, 127, 128, 40_000]
-const keys: List<Text> = ["k", "m"]
+const keys: List<Text> = ["k", "m", "é"]
 
 // A cursor that picks the rows whose `column` equals `cell` in `version`.
 data Watch { cursor: Cursor, table: Text, version: Int, column: Text, cell: Cell }
@@ -32,7 +41,12 @@ type World {
 }
 
 fn type_of(kind: Kind) -> ColumnType {
-  base = if kind.is_text { "text({kind.room})" } else { "int{kind.room}" }
+  base: Text = match kind.sort {
+    :text => "text({kind.room})"
+    :int => "int{kind.room}"
+    :bool => "bool"
+  }
+
   type_named(if kind.is_nullable { "{base}?" } else { base })
 }
 
@@ -69,15 +83,28 @@ fn World.pick_table(edit self) -> Text {
 
 fn World.pick_version(edit self) -> Int { @oldest + @rng.below(@newest + 1 - @oldest) }
 
-fn World.pick_cell(edit self, kind: Kind) -> Cell {
+fn World.pick_cell(edit self, sort: Sort) -> Cell {
   if @rng.below(8) == 0 { return none }
-  if kind.is_text { :text(@pick(texts)) } else { :int(@pick(numbers)) }
+  match sort {
+    :text => :text(@pick(short_texts + long_texts))
+    :int => :int(@pick(numbers))
+    :bool => :bool(@pick([false, true]))
+  }
+}
+
+// Returns a value that any column of this sort can hold.
+fn World.pick_small_cell(edit self, sort: Sort) -> Cell {
+  match sort {
+    :text => :text(@pick(short_texts))
+    :int => :int(@pick([1, -128]))
+    :bool => :bool(@pick([false, true]))
+  }
 }
 
 fn World.pick_field(edit self, name: Text) -> Field {
-  is_text = @rng.below(4) > 0
-  default: Cell = if is_text { :text(@pick(texts[..7])) } else { :int(1) }
-  Field { name, kind: Kind { is_text, room: 8, is_nullable: @rng.below(3) == 0 }, default }
+  kind = Kind { sort: @pick(sorts), room: 8, is_nullable: @rng.below(3) == 0 }
+  is_null = kind.is_nullable and @rng.below(3) == 0
+  Field { name, kind, default: if is_null { none } else { @pick_small_cell(kind.sort) } }
 }
 
 // Unlike an added column, a new table's may have no default.
@@ -106,10 +133,12 @@ fn World.pick_edit(edit self, table: Text) -> Edit? {
 
   match @rng.below(6) {
     0 if not kinds.has(other) => :rename(name, other)
-    1 if kind.room < 32 => :widen(name, Kind { ..kind, room: kind.room * 2 })
+    1 if kind.sort is not :bool and kind.room < 32 =>
+      :widen(name, Kind { ..kind, room: kind.room * 2 })
     2 if not kind.is_nullable => :widen(name, Kind { ..kind, is_nullable: true })
-    3 => :drop(name, if kind.is_text { @pick([none, some(values.Value.text("x-"))]) } else { none })
-    4 | 5 if kind.is_text and not kinds.has(other) => :split(name, @pick(separators), other, name)
+    3 => :drop(name, if @rng.below(2) == 0 { @pick_small_cell(kind.sort) } else { none })
+    4 | 5 if kind.sort is :text and not kinds.has(other) =>
+      :split(name, @pick(separators), other, name)
     else => none
   }
 }
@@ -138,7 +167,8 @@ fn World.write(edit self, table: Text) {
   key = @pick(keys)
   var row = Map<Text, Cell>()
   for name, kind in copy @models[table].kinds[version] {
-    if @rng.below(3) == 0 { row[name] = @pick_cell(kind) }
+    sort = if @rng.below(40) == 0 { @pick(sorts) } else { kind.sort }
+    if @rng.below(3) == 0 { row[name] = @pick_cell(sort) }
   }
 
   if not @models[table].exists_in(version) {
@@ -202,7 +232,7 @@ fn World.delete(edit self, table: Text) {
 fn World.watch(edit self, table: Text) {
   version = @pick_version()
   column = @pick(names)
-  cell = @pick_cell(copy @models[table].kinds[version].get(column) else return)
+  cell = @pick_cell(@models[table].kinds[version].get(column)?.sort else return)
   condition = Condition { column, comparison: :equal, value: some(cell), param: none }
   filter = filters.prepare(@state.view(table, version), [condition])
   cursor = cursors.open(@state, table, version, filter.bind(Map()))

@@ -4,8 +4,10 @@ import ./values { Cell }
 
 pub type RowCopy = Map<Text, Cell>
 
+pub type Sort = text | int | bool
+
 // `room` is a text's size in bytes, or an integer's in bits.
-pub data Kind { is_text: Bool, room: Int, is_nullable: Bool }
+pub data Kind { sort: Sort, room: Int, is_nullable: Bool }
 
 pub data Field { name: Text, kind: Kind, default: Cell }
 
@@ -35,16 +37,18 @@ pub fn Model.exists_in(self, version: Int) -> Bool { @created is some(first) and
 fn fits(kind: Kind, cell: Cell) -> Bool {
   match cell {
     none => kind.is_nullable
-    some(:text(text)) => kind.is_text and text.size <= kind.room
-    some(:int(n)) => not kind.is_text and -(1 << (kind.room - 1)) <= n < 1 << (kind.room - 1)
-    some(:bool(_)) => false
+    some(:text(text)) => kind.sort is :text and text.size <= kind.room
+    some(:int(n)) => kind.sort is :int and -(1 << (kind.room - 1)) <= n < 1 << (kind.room - 1)
+    some(:bool(_)) => kind.sort is :bool
   }
 }
 
 fn pieces(cell: Cell, at: Str) -> (Cell, Cell) {
   some(:text(text)) = cell else return (none, none)
-  for i in 0..text.size {
-    if text[i..].starts_with(at) { return (:text(text[..i]), :text(text[i + at.size..])) }
+  var head = ""
+  for char in text.chars {
+    if text[head.size..].strip_prefix(at) is some(tail) { return (:text(head), :text(tail)) }
+    head.push_char(char)
   }
 
   (cell, none)
