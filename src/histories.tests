@@ -1,10 +1,13 @@
-// Random histories of migrations, retirements and writes, run on both the State and the model.
+// Random histories of migrations, retirements, writes and fetches, run on both the State and the
+// model.
 import random
 import ./admins { test_admin }
-import ./cursors { Cursor }
-import ./filters { Condition }
+import ./cursors { Page, PageLimit, PageRow }
+import ./filters { Comparison, Condition }
 import ./migrations { Change, Create, Drop, Migration, NewColumn, Rename, Split, Widen }
-import ./model { Edit, Field, Kind, Model, Outcome, RowCopy, Sort }
+import ./model { Criterion, Edit, Field, Kind, Model, Outcome, RowCopy, Sort }
+import ./protocol { Fetch, Open, Prepare }
+import ./queries { Queries }
 import ./refusals { Refusal }
 import ./state { empty_state, State }
 import ./values { Cell, ColumnType, Name, type_named, Values }
@@ -25,10 +28,22 @@ const short_texts: List<Text> = [
 const long_texts: List<Text> = ["éé éé", "x→😀-y"]
 
 const numbers: List<Int> = [0, 1, -128, 127, 128, 40_000]
-const keys: List<Text> = ["k", "m", "é"]
+const keys: List<Text> = ["k", "k2", "m", "Z", "é"]
 
-// A cursor that picks the rows whose `column` equals `cell` in `version`.
-data Watch { cursor: Cursor, table: Text, version: Int, column: Text, cell: Cell }
+// A session with the filter "f", and the cursor "c" open on it. The last three fields are the
+// model's idea of that cursor.
+data Watch {
+  queries: Queries,
+  table: Text,
+  version: Int,
+  conditions: List<Condition>,
+  criteria: List<Criterion> = [],
+  last_key: Text = "",
+  is_done: Bool = false,
+}
+
+// How often a history did what it's meant to try.
+data Tally { accepted: Int = 0, unfaithful: Int = 0, later_pages: Int = 0, rows_left_out: Int = 0 }
 
 type World {
   rng: random.Rng,
@@ -37,7 +52,7 @@ type World {
   oldest: Int = 0,
   newest: Int = 0,
   watches: List<Watch> = [],
-  outcomes: List<Outcome> = [],
+  tally: Tally = Tally {},
 }
 
 fn type_of(kind: Kind) -> ColumnType {
@@ -178,7 +193,8 @@ fn World.write(edit self, table: Text) {
 
   outcome = @outcome_of_write(table, version, key, row)
   expect outcome == @models[table].write(version, key, row)
-  @outcomes.push(outcome)
+  if outcome is :accepted { @tally.accepted += 1 }
+  if outcome is :unfaithful(_) { @tally.unfaithful += 1 }
 }
 
 fn World.send_write(edit self, table: Text, version: Int, key: Text, row: RowCopy) {
@@ -229,14 +245,80 @@ fn World.delete(edit self, table: Text) {
   }
 }
 
+// ## Filters and cursors
+
+// Conditions on columns of the same sort share a param, which is named after it.
+fn World.pick_condition(edit self, kinds: Map<Text, Kind>) -> Condition {
+  column = @pick(kinds.keys())
+  sort = kinds[column].sort
+  comparison = @pick(Comparison.all.filter(each => each is not :starts_with or sort is :text))
+  if @rng.below(2) == 0 {
+    return Condition { column, comparison, value: none, param: sort.name }
+  }
+
+  Condition { column, comparison, value: some(@pick_cell(sort)), param: none }
+}
+
 fn World.watch(edit self, table: Text) {
   version = @pick_version()
-  column = @pick(names)
-  cell = @pick_cell(@models[table].kinds[version].get(column)?.sort else return)
-  condition = Condition { column, comparison: :equal, value: some(cell), param: none }
-  filter = filters.prepare(@state.view(table, version), [condition])
-  cursor = cursors.open(@state, table, version, filter.bind(Map()))
-  @watches.push(Watch { cursor, table, version, column, cell })
+  kinds = copy @models[table].kinds[version]
+  if kinds.is_empty() { return }
+
+  var conditions = List<Condition>(), queries = Queries()
+  for _ in 0..@pick([0, 1, 1, 1, 2, 3]) { conditions.push(@pick_condition(kinds)) }
+  queries.prepare(@state, version, Prepare { filter: "f", table, conditions })
+  @watches.push(@opened(Watch { queries, table, version, conditions }))
+}
+
+// Opens the watch's cursor, with new params.
+fn World.opened(edit self, take watch: Watch) -> Watch {
+  var params = Map<Name, Cell>()
+  for sort in Sort.all {
+    if watch.conditions.any(condition => condition.param == sort.name) {
+      params[sort.name] = @pick_cell(sort)
+    }
+  }
+
+  criteria = watch.conditions.map(condition => Criterion {
+    column: condition.column,
+    symbol: condition.comparison.symbol,
+    operand: if condition.param is some(name) { params[name] } else { condition.value else none },
+  })
+
+  watch.queries.open(@state, watch.version, Open { cursor: "c", filter: "f", params })
+  Watch { ..watch, criteria, last_key: "", is_done: false }
+}
+
+// Fetches a page, and compares it with the model's.
+fn Watch.fetch(edit self, state: State, model: Model, limit: PageLimit) -> Page {
+  left: List<Text> = if @is_done { [] } else { model.select(@version, @criteria, @last_key) }
+  rows = left.first_items(limit)
+    .map(key => { PageRow { key, row: values_of(model.rows[key][@version]) } })
+
+  page = @queries.fetch(state, Fetch { cursor: "c", limit })
+  expect page == Page { rows, done: left.size < limit }
+  if rows.last() is some(last) { @last_key = last.key }
+  @is_done = page.done
+  page
+}
+
+// Other steps come between one cursor's pages, and between preparing a filter and reopening it.
+fn World.fetch(edit self) {
+  if @watches.is_empty() { return }
+  var watch = @watches.remove(@rng.below(@watches.size))
+  limit = @pick([1, 1, 2])
+  model = @models[watch.table]
+  is_later_page = not watch.last_key.is_empty()
+  page = watch.fetch(@state, model, limit)
+  if is_later_page and not page.rows.is_empty() { @tally.later_pages += 1 }
+  @tally.rows_left_out += model.rows.size - model.select(watch.version, watch.criteria, "").size
+
+  if page.done and @rng.below(4) > 0 {
+    watch.queries.close("c")
+    watch = @opened(watch)
+  }
+
+  @watches.push(watch)
 }
 
 // ## Comparing
@@ -261,18 +343,11 @@ fn World.compare_rows(self) {
   }
 }
 
+// Reads all that's left of each cursor, from a copy so that it stays where it is.
 fn World.compare_watches(self) {
   for watch in @watches {
-    expected = keys.filter_map(key => {
-      row = (try @models[watch.table].rows.get(key))[watch.version]
-      if row[watch.column] == watch.cell {
-        cursors.PageRow { key, row: values_of(row) }
-      } else {
-        none
-      }
-    })
-
-    expect watch.cursor.next_page(@state, 9).rows == expected
+    var reader = copy watch
+    _ = reader.fetch(@state, @models[watch.table], 9)
   }
 }
 
@@ -296,17 +371,17 @@ fn World.compare_schemas(self) {
   }
 }
 
-// Returns how each write ended.
-fn run_history(seed: u64) -> List<Outcome> {
+fn run_history(seed: u64) -> Tally {
   var world = World { rng: random.new(seed) }
-  for _ in 0..180 {
+  for _ in 0..250 {
     table = world.pick_table()
-    match world.rng.below(40) {
+    match world.rng.below(56) {
       0 => world.retire()
       1 | 2 => world.delete(table)
       3..=5 => world.watch(table)
       6..=9 => world.write_back(table)
       10..=21 => world.migrate(table)
+      22..=33 => world.fetch()
       else => world.write(table)
     }
 
@@ -315,7 +390,7 @@ fn run_history(seed: u64) -> List<Outcome> {
   }
 
   world.compare_schemas()
-  world.outcomes
+  world.tally
 }
 
 test "every served version of every table agrees with the model after each step" (seed: u64) {
@@ -323,10 +398,11 @@ test "every served version of every table agrees with the model after each step"
   _ = run_history(seed)
 }
 
-test "the histories have many accepted writes, and many unfaithful ones" {
+test "the histories have many accepted writes, unfaithful ones, later pages and rows left out" {
   set_time_limit(120s)
-  var outcomes = List<Outcome>()
-  for seed in 0..30 { outcomes.append(run_history(u64(seed))) }
-  expect outcomes.count(outcome => outcome is :accepted) > 300
-  expect outcomes.count(outcome => outcome is :unfaithful(_)) > 50
+  tallies = List.filled_by(30, seed => run_history(u64(seed)))
+  expect tallies.sum(tally => tally.accepted) > 300
+  expect tallies.sum(tally => tally.unfaithful) > 50
+  expect tallies.sum(tally => tally.later_pages) > 100
+  expect tallies.sum(tally => tally.rows_left_out) > 300
 }

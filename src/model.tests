@@ -154,3 +154,53 @@ pub fn Model.write(edit self, version: Int, key: Text, values: RowCopy) -> Outco
   @rows[key] = copies
   :accepted
 }
+
+// ## Filters
+
+pub data Criterion { column: Text, symbol: Text, operand: Cell }
+
+// Returns -1, 0 or 1, or none if either is null.
+fn order_of(left: Cell, right: Cell) -> Int? {
+  match (try left, try right) {
+    (:bool(a), :bool(b)) => (if a { 1 } else { 0 }) - (if b { 1 } else { 0 })
+    (:int(a), :int(b)) => (a - b).sign()
+    (:text(a), :text(b)) => text_order(a, b)
+    else => panic("a filter only compares values of one sort")
+  }
+}
+
+fn text_order(a: Str, b: Str) -> Int {
+  for i in 0..min(a.size, b.size) {
+    if a[i] != b[i] { return (Int(a[i]) - Int(b[i])).sign() }
+  }
+
+  (a.size - b.size).sign()
+}
+
+fn meets(row: RowCopy, criterion: Criterion) -> Bool {
+  cell = row[criterion.column]
+  order = order_of(cell, criterion.operand)
+  is_equal = order == 0 or (cell is none and criterion.operand is none)
+  match criterion.symbol {
+    "=" => is_equal
+    "!=" => not is_equal
+    "<" => order == -1
+    "<=" => order == -1 or order == 0
+    ">" => order == 1
+    ">=" => order == 1 or order == 0
+    else => cell is some(:text(text))
+      and criterion.operand is some(:text(start))
+      and text.bytes.first_items(start.size) == start.bytes
+  }
+}
+
+// Returns the keys after `last_key` whose rows meet all of the criteria in this version, in order.
+pub fn Model.select(self, version: Int, criteria: [Criterion], last_key: Str) -> List<Text> {
+  var keys = @rows.keys().filter(key => {
+    text_order(key, last_key) == 1
+      and criteria.all(criterion => meets(@rows[key][version], criterion))
+  })
+
+  keys.sort_with((a, b) => text_order(a, b) == -1)
+  keys
+}
