@@ -20,8 +20,21 @@ pub type Effect =
 
 fn Row.parts(self, head: Slot) -> Parts { Parts { head: @cells[head], tail: @cells[head + 1] } }
 
+// The cell in this slot. Unlike an index, it has a value for any row.
+pub spec fn Row.at(self, slot: Int) -> Cell { @cells.get(slot) else none }
+
 // Whether the version before this step can hold the row, and sees the same thing in it.
-pub fn Step.accepts(self, row: Row) -> Bool {
+pub spec fn Step.is_true_of(self, row: Row) -> Bool {
+  @earlier_type.holds(row.at(@slot))
+    and if @effect is :split(separator, head) {
+      parts = separators.cut(row.at(@slot), separator)
+      parts.head == row.at(head) and parts.tail == row.at(head + 1)
+    }
+}
+
+fn Step.accepts(self, row: Row) -> Bool {
+  claim result == @is_true_of(row)
+
   cell = row.cells[@slot]
   if not @earlier_type.holds(cell) { return false }
   :split(separator, head) = @effect else return true
@@ -102,15 +115,54 @@ pub fn Lineage.new_row(self, version: Version) -> Row {
   row
 }
 
+// What a stored row has in a slot after these steps. If it was stored before the slot was added,
+// that's a part of the column that was split, or else the default.
+spec fn cell_after(steps: [Step], defaults: [Cell], stored: Row, slot: Int) -> Cell {
+  claim if slot < stored.cells.size { result == stored.at(slot) }
+
+  step = steps.last() else {
+    return if slot < stored.cells.size { stored.at(slot) } else { defaults.get(slot) else none }
+  }
+
+  earlier = steps[..steps.size - 1]
+  if step.effect is :split(separator, head) and head >= stored.cells.size {
+    whole = cell_after(earlier, defaults, stored, step.slot)
+    if slot == head { return separators.cut(whole, separator).head }
+    if slot == head + 1 { return separators.cut(whole, separator).tail }
+  }
+
+  cell_after(earlier, defaults, stored, slot)
+}
+
+// The row that `complete` returns.
+pub spec fn Lineage.completed(self, stored: Row) -> Row {
+  opaque
+
+  claim result.cells.size == @defaults.size
+  claim every slot in 0..@defaults.size {
+    result.cells[slot] == cell_after(@steps, @defaults, stored, slot)
+  }
+
+  Row {
+    cells: range_list(0, @defaults.size).map(slot => cell_after(@steps, @defaults, stored, slot)),
+  }
+}
+
 // A migration doesn't rewrite rows, so a stored row lacks the slots that were added since it was
 // last written. This returns it with all of them.
 pub fn Lineage.complete(self, stored: Row) -> Row {
   claim result.cells.size == @defaults.size
   claim every slot, cell in stored.cells { result.cells[slot] == cell }
+  claim result == @completed(stored)
 
   var row = stored
   row.cells.extend(@defaults[stored.cells.size..])
-  for step in @steps {
+  for done, step in @steps {
+    invariant row.cells.size == @defaults.size
+    invariant every slot in 0..@defaults.size {
+      row.cells[slot] == cell_after(@steps[..done], @defaults, stored, slot)
+    }
+
     if step.effect is :split(_, head) and head >= stored.cells.size { step.carry_forward(edit row) }
   }
 
@@ -119,7 +171,7 @@ pub fn Lineage.complete(self, stored: Row) -> Row {
 
 // Whether every served version can hold the row, and they all agree on it.
 pub spec fn Lineage.is_faithful(self, row: Row, oldest: Version) -> Bool {
-  every step in @steps { step.migration <= oldest or step.accepts(row) }
+  every step in @steps { step.migration <= oldest or step.is_true_of(row) }
 }
 
 // Whether this step works out the slot from others when `version` writes. That's the whole of a
@@ -150,7 +202,7 @@ pub fn Lineage.carry(self, edit row: Row, version: Version, oldest: Version) fai
   // for a refusal is one that really can't.
   claim succeeds == @is_faithful(row, oldest)
   claim if fails Unfaithful { migration: blamed } {
-    blamed > oldest and any step in @steps { step.migration == blamed and not step.accepts(row) }
+    blamed > oldest and any step in @steps { step.migration == blamed and not step.is_true_of(row) }
   }
 
   // A row on which the versions already agree is left as it is.

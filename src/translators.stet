@@ -12,7 +12,7 @@ pub data Translator {
 }
 
 pub fn Translator.read(self, stored: Row) -> Values {
-  claim @view.has_names_of(result) and @view.shows(@lineage.complete(stored), result)
+  claim @view.has_names_of(result) and @view.shows(@lineage.completed(stored), result)
 
   @view.show(@lineage.complete(stored))
 }
@@ -34,7 +34,7 @@ pub fn Translator.insert(self, values: Values) -> Row {
 
 // Only the columns in `values` are written.
 pub fn Translator.update(self, stored: Row, values: Values) -> Row {
-  spec before = @lineage.complete(stored)
+  spec before = @lineage.completed(stored)
   spec is_sound = @oldest <= @version and @lineage.is_faithful(before, @oldest)
 
   claim if succeeds {
