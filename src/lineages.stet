@@ -105,6 +105,11 @@ pub fn Lineage.split(
 
 // Returns the row that an insert by this version starts from.
 pub fn Lineage.new_row(self, version: Version) -> Row {
+  claim result.cells.size == @defaults.size
+  claim every slot, default in @defaults {
+    result.cells[slot] == default or any step in @steps { step.ends(slot, version) }
+  }
+
   var row = Row { cells: @defaults }
   for step in @steps {
     if step.migration <= version and step.effect is :dropped(some(fill)) {
@@ -169,6 +174,12 @@ pub fn Lineage.complete(self, stored: Row) -> Row {
   row
 }
 
+pub spec fn Lineage.is_in_order(self) -> Bool {
+  every j in 0..@steps.size {
+    every i in 0..j { @steps[i].migration < @steps[j].migration }
+  }
+}
+
 // Whether every served version can hold the row, and they all agree on it.
 pub spec fn Lineage.is_faithful(self, row: Row, oldest: Version) -> Bool {
   every step in @steps { step.migration <= oldest or step.is_true_of(row) }
@@ -179,6 +190,11 @@ pub spec fn Lineage.is_faithful(self, row: Row, oldest: Version) -> Bool {
 pub spec fn Step.derives(self, slot: Int, version: Version) -> Bool {
   :split(_, head) = @effect else return false
   if @migration <= version { slot == @slot } else { slot == head or slot == head + 1 }
+}
+
+// Whether the column in this slot was dropped or split by this step, at or before `version`.
+pub spec fn Step.ends(self, slot: Int, version: Version) -> Bool {
+  @migration <= version and slot == @slot and @effect is not :widened
 }
 
 // Whether the slots that this step works from, when `version` writes, are the same in both rows.
@@ -204,6 +220,9 @@ pub fn Lineage.carry(self, edit row: Row, version: Version, oldest: Version) fai
   claim if fails Unfaithful { migration: blamed } {
     blamed > oldest and any step in @steps { step.migration == blamed and not step.is_true_of(row) }
   }
+
+  // No newer one objects.
+  claim if fails Unfaithful { migration: blamed } and @is_in_order() { @is_faithful(row, blamed) }
 
   // A row on which the versions already agree is left as it is.
   claim if oldest <= version and @is_faithful(old row, oldest) { row == old row }

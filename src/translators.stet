@@ -1,5 +1,5 @@
 // Translates between a table's stored rows and the named values that one version sees.
-import ./lineages { Lineage, Row }
+import ./lineages { Lineage, Row, Unfaithful }
 import ./refusals { Refusal }
 import ./values { Values, Version }
 import ./views { View }
@@ -11,6 +11,22 @@ pub data Translator {
   oldest: Version,  // the oldest version that's still served
 }
 
+pub spec fn Translator.is_sound(self) -> Bool {
+  @oldest <= @version and @view.suits(@lineage, @version)
+}
+
+// Whether a write that names these values, and leaves the rest as they are in `start`, gives each
+// column of this version a value of its type.
+pub spec fn Translator.is_complete(self, values: Values, start: Row) -> Bool {
+  @view.can_take(values) and every column in @view.columns {
+    values.has(column.name) or column.type.holds(start.at(column.slot))
+  }
+}
+
+pub spec fn Translator.may_blame(self, migration: Version) -> Bool {
+  migration > @oldest and any step in @lineage.steps { step.migration == migration }
+}
+
 pub fn Translator.read(self, stored: Row) -> Values {
   claim @view.has_names_of(result) and @view.shows(@lineage.completed(stored), result)
 
@@ -18,7 +34,33 @@ pub fn Translator.read(self, stored: Row) -> Values {
 }
 
 pub fn Translator.insert(self, values: Values) -> Row {
-  claim if succeeds { @lineage.is_faithful(result, @oldest) }
+  spec defaults = Row { cells: @lineage.defaults }
+
+  claim if succeeds {
+    @lineage.is_faithful(result, @oldest) and result.cells.size == defaults.cells.size
+  }
+
+  // **Reading back.** Each column has the value that was given, or else its default.
+  claim if succeeds and @is_sound() {
+    @view.is_written(result, defaults, values) and @view.can_show(result)
+  }
+
+  // A row that suits this version can only be refused by a migration whose older version is served.
+  claim if @is_sound() {
+    (succeeds or fails Unfaithful { .. }) == @is_complete(values, defaults)
+  }
+
+  claim if fails Unfaithful { migration: blamed } { @may_blame(blamed) }
+
+  // A column that this version can't see gets its default, unless it was dropped or is on one side
+  // of a split.
+  claim if succeeds {
+    every slot in 0..defaults.cells.size {
+      result.at(slot) == defaults.at(slot)
+        or any column in @view.columns { column.slot == slot }
+        or any step in @lineage.steps { step.ends(slot, @version) or step.derives(slot, @version) }
+    }
+  }
 
   var row = @lineage.new_row(@version)
   @view.assign(edit row, values)
@@ -35,20 +77,33 @@ pub fn Translator.insert(self, values: Values) -> Row {
 // Only the columns in `values` are written.
 pub fn Translator.update(self, stored: Row, values: Values) -> Row {
   spec before = @lineage.completed(stored)
-  spec is_sound = @oldest <= @version and @lineage.is_faithful(before, @oldest)
+  spec is_agreed = @oldest <= @version and @lineage.is_faithful(before, @oldest)
 
   claim if succeeds {
     @lineage.is_faithful(result, @oldest) and result.cells.size == before.cells.size
   }
 
+  // **Reading back.** Each column has the value that was given, or else the one that it had.
+  claim if succeeds and @is_sound() { @view.is_written(result, before, values) }
+
+  // Values that suit this version can only be refused by a migration whose older version is served.
+  claim if @is_sound() {
+    (succeeds or fails Unfaithful { .. }) == @view.can_take(values)
+  }
+
+  claim if fails Unfaithful { migration: blamed } { @may_blame(blamed) }
+
   // **Writing back.** What `read` gave, or any part of it, is accepted and changes no slot.
-  claim if is_sound and @view.can_show(before) and @view.shows(before, values) {
+  claim if is_agreed
+      and @view.is_distinct()
+      and @view.can_show(before)
+      and @view.shows(before, values) {
     succeeds and result == before
   }
 
   // **Hidden columns.** A slot changes only if the client named its column, or it's on one side of
   // a split whose other side changed.
-  claim if succeeds and is_sound {
+  claim if succeeds and is_agreed {
     every slot in 0..before.cells.size {
       result.cells[slot] == before.cells[slot]
         or any column in @view.columns { column.slot == slot and values.has(column.name) }

@@ -1,26 +1,59 @@
 // The columns that a table has in one version.
-import ./lineages { Row, Slot }
+import ./lineages { Lineage, Row, Slot }
 import ./refusals { Refusal }
-import ./values { ColumnType, Name, Values }
+import ./values { ColumnType, Name, Values, Version }
 
 pub data Column { name: Name, type: ColumnType, slot: Slot }
 pub data View { columns: List<Column> }
 
 pub fn View.position(self, name: Name) -> Size {
+  claim succeeds == any column in @columns { column.name == name }
+  claim if succeeds { result < @columns.size and @columns[result].name == name }
+
   @columns.find_where(column => column.name == name)
     else fail Refusal(:no_column, "this version has no column {name}")
 }
 
 pub fn View.column(self, name: Name) -> Column { @columns[@position(name)] }
 
-// Whether the columns have different names, and each has a value of its type in the row.
-pub spec fn View.can_show(self, row: Row) -> Bool {
-  (every i in 0..@columns.size {
-    every j in 0..i { @columns[i].name != @columns[j].name }
-  })
-    and every column in @columns {
-      row.cells.get(column.slot) is some(cell) and column.type.holds(cell)
+// Whether no two columns have the same name or the same slot.
+pub spec fn View.is_distinct(self) -> Bool {
+  every i in 0..@columns.size {
+    every j in 0..@columns.size {
+      i == j or (@columns[i].name != @columns[j].name and @columns[i].slot != @columns[j].slot)
     }
+  }
+}
+
+// Whether `version` can write these columns. Each has a slot of its own, which no step has ended
+// by then, and which no step would overwrite.
+pub spec fn View.suits(self, lineage: Lineage, version: Version) -> Bool {
+  @is_distinct() and every column in @columns {
+    column.slot < lineage.defaults.size and every step in lineage.steps {
+      not step.ends(column.slot, version) and not step.derives(column.slot, version)
+    }
+  }
+}
+
+// Whether each column has a value of its type in the row.
+pub spec fn View.can_show(self, row: Row) -> Bool {
+  every column in @columns {
+    column.slot < row.cells.size and column.type.holds(row.at(column.slot))
+  }
+}
+
+// Whether each of the values names a column, and is of its type.
+pub spec fn View.can_take(self, values: Values) -> Bool {
+  every name, cell in values {
+    any column in @columns { column.name == name and column.type.holds(cell) }
+  }
+}
+
+// Whether each column of `row` has the value that's given for it, or else what it has in `start`.
+pub spec fn View.is_written(self, row: Row, start: Row, values: Values) -> Bool {
+  every column in @columns {
+    row.at(column.slot) == (values.get(column.name) else start.at(column.slot))
+  }
 }
 
 // Whether each of the values is what the row has in the column of that name.
@@ -52,7 +85,11 @@ pub fn View.assign(self, edit row: Row, values: Values) {
       or any column in @columns { column.slot == slot and values.has(column.name) }
   }
 
-  claim if @can_show(old row) and @shows(old row, values) { succeeds and row == old row }
+  claim if @is_distinct() { succeeds == @can_take(values) }
+  claim if @is_distinct() and succeeds { @is_written(row, old row, values) }
+  claim if @is_distinct() and @can_show(old row) and @shows(old row, values) {
+    succeeds and row == old row
+  }
 
   for name, cell in values {
     column = @column(name)
