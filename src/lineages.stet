@@ -153,6 +153,62 @@ pub spec fn Lineage.completed(self, stored: Row) -> Row {
   }
 }
 
+// Whether this is `before` with any number of new slots, and at most one new step. If that's a
+// split, its parts are the first of the new slots.
+pub spec fn Lineage.extends(self, before: Lineage) -> Bool {
+  before.defaults.is_prefix_of(@defaults)
+    and (@steps == before.steps
+      or @steps.last() is some(step)
+        and @steps == before.steps + [step]
+        and if step.effect is :split(_, head) { head == before.defaults.size })
+}
+
+// A stored row keeps what it had in the old slots. A new slot has its part of the whole if it comes
+// from a split, and otherwise its default.
+pub proof fn completion_is_extended(after: Lineage, before: Lineage, stored: Row) {
+  spec row = after.completed(stored)
+
+  require after.extends(before), stored.cells.size <= before.defaults.size
+
+  claim every slot in 0..before.defaults.size { row.at(slot) == before.completed(stored).at(slot) }
+  claim if after.steps == before.steps {
+    every slot in before.defaults.size..after.defaults.size { row.at(slot) == after.defaults[slot] }
+  }
+
+  claim if after.steps != before.steps and after.steps.last() is some(step) {
+    if step.effect is :split(separator, head) {
+      parts = separators.cut(row.at(step.slot), separator)
+      parts.head == row.at(head) and parts.tail == row.at(head + 1)
+    }
+  }
+
+  prove every slot in 0..after.defaults.size {
+    cell_after(before.steps, after.defaults, stored, slot)
+      == if slot < before.defaults.size {
+        cell_after(before.steps, before.defaults, stored, slot)
+      } else {
+        after.defaults[slot]
+      }
+  } by {
+    steps_ignore_new_slots(before.steps, before.defaults, after.defaults, stored, slot)
+  }
+}
+
+proof fn steps_ignore_new_slots(steps: [Step], few: [Cell], more: [Cell], stored: Row, slot: Int) {
+  require few.is_prefix_of(more), stored.cells.size <= few.size, 0 <= slot < more.size
+  require every step in steps {
+    step.slot < few.size and if step.effect is :split(_, head) { head + 1 < few.size }
+  }
+
+  claim cell_after(steps, more, stored, slot)
+    == if slot < few.size { cell_after(steps, few, stored, slot) } else { more[slot] }
+
+  if steps.last() is some(step) {
+    steps_ignore_new_slots(steps[..steps.size - 1], few, more, stored, slot)
+    steps_ignore_new_slots(steps[..steps.size - 1], few, more, stored, step.slot)
+  }
+}
+
 // A migration doesn't rewrite rows, so a stored row lacks the slots that were added since it was
 // last written. This returns it with all of them.
 pub fn Lineage.complete(self, stored: Row) -> Row {

@@ -2,6 +2,7 @@
 import ./lineages { Lineage }
 import ./migrations { Drop, Migration, NewColumn, Rename, Split, Widen }
 import ./refusals { Refusal }
+import ./soundness { follows, is_sound }
 import ./values { ColumnType, Version }
 import ./views { Column, View }
 
@@ -10,8 +11,22 @@ const max_columns = 100
 // A table's newest view, and the lineage that all of its views share.
 pub data Schema { view: View, lineage: Lineage }
 
+// Whether migration `version` has kept the schema sound, and in step with what came before.
+pub spec fn Schema.is_next(self, before: Schema, version: Version) -> Bool {
+  if version > 0 and is_sound(before, version - 1) {
+    is_sound(self, version) and follows(self, before, version)
+  }
+}
+
 // Returns the table's schema after the migration. `before` is none if there's no such table yet.
 pub fn after(take before: Schema?, migration: Migration) -> Schema {
+  claim if succeeds {
+    match old before {
+      none => is_sound(result, migration.version)
+      some(earlier) => result.is_next(earlier, migration.version)
+    }
+  }
+
   change = migration.change
   if before is not none and change is :create(_) {
     fail Refusal(:bad_migration, "that table already exists")
@@ -23,7 +38,11 @@ pub fn after(take before: Schema?, migration: Migration) -> Schema {
 
   var schema = before else Schema { view: View { columns: [] }, lineage: Lineage() }
   match change {
-    :create(create) => for column in create.columns { schema.append(column) }
+    :create(create) => for column in create.columns {
+      invariant schema.lineage.steps.is_empty() and is_sound(schema, migration.version)
+
+      schema.append(column)
+    }
     :add(column) => schema.add(column)
     :rename(rename) => schema.rename(rename)
     :widen(widen) => schema.widen(migration.version, widen)
@@ -36,6 +55,10 @@ pub fn after(take before: Schema?, migration: Migration) -> Schema {
 
 // The rows that exist, and those that older versions insert, all get the default.
 fn Schema.add(edit self, column: NewColumn) {
+  claim if succeeds {
+    every version: Version { @is_next(old self, version) }
+  }
+
   if not column.type.holds(column.default) {
     fail Refusal(:bad_migration, "{column.name} needs a default that's a value of {column.type}")
   }
@@ -44,12 +67,18 @@ fn Schema.add(edit self, column: NewColumn) {
 }
 
 fn Schema.rename(edit self, rename: Rename) {
+  claim if succeeds {
+    every version: Version { @is_next(old self, version) }
+  }
+
   position = @view.position(rename.column)
   column = @view.columns.remove(position)
   @insert(position, Column { ..column, name: rename.to })
 }
 
 fn Schema.widen(edit self, version: Version, widen: Widen) {
+  claim if succeeds { @is_next(old self, version) }
+
   position = @view.position(widen.column)
   column = @view.columns[position]
   if not widen.to.is_wider_than(column.type) {
@@ -62,6 +91,8 @@ fn Schema.widen(edit self, version: Version, widen: Widen) {
 
 // The slot stays, since older versions still read and write it.
 fn Schema.drop(edit self, version: Version, drop: Drop) {
+  claim if succeeds { @is_next(old self, version) }
+
   column = @view.columns.remove(@view.position(drop.column))
   if drop.fill is not none and not column.type.holds(drop.fill) {
     fail Refusal(:bad_migration, "the fill of {column.name} isn't a value of {column.type}")
@@ -72,6 +103,8 @@ fn Schema.drop(edit self, version: Version, drop: Drop) {
 
 // The whole keeps its slot for older versions, and each part gets a new one.
 fn Schema.split(edit self, version: Version, split: Split) {
+  claim if succeeds { @is_next(old self, version) }
+
   position = @view.position(split.column)
   whole = @view.columns.remove(position)
   if whole.type.base is not :text(_) { fail Refusal(:bad_migration, "only text can be split") }

@@ -6,6 +6,7 @@ import ./lineages { Lineage, Row, Unfaithful }
 import ./migrations { Migration }
 import ./refusals { Refusal }
 import ./schemas { Schema }
+import ./soundness
 import ./translators { Translator }
 import ./values { Name, RowKey, Values, Version }
 import ./views { View }

@@ -89,6 +89,10 @@ pub fn ColumnType.is_wider_than(self, other: ColumnType) -> Bool {
   covers_base and (@is_nullable or not other.is_nullable) and self != other
 }
 
+pub spec fn ColumnType.covers(self, other: ColumnType) -> Bool {
+  self == other or @is_wider_than(other)
+}
+
 // The type that this one can be widened to at most.
 pub fn ColumnType.widest(self) -> ColumnType {
   base: BaseType = match @base {

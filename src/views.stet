@@ -35,6 +35,11 @@ pub spec fn View.suits(self, lineage: Lineage, version: Version) -> Bool {
   }
 }
 
+// Whether it has this column, under any name.
+pub spec fn View.has_like(self, other: Column) -> Bool {
+  any column in @columns { column.slot == other.slot and column.type == other.type }
+}
+
 // Whether each column has a value of its type in the row.
 pub spec fn View.can_show(self, row: Row) -> Bool {
   every column in @columns {
