@@ -11,6 +11,7 @@ import ./views { Column, View }
 
 // Whether this is a table's schema when `newest` is the newest version.
 pub spec fn is_sound(schema: Schema, newest: Version) -> Bool {
+  opaque
   schema.view.suits(schema.lineage, newest)
     and schema.lineage.is_in_order()
     and every step in schema.lineage.steps {
@@ -27,6 +28,7 @@ pub spec fn has_room(column: Column, step: Step) -> Bool {
 
 // Whether `view`, which is what `version` sees of the table, can be used on the schema's rows.
 pub spec fn serves(schema: Schema, view: View, version: Version) -> Bool {
+  opaque
   view.suits(schema.lineage, version)
     and (every column in view.columns { is_remembered(schema, column, version) })
     and every column in schema.view.columns { is_filled_by(column, view, schema.lineage, version) }
@@ -51,6 +53,7 @@ spec fn is_filled_by(column: Column, view: View, lineage: Lineage, version: Vers
 
 // Whether a stored row fits the newest version, and all the versions from `oldest` agree on it.
 pub spec fn holds(schema: Schema, stored: Row, oldest: Version) -> Bool {
+  opaque
   row = schema.lineage.completed(stored)
   stored.cells.size <= schema.lineage.defaults.size
     and schema.lineage.is_faithful(row, oldest)
@@ -75,33 +78,37 @@ pub proof fn written_row_is_complete(lineage: Lineage, row: Row) {
   claim lineage.completed(row) == row
 }
 
-// `row` is what an insert or an update returned. The last `require` is what they claim of the
-// columns that the writer can't see.
+// What an insert and an update both claim of the row that they return. A column of the newest view
+// that the writer can't see has its old value, its default, or one that a step gave it.
+pub spec fn is_write(row: Row, writer: Translator, newest: View) -> Bool {
+  lineage = writer.lineage
+  row.cells.size == lineage.defaults.size
+    and lineage.is_faithful(row, writer.oldest)
+    and writer.view.can_show(row)
+    and every column in newest.columns {
+      column.type.holds(row.at(column.slot))
+        or row.at(column.slot) == (lineage.defaults.get(column.slot) else none)
+        or any older in writer.view.columns { older.slot == column.slot }
+        or any step in lineage.steps {
+          step.ends(column.slot, writer.version) or step.derives(column.slot, writer.version)
+        }
+    }
+}
+
 pub proof fn written_row_is_held(schema: Schema, newest: Version, writer: Translator, row: Row) {
-  spec lineage = schema.lineage
-
-  require writer.lineage == lineage, writer.oldest <= writer.version <= newest
+  require writer.lineage == schema.lineage, writer.oldest <= writer.version <= newest
   require is_sound(schema, newest), serves(schema, writer.view, writer.version)
-  require row.cells.size == lineage.defaults.size
-  require lineage.is_faithful(row, writer.oldest), writer.view.can_show(row)
-  require every column in schema.view.columns {
-    column.type.holds(row.at(column.slot))
-      or row.at(column.slot) == (lineage.defaults.get(column.slot) else none)
-      or any older in writer.view.columns { older.slot == column.slot }
-      or any step in lineage.steps {
-        step.ends(column.slot, writer.version) or step.derives(column.slot, writer.version)
-      }
-  }
-
+  require is_write(row, writer, schema.view)
   claim holds(schema, row, writer.oldest)
 
-  written_row_is_complete(lineage, row)
+  written_row_is_complete(schema.lineage, row)
 }
 
 // ## Migrations
 
 // Whether migration `version` can turn `before` into `after`. It covers every kind but `create`.
 pub spec fn follows(after: Schema, before: Schema, version: Version) -> Bool {
+  opaque
   after.lineage.extends(before.lineage)
     and if after.lineage.steps == before.lineage.steps {
       follows_without_step(after, before)

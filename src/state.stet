@@ -1,4 +1,6 @@
 // The stored data, and the rules that every change to it has to follow.
+part validity
+
 import server/saved_state
 import server/store
 import ./admins { Admin }
@@ -28,10 +30,18 @@ pub State is saved_state.Stored {
   fn rules(before: State, after: State, edit tx: saved_state.Tx) {
     history_is_fixed = after.migrations.all_old_rows(before.migrations, _ => false)
       and after.views.all_old_rows(before.views, _ => false)
-    tx.guard_rule("a version never changes once it's registered", history_is_fixed)
+    kept_history = tx.keeps_rule("a version never changes once it's registered", history_is_fixed)
+    proved require kept_history
 
     // A retired version's slots go stale, so it can't be served again.
-    tx.guard_rule("a retired version stays retired", after.oldest >= before.oldest)
+    kept_retirement =
+      tx.keeps_rule("a retired version stays retired", after.oldest >= before.oldest)
+    proved require kept_retirement
+
+    // This one is only proved, since testing it would read every row.
+    if not tx.skips_proof {
+      proved require if before.is_valid() { after.is_valid() }
+    }
   }
 }
 
@@ -59,24 +69,42 @@ pub fn State.view(self, table: Name, version: Version) -> View {
 }
 
 fn State.find_view(self, table: Name, version: Version) -> View? {
+  claim result == view_in(@views, table, version)
+
   var earlier = @views.all().under(table).through((table, version)).reversed()
-  (try earlier.next()).value()
+  entry = earlier.next() else {
+    proof no_view_so_far(@views, table, version)
+    return none
+  }
+
+  proof view_lasts(@views, table, entry.key().1, version)
+  entry.value()
 }
 
 // A migration carries its own number, so one that's sent twice is only applied once.
 pub fn State.migrate(edit self, _by: Admin, migration: Migration) {
+  claim if succeeds and (old self).is_valid() { @is_valid() }
+
   if migration.version != @newest() + 1 {
     fail Refusal(:conflict, "the next migration is number {@newest() + 1}")
   }
 
   schema = schemas.after(@newest_schema(migration.table), migration)
+  spec made = schema
   @views.insert((migration.table, migration.version), schema.view)
   @lineages.put(migration.table, schema.lineage)
   @migrations.insert(migration.version, migration)
+  prove if (old self).is_valid() { @is_valid() } by {
+    prove every table: Name { @is_valid_for(table) } by {
+      migration_keeps_table(self, old self, migration.table, made, table)
+    }
+  }
 }
 
 // Stops serving the versions before this one, so that writes no longer have to suit them.
 pub fn State.retire(edit self, _by: Admin, before: Version) {
+  claim if succeeds and (old self).is_valid() { @is_valid() }
+
   if before <= @oldest { return }
   @check_served(before)
   @oldest = before
@@ -94,19 +122,34 @@ pub fn State.get(self, table: Name, version: Version, key: RowKey) -> Values {
 
 // It never replaces a row, which would erase the columns that this version can't see.
 pub fn State.insert(edit self, table: Name, version: Version, key: RowKey, values: Values) {
+  claim if succeeds and (old self).is_valid() { @is_valid() }
+
   translator = @translator(table, version)
   if @rows.has((table, key)) { fail Refusal(:exists, "a row already has that key") }
   row = translator.insert(values) catch Unfaithful(reason) { fail @blame(reason) }
+  spec written = row
   @rows.insert((table, key), row)
+  prove if (old self).is_valid() { @is_valid() } by {
+    write_keeps_state(self, old self, table, key, translator, written)
+  }
 }
 
 pub fn State.update(edit self, table: Name, version: Version, key: RowKey, values: Values) {
+  claim if succeeds and (old self).is_valid() { @is_valid() }
+
   translator = @translator(table, version)
   row = translator.update(@row(table, key), values) catch Unfaithful(reason) { fail @blame(reason) }
+  spec written = row
   @rows.put((table, key), row)
+  prove if (old self).is_valid() { @is_valid() } by {
+    stored_row_is_sound(old self, table, key, version)
+    write_keeps_state(self, old self, table, key, translator, written)
+  }
 }
 
 pub fn State.delete(edit self, table: Name, version: Version, key: RowKey) {
+  claim if succeeds and (old self).is_valid() { @is_valid() }
+
   _ = @view(table, version)
   _ = @row(table, key)
   @rows.remove((table, key))
@@ -122,6 +165,9 @@ pub fn State.lineage(self, table: Name) -> Lineage {
 }
 
 fn State.translator(self, table: Name, version: Version) -> Translator {
+  claim if succeeds { @is_translator(result, table) and result.version == version }
+  claim if succeeds and @is_valid() { result.is_sound() }
+
   Translator { view: @view(table, version), lineage: @lineage(table), version, oldest: @oldest }
 }
 
