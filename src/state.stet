@@ -10,7 +10,7 @@ import ./refusals { Refusal }
 import ./schemas { Schema }
 import ./soundness
 import ./translators { Translator }
-import ./values { Name, RowKey, Values, Version }
+import ./values { Cell, Name, RowKey, Values, Version }
 import ./views { View }
 
 pub type State {
@@ -45,6 +45,44 @@ pub State is saved_state.Stored {
   }
 }
 
+// ## The words that claims use
+
+pub spec fn State.serves(self, version: Version) -> Bool { @oldest <= version <= @newest() }
+
+pub spec fn State.view_at(self, table: Name, version: Version) -> View? {
+  view_in(@views, table, version)
+}
+
+// The row with all of its slots.
+pub spec fn State.full_row(self, table: Name, key: RowKey) -> Row? {
+  (try @lineages.row(table)).completed(try @rows.row((table, key)))
+}
+
+// What a version sees in one column of one row. It's none if there's no such table, row or column.
+pub spec fn State.cell(self, table: Name, version: Version, key: RowKey, name: Name) -> Cell? {
+  (try @view_at(table, version)).cell(try @full_row(table, key), name)
+}
+
+spec fn State.looks_the_same(self, before: State, table: Name, version: Version) -> Bool {
+  @view_at(table, version) == before.view_at(table, version) and every key: RowKey {
+    every name: Name {
+      @cell(table, version, key, name) == before.cell(table, version, key, name)
+    }
+  }
+}
+
+// Whether the version is served, and has this table, and the table has this row.
+spec fn State.has_row(self, table: Name, version: Version, key: RowKey) -> Bool {
+  @serves(version) and @view_at(table, version) is not none and @rows.row((table, key)) is not none
+}
+
+// It's none unless the version is served, and has this table.
+spec fn State.translator_at(self, table: Name, version: Version) -> Translator? {
+  if not @serves(version) { return none }
+  view = try @view_at(table, version)
+  Translator { view, lineage: try @lineages.row(table), version, oldest: @oldest }
+}
+
 // ## Versions
 
 pub fn State.newest(self) -> Version { @migrations.size() }
@@ -64,6 +102,9 @@ pub fn State.table_names(self, version: Version) -> List<Name> {
 }
 
 pub fn State.view(self, table: Name, version: Version) -> View {
+  claim succeeds == (@serves(version) and @view_at(table, version) is not none)
+  claim if succeeds { result == @view_at(table, version) }
+
   @check_served(version)
   @find_view(table, version) else fail Refusal(:no_table, "version {version} has no table {table}")
 }
@@ -85,6 +126,15 @@ fn State.find_view(self, table: Name, version: Version) -> View? {
 pub fn State.migrate(edit self, _by: Admin, migration: Migration) {
   claim if succeeds and (old self).is_valid() { @is_valid() }
 
+  // The versions that were already registered have the same columns, and see the same in each row.
+  claim if succeeds and (old self).is_valid() {
+    every table: Name {
+      every version: Version {
+        version >= migration.version or @looks_the_same(old self, table, version)
+      }
+    }
+  }
+
   if migration.version != @newest() + 1 {
     fail Refusal(:conflict, "the next migration is number {@newest() + 1}")
   }
@@ -99,11 +149,30 @@ pub fn State.migrate(edit self, _by: Admin, migration: Migration) {
       migration_keeps_table(self, old self, migration.table, made, table)
     }
   }
+
+  prove if (old self).is_valid() {
+    every table: Name {
+      every version: Version {
+        version >= migration.version or @looks_the_same(old self, table, version)
+      }
+    }
+  } by {
+    prove every table: Name {
+      every version: Version {
+        if version < migration.version { @looks_the_same(old self, table, version) }
+      }
+    } by {
+      migration_keeps_table(self, old self, migration.table, made, table)
+    }
+  }
 }
 
 // Stops serving the versions before this one, so that writes no longer have to suit them.
 pub fn State.retire(edit self, _by: Admin, before: Version) {
   claim if succeeds and (old self).is_valid() { @is_valid() }
+  claim if succeeds {
+    identical(self, State { ..old self, oldest: max(old @oldest, before) })
+  }
 
   if before <= @oldest { return }
   @check_served(before)
@@ -117,17 +186,47 @@ fn State.newest_schema(self, table: Name) -> Schema? {
 // ## Rows
 
 pub fn State.get(self, table: Name, version: Version, key: RowKey) -> Values {
+  claim succeeds == @has_row(table, version, key)
+  claim if succeeds and @is_valid() {
+    every name: Name { result.get(name) == @cell(table, version, key, name) }
+  }
+
+  // Whoever wrote the row, each value is of the type that this version gives its column.
+  claim if succeeds and @is_valid() {
+    @view_at(table, version) is some(view) and view.can_take(result)
+  }
+
+  proof if @is_valid() and @serves(version) { stored_row_is_sound(self, table, key, version) }
   @translator(table, version).read(@row(table, key))
 }
 
 // It never replaces a row, which would erase the columns that this version can't see.
 pub fn State.insert(edit self, table: Name, version: Version, key: RowKey, values: Values) {
-  claim if succeeds and (old self).is_valid() { @is_valid() }
+  spec was = old self
+
+  claim if succeeds and was.is_valid() { @is_valid() }
+  claim if fails { identical(self, was) } else { @differs_only_at(was, table, key) }
+  claim if succeeds { was.serves(version) and was.rows.row((table, key)) is none }
+
+  // **Reading back.**
+  claim if succeeds and was.is_valid() {
+    every name, cell in values { @cell(table, version, key, name) == some(cell) }
+  }
+
+  // A new row that suits its own version is accepted, unless a migration is named.
+  claim if was.is_valid() and was.translator_at(table, version) is some(writer) {
+    if was.rows.row((table, key)) is none and writer.is_complete(values) {
+      succeeds
+        or (fails Refusal { error: :unfaithful, migration: some(blamed), .. }
+          and writer.may_blame(blamed))
+    }
+  }
 
   translator = @translator(table, version)
   if @rows.has((table, key)) { fail Refusal(:exists, "a row already has that key") }
   row = translator.insert(values) catch Unfaithful(reason) { fail @blame(reason) }
   spec written = row
+  proof soundness.written_row_is_complete(translator.lineage, written)
   @rows.insert((table, key), row)
   prove if (old self).is_valid() { @is_valid() } by {
     write_keeps_state(self, old self, table, key, translator, written)
@@ -135,20 +234,62 @@ pub fn State.insert(edit self, table: Name, version: Version, key: RowKey, value
 }
 
 pub fn State.update(edit self, table: Name, version: Version, key: RowKey, values: Values) {
-  claim if succeeds and (old self).is_valid() { @is_valid() }
+  spec was = old self
+
+  claim if succeeds and was.is_valid() { @is_valid() }
+  claim if fails { identical(self, was) } else { @differs_only_at(was, table, key) }
+  claim if succeeds { was.has_row(table, version, key) }
+
+  // **Reading back.** The columns that weren't named keep their values.
+  claim if succeeds and was.is_valid() {
+    every name: Name {
+      @cell(table, version, key, name)
+        == if values.has(name) { values.get(name) } else { was.cell(table, version, key, name) }
+    }
+  }
+
+  // **Hidden columns.**
+  claim if succeeds and was.is_valid() {
+    was.translator_at(table, version) is some(writer)
+      and was.full_row(table, key) is some(before)
+      and @full_row(table, key) is some(after)
+      and writer.keeps_hidden(before, after, values)
+  }
+
+  // **Writing back.** What `get` gave, or any part of it, is accepted and changes no version's row.
+  claim if was.is_valid() and was.has_row(table, version, key) {
+    if every name, cell in values { was.cell(table, version, key, name) == some(cell) } {
+      succeeds and @full_row(table, key) == was.full_row(table, key)
+    }
+  }
+
+  // Values that suit their own version are accepted, unless a migration is named.
+  claim if was.is_valid() and was.translator_at(table, version) is some(writer) {
+    if was.has_row(table, version, key) and writer.view.can_take(values) {
+      succeeds
+        or (fails Refusal { error: :unfaithful, migration: some(blamed), .. }
+          and writer.may_blame(blamed))
+    }
+  }
+
+  proof if was.is_valid() and was.serves(version) { stored_row_is_sound(was, table, key, version) }
 
   translator = @translator(table, version)
   row = translator.update(@row(table, key), values) catch Unfaithful(reason) { fail @blame(reason) }
   spec written = row
+  proof soundness.written_row_is_complete(translator.lineage, written)
   @rows.put((table, key), row)
   prove if (old self).is_valid() { @is_valid() } by {
-    stored_row_is_sound(old self, table, key, version)
     write_keeps_state(self, old self, table, key, translator, written)
   }
 }
 
 pub fn State.delete(edit self, table: Name, version: Version, key: RowKey) {
   claim if succeeds and (old self).is_valid() { @is_valid() }
+  claim succeeds == (old self).has_row(table, version, key)
+  claim if succeeds {
+    @differs_only_at(old self, table, key) and @full_row(table, key) is none
+  }
 
   _ = @view(table, version)
   _ = @row(table, key)
@@ -165,7 +306,8 @@ pub fn State.lineage(self, table: Name) -> Lineage {
 }
 
 fn State.translator(self, table: Name, version: Version) -> Translator {
-  claim if succeeds { @is_translator(result, table) and result.version == version }
+  claim if succeeds { result == @translator_at(table, version) }
+  claim succeeds == (@serves(version) and @view_at(table, version) is not none)
   claim if succeeds and @is_valid() { result.is_sound() }
 
   Translator { view: @view(table, version), lineage: @lineage(table), version, oldest: @oldest }

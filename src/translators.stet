@@ -15,16 +15,27 @@ pub spec fn Translator.is_sound(self) -> Bool {
   @oldest <= @version and @view.suits(@lineage, @version)
 }
 
-// Whether a write that names these values, and leaves the rest as they are in `start`, gives each
-// column of this version a value of its type.
-pub spec fn Translator.is_complete(self, values: Values, start: Row) -> Bool {
+// Whether these values, with the defaults of the columns that they leave out, suit this version.
+pub spec fn Translator.is_complete(self, values: Values) -> Bool {
   @view.can_take(values) and every column in @view.columns {
-    values.has(column.name) or column.type.holds(start.at(column.slot))
+    values.has(column.name) or column.type.holds(@lineage.defaults.get(column.slot) else none)
   }
 }
 
 pub spec fn Translator.may_blame(self, migration: Version) -> Bool {
   migration > @oldest and any step in @lineage.steps { step.migration == migration }
+}
+
+// **Hidden columns.** A slot changes only if the client named its column, or it's on one side of a
+// split whose other side changed.
+pub spec fn Translator.keeps_hidden(self, before: Row, after: Row, values: Values) -> Bool {
+  after.cells.size == before.cells.size and every slot in 0..before.cells.size {
+    after.cells[slot] == before.cells[slot]
+      or any column in @view.columns { column.slot == slot and values.has(column.name) }
+      or any step in @lineage.steps {
+        step.derives(slot, @version) and not step.has_same_source(before, after, @version)
+      }
+  }
 }
 
 pub fn Translator.read(self, stored: Row) -> Values {
@@ -47,7 +58,7 @@ pub fn Translator.insert(self, values: Values) -> Row {
 
   // A row that suits this version can only be refused by a migration whose older version is served.
   claim if @is_sound() {
-    (succeeds or fails Unfaithful { .. }) == @is_complete(values, defaults)
+    (succeeds or fails Unfaithful { .. }) == @is_complete(values)
   }
 
   claim if fails Unfaithful { migration: blamed } { @may_blame(blamed) }
@@ -101,17 +112,7 @@ pub fn Translator.update(self, stored: Row, values: Values) -> Row {
     succeeds and result == before
   }
 
-  // **Hidden columns.** A slot changes only if the client named its column, or it's on one side of
-  // a split whose other side changed.
-  claim if succeeds and is_agreed {
-    every slot in 0..before.cells.size {
-      result.cells[slot] == before.cells[slot]
-        or any column in @view.columns { column.slot == slot and values.has(column.name) }
-        or any step in @lineage.steps {
-          step.derives(slot, @version) and not step.has_same_source(before, result, @version)
-        }
-    }
-  }
+  claim if succeeds and is_agreed { @keeps_hidden(before, result, values) }
 
   var row = @lineage.complete(stored)
   @view.assign(edit row, values)

@@ -63,13 +63,6 @@ proof fn view_is_kept(after: Views, before: Views, table: Name, version: Version
 
 // ## Writes
 
-spec fn State.is_translator(self, translator: Translator, table: Name) -> Bool {
-  @oldest <= translator.version <= @newest()
-    and translator.oldest == @oldest
-    and view_in(@views, table, translator.version) == translator.view
-    and @lineages.row(table) == translator.lineage
-}
-
 // Whether this is `before` after a change to just one row.
 pub spec fn State.differs_only_at(self, before: State, table: Name, key: RowKey) -> Bool {
   identical(self, State { ..before, rows: @rows })
@@ -105,7 +98,7 @@ proof fn write_keeps_state(
   writer: Translator,
   row: Row,
 ) {
-  require before.is_valid(), before.is_translator(writer, table)
+  require before.is_valid(), before.translator_at(table, writer.version) == writer
   require after.differs_only_at(before, table, key), after.rows.row((table, key)) == row
   require if before.schema(table) is some(schema) { soundness.is_write(row, writer, schema.view) }
   claim after.is_valid()
@@ -141,6 +134,9 @@ proof fn migration_keeps_table(
   }
 
   claim after.is_valid_for(table)
+  claim every version: Version {
+    version >= newest or after.looks_the_same(before, table, version)
+  }
 
   prove before.is_valid_for(table)
   prove every version: Version {
@@ -168,7 +164,12 @@ proof fn migration_keeps_table(
   }
 
   prove every key: RowKey {
-    if before.rows.row((table, key)) is some(stored) { soundness.holds(now, stored, after.oldest) }
+    if before.rows.row((table, key)) is some(stored) {
+      soundness.holds(now, stored, after.oldest)
+        and every slot in 0..earlier.lineage.defaults.size {
+          now.lineage.completed(stored).at(slot) == earlier.lineage.completed(stored).at(slot)
+        }
+    }
   } by {
     if before.rows.row((table, key)) is some(stored) {
       soundness.row_is_still_held(now, earlier, newest, stored, after.oldest)

@@ -1,7 +1,7 @@
 // The columns that a table has in one version.
 import ./lineages { Lineage, Row, Slot }
 import ./refusals { Refusal }
-import ./values { ColumnType, Name, Values, Version }
+import ./values { Cell, ColumnType, Name, Values, Version }
 
 pub data Column { name: Name, type: ColumnType, slot: Slot }
 pub data View { columns: List<Column> }
@@ -61,6 +61,12 @@ pub spec fn View.is_written(self, row: Row, start: Row, values: Values) -> Bool 
   }
 }
 
+// What the row has in the column of this name, or none if there's no such column.
+pub spec fn View.cell(self, row: Row, name: Name) -> Cell? {
+  column = try @columns.first_where(column => column.name == name)
+  some(row.at(column.slot))
+}
+
 // Whether each of the values is what the row has in the column of that name.
 pub spec fn View.shows(self, row: Row, values: Values) -> Bool {
   every name, cell in values {
@@ -78,6 +84,9 @@ pub spec fn View.has_names_of(self, values: Values) -> Bool {
 
 pub fn View.show(self, row: Row) -> Values {
   claim @has_names_of(result) and @shows(row, result)
+  claim if @is_distinct() {
+    every name: Name { result.get(name) == @cell(row, name) }
+  }
 
   Map.of(@columns, column => (column.name, row.cells[column.slot]))
 }
