@@ -38,7 +38,68 @@ pub type Filter { conditions: List<PreparedCondition> }
 // A condition whose parameter has been filled in.
 pub data Test { slot: Slot, comparison: Comparison, operand: Cell }
 
+// ## What a filter means
+
+// Null equals only null, and is neither less nor greater than anything.
+pub spec fn Comparison.is_true_of(self, cell: Cell, operand: Cell) -> Bool {
+  match (cell, operand) {
+    (some(:bool(a)), some(:bool(b))) => @allows(is_less: b and not a, is_equal: a == b)
+    (some(:int(a)), some(:int(b))) => @allows(is_less: a < b, is_equal: a == b)
+    (some(:text(a)), some(:text(b))) if self is :starts_with => b.bytes.is_prefix_of(a.bytes)
+    (some(:text(a)), some(:text(b))) => @allows(is_less: a.bytes < b.bytes, is_equal: a == b)
+    (none, none) => self is :equal
+    else => self is :not_equal
+  }
+}
+
+spec fn Comparison.allows(self, is_less: Bool, is_equal: Bool) -> Bool {
+  if is_equal { return self is :equal | :at_most | :at_least }
+  if is_less {
+    self is :not_equal | :less | :at_most
+  } else {
+    self is :not_equal | :greater | :at_least
+  }
+}
+
+// Whether the condition is true of what a client sees in its column. That's none if there's no such
+// column.
+pub spec fn Condition.is_true_of(self, seen: Cell?, params: Values) -> Bool {
+  operand = if @param is some(name) { params.get(name) } else { @value }
+  seen is some(cell) and operand is some(given) and @comparison.is_true_of(cell, given)
+}
+
+pub spec fn all_pass(tests: [Test], row: Row) -> Bool {
+  every test in tests { test.comparison.is_true_of(row.at(test.slot), test.operand) }
+}
+
+// Whether the tests pick just the rows in which this view shows values that meet every condition.
+pub spec fn stand_for(tests: [Test], view: View, conditions: [Condition], params: Values) -> Bool {
+  every row: Row {
+    all_pass(tests, row) == every condition in conditions {
+      condition.is_true_of(view.cell(row, condition.column), params)
+    }
+  }
+}
+
+pub spec fn Filter.is_prepared_from(self, view: View, conditions: [Condition]) -> Bool {
+  @conditions.size == conditions.size
+    and every i, prepared in @conditions { prepared.is_prepared_from(view, conditions[i]) }
+}
+
+spec fn PreparedCondition.is_prepared_from(self, view: View, condition: Condition) -> Bool {
+  view.columns.first_where(column => column.name == condition.column) == @column
+    and @comparison == condition.comparison
+    and match @operand {
+      :value(cell) => condition.value == some(cell)
+      :param(name) => condition.param == name
+    }
+}
+
+// ## Preparing and testing
+
 pub fn prepare(view: View, conditions: [Condition]) -> Filter {
+  claim if succeeds { result.is_prepared_from(view, conditions) }
+
   if conditions.size > max_conditions {
     fail Refusal(:limit, "a filter may have at most {max_conditions} conditions")
   }
@@ -71,6 +132,14 @@ fn checked_operand(column: Column, cell: Cell) -> Cell {
 }
 
 pub fn Filter.bind(self, params: Values) -> List<Test> {
+  claim every view: View {
+    every conditions: List<Condition> {
+      if succeeds and @is_prepared_from(view, conditions) {
+        stand_for(result, view, conditions, params)
+      }
+    }
+  }
+
   for name, _ in params {
     if not @conditions.any(condition => condition.operand == :param(name)) {
       fail Refusal(:bad_value, "the filter has no param {name}")
@@ -92,8 +161,9 @@ fn PreparedCondition.bind(self, params: Values) -> Test {
   Test { slot: @column.slot, comparison: @comparison, operand }
 }
 
-// Null equals only null, and is neither less nor greater than anything.
 pub fn Test.is_met_by(self, row: Row) -> Bool {
+  claim result == @comparison.is_true_of(row.at(@slot), @operand)
+
   cell = row.cells[@slot]
   match @comparison {
     :equal => cell == @operand

@@ -18,6 +18,13 @@ pub fn Queries.new() -> Queries { Queries {} }
 
 // It replaces a filter of the same name, which doesn't affect the cursors that are open.
 pub fn Queries.prepare(edit self, state: State, version: Version, request: Prepare) {
+  claim if succeeds {
+    @prepared.get(request.filter) is some(prepared)
+      and prepared.table == request.table
+      and state.view_at(request.table, version) is some(view)
+      and prepared.filter.is_prepared_from(view, request.conditions)
+  }
+
   if @prepared.size >= max_filters and not @prepared.has(request.filter) {
     fail Refusal(:limit, "a session may have at most {max_filters} filters")
   }
