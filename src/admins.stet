@@ -8,6 +8,10 @@ import ./refusals { Refusal }
 pub type Admin { name: Text }
 
 pub fn sign_in(socket: net.Conn, token: Str, tokens: config.Tokens) -> Admin {
+  claim if succeeds {
+    auth_throttle.verify_token_text(socket, token, tokens) returned :valid(_)
+  }
+
   match auth_throttle.verify_token_text(socket, token, tokens) {
     :valid(name) => Admin { name }
     :invalid => fail Refusal(:bad_token, "that isn't an administrator's token")

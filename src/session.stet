@@ -3,6 +3,7 @@ import error
 import net
 import server/config
 import server/rules
+import server/saved_state
 import ./admins { Admin }
 import ./protocol { Request }
 import ./queries { Queries }
@@ -12,6 +13,8 @@ import ./state { database, State }
 import ./values { Version }
 
 pub type Session { version: Version? = none, admin: Admin? = none, queries: Queries = Queries() }
+  // Its filters and cursors rely on this.
+  claim every method { old @version is none or @version == old @version }
 
 pub fn Session.new() -> Session { Session {} }
 
@@ -22,6 +25,10 @@ pub fn Session.respond(
   socket: net.Conn,
   admin_tokens: config.Tokens,
 ) -> Text fails Refusal {
+  // A session becomes an administrator's only by signing in, and no other may change the versions.
+  claim old @admin is not none or @admin is none or admins.sign_in returned _
+  claim if old @admin is none { State.migrate never called and State.retire never called }
+
   match request {
     :versions => {
       state = database.state()
@@ -95,6 +102,9 @@ fn Session.signed_in_admin(self) -> Admin {
 
 // Runs `change` on a draft of the State, which is discarded if it fails, and confirms it.
 fn save(change: pure fn(edit State) fails Refusal uses nothing) -> Text fails Refusal {
+  // The store only returns from a change once it's on disk.
+  claim if succeeds { saved_state.Database.change returned _ }
+
   database.change(rules.no_caller(), (state, _) => change(edit state)) catch error.Error(e) {
     Log.line("can't save a change: {e}")
     if not e.had_no_effect() {
