@@ -40,16 +40,19 @@ fn hello(connection: Str, version: Int) {
   expect send(connection, `{"op":"hello","version":` + "{version}}") == `{"tables":["people"]}`
 }
 
-// These are about the row whose key is "k".
-fn insert(row: Str) -> Text {
-  `{"op":"insert","table":"people","key":"k","row":` + row + "}"
+fn insert_at(key: Str, row: Str) -> Text {
+  `{"op":"insert","table":"people","key":"` + key + `","row":` + row + "}"
 }
+
+// These are about the row whose key is "k".
+fn insert(row: Str) -> Text { insert_at("k", row) }
 
 fn update(row: Str) -> Text {
   `{"op":"update","table":"people","key":"k","row":` + row + "}"
 }
 
 const get = `{"op":"get","table":"people","key":"k"}`
+const delete = `{"op":"delete","table":"people","key":"k"}`
 
 // The connection "old" speaks version 1, and has inserted Ann Lee.
 fn with_ann(scenario: fn()) {
@@ -68,7 +71,7 @@ test "confirmed writes survive a power failure" {
     start([])
     hello("after", 1)
     expect send("after", get) == `{"row":{"name":"Ann Lee","age":31}}`
-    expect send("after", `{"op":"delete","table":"people","key":"k"}`) == ok
+    expect send("after", delete) == ok
     expect error_of(send("after", get)) == "no_row"
   })
 }
@@ -81,6 +84,36 @@ test "a write that can't be saved isn't visible to later reads" {
 
     set_disk_fault(:ok)
     expect send("old", update(`{"age":32}`)) == ok
+  })
+}
+
+test "every sort of value, and every kind of migration, is the same after a power failure" {
+  with_ann(() => {
+    changes = [
+      `{"kind":"add","name":"is_staff","type":"bool","default":true}`,
+      `{"kind":"split","column":"name","at":"→","into":["first","last"]}`,
+      `{"kind":"rename","column":"last","to":"rest"}`,
+      `{"kind":"widen","column":"age","to":"int64?"}`,
+      `{"kind":"drop","column":"is_staff","fill":false}`,
+    ]
+    for i, change in changes { expect send("admin", migration(i + 2, change)) == ok }
+    expect send("admin", `{"op":"retire","before":2}`) == ok
+    power_loss()
+    start([])
+
+    expect send("new", `{"op":"versions"}`) == `{"oldest":2,"newest":6}`
+    hello("new", 6)
+    hello("middle", 2)
+    expect send("middle", get) == `{"row":{"name":"Ann Lee","age":30,"is_staff":true}}`
+    expect send("new", update(`{"age":null}`)).contains(`"migration":5`)
+    expect send("new", update(`{"first":"a→b"}`)).contains(`"migration":3`)
+
+    expect send("new", delete) == ok
+    expect send("new", insert(`{"first":"true","rest":"\u00e9\ud83d\ude00","age":-128}`)) == ok
+    power_loss()
+    start([])
+    hello("after", 2)
+    expect send("after", get) == `{"row":{"name":"true→é😀","age":-128,"is_staff":false}}`
   })
 }
 
@@ -169,6 +202,14 @@ test "only an administrator can migrate or retire" {
   })
 }
 
+test "a wrong token gets the same reply however near it is to the right one" {
+  with_server(() => {
+    guess = each<Text>("", token[..31], token + "0", token[..31] + "0", token.upper_ascii())
+    expect send("stranger", `{"op":"sign_in","token":"` + guess + `"}`)
+      == `{"error":"bad_token","message":"that isn't an administrator's token"}`
+  })
+}
+
 test "a shutdown doesn't wait for an idle client" {
   with_server(() => {
     expect send("admin", migration(1, create_people)) == ok
@@ -232,6 +273,8 @@ test "filters and cursors belong to their session, and an open cursor isn't repl
 
     expect send("old", `{"op":"forget","filter":"f"}`) == ok
     expect error_of(send("old", open("d", "f"))) == "no_filter"
+    expect error_of(send("old", `{"op":"forget","filter":"f"}`)) == "no_filter"
+    expect error_of(send("other", `{"op":"close","cursor":"c"}`)) == "no_cursor"
     expect error_of(send("old", fetch_one)) == "none"
   })
 }
@@ -312,6 +355,40 @@ test "an old client's write that races its retirement is either carried forward 
   })
 }
 
+test "a cursor gives each lasting row once, while others write and a migration commits" {
+  with_ann(() => {
+    for key in ["a", "p", "z"] { expect send("old", insert_at(key, `{"name":"Bo Ng"}`)) == ok }
+    expect send("old", prepare("f", `{"column":"age","is":">=","param":"age"}`)) == ok
+    expect send("old", open("c", "f", `{"age":0}`)) == ok
+    hello("writer", 1)
+    (pages, replies, migrated) = simulate(
+      only: [],
+      () => tasks.all(
+        () => List.filled_by(6, _ => json.parse(send("old", fetch_one))),
+        () => [
+          delete,
+          insert_at("b", `{"name":"Cy"}`),
+          insert_at("y", `{"name":"Di","age":-1}`),
+        ].map(line => send("writer", line)),
+        () => send("admin", migration(2, split_name)),
+      ),
+    )
+    expect replies.all(reply => reply == ok) and migrated == ok
+
+    var keys = List<Text>()
+    for page in pages {
+      for found in page.at("rows").items() {
+        keys.push(found.at("key").text())
+        expect found.at("row").at("name").opt_text() is not none
+      }
+    }
+
+    // Only "b" and "k" came or went during the scan, and the filter never picked "y".
+    expect keys.join("") is "apz" | "abpz" | "akpz" | "abkpz"
+    expect pages[5].at("done").bool()
+  })
+}
+
 // This runs many times, with a crash, a power loss or a bad disk at each write and sync in turn.
 test "whatever fails, a confirmed migration and write are kept, and both versions agree" {
   with_ann(() => {
@@ -336,5 +413,38 @@ test "whatever fails, a confirmed migration and write are kept, and both version
     hello("new reader", 2)
     parts = if is_updated { `"first":"Bo","last":"Ng"` } else { `"first":"Ann","last":"Lee"` }
     expect send("new reader", get) == `{"row":{` + parts + `,"age":30}}`
+  })
+}
+
+// A change that was confirmed has been made, and one that was refused hasn't.
+fn expect_outcome(reply: Str, is_made: Bool) {
+  if reply == ok { expect is_made }
+  if reply != ok and reply != "" and error_of(reply) != "unknown" { expect not is_made }
+}
+
+test "whatever fails, a confirmed insert, delete and retirement are kept, and refused ones aren't" {
+  with_ann(() => {
+    expect send("admin", migration(2, split_name)) == ok
+    (inserted, deleted, retired) = simulate(() => {
+      (
+        send("old", insert_at("m", `{"name":"Bo Ng"}`)),
+        send("old", delete),
+        send("admin", `{"op":"retire","before":2}`),
+      )
+    })
+
+    hello("reader", 2)
+    new_row = send("reader", `{"op":"get","table":"people","key":"m"}`)
+    expect new_row == `{"row":{"first":"Bo","last":"Ng","age":0}}` or error_of(new_row) == "no_row"
+    expect_outcome(inserted, is_made: error_of(new_row) != "no_row")
+
+    old_row = send("reader", get)
+    expect old_row == `{"row":{"first":"Ann","last":"Lee","age":30}}`
+      or error_of(old_row) == "no_row"
+    expect_outcome(deleted, is_made: error_of(old_row) == "no_row")
+
+    versions = send("reader", `{"op":"versions"}`)
+    expect versions is `{"oldest":0,"newest":2}` | `{"oldest":2,"newest":2}`
+    expect_outcome(retired, is_made: versions == `{"oldest":2,"newest":2}`)
   })
 }

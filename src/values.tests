@@ -23,3 +23,7 @@ expect not type_named("text(2)").holds(:text("éa"))
 expect not type_named("text(2)").holds(:int(1))
 expect not type_named("bool").holds(none)
 expect type_named("bool?").holds(none)
+
+expect is_name("a_B9") and is_name("x".repeat(64))
+expect not is_name("") and not is_name("x".repeat(65))
+expect not is_name("a b") and not is_name("é")
