@@ -219,8 +219,8 @@ pub fn Lineage.complete(self, stored: Row) -> Row {
   var row = stored
   row.cells.extend(@defaults[stored.cells.size..])
   for done, step in @steps {
-    invariant row.cells.size == @defaults.size
-    invariant every slot in 0..@defaults.size {
+    // The row is what the steps so far make of it.
+    invariant row.cells.size == @defaults.size and every slot in 0..@defaults.size {
       row.cells[slot] == cell_after(@steps[..done], @defaults, stored, slot)
     }
 

@@ -38,11 +38,7 @@ pub fn after(take before: Schema?, migration: Migration) -> Schema {
 
   var schema = before else Schema { view: View { columns: [] }, lineage: Lineage() }
   match change {
-    :create(create) => for column in create.columns {
-      invariant schema.lineage.steps.is_empty() and is_sound(schema, migration.version)
-
-      schema.append(column)
-    }
+    :create(create) => for column in create.columns { schema.append(column) }
     :add(column) => schema.add(column)
     :rename(rename) => schema.rename(rename)
     :widen(widen) => schema.widen(migration.version, widen)

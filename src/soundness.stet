@@ -100,8 +100,6 @@ pub proof fn written_row_is_held(schema: Schema, newest: Version, writer: Transl
   require is_sound(schema, newest), serves(schema, writer.view, writer.version)
   require is_write(row, writer, schema.view)
   claim holds(schema, row, writer.oldest)
-
-  written_row_is_complete(schema.lineage, row)
 }
 
 // ## Migrations

@@ -144,24 +144,10 @@ pub fn State.migrate(edit self, _by: Admin, migration: Migration) {
   @views.insert((migration.table, migration.version), schema.view)
   @lineages.put(migration.table, schema.lineage)
   @migrations.insert(migration.version, migration)
-  prove if (old self).is_valid() { @is_valid() } by {
-    prove every table: Name { @is_valid_for(table) } by {
-      migration_keeps_table(self, old self, migration.table, made, table)
-    }
-  }
-
   prove if (old self).is_valid() {
-    every table: Name {
-      every version: Version {
-        version >= migration.version or @looks_the_same(old self, table, version)
-      }
-    }
+    every table: Name { @has_kept(old self, table) }
   } by {
-    prove every table: Name {
-      every version: Version {
-        if version < migration.version { @looks_the_same(old self, table, version) }
-      }
-    } by {
+    prove every table: Name { @has_kept(old self, table) } by {
       migration_keeps_table(self, old self, migration.table, made, table)
     }
   }
@@ -226,7 +212,6 @@ pub fn State.insert(edit self, table: Name, version: Version, key: RowKey, value
   if @rows.has((table, key)) { fail Refusal(:exists, "a row already has that key") }
   row = translator.insert(values) catch Unfaithful(reason) { fail @blame(reason) }
   spec written = row
-  proof soundness.written_row_is_complete(translator.lineage, written)
   @rows.insert((table, key), row)
   prove if (old self).is_valid() { @is_valid() } by {
     write_keeps_state(self, old self, table, key, translator, written)

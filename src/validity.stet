@@ -53,14 +53,6 @@ proof fn view_lasts(views: Views, table: Name, first: Version, version: Version)
   claim view_in(views, table, version) == views.row((table, first))
 }
 
-proof fn view_is_kept(after: Views, before: Views, table: Name, version: Version) {
-  require every earlier: Version {
-    earlier > version or after.row((table, earlier)) == before.row((table, earlier))
-  }
-
-  claim view_in(after, table, version) == view_in(before, table, version)
-}
-
 // ## Writes
 
 // Whether this is `before` after a change to just one row.
@@ -81,13 +73,6 @@ proof fn stored_row_is_sound(state: State, table: Name, key: RowKey, version: Ve
       and view.can_show(schema.lineage.completed(stored))
       and view.suits(schema.lineage, version)
   }
-
-  prove state.is_valid_for(table)
-
-  stored = state.rows.row((table, key)) else return
-  view = view_in(state.views, table, version) else return
-  schema = state.schema(table) else return
-  soundness.every_served_version_fits(schema, view, version, stored, state.oldest)
 }
 
 proof fn write_keeps_state(
@@ -103,14 +88,19 @@ proof fn write_keeps_state(
   require if before.schema(table) is some(schema) { soundness.is_write(row, writer, schema.view) }
   claim after.is_valid()
 
-  prove before.is_valid_for(table)
-
   if before.schema(table) is some(schema) {
     soundness.written_row_is_held(schema, before.newest(), writer, row)
   }
 }
 
 // ## Migrations
+
+// Whether a migration has left this table valid, and the same in each version that `before` has.
+spec fn State.has_kept(self, before: State, table: Name) -> Bool {
+  @is_valid_for(table) and every version: Version {
+    version > before.newest() or @looks_the_same(before, table, version)
+  }
+}
 
 // `schema` is what a migration made of the table `migrated`.
 proof fn migration_keeps_table(
@@ -133,23 +123,17 @@ proof fn migration_keeps_table(
     some(earlier) => schema.is_next(earlier, newest)
   }
 
-  claim after.is_valid_for(table)
-  claim every version: Version {
-    version >= newest or after.looks_the_same(before, table, version)
-  }
+  claim after.has_kept(before, table)
 
   prove before.is_valid_for(table)
   prove every version: Version {
     if version < newest {
       view_in(after.views, table, version) == view_in(before.views, table, version)
     }
-  } by {
-    view_is_kept(after.views, before.views, table, version)
   }
 
   prove after.schema(table) == if table == migrated { some(schema) } else { before.schema(table) }
   now = after.schema(table) else return
-  prove soundness.is_sound(now, newest)
   soundness.newest_view_is_served(now, newest)
   earlier = before.schema(table) else return
   if table != migrated { return }
