@@ -17,7 +17,8 @@
    write is refused, changes nothing, and I'm told which migration is responsible.
 4. My filter picks the rows that I'd pick from what my version shows, whatever is migrated after I
    prepare it.
-5. My cursor keeps the same columns until it closes.
+5. My cursor keeps the same columns until it closes. It never gives a key twice, and never skips a
+   row that my filter picks for the whole scan.
 6. Only an administrator can migrate or retire, and a version never changes once it's registered.
 7. A write that was confirmed survives a crash.
 
