@@ -87,6 +87,17 @@ test "a write that can't be saved isn't visible to later reads" {
   })
 }
 
+test "a row can be written back when there's no room, even if it's older than a migration" {
+  with_ann(() => {
+    expect send("admin", migration(2, split_name)) == ok
+    hello("new", 2)
+    set_disk_fault(:full)
+    expect send("old", update(`{"name":"Ann Lee","age":30}`)) == ok
+    expect send("new", update(`{"first":"Ann","last":"Lee","age":30}`)) == ok
+    expect error_of(send("new", update(`{"age":31}`))) == "unavailable"
+  })
+}
+
 test "every sort of value, and every kind of migration, is the same after a power failure" {
   with_ann(() => {
     changes = [
