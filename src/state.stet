@@ -248,6 +248,11 @@ pub fn State.update(edit self, table: Name, version: Version, key: RowKey, value
     }
   }
 
+  // An update that changes no version's row stores nothing, so it needs no room.
+  claim if was.is_valid() and @full_row(table, key) == was.full_row(table, key) {
+    identical(self, was)
+  }
+
   // Values that suit their own version are accepted, unless a migration is named.
   claim if was.is_valid() and was.translator_at(table, version) is some(writer) {
     if was.has_row(table, version, key) and writer.view.can_take(values) {
