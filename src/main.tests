@@ -427,6 +427,19 @@ test "whatever fails, a confirmed migration and write are kept, and both version
   })
 }
 
+// The later of the two finds nothing to store, but what it found may not be on disk yet.
+test "whatever fails, a value that two clients write at once is kept if either is confirmed" {
+  with_ann(() => {
+    for i in 0..2 { hello("client-{i}", 1) }
+    replies = simulate(() => tasks.map_index(2, i => send("client-{i}", update(`{"age":31}`))))
+
+    hello("reader", 1)
+    if replies.has(ok) {
+      expect send("reader", get) == `{"row":{"name":"Ann Lee","age":31}}`
+    }
+  })
+}
+
 // A change that was confirmed has been made, and one that was refused hasn't.
 fn expect_outcome(reply: Str, is_made: Bool) {
   if reply == ok { expect is_made }

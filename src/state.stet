@@ -265,7 +265,10 @@ pub fn State.update(edit self, table: Name, version: Version, key: RowKey, value
   proof if was.is_valid() and was.serves(version) { stored_row_is_sound(was, table, key, version) }
 
   translator = @translator(table, version)
-  row = translator.update(@row(table, key), values) catch Unfaithful(reason) { fail @blame(reason) }
+  stored = @row(table, key)
+  row = translator.update(stored, values) catch Unfaithful(reason) { fail @blame(reason) }
+  if row == translator.lineage.complete(stored) { return }
+
   spec written = row
   proof soundness.written_row_is_complete(translator.lineage, written)
   @rows.put((table, key), row)
