@@ -98,6 +98,16 @@ test "a row can be written back when there's no room, even if it's older than a 
   })
 }
 
+test "a write's confirmation doesn't wait for the request that was sent after it" {
+  with_ann(() => {
+    set_disk_fault(:slow(1s))
+    lines = update(`{"age":31}`) + "\n" + update(`{"age":32}`) + "\n"
+    first = scenarios.write_bytes_until("old", lines, 10s, reply => reply.contains("\n"))
+    expect first.body == "{ok}\n"
+    expect write_bytes("old", "", 10s).body == "{ok}\n"
+  })
+}
+
 test "every sort of value, and every kind of migration, is the same after a power failure" {
   with_ann(() => {
     changes = [
