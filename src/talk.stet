@@ -24,6 +24,9 @@ pub fn handle_connection(edit connection: listener.Connection, admin_tokens: con
   var session = Session()
   loop {
     connection.mark_idle()  // A shutdown doesn't wait for a connection that is between requests.
+
+    // `send` holds a reply back if the next request has arrived, and that one may take long.
+    connection.flush()
     line = connection.read_line(max_line_size)
     reply = session.respond(protocol.parse(line), connection.socket, admin_tokens) catch refusal {
       connection.send(refusal_line(refusal))
