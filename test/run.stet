@@ -55,10 +55,11 @@ fn start_server(port: net.Port) -> exec.Child {
   program = Env.get("PROGRAM") else panic("PROGRAM isn't set")
   command = exec.any_program(program, ["--listen", "127.0.0.1:{port}"])
   token = exec.EnvVar { name: "ADMIN_TOKEN", value: "0123456789abcdef0123456789abcdef" }
+  memory = exec.EnvVar { name: "STET_MEMORY", value: "256M" }
   :started(server) = exec.start(command, exec.Start {
     output: :pipe,
     error: :inherit,
-    settings: [token],
+    settings: [token, memory],
   }) else panic("the server didn't start")
 
   if Exec.stream(server, :output)?.next() is none { panic("the server didn't start") }
@@ -82,6 +83,21 @@ fn check_widest_row(port: net.Port, edit admin: Client) {
   if not client.ask(" ".repeat((4 << 20) + 1)).starts_with(`{"error":"limit"`) {
     panic("a line that's too long wasn't refused")
   }
+}
+
+// Together, these replies are several times the server's memory.
+fn read_widest_row_at_once(port: net.Port) {
+  var clients = List.filled_by(200, _ => speaking(port, 1))
+  for edit client in clients {
+    client.confirm(`{"op":"prepare","filter":"f","table":"wide"}`)
+    client.confirm(`{"op":"open","cursor":"c","filter":"f"}`)
+  }
+
+  reads = [`{"op":"get","table":"wide","key":"k"}`, `{"op":"fetch","cursor":"c"}`]
+  tasks.each(edit clients, (i, client) => {
+    reply = client.ask(reads[i % 2])
+    if reply.size < 100 * 4096 * 6 { panic("a large read gave {reply.first_bytes(200)}") }
+  })
 }
 
 // 100 clients insert 100 people each, half of them on each side of a split.
@@ -121,6 +137,7 @@ fn main() {
   var admin = Client(port)
   admin.confirm(`{"op":"sign_in","token":"0123456789abcdef0123456789abcdef"}`)
   check_widest_row(port, edit admin)
+  read_widest_row_at_once(port)
   insert_people(port, edit admin)
 
   _ = exec.stop(first_server, :kill, 10s)
