@@ -3,7 +3,7 @@
 import json { Json }
 import ./filters { all_pass, Condition, stand_for, Test }
 import ./state { State }
-import ./values { Name, RowKey, Values, Version }
+import ./values { max_key_json_size, Name, RowKey, Values, Version }
 import ./views { View }
 
 // A page ends early once its names and texts take this many bytes.
@@ -148,6 +148,18 @@ pub fn Cursor.next_page(self, state: State, limit: PageLimit) -> Page {
   }
 
   Page { rows, done: true }
+}
+
+// The most bytes that a page takes in JSON.
+pub fn Cursor.max_json_size(self, limit: PageLimit) -> Int {
+  row_size = @view.max_json_size()
+  keys_size = limit * (`{"key":,"row":},`.size + max_key_json_size)
+
+  // The rows before the last have less than a full page of names and texts, which escaping can make
+  // six times as long. `size_of` doesn't count their punctuation or their numbers.
+  uncounted_size = limit * (2 + @view.columns.size * `"":-9223372036854775808,`.size)
+  rows_size = min(limit * row_size, 6 * full_page_size + uncounted_size + row_size)
+  `{"rows":[],"done":false}`.size + keys_size + rows_size
 }
 
 pub fn Cursor.move_past(edit self, page: Page) {

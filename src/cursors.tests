@@ -1,6 +1,6 @@
 import ./admins
 import ./filters { parse_conditions }
-import ./state { people, register }
+import ./state { empty_state, people, register }
 import ./translators { parse_values, split_name }
 
 fn add_person(edit state: State, key: RowKey, name: Str) {
@@ -65,4 +65,26 @@ test "a page of large rows ends early" {
   var cursor = open_where(state, 2, "")
   expect fetch(edit cursor, state, 1000).rows.size == 256
   expect fetch(edit cursor, state, 1000).rows.size == 44
+}
+
+test "no row or page takes more bytes than are reserved for it" {
+  (column_type, longest) = each<(Text, Text)>(
+    ("bool", "false"),
+    ("int64", "-9223372036854775808"),
+    ("text(1)?", "null"),
+    ("text(200)", `"` + `\u0001`.repeat(200) + `"`),
+  )
+  columns = List.filled_by(each(0, 1, 100), i => {
+    json.object().put("name", "c{i}").put("type", column_type).raw("default", longest).finish()
+  })
+
+  var state = empty_state()
+  register(edit state, `{"kind":"create","columns":[` + columns.join(",") + "]}")
+  keys = List.filled_by(60, i => "\u{1}".repeat(254) + i.zero_pad(2))
+  for key in keys { state.insert("people", 1, key, Map()) }
+
+  cursor = open_where(state, 1, "")
+  limit = each(1, 60)
+  expect json.encode(cursor.next_page(state, limit)).size <= cursor.max_json_size(limit)
+  expect json.encode(state.get("people", 1, keys[0])).size <= cursor.view.max_json_size()
 }

@@ -95,6 +95,12 @@ pub fn Queries.fetch(edit self, state: State, request: Fetch) -> Page {
   page
 }
 
+// It's 0 if there's no such cursor.
+pub fn Queries.max_page_size(self, request: Fetch) -> Int {
+  cursor = @cursors.get(request.cursor) else return 0
+  cursor.max_json_size(request.limit)
+}
+
 pub fn Queries.close(edit self, cursor: Name) {
   if @cursors.swap_remove(cursor) is none { fail no_cursor(cursor) }
 }

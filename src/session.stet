@@ -81,6 +81,15 @@ pub fn Session.respond(
   }
 }
 
+// The most bytes of rows that the reply to this request can have.
+pub fn Session.max_rows_size(self, request: Request) -> Int fails Refusal {
+  match request {
+    :get(get) => database.state().view(get.table, @announced()).max_json_size()
+    :fetch(fetch) => @queries.max_page_size(fetch)
+    else => 0
+  }
+}
+
 fn Session.announce(edit self, version: Version) -> Text {
   if @version is some(earlier) {
     fail Refusal(:version_fixed, "this session speaks version {earlier}")

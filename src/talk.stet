@@ -28,14 +28,32 @@ pub fn handle_connection(edit connection: listener.Connection, admin_tokens: con
     // `send` holds a reply back if the next request has arrived, and that one may take long.
     connection.flush()
     line = connection.read_line(max_line_size)
-    reply = session.respond(protocol.parse(line), connection.socket, admin_tokens) catch refusal {
+    var reply = answer(edit connection, edit session, line, admin_tokens) catch Refusal(refusal) {
       connection.send(refusal_line(refusal))
       if refusal.ends_connection() { return }
       continue
     }
 
-    connection.send("{reply}\n")
+    reply.push('\n')
+    connection.send(reply)
   }
+}
+
+fn answer(
+  edit connection: listener.Connection,
+  edit session: Session,
+  line: [u8],
+  admin_tokens: config.Tokens,
+) -> Text {
+  request = protocol.parse(line)
+
+  // A reply is built from a copy of its rows, in a text that grows by doubling.
+  memory = 3 * session.max_rows_size(request)
+
+  // Large replies take turns when memory is short. But if it's the stored rows that leave no room,
+  // waiting wouldn't help, and most replies are far smaller than they could be.
+  if config.has_memory_for_growth(memory) { connection.reserve_memory(memory) }
+  session.respond(request, connection.socket, admin_tokens)
 }
 
 pub fn send_goodbye(socket: net.Conn, reason: listener.EndReason) {

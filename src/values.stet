@@ -24,6 +24,8 @@ pub type Values = Map<Name, Cell>
 // A row's key isn't a column, so no migration changes it.
 pub type RowKey = Text where 1 <= it.size <= 256, "must have 1 to 256 bytes"
 
+pub const max_key_json_size = 6 * 256 + 2
+
 pub table IntWidth | min: Int        | max: Int {
   int8             | -128            | 127
   int16            | -32_768         | 32_767
@@ -70,6 +72,15 @@ pub fn ColumnType.holds(self, cell: Cell) -> Bool {
     (:int(width), :int(number)) => width.min <= number <= width.max
     (:text(size), :text(text)) => text.size <= size
     else => false
+  }
+}
+
+// The most bytes that one of its values takes in JSON, where a byte of text may need six.
+pub fn ColumnType.max_json_size(self) -> Int {
+  match @base {
+    :bool => "false".size
+    :int(_) => "-9223372036854775808".size
+    :text(size) => 6 * size + 2
   }
 }
 

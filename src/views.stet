@@ -16,6 +16,11 @@ pub fn View.position(self, name: Name) -> Size {
 
 pub fn View.column(self, name: Name) -> Column { @columns[@position(name)] }
 
+// The most bytes that a row takes in JSON. A column has two quotes, a colon and a comma.
+pub fn View.max_json_size(self) -> Int {
+  2 + @columns.sum(column => column.name.size + 4 + column.type.max_json_size())
+}
+
 // Whether no two columns have the same name or the same slot.
 pub spec fn View.is_distinct(self) -> Bool {
   every i in 0..@columns.size {

@@ -38,6 +38,12 @@ fn speaking(port: net.Port, version: Int) -> Client {
   client
 }
 
+fn signed_in(port: net.Port) -> Client {
+  var admin = Client(port)
+  admin.confirm(`{"op":"sign_in","token":"0123456789abcdef0123456789abcdef"}`)
+  admin
+}
+
 fn migration(version: Int, table: Str, change: Str) -> Text {
   json.object()
     .put("op", "migrate")
@@ -131,11 +137,33 @@ fn count_lees(port: net.Port) -> Int {
   }
 }
 
+// Rows can still be read, written back and deleted once there's no memory for more.
+fn check_full_server(port: net.Port, edit admin: Client) {
+  column = json.object().put("name", "a").put("type", "text(4096)").put("default", "x".repeat(4096))
+  admin.confirm(migration(4, "notes", `{"kind":"create","columns":[` + column.finish() + "]}"))
+  _ = tasks.map_index(100, number => {
+    var client = speaking(port, 4), count = 0
+    loop {
+      reply = client.ask(write("insert", "notes", "{number}-{count}", `{}`))
+      if reply.starts_with(`{"error":"unavailable"`) { return }
+      if reply != ok { panic("an insert gave {reply}") }
+      count += 1
+    }
+  })
+
+  var client = speaking(port, 4)
+  client.confirm(`{"op":"prepare","filter":"f","table":"notes"}`)
+  client.confirm(`{"op":"open","cursor":"c","filter":"f"}`)
+  page = json.parse(client.ask(`{"op":"fetch","cursor":"c"}`))
+  if page.at("rows").items().count() != 100 { panic("a full server didn't give a page") }
+  client.confirm(write("update", "notes", "0-0", json.object().put("a", "x".repeat(4096)).finish()))
+  client.confirm(`{"op":"delete","table":"notes","key":"0-0"}`)
+}
+
 fn main() {
   port = settings.port("PORT") else panic("PORT isn't set")
   first_server = start_server(port)
-  var admin = Client(port)
-  admin.confirm(`{"op":"sign_in","token":"0123456789abcdef0123456789abcdef"}`)
+  var admin = signed_in(port)
   check_widest_row(port, edit admin)
   read_widest_row_at_once(port)
   insert_people(port, edit admin)
@@ -143,6 +171,8 @@ fn main() {
   _ = exec.stop(first_server, :kill, 10s)
   second_server = start_server(port)
   if count_lees(port) != 10_000 { panic("a confirmed row was lost") }
+  admin = signed_in(port)
+  check_full_server(port, edit admin)
   if exec.stop(second_server, :term, 10s) is not :exited(0) {
     panic("the server didn't stop cleanly")
   }
