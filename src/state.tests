@@ -115,3 +115,11 @@ test "the store refuses to change a version that's registered" {
   saved_state.run_rules(before, after, edit tx)
   expect tx.broken_rule is not none
 }
+
+test "the store refuses a new view under the number of a version that's registered" {
+  before = people()
+  var after = copy before, tx = saved_state.fake_tx("", Moment.epoch())
+  after.views.insert(("pets", each(0, 1)), before.view("people", 1))
+  saved_state.run_rules(before, after, edit tx)
+  expect tx.broken_rule is not none
+}
