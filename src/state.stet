@@ -28,8 +28,12 @@ pub const database = saved_state.Database<State>.new()
 
 pub State is saved_state.Stored {
   fn rules(before: State, after: State, edit tx: saved_state.Tx) {
+    // A view lasts until the next one, so adding one under an old number would change versions too.
     history_is_fixed = after.migrations.all_old_rows(before.migrations, _ => false)
-      and after.views.all_old_rows(before.views, _ => false)
+      and after.views.all_changes(before.views, (key, was, _) => {
+        was is none and key.1 > before.newest()
+      })
+
     kept_history = tx.keeps_rule("a version never changes once it's registered", history_is_fixed)
     proved require kept_history
 
