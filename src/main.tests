@@ -191,6 +191,28 @@ test "a session announces one version, and sees that version's tables" {
   })
 }
 
+test "an old session keeps to its own tables and columns, and can do nothing once it's retired" {
+  with_ann(() => {
+    create_pets = `{"op":"migrate","table":"pets","version":3,"change":` + create_people + "}"
+    expect send("admin", migration(2, split_name)) == ok
+    expect send("admin", create_pets) == ok
+    expect send("new", `{"op":"hello","version":3}`) == `{"tables":["people","pets"]}`
+    expect send("new", `{"op":"insert","table":"pets","key":"k","row":{"name":"Rex"}}`) == ok
+
+    hello("late", 1)
+    describe = `{"op":"describe","table":"people"}`
+    expect send("late", describe)
+      == `{"columns":[{"name":"name","type":"text(20)"},{"name":"age","type":"int8"}]}`
+    expect send("late", prepare("f", `{"column":"name","is":"=","value":"Ann Lee"}`)) == ok
+    expect error_of(send("late", `{"op":"delete","table":"pets","key":"k"}`)) == "no_table"
+
+    expect send("admin", `{"op":"retire","before":2}`) == ok
+    for line in [describe, get, insert(`{}`), update(`{}`), delete, prepare("g"), open("c", "f")] {
+      expect error_of(send("late", line)) == "retired"
+    }
+  })
+}
+
 test "a version can't be skipped" {
   with_server(() => {
     expect send("admin", migration(2, create_people))

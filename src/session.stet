@@ -5,7 +5,7 @@ import server/config
 import server/rules
 import server/saved_state
 import ./admins { Admin }
-import ./protocol { Request }
+import ./protocol { Lookup, Request, Write }
 import ./queries { Queries }
 import ./refusals { Refusal }
 import ./replies
@@ -28,6 +28,38 @@ pub fn Session.respond(
   // A session becomes an administrator's only by signing in, and no other may change the versions.
   claim old @admin is not none or @admin is none or admins.sign_in returned _
   claim if old @admin is none { State.migrate never called and State.retire never called }
+
+  // It reads and writes what the client asked for, in the version that the client announced.
+  claim before State.get(_, table, version, key) {
+    old @version == version and request == :get(Lookup { table, key })
+  }
+
+  claim before State.insert(_, table, version, key, row) {
+    old @version == version and request == :insert(Write { table, key, row })
+  }
+
+  claim before State.update(_, table, version, key, row) {
+    old @version == version and request == :update(Write { table, key, row })
+  }
+
+  claim before State.delete(_, table, version, key) {
+    old @version == version and request == :delete(Lookup { table, key })
+  }
+
+  claim before Queries.prepare(_, _, version, asked) {
+    old @version == version and request == :prepare(asked)
+  }
+
+  claim before Queries.open(_, _, version, asked) {
+    old @version == version and request == :open(asked)
+  }
+
+  claim if succeeds and request is :hello(hello) { @version == hello.version }
+
+  // No write is confirmed without being saved.
+  claim if succeeds and request is :insert(_) | :update(_) | :delete(_) | :migrate(_) | :retire(_) {
+    save returned _
+  }
 
   match request {
     :versions => {
