@@ -253,6 +253,24 @@ test "a wrong token gets the same reply however near it is to the right one" {
   })
 }
 
+// Sends a token on a new connection, which seems to come from one address on the Internet.
+fn sign_in_from_afar(connection: Str, guess: Str) -> Text {
+  _ = send(connection, `{"op":"versions"}`)
+  Net.peer_key.answer_next(net.PeerKey { network: 1, subnet: 1, is_public: true })
+  send(connection, `{"op":"sign_in","token":"` + guess + `"}`)
+}
+
+test "a public address that keeps guessing is told to try later, but a long token still works" {
+  with_server(() => {
+    replies = List.filled_by(40, i => sign_in_from_afar("guesser-{i}", "guess"))
+    expect replies[0].contains("isn't an administrator's token")
+    expect replies.has(
+      `{"error":"bad_token","message":"there have been too many wrong tokens, so try later"}`
+    )
+    expect sign_in_from_afar("owner", token) == ok
+  })
+}
+
 test "a shutdown doesn't wait for an idle client" {
   with_server(() => {
     expect send("admin", migration(1, create_people)) == ok
