@@ -8,6 +8,22 @@
   it was added for this.
 - **Who may read and write rows?** The spec only names an administrator. Migrating and retiring need
   a token, and anyone who can connect may use every row.
+- **Does writing a split column's whole erase its second part?** Here a client from before the split
+  sets both parts, so a name with no separator makes the second part null. It saw that part inside
+  the whole, so this isn't counted as erasing a column that it can't see. The alternative is to
+  refuse that write.
+- **Should a drop be refused if an older version can't hold its fill?** Here it's accepted, as when
+  an `int8` is widened and then dropped with a fill of 1000. Every newer insert is then refused in
+  the widening's name until the versions before it are retired, and the fill can't be corrected.
+- **Should a short token stop the server from starting?** Here one under 16 bytes only logs a
+  warning. Wrong tokens from local and private addresses aren't slowed, so it can be guessed there.
+- **Should a session's filters have a quota in bytes?** The limits allow about 10 MB each, and the
+  server plans for 256 KB. Twenty such sessions leave a 256 MB server no room to give a page. A
+  quota would refuse some filters that are allowed today, and planning for 10 MB would admit far
+  fewer clients.
+- **Should columns that no served version has be erased?** Here their values stay in storage until
+  their rows are deleted, and new rows still store their defaults. That includes the whole of a
+  split. Erasing them would mean rewriting rows.
 
 ## Rules that must always hold
 1. My update never erases a column that I can't see, whether it's newer or older than my version.
@@ -28,15 +44,11 @@
   lets the write through. A value that doesn't fit the writer's own version is a `bad_value`.
 - Retiring doesn't wait for sessions. One that speaks a retired version gets `retired` from then on,
   even from a cursor that's open. Retiring what's already retired is confirmed, and does nothing.
-- A client that writes a column which was later split sets both parts, so a name with no separator
-  makes the second part null.
 - A split's parts have the type of the whole, and the second also allows null. Their defaults are the
   parts of its default.
 - A column that takes the name of a renamed or dropped one is a different column.
-- A dropped column's values stay in storage until their rows are deleted, even once no served
-  version can read them.
 - A cursor isn't a snapshot. Each page shows the rows after its last key as they are then, and once
-  it's done it stays done. A page ends early after about 1 MiB.
+  it's done it stays done. A page ends early after about 1 MiB of names and texts.
 - In a filter, null equals only null, and is neither less nor greater than anything. Texts and keys
   are ordered by their bytes. A compared value has to be of the column's sort, but needn't fit it.
 - Filters and cursors belong to their session, and end with it.
@@ -44,4 +56,8 @@
 - The server closes a connection after a `bad_request`, a `bad_token`, a line that's too long, or ten
   idle minutes. A request with an unknown member, a fraction or an integer past 64 bits is a
   `bad_request`.
-- When memory or the disk is nearly full, a write that adds data gets `unavailable`.
+- When memory or the disk is nearly full, a write that adds data gets `unavailable`. An update
+  that changes nothing needs no room.
+- A client may send several requests without waiting, and gets each reply before the next starts.
+- When memory is short, large reads take turns. One that waits for 30 to 60 seconds gets
+  `unavailable` and its connection is closed, and a client that stops reading one is cut off.
