@@ -457,6 +457,8 @@ test "whatever fails, a confirmed migration and write are kept, and both version
       (send("admin", migration(2, split_name)), send("old", update(`{"name":"Bo Ng"}`)))
     })
 
+    // A change whose connection was reset may still be on its way to the disk.
+    scenarios.wait(1m)
     hello("old reader", 1)
     is_updated = send("old reader", get) == `{"row":{"name":"Bo Ng","age":30}}`
     if not is_updated {
