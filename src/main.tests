@@ -29,8 +29,13 @@ fn sign_in(connection: Str) {
 
 fn error_of(reply: Str) -> Text { json.parse(reply).at("error").opt_text() else "none" }
 
-fn migration(version: Int, change: Str) -> Text {
-  `{"op":"migrate","table":"people","version":` + "{version}" + `,"change":` + change + "}"
+fn migration(version: Int, change: Str, table: Str = "people") -> Text {
+  json.object()
+    .put("op", "migrate")
+    .put("table", table)
+    .put("version", version)
+    .raw("change", change)
+    .finish()
 }
 
 const create_people = `{"kind":"create","columns":[{"name":"name","type":"text(20)"},`
@@ -278,6 +283,75 @@ test "a shutdown doesn't wait for an idle client" {
     send_sigterm()
     expect since.exit_codes() == [0]
     expect checkpoint().at - since.at < 1000
+  })
+}
+
+// ## Drops with a fill
+
+fn drop(column: Str, fill: Str) -> Text {
+  json.object().put("kind", "drop").put("column", column).raw("fill", fill).finish()
+}
+
+// Returns a refusal's error, and the migration that it names.
+fn blame_of(reply: Str) -> (Text, Int?) {
+  (error_of(reply), json.parse(reply).at("migration").opt_int())
+}
+
+const get_nut = `{"op":"get","table":"stock","key":"a"}`
+
+// This registers versions 1 to 5.
+fn drop_a_widened_column() {
+  changes = [
+    `{"kind":"create","columns":[{"name":"item","type":"text(20)"},{"name":"n","type":"int8"}]}`,
+    `{"kind":"widen","column":"n","to":"int16"}`,
+    `{"kind":"rename","column":"n","to":"qty"}`,
+    `{"kind":"widen","column":"qty","to":"int32"}`,
+  ]
+  for i, change in changes {
+    expect send("admin", migration(i + 1, change, "stock")) == ok
+  }
+
+  refusals: List<(Text, Int?)> = [("1000", 2), ("128", 2), ("100000", 4), (`"x"`, none)]
+  for (fill, blamed) in refusals {
+    reply = send("admin", migration(5, drop("qty", fill), "stock"))
+    expect blame_of(reply) == ("bad_migration", blamed)
+  }
+
+  expect send("admin", `{"op":"versions"}`) == `{"oldest":0,"newest":4}`
+
+  expect send("admin", `{"op":"retire","before":2}`) == ok
+  expect send("admin", migration(5, drop("qty", "1000"), "stock")) == ok
+  _ = send("v5", `{"op":"hello","version":5}`)
+  expect send("v5", `{"op":"insert","table":"stock","key":"a","row":{"item":"nut"}}`) == ok
+  _ = send("v2", `{"op":"hello","version":2}`)
+  expect send("v2", get_nut) == `{"row":{"item":"nut","n":1000}}`
+}
+
+// This registers versions 6 to 8.
+fn drop_a_first_part() {
+  create = `{"kind":"create","columns":[{"name":"name","type":"text(12)"},`
+    + `{"name":"age","type":"int8"}]}`
+  expect send("admin", migration(6, create)) == ok
+  expect send("admin", migration(7, split_name)) == ok
+  expect blame_of(send("admin", migration(8, drop("first", `"Mary Ann"`)))) == ("bad_migration", 7)
+  expect send("admin", migration(8, drop("first", `"Mary"`))) == ok
+
+  _ = send("v8", `{"op":"hello","version":8}`)
+  expect send("v8", insert(`{"last":"Lee","age":30}`)) == ok
+  _ = send("v6", `{"op":"hello","version":6}`)
+  expect send("v6", get) == `{"row":{"name":"Mary Lee","age":30}}`
+  reply = send("v8", insert_at("m", `{"last":"Featherstone","age":30}`))
+  expect blame_of(reply) == ("unfaithful", 7)
+}
+
+test "a drop is refused if a served version can't take its fill, and accepted if it has none" {
+  with_server(() => {
+    drop_a_widened_column()
+    drop_a_first_part()
+
+    expect send("admin", migration(9, `{"kind":"drop","column":"age"}`)) == ok
+    _ = send("v9", `{"op":"hello","version":9}`)
+    expect blame_of(send("v9", insert_at("n", `{"last":"Ng"}`))) == ("unfaithful", 9)
   })
 }
 
