@@ -43,7 +43,14 @@ data Watch {
 }
 
 // How often a history did what it's meant to try.
-data Tally { accepted: Int = 0, unfaithful: Int = 0, later_pages: Int = 0, rows_left_out: Int = 0 }
+data Tally {
+  accepted: Int = 0,
+  unfaithful: Int = 0,
+  later_pages: Int = 0,
+  rows_left_out: Int = 0,
+  too_wide_fills: Int = 0,
+  fills_with_separator: Int = 0,
+}
 
 type World {
   rng: random.Rng,
@@ -134,7 +141,8 @@ fn World.pick_create(edit self) -> Edit {
   :create(fields)
 }
 
-// Returns a migration that suits the newest version, or none if the draw was unlucky.
+// Returns a migration that suits the newest version, or none if the draw was unlucky. Only a drop's
+// fill may be wrong.
 fn World.pick_edit(edit self, table: Text) -> Edit? {
   if not @models[table].exists_in(@newest) { return @pick_create() }
 
@@ -151,7 +159,7 @@ fn World.pick_edit(edit self, table: Text) -> Edit? {
     1 if kind.sort is not :bool and kind.room < 32 =>
       :widen(name, Kind { ..kind, room: kind.room * 2 })
     2 if not kind.is_nullable => :widen(name, Kind { ..kind, is_nullable: true })
-    3 => :drop(name, if @rng.below(2) == 0 { @pick_small_cell(kind.sort) } else { none })
+    3 => :drop(name, if @rng.below(2) == 0 { @pick_cell(kind.sort) } else { none })
     4 | 5 if kind.sort is :text and not kinds.has(other) =>
       :split(name, @pick(separators), other, name)
     else => none
@@ -162,10 +170,46 @@ fn World.pick_edit(edit self, table: Text) -> Edit? {
 
 fn World.migrate(edit self, table: Text) {
   change = @pick_edit(table) else return
+  outcome = if change is :drop(name, fill) {
+    @models[table].judge_fill(name, fill)
+  } else {
+    :accepted
+  }
+
+  expect outcome_of_migration(edit @state, table, change) == outcome
+  if outcome is not :accepted { return }
+
   @newest += 1
-  @state.migrate(test_admin(), Migration { version: @newest, table, change: change_of(change) })
   for name in tables {
     @models[name].migrate(if name == table { change } else { :other_table })
+  }
+}
+
+fn outcome_of_migration(edit state: State, table: Text, change: Edit) -> Outcome {
+  migration = Migration { version: state.newest() + 1, table, change: change_of(change) }
+  state.migrate(test_admin(), migration) catch refusal {
+    expect refusal.error == :bad_migration
+    return if refusal.migration is some(number) { :unfaithful(number) } else { :bad_value }
+  }
+
+  :accepted
+}
+
+// Few of a history's own drops meet a widening or a split, so this tries one of each column, on a
+// copy of the State.
+fn World.try_drops(edit self, table: Text) {
+  for name, kind in copy @models[table].kinds[@newest] {
+    fill = @pick_cell(kind.sort)
+    outcome = @models[table].judge_fill(name, fill)
+    var state = copy @state
+    expect outcome_of_migration(edit state, table, :drop(name, fill)) == outcome
+
+    :unfaithful(number) = outcome else continue
+    if @models[table].edits[number - 1] is :widen(_, _) {
+      @tally.too_wide_fills += 1
+    } else {
+      @tally.fills_with_separator += 1
+    }
   }
 }
 
@@ -380,7 +424,10 @@ fn run_history(seed: u64) -> Tally {
       1 | 2 => world.delete(table)
       3..=5 => world.watch(table)
       6..=9 => world.write_back(table)
-      10..=21 => world.migrate(table)
+      10..=21 => {
+        world.migrate(table)
+        world.try_drops(table)
+      }
       22..=33 => world.fetch()
       else => world.write(table)
     }
@@ -405,4 +452,6 @@ test "the histories have many accepted writes, unfaithful ones, later pages and 
   expect tallies.sum(tally => tally.unfaithful) > 50
   expect tallies.sum(tally => tally.later_pages) > 100
   expect tallies.sum(tally => tally.rows_left_out) > 300
+  expect tallies.sum(tally => tally.too_wide_fills) > 30
+  expect tallies.sum(tally => tally.fills_with_separator) > 30
 }

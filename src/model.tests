@@ -132,6 +132,30 @@ pub fn Model.migrate(edit self, change: Edit) {
   for key in @rows.keys() { @rows[key].push(forward(change, @rows[key][newest], Map())) }
 }
 
+// What a drop of the newest version's column comes to. It follows the column back through the
+// served versions, to where it was made.
+pub fn Model.judge_fill(self, name: Text, fill: Cell) -> Outcome {
+  if fill is none { return :accepted }
+  if not fits(@kinds[@edits.size][name], fill) { return :bad_value }
+
+  var column = name
+  for n in reverse @oldest..@edits.size {
+    match @edits[n] {
+      :create(_) => break
+      :add(added, _, _) if added == column => break
+      :split(_, at, head, _) if head == column and pieces(fill, at).1 is not none =>
+        return :unfaithful(n + 1)
+      :split(_, _, head, tail) if head == column or tail == column => break
+      :rename(earlier, to) if to == column => column = earlier
+      else => {}
+    }
+
+    if not fits(@kinds[n][column], fill) { return :unfaithful(n + 1) }
+  }
+
+  :accepted
+}
+
 pub fn Model.suits(self, version: Int, row: RowCopy) -> Bool {
   row.all((name, cell) => fits(@kinds[version][name], cell))
 }

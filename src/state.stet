@@ -75,6 +75,15 @@ spec fn State.looks_the_same(self, before: State, table: Name, version: Version)
   }
 }
 
+// Whether each served version that has this column of the newest, under any name, can hold the cell.
+spec fn State.all_can_hold(self, table: Name, name: Name, cell: Cell) -> Bool {
+  newest = @view_at(table, @newest()) else return false
+  column = newest.columns.first_where(column => column.name == name) else return false
+  every version: Version {
+    if @serves(version) and @view_at(table, version) is some(view) { view.can_hold(column.slot, cell) }
+  }
+}
+
 // Whether the version is served, and has this table, and the table has this row.
 spec fn State.has_row(self, table: Name, version: Version, key: RowKey) -> Bool {
   @serves(version) and @view_at(table, version) is not none and @rows.row((table, key)) is not none
@@ -129,6 +138,12 @@ fn State.find_view(self, table: Name, version: Version) -> View? {
 // A migration carries its own number, so one that's sent twice is only applied once.
 pub fn State.migrate(edit self, _by: Admin, migration: Migration) {
   claim if succeeds and (old self).is_valid() { @is_valid() }
+  claim if fails { identical(self, old self) }
+
+  // Every later insert gives older versions the fill, so none of them may be unable to hold it.
+  claim if succeeds and (old self).is_valid() and migration.change is :drop(drop) {
+    drop.fill is none or (old self).all_can_hold(migration.table, drop.column, drop.fill)
+  }
 
   // The versions that were already registered have the same columns, and see the same in each row.
   claim if succeeds and (old self).is_valid() {

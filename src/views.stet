@@ -45,6 +45,11 @@ pub spec fn View.has_like(self, other: Column) -> Bool {
   any column in @columns { column.slot == other.slot and column.type == other.type }
 }
 
+// Whether its column in this slot, if it has one, can hold the cell.
+pub spec fn View.can_hold(self, slot: Slot, cell: Cell) -> Bool {
+  every column in @columns { column.slot != slot or column.type.holds(cell) }
+}
+
 // Whether each column has a value of its type in the row.
 pub spec fn View.can_show(self, row: Row) -> Bool {
   every column in @columns {
