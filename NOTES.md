@@ -12,9 +12,6 @@
   sets both parts, so a name with no separator makes the second part null. It saw that part inside
   the whole, so this isn't counted as erasing a column that it can't see. The alternative is to
   refuse that write.
-- **Should a drop be refused if an older version can't hold its fill?** Here it's accepted, as when
-  an `int8` is widened and then dropped with a fill of 1000. Every newer insert is then refused in
-  the widening's name until the versions before it are retired, and the fill can't be corrected.
 - **Should a short token stop the server from starting?** Here one under 16 bytes only logs a
   warning. Wrong tokens from local and private addresses aren't slowed, so it can be guessed there.
 - **Should a session's filters have a quota in bytes?** The limits allow about 10 MB each, and the
@@ -37,6 +34,9 @@
    row that my filter picks for the whole scan.
 6. Only an administrator can migrate or retire, and a version never changes once it's registered.
 7. A write that was confirmed survives a crash.
+8. If a drop is accepted with a fill, every served version that has the column can hold that fill in
+   it.
+9. A refused migration changes nothing.
 
 ## Other rules
 - Versions are numbered across all tables, and retiring applies to all of them.
@@ -46,6 +46,8 @@
   even from a cursor that's open. Retiring what's already retired is confirmed, and does nothing.
 - A split's parts have the type of the whole, and the second also allows null. Their defaults are the
   parts of its default.
+- A fill is only checked when its drop is registered. Saved data may have one that a served version
+  can't take, and newer inserts then get `unfaithful` until that version is retired.
 - A column that takes the name of a renamed or dropped one is a different column.
 - A cursor isn't a snapshot. Each page shows the rows after its last key as they are then, and once
   it's done it stays done. A page ends early after about 1 MiB of names and texts.

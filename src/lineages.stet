@@ -41,6 +41,13 @@ fn Step.accepts(self, row: Row) -> Bool {
   separators.cut(cell, separator) == row.parts(head)
 }
 
+// Whether the version before this step couldn't take `fill` in the slot, whatever else a row has.
+fn Step.objects_to(self, slot: Slot, fill: Cell) -> Bool {
+  if slot == @slot { return not @earlier_type.holds(fill) }
+  :split(separator, head) = @effect else return false
+  slot == head and separators.cut(fill, separator).tail is not none
+}
+
 // Only a split has to move values, since the other steps keep a column in its slot.
 fn Step.carry_forward(self, edit row: Row) {
   :split(separator, head) = @effect else return
@@ -101,6 +108,11 @@ pub fn Lineage.split(
   _ = @add_slot(defaults.tail)
   @record(migration, whole, whole_type, :split(separator, head))
   head
+}
+
+// Returns the newest migration whose older version is served, and couldn't take this fill.
+pub fn Lineage.objector(self, slot: Slot, fill: Cell, oldest: Version) -> Version? {
+  @steps.last_where(step => step.migration > oldest and step.objects_to(slot, fill))?.migration
 }
 
 // Returns the row that an insert by this version starts from.

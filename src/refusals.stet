@@ -6,7 +6,7 @@ pub type Code =
   | bad_request    // The line isn't a request.
   | bad_token      // The token isn't an administrator's.
   | forbidden      // Only an administrator may do that.
-  | bad_migration  // The migration doesn't suit the newest version.
+  | bad_migration  // The migration doesn't suit the newest version, or its fill a served one.
   | conflict       // The migration's number isn't the next one.
   | no_version     // There's no such version, or the session hasn't announced one.
   | retired        // That version is no longer served.
@@ -25,7 +25,7 @@ pub type Code =
 
 pub data Refusal is Json {
   error: Code,
-  migration: Version? = none,  // the one that's responsible, if the write was unfaithful
+  migration: Version? = none,  // the one that's responsible, if a write or a fill can't cross it
   message: Text,
 }
 

@@ -3,7 +3,7 @@ import ./lineages { Lineage }
 import ./migrations { Drop, Migration, NewColumn, Rename, Split, Widen }
 import ./refusals { Refusal }
 import ./soundness { follows, is_sound }
-import ./values { ColumnType, Version }
+import ./values { Cell, ColumnType, Version }
 import ./views { Column, View }
 
 const max_columns = 100
@@ -18,13 +18,26 @@ pub spec fn Schema.is_next(self, before: Schema, version: Version) -> Bool {
   }
 }
 
-// Returns the table's schema after the migration. `before` is none if there's no such table yet.
-pub fn after(take before: Schema?, migration: Migration) -> Schema {
+// Whether the column can hold the fill, and could before each step whose older version is served.
+pub spec fn Schema.can_fill(self, drop: Drop, oldest: Version) -> Bool {
+  column = @view.columns.first_where(column => column.name == drop.column) else return false
+  column.type.holds(drop.fill) and every step in @lineage.steps {
+    step.migration <= oldest or step.slot != column.slot or step.earlier_type.holds(drop.fill)
+  }
+}
+
+// Returns the table's schema after the migration. `before` is none if there's no such table yet,
+// and `oldest` is the oldest version that's served.
+pub fn after(take before: Schema?, migration: Migration, oldest: Version) -> Schema {
   claim if succeeds {
     match old before {
       none => is_sound(result, migration.version)
       some(earlier) => result.is_next(earlier, migration.version)
     }
+  }
+
+  claim if succeeds and migration.change is :drop(drop) and drop.fill is not none {
+    old before is some(earlier) and earlier.can_fill(drop, oldest)
   }
 
   change = migration.change
@@ -42,7 +55,7 @@ pub fn after(take before: Schema?, migration: Migration) -> Schema {
     :add(column) => schema.add(column)
     :rename(rename) => schema.rename(rename)
     :widen(widen) => schema.widen(migration.version, widen)
-    :drop(drop) => schema.drop(migration.version, drop)
+    :drop(drop) => schema.drop(migration.version, drop, oldest)
     :split(split) => schema.split(migration.version, split)
   }
 
@@ -86,15 +99,26 @@ fn Schema.widen(edit self, version: Version, widen: Widen) {
 }
 
 // The slot stays, since older versions still read and write it.
-fn Schema.drop(edit self, version: Version, drop: Drop) {
+fn Schema.drop(edit self, version: Version, drop: Drop, oldest: Version) {
   claim if succeeds { @is_next(old self, version) }
+  claim if succeeds and drop.fill is not none { (old self).can_fill(drop, oldest) }
 
   column = @view.columns.remove(@view.position(drop.column))
-  if drop.fill is not none and not column.type.holds(drop.fill) {
+  if drop.fill is not none { @check_fill(column, drop.fill, oldest) }
+  @lineage.record(version, column.slot, column.type, :dropped(drop.fill))
+}
+
+// A fill can't be corrected, and one that an older version can't take would block newer inserts.
+fn Schema.check_fill(self, column: Column, fill: Cell, oldest: Version) {
+  if not column.type.holds(fill) {
     fail Refusal(:bad_migration, "the fill of {column.name} isn't a value of {column.type}")
   }
 
-  @lineage.record(version, column.slot, column.type, :dropped(drop.fill))
+  if @lineage.objector(column.slot, fill, oldest) is some(number) {
+    message =
+      "migration {number} can't carry the fill of {column.name} back to version {number - 1}"
+    fail Refusal { error: :bad_migration, migration: number, message }
+  }
 }
 
 // The whole keeps its slot for older versions, and each part gets a new one.

@@ -5,7 +5,7 @@ import server/saved_state
 import server/store
 import ./admins { Admin }
 import ./lineages { Lineage, Row, Unfaithful }
-import ./migrations { Migration }
+import ./migrations { Drop, Migration }
 import ./refusals { Refusal }
 import ./schemas { Schema }
 import ./soundness
@@ -75,12 +75,15 @@ spec fn State.looks_the_same(self, before: State, table: Name, version: Version)
   }
 }
 
-// Whether each served version that has this column of the newest, under any name, can hold the cell.
+// Whether each served version that has this column of the newest, under any name, can hold the
+// cell.
 spec fn State.all_can_hold(self, table: Name, name: Name, cell: Cell) -> Bool {
   newest = @view_at(table, @newest()) else return false
   column = newest.columns.first_where(column => column.name == name) else return false
   every version: Version {
-    if @serves(version) and @view_at(table, version) is some(view) { view.can_hold(column.slot, cell) }
+    if @serves(version) and @view_at(table, version) is some(view) {
+      view.can_hold(column.slot, cell)
+    }
   }
 }
 
@@ -158,7 +161,11 @@ pub fn State.migrate(edit self, _by: Admin, migration: Migration) {
     fail Refusal(:conflict, "the next migration is number {@newest() + 1}")
   }
 
-  schema = schemas.after(@newest_schema(migration.table), migration)
+  schema = schemas.after(@newest_schema(migration.table), migration, @oldest)
+  proof if @is_valid() and migration.change is :drop(drop) {
+    served_versions_hold_fill(self, migration.table, drop)
+  }
+
   spec made = schema
   @views.insert((migration.table, migration.version), schema.view)
   @lineages.put(migration.table, schema.lineage)

@@ -23,6 +23,15 @@ pub fn people(changes: [Str] = []) -> State {
   state
 }
 
+// Earlier builds could save this. Version 3 drops "age" with a fill that version 1 can't hold.
+pub fn with_too_wide_fill() -> State {
+  var state = people([`{"kind":"widen","column":"age","to":"int32"}`])
+  state.oldest = 2
+  register(edit state, `{"kind":"drop","column":"age","fill":1000}`)
+  state.oldest = 0
+  state
+}
+
 fn columns_of(state: State, version: Version) -> Text {
   state.view("people", version).columns.map(column => "{column.name} {column.type}").join(", ")
 }

@@ -1,7 +1,7 @@
 // These tests go through a State, which builds each version's Translator from the migrations.
 import json
 import ./admins { test_admin }
-import ./state { people, register, State }
+import ./state { people, register, State, with_too_wide_fill }
 
 // Each of these is about the row whose key is "k".
 pub fn insert(edit state: State, version: Version, row: Str) {
@@ -128,6 +128,25 @@ test "an insert without a column that older versions need is refused, unless it 
   expect insert(edit with_fill, 1, `{}`) fails Refusal { error: :bad_value, .. }
   insert(edit with_fill, 2, `{}`)
   expect get(with_fill, 1) == `{"name":"nobody","age":0}`
+}
+
+test "a saved drop whose fill is too wide still blocks newer inserts, and nothing else" {
+  var state = with_too_wide_fill()
+  expect insert(edit state, 3, `{"name":"Ann"}`) fails Refusal {
+    error: :unfaithful,
+    migration: 2,
+    ..,
+  }
+
+  insert(edit state, 1, `{"name":"Ann"}`)
+  update(edit state, 3, `{"name":"Bo"}`)
+  register(edit state, `{"kind":"drop","column":"name","fill":"nobody"}`)
+  expect get(state, 1) == `{"name":"Bo","age":0}`
+
+  state.retire(test_admin(), 2)
+  state.delete("people", 2, "k")
+  insert(edit state, 4, `{}`)
+  expect get(state, 2) == `{"name":"nobody","age":1000}`
 }
 
 // ## Splitting

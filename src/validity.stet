@@ -95,6 +95,14 @@ proof fn write_keeps_state(
 
 // ## Migrations
 
+// A served version's column either has the newest type, or one that a later step recorded.
+proof fn served_versions_hold_fill(state: State, table: Name, drop: Drop) {
+  require state.is_valid()
+  claim if state.schema(table) is some(schema) and schema.can_fill(drop, state.oldest) {
+    state.all_can_hold(table, drop.column, drop.fill)
+  }
+}
+
 // Whether a migration has left this table valid, and the same in each version that `before` has.
 spec fn State.has_kept(self, before: State, table: Name) -> Bool {
   @is_valid_for(table) and every version: Version {
