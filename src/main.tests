@@ -276,6 +276,23 @@ test "a public address that keeps guessing is told to try later, but a long toke
   })
 }
 
+test "the server doesn't start with a token of 15 bytes, and does with one of 16" {
+  with_server(() => {
+    drop_a_widened_column()
+    send_sigterm()
+
+    since = checkpoint()
+    start(["ADMIN_TOKEN={token[..15]}"])
+    expect since.exit_codes() == [2]
+    expect not since.output().contains("listening")
+
+    start(["ADMIN_TOKEN={token[..16]}"])
+    expect send("owner", `{"op":"sign_in","token":"` + token[..16] + `"}`) == ok
+    _ = send("reader", `{"op":"hello","version":2}`)
+    expect send("reader", get_nut) == `{"row":{"item":"nut","n":1000}}`
+  })
+}
+
 test "a shutdown doesn't wait for an idle client" {
   with_server(() => {
     expect send("admin", migration(1, create_people)) == ok
