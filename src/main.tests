@@ -293,6 +293,23 @@ test "the server doesn't start with a token of 15 bytes, and does with one of 16
   })
 }
 
+test "a token needs 16 bytes, and with fewer the server says so, hides it, and touches nothing" {
+  secret = each("7", "é", "😀").repeat(each(0..=17))
+  scenarios.run(main, autostart: false, () => {
+    since = checkpoint()
+    start(["ADMIN_TOKEN={secret}", "--listen", "127.0.0.1:8090"])
+    if secret.size >= 16 {
+      expect send("owner", `{"op":"sign_in","token":"` + secret + `"}`) == ok
+      return
+    }
+
+    expect since.exit_codes() == [2] and since.output() == ""
+    expect since.was_logged("at least 16 bytes")
+    expect secret.is_empty() or not since.was_logged(secret)
+    expect scenarios.main_host().edit_disk(disk => disk.changes_tried) == 0
+  })
+}
+
 test "a shutdown doesn't wait for an idle client" {
   with_server(() => {
     expect send("admin", migration(1, create_people)) == ok
