@@ -12,8 +12,6 @@
   sets both parts, so a name with no separator makes the second part null. It saw that part inside
   the whole, so this isn't counted as erasing a column that it can't see. The alternative is to
   refuse that write.
-- **Should a short token stop the server from starting?** Here one under 16 bytes only logs a
-  warning. Wrong tokens from local and private addresses aren't slowed, so it can be guessed there.
 - **Should a session's filters have a quota in bytes?** The limits allow about 10 MB each, and the
   server plans for 256 KB. Twenty such sessions leave a 256 MB server no room to give a page. A
   quota would refuse some filters that are allowed today, and planning for 10 MB would admit far

@@ -9,6 +9,7 @@ import tasks
 import server/config
 import server/listener
 import server/saved_state
+import ./admins
 import ./state { database }
 import ./talk
 
@@ -34,7 +35,7 @@ fn serve(address: net.Address, admin_tokens: config.Tokens) {
 fn main() {
   system.private_file_modes()  // so that this machine's other users can't read what it saves
   options = cli.read<Options>("tables")
-  admin_tokens = config.token_from_env("ADMIN_TOKEN", "admin")
+  admin_tokens = admins.tokens_from_env()
   data: Path = options.data?.path() else "data"
   with saved_state.Store = database.open_in(data, saved_state.Options {}) {
     database.upkeep().run(() => serve(options.listen, admin_tokens))
