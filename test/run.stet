@@ -59,7 +59,7 @@ fn write(op: Str, table: Str, key: Str, row: Str) -> Text {
 
 fn start_server(port: net.Port) -> exec.Child {
   program = Env.get("PROGRAM") else panic("PROGRAM isn't set")
-  command = exec.any_program(program, ["--listen", "127.0.0.1:{port}"])
+  command = exec.any_program(program, ["--listen", "127.0.0.1:{port}", "--data", "data-{port}"])
   token = exec.EnvVar { name: "ADMIN_TOKEN", value: "0123456789abcdef0123456789abcdef" }
   memory = exec.EnvVar { name: "STET_MEMORY", value: "256M" }
   :started(server) = exec.start(command, exec.Start {
@@ -160,6 +160,61 @@ fn check_full_server(port: net.Port, edit admin: Client) {
   client.confirm(`{"op":"delete","table":"notes","key":"0-0"}`)
 }
 
+// Version 1 gets 300,000 rows, and the next 98 each add a column with a default of this size.
+fn fill_and_add_columns(port: net.Port, default_size: Size) {
+  var admin = signed_in(port)
+  columns = `[{"name":"name","type":"text(40)"},{"name":"n","type":"int32"}]`
+  admin.confirm(migration(1, "items", `{"kind":"create","columns":` + columns + "}"))
+  _ = tasks.map_index(200, number => {
+    var client = speaking(port, 1)
+    for i in 0..1_500 {
+      row = json.object().put("name", "item").put("n", i).finish()
+      client.confirm(write("insert", "items", "{number}-{i}", row))
+    }
+  })
+
+  for version in 2..=99 {
+    add = json.object().put("kind", "add").put("name", "c{version}").put("type", "text(4096)")
+    admin.confirm(
+      migration(version, "items", add.put("default", "x".repeat(default_size)).finish())
+    )
+  }
+}
+
+fn time_empty_scan(port: net.Port, version: Int) -> Duration {
+  var client = speaking(port, version)
+  client.confirm(
+    `{"op":"prepare","filter":"f","table":"items","where":[{"column":"n","is":"=","value":-1}]}`
+  )
+  client.confirm(`{"op":"open","cursor":"c","filter":"f"}`)
+  started = Clock.monotonic()
+  reply = client.ask(`{"op":"fetch","cursor":"c"}`)
+  if reply != `{"rows":[],"done":true}` { panic("the scan gave {reply.first_bytes(200)}") }
+  Clock.monotonic() - started
+}
+
+// The two servers take turns, and each is judged by its best time, since the machine may be busy.
+fn check_scan_ignores_defaults(short_port: net.Port, long_port: net.Port) {
+  servers = [start_server(short_port), start_server(long_port)]
+  _ = tasks.all(
+    () => fill_and_add_columns(short_port, 1),
+    () => fill_and_add_columns(long_port, 4096),
+  )
+  for version in [1, 99] {
+    var short = forever, long = forever
+    for _ in 0..5 {
+      short = min(short, time_empty_scan(short_port, version))
+      long = min(long, time_empty_scan(long_port, version))
+    }
+
+    if long > short * 3 {
+      panic("version {version}'s scan took {long} with long defaults, and {short} with short ones")
+    }
+  }
+
+  for server in servers { _ = exec.stop(server, :kill, 10s) }
+}
+
 fn main() {
   port = settings.port("PORT") else panic("PORT isn't set")
   first_server = start_server(port)
@@ -176,4 +231,6 @@ fn main() {
   if exec.stop(second_server, :term, 10s) is not :exited(0) {
     panic("the server didn't stop cleanly")
   }
+
+  check_scan_ignores_defaults(port + 1, port + 2)
 }
