@@ -1,3 +1,4 @@
+import sim
 import ./admins
 import ./filters { parse_conditions }
 import ./state { empty_state, people, register }
@@ -87,4 +88,66 @@ test "no row or page takes more bytes than are reserved for it" {
   limit = each(1, 60)
   expect json.encode(cursor.next_page(state, limit)).size <= cursor.max_json_size(limit)
   expect json.encode(state.get("people", 1, keys[0])).size <= cursor.view.max_json_size()
+}
+
+// ## What a read costs
+
+type Event = add | split | drop | insert | update
+type Events = List<Event> where it.size <= 12
+
+// Each added column's default, and each fill, has this many bytes of padding. A split or a drop
+// takes the last padded column, and a split's first part is named "head" and its version.
+fn history(events: [Event], padding: Size) -> State {
+  value = "a ".repeat(12) + "x".repeat(padding)
+  var state = people(), padded = List<Text>()
+  add_person(edit state, "k", "Ann")
+  for i, event in events {
+    version = state.newest() + 1
+    change = json.object().put("kind", event.name)
+    match event {
+      :add => {
+        padded.push("c{version}")
+        add = change.put("name", "c{version}").put("type", "text(4096)").put("default", value)
+        register(edit state, add.finish())
+      }
+      :split => if padded.last() is some(column) {
+        into: List<Text> = ["head{version}", column]
+        register(edit state, change.put("column", column).put("at", " ").put("into", into).finish())
+      }
+      :drop => if padded.pop() is some(column) {
+        register(edit state, change.put("column", column).put("fill", value).finish())
+      }
+      :insert => add_person(edit state, "{i}", "Bo")
+      :update => state.update("people", 1, "k", parse_values(`{"age":` + "{i + 1}}"))
+    }
+  }
+
+  state
+}
+
+// It's the copying of a value that takes time, and bytes can be counted exactly.
+fn bytes_to_scan(state: State, version: Version, conditions: Str, limit: PageLimit) -> Int {
+  var cursor = open_where(state, version, conditions)
+  sim.bytes_allocated(() => while not fetch(edit cursor, state, limit).done {})
+}
+
+fn costs_of_reads(state: State) -> List<Int> {
+  nobody = `{"column":"age","is":"=","value":-1}`
+  [
+    bytes_to_scan(state, 1, nobody, 9),
+    bytes_to_scan(state, state.newest(), nobody, 9),
+    bytes_to_scan(state, 1, "", 9),
+    bytes_to_scan(state, 1, "", 1),
+    sim.bytes_allocated(() => { _ = state.get("people", 1, "k") }),
+  ]
+}
+
+test "no read copies a default or a fill that it neither tests nor returns" (events: Events) {
+  expect costs_of_reads(history(events, 4_000)) == costs_of_reads(history(events, 1))
+}
+
+test "a filter on one part of a default doesn't copy the other" {
+  condition = `{"column":"head3","is":"=","value":"b"}`
+  expect bytes_to_scan(history([:add, :split], 4_000), 3, condition, 9)
+    == bytes_to_scan(history([:add, :split], 1), 3, condition, 9)
 }
