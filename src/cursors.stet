@@ -2,6 +2,7 @@
 // page shows the rows as they are then, in the columns that the cursor was opened with.
 import json { Json }
 import ./filters { all_pass, Condition, stand_for, Test }
+import ./lineages { Row, Selection }
 import ./state { State }
 import ./values { max_key_json_size, Name, RowKey, Values, Version }
 import ./views { View }
@@ -117,37 +118,51 @@ pub fn Cursor.next_page(self, state: State, limit: PageLimit) -> Page {
   claim if succeeds and @is_done { result.done }
 
   state.check_served(@version)
-  var rows = List<PageRow>(), size = 0
-  if @is_done { return Page { rows, done: true } }
+  if @is_done { return Page { rows: [], done: true } }
 
-  lineage = state.lineage(@table)
-  for entry in state.rows_after(@table, @last_key) {
-    invariant rows.size < limit and is_in_key_order(rows)
-    invariant every found in rows {
-      not @has_passed(found.key) and @picks(state, found.key) and @shows(state, found)
-    }
-
-    // The rows that are left come after those on the page, and no picked row has been missed.
-    invariant every key: RowKey {
-      if _rest.rows_left().has((@table, key)) {
-        every found in rows { found.key < key }
-      } else {
-        @has_passed(key) or not @picks(state, key) or any found in rows { found.key == key }
+  state.read_lineage(@table, lineage => {
+    tested = lineage.select(@tests.map(test => test.slot))
+    shown = lineage.select(@view.slots())
+    var rows = List<PageRow>(), size = 0
+    for entry in state.rows_after(@table, @last_key) {
+      invariant rows.size < limit and is_in_key_order(rows)
+      invariant every found in rows {
+        not @has_passed(found.key) and @picks(state, found.key) and @shows(state, found)
       }
+
+      // The rows that are left come after those on the page, and no picked row has been missed.
+      invariant every key: RowKey {
+        if _rest.rows_left().has((@table, key)) {
+          every found in rows { found.key < key }
+        } else {
+          @has_passed(key) or not @picks(state, key) or any found in rows { found.key == key }
+        }
+      }
+
+      prove entry.key().0 == @table and not @has_passed(entry.key().1)
+      prove state.full_row(@table, entry.key().1) == lineage.completed(entry.value())
+      values = entry.read(stored => @pick(stored, tested, shown)) else continue
+      size += size_of(values)
+      rows.push(PageRow { key: entry.key().1, row: values })
+      if rows.size == limit or size >= full_page_size { return Page { rows, done: false } }
     }
 
-    row = lineage.complete(entry.value())
-    prove entry.key().0 == @table and not @has_passed(entry.key().1)
-    prove state.full_row(@table, entry.key().1) == row
-    if not @tests.all(test => test.is_met_by(row)) { continue }
+    Page { rows, done: true }
+  })
+}
 
-    values = @view.show(row)
-    size += size_of(values)
-    rows.push(PageRow { key: entry.key().1, row: values })
-    if rows.size == limit or size >= full_page_size { return Page { rows, done: false } }
+// Returns the row in the cursor's columns, or none if the filter doesn't pick it.
+fn Cursor.pick(self, stored: Row, tested: Selection, shown: Selection) -> Values? {
+  proved require every test in @tests { tested.slots.has(test.slot) }
+  proved require every column in @view.columns { shown.slots.has(column.slot) }
+  claim (result is not none) == all_pass(@tests, tested.lineage.completed(stored))
+  claim if result is some(values) {
+    @view.has_names_of(values) and @view.shows(shown.lineage.completed(stored), values)
   }
 
-  Page { rows, done: true }
+  row = tested.of(stored)
+  if not @tests.all(test => test.is_met_by(row.cell(test.slot))) { return none }
+  @view.show(shown.of(stored))
 }
 
 // The most bytes that a page takes in JSON.

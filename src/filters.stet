@@ -161,10 +161,10 @@ fn PreparedCondition.bind(self, params: Values) -> Test {
   Test { slot: @column.slot, comparison: @comparison, operand }
 }
 
-pub fn Test.is_met_by(self, row: Row) -> Bool {
-  claim result == @comparison.is_true_of(row.at(@slot), @operand)
+// `cell` is what a row has in the test's slot.
+pub fn Test.is_met_by(self, cell: Cell) -> Bool {
+  claim result == @comparison.is_true_of(cell, @operand)
 
-  cell = row.cells[@slot]
   match @comparison {
     :equal => cell == @operand
     :not_equal => cell != @operand

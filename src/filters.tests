@@ -16,11 +16,13 @@ fn bound(conditions: Str, params: Str = `{}`) -> List<Test> {
   prepare(view, parse_conditions(conditions)).bind(parse_values(params))
 }
 
+fn Test.is_met_in(self, row: Row) -> Bool { @is_met_by(row.cells[@slot]) }
+
 // Returns the ages that meet the condition, of null, 1, 2 and 3.
 fn matching_ages(symbol: Str, operand: Str) -> List<Int?> {
   tests = bound(`{"column":"age","is":"` + symbol + `","value":` + operand + "}")
   ages: List<Int?> = [none, 1, 2, 3]
-  ages.filter(age => tests[0].is_met_by(Row { cells: [age.map(n => values.Value.int(n)), none] }))
+  ages.filter(age => tests[0].is_met_in(Row { cells: [age.map(n => values.Value.int(n)), none] }))
 }
 
 expect matching_ages("=", "2") == [2]
@@ -38,8 +40,8 @@ expect matching_ages(">=", "null") == []
 test "a param gets its value when the filter is bound" {
   condition = `{"column":"name","is":"starts_with","param":"start"}`
   row = Row { cells: [none, :text("Ann")] }
-  expect bound(condition, `{"start":"An"}`)[0].is_met_by(row)
-  expect not bound(condition, `{"start":"nn"}`)[0].is_met_by(row)
+  expect bound(condition, `{"start":"An"}`)[0].is_met_in(row)
+  expect not bound(condition, `{"start":"nn"}`)[0].is_met_in(row)
 
   params = each(`{}`, `{"start":1}`, `{"start":"A","end":"B"}`)
   expect bound(condition, params) fails Refusal { error: :bad_value, .. }

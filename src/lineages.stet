@@ -2,6 +2,8 @@
 //
 // Each column that the table has ever had owns a slot, and a stored row has a cell for each slot.
 // A slot is never reused, so each version is a choice of slots, with a name and a type for each.
+part selections
+
 import server/store
 import ./separators { Parts, Separator }
 import ./values { Cell, ColumnType, Version }
@@ -45,7 +47,7 @@ fn Step.accepts(self, row: Row) -> Bool {
 fn Step.objects_to(self, slot: Slot, fill: Cell) -> Bool {
   if slot == @slot { return not @earlier_type.holds(fill) }
   :split(separator, head) = @effect else return false
-  slot == head and separators.cut(fill, separator).tail is not none
+  slot == head and separators.tail_of(fill, separator) is not none
 }
 
 // Only a split has to move values, since the other steps keep a column in its slot.

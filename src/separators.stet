@@ -1,5 +1,5 @@
 // Cutting one cell into two, and joining them again.
-import ./values { Cell, Value }
+import ./values { Cell }
 
 pub type Separator = Text where 1 <= it.size <= 16, "must have 1 to 16 bytes"
 
@@ -8,9 +8,17 @@ pub data Parts { head: Cell, tail: Cell }
 // Cuts at the first separator. If there isn't one, the tail is null and not empty, which keeps
 // "Ann" apart from "Ann ".
 pub fn cut(whole: Cell, separator: Separator) -> Parts {
-  some(:text(text)) = whole else return Parts { head: whole, tail: none }
-  (head, tail) = text.cut_text(separator)
-  Parts { head: :text(head), tail: tail.map(rest => Value.text(rest)) }
+  Parts { head: head_of(whole, separator), tail: tail_of(whole, separator) }
+}
+
+pub fn head_of(whole: Cell, separator: Separator) -> Cell {
+  some(:text(text)) = whole else return whole
+  :text(text.cut_text(separator).0)
+}
+
+pub fn tail_of(whole: Cell, separator: Separator) -> Cell {
+  some(:text(text)) = whole else return none
+  :text(try text.cut_text(separator).1)
 }
 
 // Some parts are lost by this, as when the head contains the separator. `Step.accepts` finds those.

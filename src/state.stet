@@ -209,7 +209,11 @@ pub fn State.get(self, table: Name, version: Version, key: RowKey) -> Values {
   }
 
   proof if @is_valid() and @serves(version) { stored_row_is_sound(self, table, key, version) }
-  @translator(table, version).read(@row(table, key))
+  view = @view(table, version)
+  @read_lineage(table, lineage => {
+    selection = lineage.select(view.slots())
+    @rows.read((table, key), stored => view.show(selection.of(stored))) else fail no_row()
+  })
 }
 
 // It never replaces a row, which would erase the columns that this version can't see.
@@ -320,8 +324,10 @@ pub fn State.rows_after(self, table: Name, key: RowKey?) -> store.Iter<(Name, Ro
   if key is some(last) { rows.after((table, last)) } else { rows }
 }
 
-pub fn State.lineage(self, table: Name) -> Lineage {
-  @lineages.get(table) else panic("a table that has a view has a lineage")
+// It lends the lineage, since a copy would have all of the table's defaults.
+pub inline fn State.read_lineage<R: Owned, E>(self, table: Name, f: fn(Lineage) -> R fails E) -> R
+    fails E {
+  @lineages.read(table, f) else panic("a table that has a view has a lineage")
 }
 
 fn State.translator(self, table: Name, version: Version) -> Translator {
@@ -329,12 +335,14 @@ fn State.translator(self, table: Name, version: Version) -> Translator {
   claim succeeds == (@serves(version) and @view_at(table, version) is not none)
   claim if succeeds and @is_valid() { result.is_sound() }
 
-  Translator { view: @view(table, version), lineage: @lineage(table), version, oldest: @oldest }
+  view = @view(table, version)
+  lineage = @read_lineage(table, lent => copy lent)
+  Translator { view, lineage, version, oldest: @oldest }
 }
 
-fn State.row(self, table: Name, key: RowKey) -> Row {
-  @rows.get((table, key)) else fail Refusal(:no_row, "no row has that key")
-}
+fn State.row(self, table: Name, key: RowKey) -> Row { @rows.get((table, key)) else fail no_row() }
+
+fn no_row() -> Refusal { Refusal(:no_row, "no row has that key") }
 
 fn State.blame(self, reason: Unfaithful) -> Refusal {
   number = reason.migration

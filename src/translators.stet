@@ -1,4 +1,4 @@
-// Translates between a table's stored rows and the named values that one version sees.
+// Translates the named values that one version writes into a table's stored rows.
 import ./lineages { Lineage, Row, Unfaithful }
 import ./refusals { Refusal }
 import ./values { Values, Version }
@@ -36,12 +36,6 @@ pub spec fn Translator.keeps_hidden(self, before: Row, after: Row, values: Value
         step.derives(slot, @version) and not step.has_same_source(before, after, @version)
       }
   }
-}
-
-pub fn Translator.read(self, stored: Row) -> Values {
-  claim @view.has_names_of(result) and @view.shows(@lineage.completed(stored), result)
-
-  @view.show(@lineage.complete(stored))
 }
 
 pub fn Translator.insert(self, values: Values) -> Row {
@@ -104,7 +98,7 @@ pub fn Translator.update(self, stored: Row, values: Values) -> Row {
 
   claim if fails Unfaithful { migration: blamed } { @may_blame(blamed) }
 
-  // **Writing back.** What `read` gave, or any part of it, is accepted and changes no slot.
+  // **Writing back.** What the view shows, or any part of it, is accepted and changes no slot.
   claim if is_agreed
       and @view.is_distinct()
       and @view.can_show(before)

@@ -1,5 +1,5 @@
 // The columns that a table has in one version.
-import ./lineages { Lineage, Row, Slot }
+import ./lineages { Lineage, Row, SelectedRow, Slot }
 import ./refusals { Refusal }
 import ./values { Cell, ColumnType, Name, Values, Version }
 
@@ -92,13 +92,16 @@ pub spec fn View.has_names_of(self, values: Values) -> Bool {
   }
 }
 
-pub fn View.show(self, row: Row) -> Values {
-  claim @has_names_of(result) and @shows(row, result)
+pub fn View.slots(self) -> List<Slot> { @columns.map(column => column.slot) }
+
+pub fn View.show(self, row: SelectedRow) -> Values {
+  proved require every column in @columns { row.has(column.slot) }
+  claim @has_names_of(result) and @shows(row.full(), result)
   claim if @is_distinct() {
-    every name: Name { result.get(name) == @cell(row, name) }
+    every name: Name { result.get(name) == @cell(row.full(), name) }
   }
 
-  Map.of(@columns, column => (column.name, row.cells[column.slot]))
+  Map.of(@columns, column => (column.name, row.cell(column.slot)))
 }
 
 // Writes each value to its column's slot. If this fails, discard the row.
