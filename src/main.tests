@@ -1,5 +1,6 @@
 // These tests run the real main on a simulated network, disk and clock.
 import json
+import runtime
 import tasks
 import server/scenarios { checkpoint, power_loss, send_sigterm, set_disk_fault, start, write_bytes }
 
@@ -89,6 +90,18 @@ test "a write that can't be saved isn't visible to later reads" {
 
     set_disk_fault(:ok)
     expect send("old", update(`{"age":32}`)) == ok
+  })
+}
+
+test "a client that retries for five seconds gets each reply, and adds at most six lines to the log" {
+  with_ann(() => {
+    runtime.simulate_memory_shortage(true)
+    since = checkpoint()
+    while checkpoint().at - since.at < 5_000 {
+      expect error_of(send("old", insert_at("m", `{"name":"Bo Ng"}`))) == "unavailable"
+    }
+
+    expect 1 <= since.log_lines().size <= 6
   })
 }
 
