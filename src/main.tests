@@ -105,6 +105,70 @@ test "a client that retries for five seconds gets each reply, and adds at most s
   })
 }
 
+type Writer = inserter | other_inserter | migrator
+type Pause = Int where 0 <= it <= 1_200  // in milliseconds
+type Tries = List<(Writer, Pause)> where it.size <= 12
+
+// Each writer has its own session.
+fn try_to_write(writer: Writer) -> Text {
+  error_of(match writer {
+    :inserter => send("inserter", insert_at("m", `{"name":"Bo Ng"}`))
+    :other_inserter => send("old", insert_at("n", `{"name":"Cy"}`))
+    :migrator => send("admin", migration(2, split_name))
+  })
+}
+
+fn count_unsaved(since: scenarios.Checkpoint) -> Int {
+  since.log_lines().count(line => line.contains("can't save a change"))
+}
+
+test "a refused write is logged just if no session's was in the last second" (
+  tries: Tries,
+  is_disk_full: Bool,
+) {
+  with_ann(() => {
+    hello("inserter", 1)
+    if is_disk_full {
+      set_disk_fault(:full, optional: true)
+    } else {
+      runtime.simulate_memory_shortage(true)
+    }
+
+    // A line is logged at some time between a request and its reply.
+    var last_logged: (Int, Int)? = none
+    for (writer, pause) in tries {
+      scenarios.wait(Duration.from_ms(pause))
+      sent = checkpoint()
+      expect try_to_write(writer) == "unavailable"
+      answered = checkpoint()
+      if count_unsaved(sent) == 0 {
+        expect last_logged is some((_, latest)) and sent.at - latest < 1_000
+      } else {
+        expect count_unsaved(sent) == 1
+        if last_logged is some((earliest, _)) { expect answered.at - earliest >= 1_000 }
+        last_logged = (sent.at, answered.at)
+      }
+    }
+  })
+}
+
+test "of writes that are refused at once, one is logged, and so is a later one that's unknown" {
+  with_ann(() => {
+    hello("inserter", 1)
+    runtime.simulate_memory_shortage(true)
+    since = checkpoint()
+    expect tasks
+      .map(Writer.all, writer => try_to_write(writer))
+      .all(error => error == "unavailable")
+    expect count_unsaved(since) == 1
+
+    runtime.simulate_memory_shortage(false)
+    set_disk_fault(:error)
+    expect try_to_write(:inserter) == "unknown"
+    expect count_unsaved(since) == 2 and checkpoint().at - since.at < 1_000
+  })
+}
+
 test "a row can be written back when there's no room, even if it's older than a migration" {
   with_ann(() => {
     expect send("admin", migration(2, split_name)) == ok
