@@ -1,6 +1,7 @@
 // Carries out one client's requests. A write is answered only once it's on disk.
 import error
 import net
+import rate_limit
 import server/config
 import server/rules
 import server/saved_state
@@ -147,13 +148,30 @@ fn save(change: pure fn(edit State) fails Refusal uses nothing) -> Text fails Re
   claim if succeeds { saved_state.Database.change returned _ }
 
   database.change(rules.no_caller(), (state, _) => change(edit state)) catch error.Error(e) {
-    Log.line("can't save a change: {e}")
-    if not e.had_no_effect() {
-      fail Refusal(:unknown, "the write may or may not have been saved")
-    }
-
-    fail Refusal(:unavailable, "the server can't save that now")
+    fail report_unsaved(e)
   }
 
   replies.ok
+}
+
+fn report_unsaved(e: error.Error) -> Refusal {
+  claim if result.error is :unknown { Log.line called }
+
+  is_unknown = not e.had_no_effect()
+  if is_unknown or RefusalLog.take_turn(Clock.monotonic()) { Log.line("can't save a change: {e}") }
+  if is_unknown {
+    return Refusal(:unknown, "the write may or may not have been saved")
+  }
+
+  Refusal(:unavailable, "the server can't save that now")
+}
+
+// All sessions share one line a second, since a full server refuses as fast as its clients retry.
+shared port RefusalLog = LogTurns { take_turn }
+default RefusalLog = LogTurns {}
+
+type LogTurns { window: rate_limit.Window = rate_limit.Window() }
+
+fn LogTurns.take_turn(edit self, now: MonotonicTime) -> Bool {
+  @window.try_take(rate_limit.WindowLimit { n: 1, per: 1s }, now) is :allowed
 }
