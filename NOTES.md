@@ -1,27 +1,12 @@
 # Notes
 
 ## Open questions
-- **Is a wide value allowed while an older version can't hold it?** The spec doesn't say which
-  versions a write has to be faithful to. Here it's all that are still served, so an old program
-  never meets a row that it can't read. A widened column's new room can therefore only be used
-  after the administrator retires the versions before the widening. The spec has no retirement, and
-  it was added for this.
-- **Who may read and write rows?** The spec only names an administrator. Migrating and retiring need
-  a token, and anyone who can connect may use every row.
-- **Does writing a split column's whole erase its second part?** Here a client from before the split
-  sets both parts, so a name with no separator makes the second part null. It saw that part inside
-  the whole, so this isn't counted as erasing a column that it can't see. The alternative is to
-  refuse that write.
-- **Should a session's filters have a quota in bytes?** The limits allow about 10 MB each, and the
-  server plans for 256 KB. Twenty such sessions leave a 256 MB server no room to give a page. A
-  quota would refuse some filters that are allowed today, and planning for 10 MB would admit far
-  fewer clients.
-- **Should columns that no served version has be erased?** Here their values stay in storage until
-  their rows are deleted, and new rows still store their defaults. That includes the whole of a
-  split. Erasing them would mean rewriting rows.
+None.
 
 ## Rules that must always hold
-1. My update never erases a column that I can't see, whether it's newer or older than my version.
+1. My update never erases a column that I can't see, whether it's newer or older than my version. If I
+   write a split column's whole, that sets both parts, and may make the second null. I saw that part
+   inside the whole, so it isn't erasure.
 2. If I read a row and write it back unchanged, that's accepted, and the row stays identical in
    every version.
 3. What I write is what I read back, and every version that's served can read it too. Otherwise my
@@ -37,6 +22,8 @@
 9. A refused migration changes nothing.
 
 ## Other rules
+- A write has to suit every served version, so a widened column's new room can only be used once the
+  versions before the widening are retired.
 - Versions are numbered across all tables, and retiring applies to all of them.
 - If several migrations object to a write, the newest is named, so retiring the versions before it
   lets the write through. A value that doesn't fit the writer's own version is a `bad_value`.

@@ -16,7 +16,7 @@ pub const options: listener.Options = listener.Options {
   request_read_timeout: 60s,
   shutdown_timeout: 4s,
   files_per_connection: 0,
-  memory_per_connection: 256 << 10,  // That's for ordinary filters. The largest take 10 MB.
+  memory_per_connection: 256 << 10,  // That's for ordinary filters. The largest take 11 MB.
   limits: tasks.Limits { cpu: :per_slice(10s), memory: 128 << 20 },
 }
 
