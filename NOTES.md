@@ -20,6 +20,10 @@ None.
 8. If a drop is accepted with a fill, every served version that has the column can hold that fill in
    it.
 9. A refused migration changes nothing.
+10. My batch happens whole or not at all, in every version, even across a crash, and nobody sees part
+    of it.
+11. An accepted batch gives the results, and leaves every version's rows, just as its steps would
+    have one at a time with nobody else connected.
 
 ## Other rules
 - A write has to suit every served version, so a widened column's new room can only be used once the
@@ -44,7 +48,17 @@ None.
   idle minutes. A request with an unknown member, a fraction or an integer past 64 bits is a
   `bad_request`.
 - When memory or the disk is nearly full, a write that adds data gets `unavailable`. An update
-  that changes nothing needs no room.
+  that changes nothing needs no room, and nor does a batch none of whose steps changes anything.
+- A batch is judged for `bad_request`, `no_version`, `retired` and its number of steps, in that
+  order, before any step runs. Whether there's room for it is judged after they all have.
+- Each write in a batch has to suit every served version as it runs, even if a later step would undo
+  it.
+- A check sees only its session's version. Its table and conditions are judged before its row, so a
+  mistake in them is never a `check_failed`.
+- An increment never wraps. Like an update, it gets `no_row` before its column is looked at, and one
+  by 0 changes nothing.
+- A check's `where` or `absent` can't be null. A condition's `"param":null` is no param, as in a
+  filter.
 - A client may send several requests without waiting, and gets each reply before the next starts.
 - When memory is short, large reads take turns. One that waits for 30 to 60 seconds gets
   `unavailable` and its connection is closed, and a client that stops reading one is cut off.
