@@ -709,3 +709,138 @@ test "whatever fails, a confirmed insert, delete and retirement are kept, and re
     expect_outcome(retired, is_made: versions == `{"oldest":2,"newest":2}`)
   })
 }
+
+// ## Batches
+
+fn batch(steps: [Text]) -> Text {
+  json.object().put("op", "batch").raw_list("steps", steps).finish()
+}
+
+fn results(each_step: [Text]) -> Text { json.object().raw_list("results", each_step).finish() }
+
+// Returns a refusal's error, and the step that it names.
+fn step_of(reply: Str) -> (Text, Int?) { (error_of(reply), json.parse(reply).at("step").opt_int()) }
+
+fn about(op: Str, key: Str, table: Str = "accounts") -> json.Writer {
+  json.object().put("op", op).put("table", table).put("key", key)
+}
+
+fn get_of(key: Str, table: Str = "accounts") -> Text { about("get", key, table).finish() }
+
+fn write_of(op: Str, key: Str, row: Str, table: Str = "accounts") -> Text {
+  about(op, key, table).raw("row", row).finish()
+}
+
+const ann = `{"row":{"first":"Ann","last":"Lee","balance":100,"email":"ann@example.com"}}`
+
+// The connections "v1" and "v5" speak those versions, and there are accounts under "a" and "b".
+fn with_accounts(scenario: fn()) {
+  with_server(() => {
+    changes = [
+      `{"kind":"create","columns":[{"name":"name","type":"text(20)"},`
+        + `{"name":"balance","type":"int16"}]}`,
+      `{"kind":"widen","column":"balance","to":"int32"}`,
+      split_name,
+      `{"kind":"add","name":"email","type":"text(40)?"}`,
+    ]
+    for i, change in changes {
+      expect send("admin", migration(i + 1, change, "accounts")) == ok
+    }
+
+    create_log = `{"kind":"create","columns":[{"name":"note","type":"text(20)"}]}`
+    expect send("admin", migration(5, create_log, "log")) == ok
+    speak("v1", 1)
+    speak("v5", 5)
+
+    steps = [
+      write_of(
+        "insert",
+        "a",
+        `{"first":"Ann","last":"Lee","balance":100,"email":"ann@example.com"}`,
+      ),
+      write_of("insert", "b", `{"first":"Bo","balance":32700}`),
+      get_of("b"),
+    ]
+    expect send("v5", batch(steps))
+      == `{"results":[{"ok":true},{"ok":true},`
+        + `{"row":{"first":"Bo","last":null,"balance":32700,"email":null}}]}`
+    scenario()
+  })
+}
+
+fn speak(connection: Str, version: Int) {
+  reply = send(connection, json.object().put("op", "hello").put("version", version).finish())
+  expect reply.starts_with(`{"tables":`)
+}
+
+test "each step sees what the earlier ones did, and a row that's inserted again is a new one" {
+  with_accounts(() => {
+    steps = [
+      write_of("update", "a", `{"balance":7}`),
+      get_of("a"),
+      about("delete", "a").finish(),
+      write_of("insert", "a", `{"name":"Al","balance":5}`),
+    ]
+    expect send("v1", batch(steps))
+      == results([ok, `{"row":{"name":"Ann Lee","balance":7}}`, ok, ok])
+
+    power_loss()
+    start([])
+    speak("after", 5)
+    expect send("after", get_of("a"))
+      == `{"row":{"first":"Al","last":null,"balance":5,"email":null}}`
+  })
+}
+
+test "a refused step is named, and undoes the steps before it in every table" {
+  with_accounts(() => {
+    steps = [
+      write_of("insert", "1", `{"note":"pay"}`, "log"),
+      about("delete", "a").finish(),
+      write_of("update", "b", `{"balance":32768}`),
+      write_of("update", "b", `{"balance":0}`),
+    ]
+    expect send("v5", batch(steps))
+      == `{"error":"unfaithful","migration":2,"step":3,"message":`
+        + `"migration 2 (widen balance to int32) can't carry this write back to version 1"}`
+    expect step_of(send("v1", batch(steps))) == ("no_table", 1)
+    expect step_of(send("v1", batch([steps[1], get_of("a")]))) == ("no_row", 2)
+    expect step_of(send("v5", batch([steps[0], steps[0]]))) == ("exists", 2)
+
+    expect send("v5", get_of("a")) == ann
+    expect step_of(send("v5", get_of("1", "log"))) == ("no_row", none)
+  })
+}
+
+test "a batch needs a version that's served, and at most 100 steps" {
+  with_accounts(() => {
+    expect send("v5", batch(List.filled(100, get_of("a")))) == results(List.filled(100, Text(ann)))
+    expect step_of(send("v5", batch(List.filled(101, get_of("a"))))) == ("limit", none)
+    expect step_of(send("v5", batch(List.filled(101, get_of("a", "pets"))))) == ("limit", none)
+    expect step_of(send("stranger", batch([get_of("a")]))) == ("no_version", none)
+
+    expect send("admin", `{"op":"retire","before":2}`) == ok
+    expect step_of(send("v1", batch([get_of("a")]))) == ("retired", none)
+  })
+}
+
+// None of the batch runs, so its first step would be refused if it were looked at.
+fn expect_bad_step(step: Text) {
+  expect step_of(send("v5", batch([get_of("zz"), step]))) == ("bad_request", none)
+}
+
+test "a batch with no steps, or a step that isn't one, is a bad request" {
+  with_accounts(() => {
+    expect step_of(send("v1", each<Text>(batch([]), `{"op":"batch"}`))) == ("bad_request", none)
+    expect_bad_step(
+      each<Text>(
+        `{"op":"versions"}`,
+        `{"op":"retire","before":2}`,
+        batch([get_of("a")]),
+        `{"op":"get","table":"accounts"}`,
+        about("get", "a").put("limit", 1).finish(),
+        `"get"`,
+      )
+    )
+  })
+}

@@ -14,6 +14,7 @@ pub type Request =
   | insert(Write)
   | update(Write)
   | delete(Lookup)
+  | batch(Batch)
   | prepare(Prepare)
   | forget(Forget)
   | open(Open)
@@ -29,6 +30,11 @@ pub data Hello { version: Version }
 pub data Describe { table: Name }
 pub data Lookup { table: Name, key: RowKey }
 pub data Write { table: Name, key: RowKey, row: Values }
+
+pub data Batch { steps: List<Step> } where not steps.is_empty(), "needs a step"
+
+pub type Step = get(Lookup) | insert(Write) | update(Write) | delete(Lookup)
+pub Step is Json { tag = :member("op") }
 
 pub data Prepare { filter: Name, table: Name, conditions: List<Condition> = [] }
 pub Prepare is Json { conditions as "where" }

@@ -26,6 +26,7 @@ pub type Code =
 pub data Refusal is Json {
   error: Code,
   migration: Version? = none,  // the one that's responsible, if a write or a fill can't cross it
+  step: Int? = none,           // the step of a batch that was refused, counted from 1
   message: Text,
 }
 

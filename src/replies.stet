@@ -1,5 +1,6 @@
 // The replies to requests that succeed. Each is a JSON object.
 import json { Json }
+import ./batches { StepResult }
 import ./cursors { Page }
 import ./values { ColumnType, Name, Values, Version }
 import ./views { View }
@@ -22,3 +23,5 @@ pub fn columns(view: View) -> Text {
 pub fn row(values: Values) -> Text { json.object().put("row", values).finish() }
 
 pub fn page(page: Page) -> Text { json.encode(page) }
+
+pub fn results(each_step: [StepResult]) -> Text { json.object().put("results", each_step).finish() }

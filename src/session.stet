@@ -6,6 +6,7 @@ import server/config
 import server/rules
 import server/saved_state
 import ./admins { Admin }
+import ./batches
 import ./protocol { Lookup, Request, Write }
 import ./queries { Queries }
 import ./refusals { Refusal }
@@ -82,6 +83,10 @@ pub fn Session.respond(
       version = @announced()
       save(state => state.delete(delete.table, version, delete.key))
     }
+    :batch(batch) => {
+      version = @announced()
+      replies.results(commit(state => batches.run(edit state, version, batch.steps)))
+    }
     :prepare(prepare) => {
       @queries.prepare(database.state(), @announced(), prepare)
       replies.ok
@@ -142,16 +147,23 @@ fn Session.signed_in_admin(self) -> Admin {
   @admin else fail Refusal(:forbidden, "sign in as an administrator first")
 }
 
-// Runs `change` on a draft of the State, which is discarded if it fails, and confirms it.
+// Commits a change that has no result, and confirms it.
 fn save(change: pure fn(edit State) fails Refusal uses nothing) -> Text fails Refusal {
+  claim if succeeds { saved_state.Database.change returned _ }
+
+  commit(change)
+  replies.ok
+}
+
+// Runs `change` on a draft of the State, which is discarded if it fails.
+fn commit<T: Copy + Owned>(change: pure fn(edit State) -> T fails Refusal uses nothing) -> T
+    fails Refusal {
   // The store only returns from a change once it's on disk.
   claim if succeeds { saved_state.Database.change returned _ }
 
   database.change(rules.no_caller(), (state, _) => change(edit state)) catch error.Error(e) {
     fail report_unsaved(e)
   }
-
-  replies.ok
 }
 
 fn report_unsaved(e: error.Error) -> Refusal {

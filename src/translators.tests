@@ -94,6 +94,7 @@ test "a value that an older version can't hold is refused, and the widening is n
   expect update(edit state, 3, `{"age":128}`) fails Refusal {
     error: :unfaithful,
     migration: 3,
+    step: none,
     message: "migration 3 (widen age to int16) can't carry this write back to version 2",
   }
 
