@@ -4,9 +4,12 @@ import json { Json }
 import ./protocol { Step }
 import ./refusals { Refusal }
 import ./state { State }
-import ./values { Values, Version }
+import ./values { size_of, Values, Version }
 
 const max_steps = 100
+
+// The most bytes of names and texts that a batch's gets may return in all.
+const max_rows_size = 1 << 20
 
 // Each case is written as an object with one member, such as {"ok":true}.
 pub type StepResult = ok(Bool) | row(Values)
@@ -16,21 +19,31 @@ pub StepResult is Json
 pub fn run(edit state: State, version: Version, steps: [Step]) -> List<StepResult> {
   claim if succeeds and (old state).is_valid() { state.is_valid() }
 
-  state.check_served(version)
-  if steps.size > max_steps {
-    fail Refusal(:limit, "a batch may have at most {max_steps} steps")
-  }
-
-  var results = List<StepResult>()
+  admit(state, version, steps)
+  var results = List<StepResult>(), rows_size = 0
   for done, step in steps {
     step_result = run_step(edit state, version, step) catch Refusal(refusal) {
       fail Refusal { ..refusal, step: done + 1 }
+    }
+
+    if step_result is :row(values) { rows_size += size_of(values) }
+    if rows_size > max_rows_size {
+      message = "a batch's gets may return at most {max_rows_size} bytes of names and texts"
+      fail Refusal { error: :limit, step: done + 1, message }
     }
 
     results.push(step_result)
   }
 
   results
+}
+
+// These refusals are of the whole batch, so they name no step.
+fn admit(state: State, version: Version, steps: [Step]) {
+  state.check_served(version)
+  if steps.size > max_steps {
+    fail Refusal(:limit, "a batch may have at most {max_steps} steps")
+  }
 }
 
 fn run_step(edit state: State, version: Version, step: Step) -> StepResult {
@@ -42,4 +55,21 @@ fn run_step(edit state: State, version: Version, step: Step) -> StepResult {
   }
 
   :ok(true)
+}
+
+// The most bytes that the rows in a batch's reply take in JSON.
+pub fn max_json_size(state: State, version: Version, steps: [Step]) -> Int {
+  admit(state, version, steps)
+  var widest_size = 0, uncounted_size = 0
+  for step in steps {
+    :get(get) = step else continue
+
+    // `run` refuses it, and names the step.
+    view = state.view(get.table, version) catch _ { break }
+    widest_size += view.max_json_size()
+    uncounted_size += view.max_uncounted_size()
+  }
+
+  // Escaping can make a text six times as long.
+  min(widest_size, 6 * max_rows_size + uncounted_size)
 }

@@ -4,7 +4,7 @@ import json { Json }
 import ./filters { all_pass, Condition, stand_for, Test }
 import ./lineages { Row, Selection }
 import ./state { State }
-import ./values { max_key_json_size, Name, RowKey, Values, Version }
+import ./values { max_key_json_size, Name, RowKey, size_of, Values, Version }
 import ./views { View }
 
 // A page ends early once its names and texts take this many bytes.
@@ -171,8 +171,8 @@ pub fn Cursor.max_json_size(self, limit: PageLimit) -> Int {
   keys_size = limit * (`{"key":,"row":},`.size + max_key_json_size)
 
   // The rows before the last have less than a full page of names and texts, which escaping can make
-  // six times as long. `size_of` doesn't count their punctuation or their numbers.
-  uncounted_size = limit * (2 + @view.columns.size * `"":-9223372036854775808,`.size)
+  // six times as long.
+  uncounted_size = limit * @view.max_uncounted_size()
   rows_size = min(limit * row_size, 6 * full_page_size + uncounted_size + row_size)
   `{"rows":[],"done":false}`.size + keys_size + rows_size
 }
@@ -183,14 +183,4 @@ pub fn Cursor.move_past(edit self, page: Page) {
 
   if page.rows.last() is some(last) { @last_key = last.key }
   @is_done = page.done
-}
-
-fn size_of(values: Values) -> Int {
-  var size = 0
-  for name, cell in values {
-    size += name.size
-    if cell is some(:text(text)) { size += text.size }
-  }
-
-  size
 }

@@ -824,6 +824,23 @@ test "a batch needs a version that's served, and at most 100 steps" {
   })
 }
 
+test "two gets of a row with 100 full columns are answered, and a third is refused" {
+  with_accounts(() => {
+    names = List.filled_by(100, i => "c" + i.zero_pad(2))
+    columns = names.map(name => json.object().put("name", name).put("type", "text(4096)").finish())
+    create = json.object().put("kind", "create").raw_list("columns", columns).finish()
+    expect send("admin", migration(6, create, "wide")) == ok
+    speak("v6", 6)
+    row = json.encode(Map.of(names, name => (name, "x".repeat(4096))))
+    expect send("v6", write_of("insert", "k", row, "wide")) == ok
+
+    gets = List.filled(3, get_of("k", "wide"))
+    expect send("v6", batch(gets[..2])) == results(List.filled(2, `{"row":` + row + "}"))
+    expect step_of(send("v6", batch(gets))) == ("limit", 3)
+    expect step_of(send("v5", batch([get_of("a"), gets[0]]))) == ("no_table", 2)
+  })
+}
+
 // None of the batch runs, so its first step would be refused if it were looked at.
 fn expect_bad_step(step: Text) {
   expect step_of(send("v5", batch([get_of("zz"), step]))) == ("bad_request", none)

@@ -123,6 +123,7 @@ pub fn Session.respond(
 pub fn Session.max_rows_size(self, request: Request) -> Int fails Refusal {
   match request {
     :get(get) => database.state().view(get.table, @announced()).max_json_size()
+    :batch(batch) => batches.max_json_size(database.state(), @announced(), batch.steps)
     :fetch(fetch) => @queries.max_page_size(fetch)
     else => 0
   }

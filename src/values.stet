@@ -21,6 +21,17 @@ pub type Cell = Value?
 // Some or all of a row, as a client sees it.
 pub type Values = Map<Name, Cell>
 
+// The bytes of its names and texts.
+pub fn size_of(values: Values) -> Int {
+  var size = 0
+  for name, cell in values {
+    size += name.size
+    if cell is some(:text(text)) { size += text.size }
+  }
+
+  size
+}
+
 // A row's key isn't a column, so no migration changes it.
 pub type RowKey = Text where 1 <= it.size <= 256, "must have 1 to 256 bytes"
 

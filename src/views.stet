@@ -21,6 +21,9 @@ pub fn View.max_json_size(self) -> Int {
   2 + @columns.sum(column => column.name.size + 4 + column.type.max_json_size())
 }
 
+// The most bytes of a row's JSON that `size_of` leaves out, which are its punctuation and numbers.
+pub fn View.max_uncounted_size(self) -> Int { 2 + @columns.size * `"":-9223372036854775808,`.size }
+
 // Whether no two columns have the same name or the same slot.
 pub spec fn View.is_distinct(self) -> Bool {
   every i in 0..@columns.size {
