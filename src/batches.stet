@@ -52,6 +52,8 @@ fn run_step(edit state: State, version: Version, step: Step) -> StepResult {
     :insert(insert) => state.insert(insert.table, version, insert.key, insert.row)
     :update(update) => state.update(update.table, version, update.key, update.row)
     :delete(delete) => state.delete(delete.table, version, delete.key)
+    :check(check) if check.absent == true => state.check_absent(check.table, version, check.key)
+    :check(check) => state.check(check.table, version, check.key, check.conditions else [])
   }
 
   :ok(true)

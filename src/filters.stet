@@ -7,6 +7,7 @@ import ./values { Cell, Name, Values }
 import ./views { Column, View }
 
 const max_conditions = 32
+const max_check_conditions = 100  // That's one for each column that a table may have.
 
 pub table Comparison | symbol: Text {
   equal              | "="
@@ -105,6 +106,17 @@ pub fn prepare(view: View, conditions: [Condition]) -> Filter {
   }
 
   Filter { conditions: conditions.map(condition => prepare_condition(view, condition)) }
+}
+
+// A batch's check is a filter that's used once, and has no params.
+pub fn tests_for_check(view: View, conditions: [Condition]) -> List<Test> {
+  claim if succeeds { stand_for(result, view, conditions, Map()) }
+
+  if conditions.size > max_check_conditions {
+    fail Refusal(:limit, "a check may have at most {max_check_conditions} conditions")
+  }
+
+  Filter { conditions: conditions.map(condition => prepare_condition(view, condition)) }.bind(Map())
 }
 
 fn prepare_condition(view: View, condition: Condition) -> PreparedCondition {

@@ -861,3 +861,94 @@ test "a batch with no steps, or a step that isn't one, is a bad request" {
     )
   })
 }
+
+// ## Checks
+
+fn condition(column: Str, symbol: Str, value: Str) -> Text {
+  json.object().put("column", column).put("is", symbol).raw("value", value).finish()
+}
+
+fn check(key: Str, conditions: [Text]) -> Text {
+  about("check", key).raw_list("where", conditions).finish()
+}
+
+fn check_name(name: Str) -> Text { check("a", [condition("name", "=", json.quote(name))]) }
+
+test "a check fails on a change that its version can see, and on no other" {
+  with_accounts(() => {
+    expect send("v5", write_of("update", "a", `{"email":"ann@example.org"}`)) == ok
+    rename = batch([check_name("Ann Lee"), write_of("update", "a", `{"name":"Ann Ng"}`)])
+    expect send("v1", rename) == results([ok, ok])
+    expect send("v5", get_of("a"))
+      == `{"row":{"first":"Ann","last":"Ng","balance":100,"email":"ann@example.org"}}`
+
+    expect send("v5", write_of("update", "a", `{"last":"Wu"}`)) == ok
+    expect step_of(send("v1", batch([check_name("Ann Ng")]))) == ("check_failed", 1)
+    expect send("v5", batch([check("b", [condition("email", "=", "null")])])) == results([ok])
+  })
+}
+
+test "a condition that prepare would refuse gets the same error, even if the row is missing" {
+  with_accounts(() => {
+    (wrong, error) = each<(Text, Text)>(
+      (condition("email", "=", `"x"`), "no_column"),
+      (condition("balance", "=", `"1"`), "bad_value"),
+      (condition("balance", "starts_with", "1"), "bad_value"),
+    )
+    conditions = [condition("balance", "<", "0"), wrong]
+    for key in ["a", "zz"] {
+      expect step_of(send("v1", batch([check(key, conditions)]))) == (error, 1)
+    }
+
+    absent_log = about("check", "1", "log").put("absent", true).finish()
+    expect step_of(send("v1", batch([absent_log]))) == ("no_table", 1)
+  })
+}
+
+test "a check may have 100 conditions, and each of them counts" {
+  with_accounts(() => {
+    most = List.filled(99, condition("balance", "<", "100000"))
+    met = most + [condition("balance", "=", "100")]
+    expect send("v1", batch([check("a", met)])) == results([ok])
+    expect step_of(send("v1", batch([check("b", met)]))) == ("check_failed", 1)
+    expect step_of(send("v1", batch([check("a", met + [most[0]])]))) == ("limit", 1)
+  })
+}
+
+test "a check can require that a row is absent, or just that it exists" {
+  with_accounts(() => {
+    steps = [
+      about("check", "c").put("absent", true).finish(),
+      write_of("insert", "c", `{"name":"Cy Oz","balance":0}`),
+      about("delete", "a").finish(),
+      write_of("insert", "a", `{"name":"Al","balance":5}`),
+      about("check", "zz").finish(),
+    ]
+    expect step_of(send("v1", batch(steps))) == ("check_failed", 5)
+    expect error_of(send("v5", get_of("c"))) == "no_row"
+    expect send("v5", get_of("a")) == ann
+
+    expect send("v1", batch(steps[..4])) == results([ok, ok, ok, ok])
+    expect send("v5", get_of("a")) == `{"row":{"first":"Al","last":null,"balance":5,"email":null}}`
+    expect step_of(send("v1", batch(steps[..4]))) == ("check_failed", 1)
+    expect send("v1", batch([about("check", "c").finish(), check("c", [])])) == results([ok, ok])
+  })
+}
+
+test "a check with a param or a wrong absent is a bad request, and so is one outside a batch" {
+  with_accounts(() => {
+    expect error_of(send("v1", check("a", []))) == "bad_request"
+    expect_bad_step(
+      each<Text>(
+        check("a", [`{"column":"balance","is":"=","param":"p"}`]),
+        check("a", [`{"column":"balance","is":"=","value":1,"param":"p"}`]),
+        check("a", [`{"column":"balance","is":"="}`]),
+        about("check", "a").raw("where", "null").finish(),
+        about("check", "a").put("absent", true).raw("where", "[]").finish(),
+        about("check", "a").put("absent", false).finish(),
+        about("check", "a").raw("absent", "null").finish(),
+        about("check", "a").put("absent", 1).finish(),
+      )
+    )
+  })
+}

@@ -33,8 +33,24 @@ pub data Write { table: Name, key: RowKey, row: Values }
 
 pub data Batch { steps: List<Step> } where not steps.is_empty(), "needs a step"
 
-pub type Step = get(Lookup) | insert(Write) | update(Write) | delete(Lookup)
+pub type Step = get(Lookup) | insert(Write) | update(Write) | delete(Lookup) | check(Check)
 pub Step is Json { tag = :member("op") }
+
+pub data Check {
+  table: Name,
+  key: RowKey,
+  conditions: List<Condition>? = none,
+  absent: Bool? = none,
+}
+  where absent is none or (absent == true and conditions is none),
+    "can only have absent as true, and in place of where",
+    conditions is not some(given) or given.all(condition => condition.param is none),
+    "can't have a param"
+
+pub Check is Json {
+  conditions as "where"
+  null_is_none = false
+}
 
 pub data Prepare { filter: Name, table: Name, conditions: List<Condition> = [] }
 pub Prepare is Json { conditions as "where" }

@@ -17,6 +17,7 @@ pub type Code =
   | no_filter      // The session has no filter of that name.
   | no_cursor      // The session has no open cursor of that name.
   | exists         // A row already has that key, or an open cursor that name.
+  | check_failed   // The row isn't as a batch's check requires.
   | bad_value      // A value is missing, or doesn't fit its column in the session's own version.
   | unfaithful     // An older version couldn't hold the row.
   | limit          // The request would go over one of the server's limits.

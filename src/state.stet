@@ -4,6 +4,7 @@ part validity
 import server/saved_state
 import server/store
 import ./admins { Admin }
+import ./filters { Condition }
 import ./lineages { Lineage, Row, Unfaithful }
 import ./migrations { Drop, Migration }
 import ./refusals { Refusal }
@@ -214,6 +215,27 @@ pub fn State.get(self, table: Name, version: Version, key: RowKey) -> Values {
     selection = lineage.select(view.slots())
     @rows.read((table, key), stored => view.show(selection.of(stored))) else fail no_row()
   })
+}
+
+// Fails unless the row exists, and what this version sees in it meets every condition.
+pub fn State.check(self, table: Name, version: Version, key: RowKey, conditions: [Condition]) {
+  tests = filters.tests_for_check(@view(table, version), conditions)
+  is_met = @read_lineage(table, lineage => {
+    selection = lineage.select(tests.map(test => test.slot))
+    @rows.read((table, key), stored => {
+      row = selection.of(stored)
+      tests.all(test => test.is_met_by(row.cell(test.slot)))
+    }) else fail Refusal(:check_failed, "no row has that key")
+  })
+
+  if not is_met {
+    fail Refusal(:check_failed, "the row doesn't meet every condition")
+  }
+}
+
+pub fn State.check_absent(self, table: Name, version: Version, key: RowKey) {
+  _ = @view(table, version)
+  if @rows.has((table, key)) { fail Refusal(:check_failed, "a row has that key") }
 }
 
 // It never replaces a row, which would erase the columns that this version can't see.
