@@ -12,7 +12,7 @@ const max_steps = 100
 const max_rows_size = 1 << 20
 
 // Each case is written as an object with one member, such as {"ok":true}.
-pub type StepResult = ok(Bool) | row(Values)
+pub type StepResult = ok(Bool) | row(Values) | value(Int)
 pub StepResult is Json
 
 // If this fails, discard the State, which has the writes of the steps before the refused one.
@@ -54,6 +54,8 @@ fn run_step(edit state: State, version: Version, step: Step) -> StepResult {
     :delete(delete) => state.delete(delete.table, version, delete.key)
     :check(check) if check.absent == true => state.check_absent(check.table, version, check.key)
     :check(check) => state.check(check.table, version, check.key, check.conditions else [])
+    :increment(add) =>
+      return :value(state.increment(add.table, version, add.key, add.column, add.by))
   }
 
   :ok(true)

@@ -1,4 +1,4 @@
-import ./protocol { Lookup, Write }
+import ./protocol { Increment, Lookup, Write }
 import ./state { empty_state, register }
 import ./translators { parse_values }
 
@@ -40,4 +40,26 @@ test "no batch's rows take more bytes than are reserved for them" {
   steps = List.filled(each(1, 100), get("k"))
   size = run(edit state, 1, steps).sum(found => json.encode(found).size - `{"row":}`.size)
   expect size <= max_json_size(state, 1, steps) < 7 << 20
+}
+
+fn increment(by: Int) -> Step {
+  :increment(Increment { table: "people", key: "k", column: "c00", by })
+}
+
+test "an increment gives the exact sum if that fits its column, and never wraps" {
+  width = each(values.IntWidth.all)
+  value = each(width.min, -1, 0, 1, width.max)
+  by = each(Int.min_value(), width.min, -1, 0, 1, width.max, Int.max_value())
+  var state = with_row(1, width.name, "{value}")
+  sum = i128(value) + by
+  if width.min <= sum <= width.max {
+    expect run(edit state, 1, [increment(by), increment(0)]) == [:value(Int(sum)), :value(Int(sum))]
+  } else {
+    expect run(edit state, 1, [increment(by)]) fails Refusal { error: :bad_value, step: 1, .. }
+  }
+}
+
+test "null isn't incremented" {
+  var state = with_row(1, "int8?", "null")
+  expect run(edit state, 1, [increment(each(0, 1))]) fails Refusal { error: :bad_value, .. }
 }

@@ -952,3 +952,88 @@ test "a check with a param or a wrong absent is a bad request, and so is one out
     )
   })
 }
+
+// ## Increments
+
+fn increment(key: Str, by: Int, column: Str = "balance") -> Text {
+  about("increment", key).put("column", column).put("by", by).finish()
+}
+
+fn sum_of(sum: Int) -> Text { json.object().put("value", sum).finish() }
+
+fn balances(connection: Str) -> List<Int> {
+  reply = json.parse(send(connection, batch([get_of("a"), get_of("b")])))
+  reply.at("results").items().map(found => found.at("row").at("balance").int())
+}
+
+fn pay_60() -> Text {
+  conditions = [condition("name", "=", `"Ann Lee"`), condition("balance", ">=", "60")]
+  batch([check("a", conditions), increment("a", -60), increment("b", 60)])
+}
+
+test "a check and two increments move an amount once, and keep the columns that they can't see" {
+  with_accounts(() => {
+    expect send("v1", pay_60()) == `{"results":[{"ok":true},{"value":40},{"value":32760}]}`
+    expect send("v5", get_of("a")) == ann.replace("100", "40")
+    expect step_of(send("v1", pay_60())) == ("check_failed", 1)
+    expect balances("v1") == [40, 32760]
+  })
+}
+
+test "each sum has to suit every served version, even if a later step would undo it" {
+  with_accounts(() => {
+    expect error_of(send("v1", pay_60())) == "none"
+    steps = [
+      write_of("insert", "1", `{"note":"pay"}`, "log"),
+      increment("a", -10),
+      increment("b", 10),
+      increment("b", -10),
+    ]
+    reply = send("v5", batch(steps))
+    expect blame_of(reply) == ("unfaithful", 2) and step_of(reply) == ("unfaithful", 3)
+    expect step_of(send("v1", batch(steps))) == ("no_table", 1)
+    expect step_of(send("v1", batch(steps[1..]))) == ("bad_value", 2)
+    expect error_of(send("v5", get_of("1", "log"))) == "no_row"
+    expect balances("v5") == [40, 32760]
+
+    expect send("admin", `{"op":"retire","before":2}`) == ok
+    expect step_of(send("v1", batch(steps[1..]))) == ("retired", none)
+    expect send("v5", batch(steps)) == results([ok, sum_of(30), sum_of(32770), sum_of(32760)])
+  })
+}
+
+test "an increment needs a row, and an integer in its column" {
+  with_accounts(() => {
+    refusals: List<(Text, Text)> = [
+      (increment("a", 1, "first"), "bad_value"),
+      (increment("b", 0, "email"), "bad_value"),
+      (increment("a", Int.max_value()), "bad_value"),
+      (increment("a", 1, "name"), "no_column"),
+      (increment("zz", 1), "no_row"),
+      (increment("zz", 1, "name"), "no_row"),
+    ]
+    for (step, error) in refusals { expect step_of(send("v5", batch([step]))) == (error, 1) }
+
+    expect error_of(send("v1", increment("a", 1))) == "bad_request"
+    by = each("9223372036854775808", "1.5", "null", `"1"`)
+    expect_bad_step(about("increment", "a").put("column", "balance").raw("by", by).finish())
+  })
+}
+
+test "a batch that changes nothing needs no room, and one that's refused for room does nothing" {
+  with_accounts(() => {
+    if each(false, true) { set_disk_fault(:full) } else { runtime.simulate_memory_shortage(true) }
+    add_note = write_of("insert", "1", `{"note":"pay"}`, "log")
+    expect error_of(send("v5", add_note)) == "unavailable"
+
+    steps = [
+      check("a", [condition("balance", "=", "100")]),
+      write_of("update", "a", `{"balance":100}`),
+      increment("a", 0),
+      get_of("a"),
+    ]
+    expect send("v5", batch(steps)) == results([ok, ok, sum_of(100), ann])
+    expect step_of(send("v5", batch([increment("b", 1), add_note]))) == ("unavailable", none)
+    expect balances("v5") == [100, 32700]
+  })
+}

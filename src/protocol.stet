@@ -33,7 +33,14 @@ pub data Write { table: Name, key: RowKey, row: Values }
 
 pub data Batch { steps: List<Step> } where not steps.is_empty(), "needs a step"
 
-pub type Step = get(Lookup) | insert(Write) | update(Write) | delete(Lookup) | check(Check)
+pub type Step =
+  | get(Lookup)
+  | insert(Write)
+  | update(Write)
+  | delete(Lookup)
+  | check(Check)
+  | increment(Increment)
+
 pub Step is Json { tag = :member("op") }
 
 pub data Check {
@@ -51,6 +58,8 @@ pub Check is Json {
   conditions as "where"
   null_is_none = false
 }
+
+pub data Increment { table: Name, key: RowKey, column: Name, by: Int }
 
 pub data Prepare { filter: Name, table: Name, conditions: List<Condition> = [] }
 pub Prepare is Json { conditions as "where" }

@@ -329,6 +329,31 @@ pub fn State.update(edit self, table: Name, version: Version, key: RowKey, value
   }
 }
 
+// Updates the column to its value plus `amount`, and returns that sum.
+pub fn State.increment(
+  edit self,
+  table: Name,
+  version: Version,
+  key: RowKey,
+  name: Name,
+  amount: Int,
+) -> Int {
+  claim if succeeds and (old self).is_valid() { @is_valid() }
+
+  view = @view(table, version)
+  cell = @read_lineage(table, lineage => {
+    @rows.read((table, key), stored => {
+      slot = view.column(name).slot
+      copy lineage.select([slot]).of(stored).cell(slot)
+    }) else fail no_row()
+  })
+
+  some(:int(value)) = cell else fail Refusal(:bad_value, "{name} doesn't hold an integer")
+  sum = value.checked_add(amount) else fail Refusal(:bad_value, "the sum doesn't fit {name}")
+  @update(table, version, key, Map.of_pairs([(name, :int(sum))]))
+  sum
+}
+
 pub fn State.delete(edit self, table: Name, version: Version, key: RowKey) {
   claim if succeeds and (old self).is_valid() { @is_valid() }
   claim succeeds == (old self).has_row(table, version, key)
