@@ -7,70 +7,7 @@ import json
 import net
 import settings
 import tasks
-import server/listener
-
-const ok: Str = `{"ok":true}`
-
-type Client { socket: net.Conn, connection: listener.Connection }
-
-fn Client.new(port: net.Port) -> Client {
-  socket = net.connect("127.0.0.1", port)
-  connection = listener.wrap_outgoing(socket.id(), 60s)
-  Client { socket, connection }
-}
-
-fn Client.ask(edit self, request: Str) -> Text {
-  @connection.send("{request}\n")
-  @connection.read_line(8 << 20).utf8_lossy()
-}
-
-fn Client.confirm(edit self, request: Str) {
-  reply = @ask(request)
-  if reply != ok {
-    panic("{request.first_bytes(100)} gave {reply.first_bytes(200)}")
-  }
-}
-
-fn speaking(port: net.Port, version: Int) -> Client {
-  var client = Client(port)
-  reply = client.ask(json.object().put("op", "hello").put("version", version).finish())
-  if not reply.starts_with(`{"tables":`) { panic("hello gave {reply}") }
-  client
-}
-
-fn signed_in(port: net.Port) -> Client {
-  var admin = Client(port)
-  admin.confirm(`{"op":"sign_in","token":"0123456789abcdef0123456789abcdef"}`)
-  admin
-}
-
-fn migration(version: Int, table: Str, change: Str) -> Text {
-  json.object()
-    .put("op", "migrate")
-    .put("version", version)
-    .put("table", table)
-    .raw("change", change)
-    .finish()
-}
-
-fn write(op: Str, table: Str, key: Str, row: Str) -> Text {
-  json.object().put("op", op).put("table", table).put("key", key).raw("row", row).finish()
-}
-
-fn start_server(port: net.Port) -> exec.Child {
-  program = Env.get("PROGRAM") else panic("PROGRAM isn't set")
-  command = exec.any_program(program, ["--listen", "127.0.0.1:{port}", "--data", "data-{port}"])
-  token = exec.EnvVar { name: "ADMIN_TOKEN", value: "0123456789abcdef0123456789abcdef" }
-  memory = exec.EnvVar { name: "STET_MEMORY", value: "256M" }
-  :started(server) = exec.start(command, exec.Start {
-    output: :pipe,
-    error: :inherit,
-    settings: [token, memory],
-  }) else panic("the server didn't start")
-
-  if Exec.stream(server, :output)?.next() is none { panic("the server didn't start") }
-  server
-}
+import ./clients { Client, migration, ok, signed_in, speaking, start_server, write }
 
 // It has the most columns, the longest names, and the longest texts with every byte escaped.
 fn check_widest_row(port: net.Port, edit admin: Client) {
