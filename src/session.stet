@@ -2,12 +2,13 @@
 import error
 import net
 import rate_limit
+import tasks
 import server/config
 import server/rules
 import server/saved_state
 import ./admins { Admin }
-import ./batches
-import ./protocol { Lookup, Request, Write }
+import ./batches { StepResult }
+import ./protocol { Lookup, Request, Step, Write }
 import ./queries { Queries }
 import ./refusals { Refusal }
 import ./replies
@@ -83,10 +84,7 @@ pub fn Session.respond(
       version = @announced()
       save(state => state.delete(delete.table, version, delete.key))
     }
-    :batch(batch) => {
-      version = @announced()
-      replies.results(commit(state => batches.run(edit state, version, batch.steps)))
-    }
+    :batch(batch) => replies.results(commit_batch(@announced(), batch.steps))
     :prepare(prepare) => {
       @queries.prepare(database.state(), @announced(), prepare)
       replies.ok
@@ -156,6 +154,16 @@ fn save(change: pure fn(edit State) fails Refusal uses nothing) -> Text fails Re
   replies.ok
 }
 
+// A short batch can write a hundred large rows, and run out of memory before the store can refuse
+// them. In a task of its own, that ends the batch and not the connection.
+fn commit_batch(version: Version, steps: [Step]) -> List<StepResult> fails Refusal {
+  tasks.isolated(
+    () => commit(state => batches.run(edit state, version, steps))
+  ) catch tasks.StopReport(stop) {
+    fail report_unsaved(stop, is_unknown: stop.had_side_effect)
+  }
+}
+
 // Runs `change` on a draft of the State, which is discarded if it fails.
 fn commit<T: Copy + Owned>(change: pure fn(edit State) -> T fails Refusal uses nothing) -> T
     fails Refusal {
@@ -163,14 +171,13 @@ fn commit<T: Copy + Owned>(change: pure fn(edit State) -> T fails Refusal uses n
   claim if succeeds { saved_state.Database.change returned _ }
 
   database.change(rules.no_caller(), (state, _) => change(edit state)) catch error.Error(e) {
-    fail report_unsaved(e)
+    fail report_unsaved(e, is_unknown: not e.had_no_effect())
   }
 }
 
-fn report_unsaved(e: error.Error) -> Refusal {
+fn report_unsaved<E: Shown>(e: E, is_unknown: Bool) -> Refusal {
   claim if result.error is :unknown { Log.line called }
 
-  is_unknown = not e.had_no_effect()
   if is_unknown or RefusalLog.take_turn(Clock.monotonic()) { Log.line("can't save a change: {e}") }
   if is_unknown {
     return Refusal(:unknown, "the write may or may not have been saved")

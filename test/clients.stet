@@ -66,3 +66,11 @@ pub fn start_server(port: net.Port) -> exec.Child {
   if Exec.stream(server, :output)?.next() is none { panic("the server didn't start") }
   server
 }
+
+pub fn batch(steps: [Text]) -> Text {
+  json.object().put("op", "batch").raw_list("steps", steps).finish()
+}
+
+pub fn about(op: Str, table: Str, key: Str) -> json.Writer {
+  json.object().put("op", op).put("table", table).put("key", key)
+}

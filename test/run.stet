@@ -7,7 +7,7 @@ import json
 import net
 import settings
 import tasks
-import ./clients { Client, migration, ok, signed_in, speaking, start_server, write }
+import ./clients { about, batch, Client, migration, ok, signed_in, speaking, start_server, write }
 
 // It has the most columns, the longest names, and the longest texts with every byte escaped.
 fn check_widest_row(port: net.Port, edit admin: Client) {
@@ -30,15 +30,16 @@ fn check_widest_row(port: net.Port, edit admin: Client) {
 
 // Together, these replies are several times the server's memory.
 fn read_widest_row_at_once(port: net.Port) {
-  var clients = List.filled_by(200, _ => speaking(port, 1))
+  var clients = List.filled_by(300, _ => speaking(port, 1))
   for edit client in clients {
     client.confirm(`{"op":"prepare","filter":"f","table":"wide"}`)
     client.confirm(`{"op":"open","cursor":"c","filter":"f"}`)
   }
 
-  reads = [`{"op":"get","table":"wide","key":"k"}`, `{"op":"fetch","cursor":"c"}`]
+  get = about("get", "wide", "k").finish()
+  reads = [get, `{"op":"fetch","cursor":"c"}`, batch([get, get])]
   tasks.each(edit clients, (i, client) => {
-    reply = client.ask(reads[i % 2])
+    reply = client.ask(reads[i % 3])
     if reply.size < 100 * 4096 * 6 { panic("a large read gave {reply.first_bytes(200)}") }
   })
 }
