@@ -37,7 +37,10 @@ fn main() {
   options = cli.read<Options>("tables")
   admin_tokens = admins.tokens_from_env()
   data: Path = options.data?.path() else "data"
-  with saved_state.Store = database.open_in(data, saved_state.Options {}) {
+
+  // A row stores every column that its table has ever had, so a batch of them can have any size.
+  store_options = saved_state.Options { max_change_bytes: system.no_limit }
+  with saved_state.Store = database.open_in(data, store_options) {
     database.upkeep().run(() => serve(options.listen, admin_tokens))
   }
 }

@@ -17,7 +17,7 @@ pub const options: listener.Options = listener.Options {
   shutdown_timeout: 4s,
   files_per_connection: 0,
   memory_per_connection: 256 << 10,  // That's for ordinary filters. The largest take 11 MB.
-  limits: tasks.Limits { cpu: :per_slice(10s), memory: 128 << 20 },
+  limits: tasks.Limits { cpu: :per_slice(10s) },  // A batch may need any memory that's free.
 }
 
 pub fn handle_connection(edit connection: listener.Connection, admin_tokens: config.Tokens) {

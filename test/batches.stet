@@ -82,7 +82,29 @@ fn check_batches_fill_memory(port: net.Port) {
   _ = exec.stop(server, :kill, 10s)
 }
 
+// A row stores its dropped columns too, so these hundred take 140 MB.
+fn check_largest_batch(port: net.Port) {
+  first_server = start_server(port, "1G")
+  var admin = signed_in(port)
+  create_long_rows(edit admin)
+  for i in 1..=250 {
+    admin.confirm(migration(2 * i, "long", `{"kind":"drop","column":"c0"}`))
+    admin.confirm(migration(2 * i + 1, "long", long_column("c0").put("kind", "add").finish()))
+  }
+
+  var client = speaking(port, 501)
+  expect_reply(edit client, insert_long_rows("k"), accepted)
+
+  _ = exec.stop(first_server, :kill, 10s)
+  second_server = start_server(port, "1G")
+  client = speaking(port, 1)
+  checks = List.filled_by(100, i => about("check", "long", "k-{i}").finish())
+  expect_reply(edit client, batch(checks), accepted)
+  _ = exec.stop(second_server, :kill, 10s)
+}
+
 fn main() {
   port = settings.port("PORT") else panic("PORT isn't set")
   check_batches_fill_memory(port)
+  check_largest_batch(port + 1)
 }

@@ -52,11 +52,11 @@ pub fn write(op: Str, table: Str, key: Str, row: Str) -> Text {
   json.object().put("op", op).put("table", table).put("key", key).raw("row", row).finish()
 }
 
-pub fn start_server(port: net.Port) -> exec.Child {
+pub fn start_server(port: net.Port, memory_limit: Setting = "256M") -> exec.Child {
   program = Env.get("PROGRAM") else panic("PROGRAM isn't set")
   command = exec.any_program(program, ["--listen", "127.0.0.1:{port}", "--data", "data-{port}"])
   token = exec.EnvVar { name: "ADMIN_TOKEN", value: "0123456789abcdef0123456789abcdef" }
-  memory = exec.EnvVar { name: "STET_MEMORY", value: "256M" }
+  memory = exec.EnvVar { name: "STET_MEMORY", value: memory_limit }
   :started(server) = exec.start(command, exec.Start {
     output: :pipe,
     error: :inherit,
