@@ -1037,3 +1037,114 @@ test "a batch that changes nothing needs no room, and one that's refused for roo
     expect balances("v5") == [100, 32700]
   })
 }
+
+// ## Batches that race or meet faults
+
+// Reads the balance of "a" and writes back one more, starting over if another client came between.
+fn add_one(connection: Str) {
+  loop {
+    balance = json.parse(send(connection, get_of("a"))).at("row").at("balance").int()
+    steps = [
+      check("a", [condition("balance", "=", "{balance}")]),
+      write_of("update", "a", json.object().put("balance", balance + 1).finish()),
+    ]
+    reply = send(connection, batch(steps))
+    if reply == results([ok, ok]) { return }
+    expect step_of(reply) == ("check_failed", 1)
+  }
+}
+
+test "clients in two versions who check what they read lose none of each other's writes" {
+  with_accounts(() => {
+    for i in 0..4 {
+      speak("client-{i}", if i < 2 { 1 } else { 5 })
+    }
+
+    _ = simulate(only: [], () => tasks.map_index(4, i => for _ in 0..2 { add_one("client-{i}") }))
+    expect balances("v5") == [108, 32700]
+  })
+}
+
+fn total_of_page(connection: Str) -> Int {
+  expect send(connection, open("c", "f")) == ok
+  page = json.parse(send(connection, `{"op":"fetch","cursor":"c"}`))
+  expect send(connection, `{"op":"close","cursor":"c"}`) == ok
+  page.at("rows").items().map(found => found.at("row").at("balance").int()).sum()
+}
+
+test "of two payments at once only one is made, and no batch or page sees half of it" {
+  with_accounts(() => {
+    for name in ["payer-0", "payer-1", "scanner"] { speak(name, 1) }
+    expect send("scanner", `{"op":"prepare","filter":"f","table":"accounts"}`) == ok
+    (replies, batch_totals, page_totals) = simulate(
+      only: [],
+      () => tasks.all(
+        () => tasks.map_index(2, i => error_of(send("payer-{i}", pay_60()))),
+        () => List.filled_by(3, _ => balances("v5").sum()),
+        () => List.filled_by(2, _ => total_of_page("scanner")),
+      ),
+    )
+
+    expect replies.sorted() == ["check_failed", "none"]
+    expect (batch_totals + page_totals).all(total => total == 32800)
+    expect balances("v5") == [40, 32760]
+  })
+}
+
+test "no migration or retirement comes between a batch's steps" {
+  with_accounts(() => {
+    sign_in("second admin")
+    (reply, migrated, retired) = simulate(
+      only: [],
+      () => tasks.all(
+        () => send("v1", pay_60()),
+        () => send("admin", migration(6, `{"kind":"drop","column":"balance"}`, "accounts")),
+        () => send("second admin", `{"op":"retire","before":2}`),
+      ),
+    )
+
+    expect migrated == ok and retired == ok
+    if step_of(reply) == ("retired", none) {
+      expect balances("v5") == [100, 32700]
+    } else {
+      expect reply == results([ok, sum_of(40), sum_of(32760)]) and balances("v5") == [40, 32760]
+    }
+  })
+}
+
+test "whatever fails, a batch happens whole or not at all, and as its reply says" {
+  with_accounts(() => {
+    steps = [
+      increment("a", -60),
+      write_of("insert", "1", `{"note":"pay"}`, "log"),
+      increment("b", 60),
+    ]
+    reply = simulate(() => send("v5", batch(steps)))
+
+    // A change whose connection was reset may still be on its way to the disk.
+    scenarios.wait(1m)
+    speak("old reader", 1)
+    speak("new reader", 5)
+    is_made = error_of(send("new reader", get_of("1", "log"))) != "no_row"
+    for reader in ["old reader", "new reader"] {
+      expect balances(reader) == if is_made { [40, 32760] } else { [100, 32700] }
+    }
+
+    if reply == results([sum_of(40), ok, sum_of(32760)]) {
+      expect is_made
+    } else if reply != "" and step_of(reply) != ("unknown", none) {
+      expect step_of(reply) == ("unavailable", none) and not is_made
+    }
+  })
+}
+
+// A batch that only reads runs after writes that may not be on disk yet.
+test "whatever fails, a write that a batch has shown is kept" {
+  with_accounts(() => {
+    (_, shown) =
+      simulate(() => tasks.all(() => send("v1", pay_60()), () => send("v5", batch([get_of("a")]))))
+
+    speak("reader", 5)
+    if shown.contains(`"balance":40`) { expect balances("reader") == [40, 32760] }
+  })
+}

@@ -4,6 +4,7 @@ import json
 import net
 import settings
 import tasks
+import server/listener
 import ./clients { about, batch, Client, migration, ok, signed_in, speaking, start_server, write }
 
 fn increment(table: Str, key: Str, by: Int) -> Text {
@@ -19,6 +20,8 @@ fn expect_reply(edit client: Client, request: Str, start: Str) {
 
 const accepted: Str = `{"results":[`
 const no_room: Str = `{"error":"unavailable","message"`
+
+// ## Large batches
 
 fn long_column(name: Str) -> json.Writer {
   json.object().put("name", name).put("type", "text(4096)").put("default", "x".repeat(4096))
@@ -103,8 +106,108 @@ fn check_largest_batch(port: net.Port) {
   _ = exec.stop(second_server, :kill, 10s)
 }
 
+// ## Sharing rows
+
+// It has "a" with a balance of 5, and "c" with 0. Versions 1 and 5 have different columns.
+fn create_accounts(port: net.Port) {
+  var admin = signed_in(port)
+  changes = [
+    `{"kind":"create","columns":[{"name":"name","type":"text(20)"},`
+      + `{"name":"balance","type":"int16"}]}`,
+    `{"kind":"widen","column":"balance","to":"int32"}`,
+    `{"kind":"split","column":"name","at":" ","into":["first","last"]}`,
+    `{"kind":"add","name":"email","type":"text(40)?"}`,
+  ]
+  for i, change in changes { admin.confirm(migration(i + 1, "accounts", change)) }
+  admin.confirm(
+    migration(5, "log", `{"kind":"create","columns":[{"name":"note","type":"text(20)"}]}`)
+  )
+
+  var client = speaking(port, 1)
+  client.confirm(write("insert", "accounts", "a", `{"name":"Al","balance":5}`))
+  client.confirm(write("insert", "accounts", "c", `{"name":"Cy Oz","balance":0}`))
+}
+
+fn get_account(key: Str) -> Text { about("get", "accounts", key).finish() }
+
+fn check_balance(key: Str, symbol: Str, value: Int) -> Text {
+  condition = json.object().put("column", "balance").put("is", symbol).put("value", value)
+  about("check", "accounts", key).raw_list("where", [condition.finish()]).finish()
+}
+
+// Returns false if a check failed.
+fn try_batch(edit client: Client, steps: [Text]) -> Bool {
+  reply = client.ask(batch(steps))
+  if reply.starts_with(`{"error":"check_failed","step":1,`) { return false }
+  if not reply.starts_with(accepted) { panic("a batch gave {reply}") }
+  true
+}
+
+fn add_one(edit client: Client) {
+  loop {
+    balance = json.parse(client.ask(get_account("c"))).at("row").at("balance").int()
+    update = write("update", "accounts", "c", json.object().put("balance", balance + 1).finish())
+    if try_batch(edit client, [check_balance("c", "=", balance), update]) { return }
+  }
+}
+
+fn transfer(edit client: Client) {
+  (from, to) = if Random.below(2) == 0 { ("a", "c") } else { ("c", "a") }
+  amount = 1 + Random.below(400)
+  steps = [
+    check_balance(from, ">=", amount),
+    increment("accounts", from, -amount),
+    increment("accounts", to, amount),
+  ]
+  _ = try_batch(edit client, steps)
+}
+
+fn expect_total(rows: json.Node) {
+  balances = rows.items().map(found => found.at("row").at("balance").int())
+  if balances.sum() != 805 or balances.any(balance => balance < 0) {
+    panic("the balances were {balances}")
+  }
+}
+
+fn audit(port: net.Port, version: Int, times: Int) {
+  var client = speaking(port, version)
+  client.confirm(`{"op":"prepare","filter":"f","table":"accounts"}`)
+  for _ in 0..times {
+    expect_total(json.parse(client.ask(batch([get_account("a"), get_account("c")]))).at("results"))
+    client.confirm(`{"op":"open","cursor":"c","filter":"f"}`)
+    expect_total(json.parse(client.ask(`{"op":"fetch","cursor":"c"}`)).at("rows"))
+    client.confirm(`{"op":"close","cursor":"c"}`)
+  }
+}
+
+fn check_shared_rows(port: net.Port) {
+  first_server = start_server(port)
+  create_accounts(port)
+  var clients = [1, 1, 5, 5].map(version => speaking(port, version))
+  tasks.each(edit clients, (_, client) => for _ in 0..200 { add_one(edit client) })
+  expect_reply(edit clients[0], get_account("c"), `{"row":{"name":"Cy Oz","balance":800}}`)
+
+  // The transfers go on until the kill ends their connections.
+  _ = tasks.all(
+    () => tasks.each(edit clients, (_, client) => {
+      loop {
+        transfer(edit client) catch listener.EndReason(_) { return }
+      }
+    }),
+    () => {
+      audit(port, 5, 200)
+      _ = exec.stop(first_server, :kill, 10s)
+    },
+  )
+
+  second_server = start_server(port)
+  for version in [1, 5] { audit(port, version, 1) }
+  _ = exec.stop(second_server, :kill, 10s)
+}
+
 fn main() {
   port = settings.port("PORT") else panic("PORT isn't set")
   check_batches_fill_memory(port)
   check_largest_batch(port + 1)
+  check_shared_rows(port + 2)
 }
