@@ -1,12 +1,13 @@
-// Random histories of migrations, retirements, writes and fetches, run on both the State and the
-// model.
+// Random histories of migrations, retirements, writes, batches and fetches, run on both the State
+// and the model.
 import random
 import ./admins { test_admin }
+import ./batches { StepResult }
 import ./cursors { Page, PageLimit, PageRow }
 import ./filters { Comparison, Condition }
 import ./migrations { Change, Create, Drop, Migration, NewColumn, Rename, Split, Widen }
-import ./model { Criterion, Edit, Field, Kind, Model, Outcome, RowCopy, Sort }
-import ./protocol { Fetch, Open, Prepare }
+import ./model { Action, Answer, Criterion, Edit, Field, Kind, Model, Outcome, RowCopy, Sort }
+import ./protocol { Check, Fetch, Increment, Lookup, Open, Prepare, Step, Write }
 import ./queries { Queries }
 import ./refusals { Refusal }
 import ./state { empty_state, State }
@@ -50,6 +51,10 @@ data Tally {
   rows_left_out: Int = 0,
   too_wide_fills: Int = 0,
   fills_with_separator: Int = 0,
+  long_batches: Int = 0,
+  late_refusals: Int = 0,
+  sums: Int = 0,
+  checks_met: Int = 0,
 }
 
 type World {
@@ -121,6 +126,16 @@ fn World.pick_small_cell(edit self, sort: Sort) -> Cell {
     :int => :int(@pick([1, -128]))
     :bool => :bool(@pick([false, true]))
   }
+}
+
+fn World.pick_row(edit self, table: Text, version: Int) -> RowCopy {
+  var row = Map<Text, Cell>()
+  for name, kind in copy @models[table].kinds[version] {
+    sort = if @rng.below(40) == 0 { @pick(sorts) } else { kind.sort }
+    if @rng.below(3) == 0 { row[name] = @pick_cell(sort) }
+  }
+
+  row
 }
 
 fn World.pick_field(edit self, name: Text) -> Field {
@@ -224,12 +239,7 @@ fn World.retire(edit self) {
 fn World.write(edit self, table: Text) {
   version = max(@pick_version(), @pick_version())  // Newer versions have more steps to cross.
   key = @pick(keys)
-  var row = Map<Text, Cell>()
-  for name, kind in copy @models[table].kinds[version] {
-    sort = if @rng.below(40) == 0 { @pick(sorts) } else { kind.sort }
-    if @rng.below(3) == 0 { row[name] = @pick_cell(sort) }
-  }
-
+  row = @pick_row(table, version)
   if not @models[table].exists_in(version) {
     expect @send_write(table, version, key, row) fails Refusal { error: :no_table, .. }
     return
@@ -287,6 +297,85 @@ fn World.delete(edit self, table: Text) {
   } else {
     @state.delete(table, version, key)
   }
+}
+
+// ## Batches
+
+fn World.pick_action(edit self, table: Text, version: Int) -> Action {
+  kinds = copy @models[table].kinds[version]
+  integers = kinds.keys().filter(name => kinds[name].sort is :int)
+  match @rng.below(10) {
+    0 => :delete
+    1 => :check_absent
+    2 | 3 => :insert(@pick_row(table, version))
+    4 | 5 => :update(@pick_row(table, version))
+    6 | 7 if not kinds.is_empty() => :check(List.filled_by(@pick([0, 1, 1, 2]), _ => {
+      condition = @pick_condition(kinds)
+      operand = @pick_cell(kinds[condition.column].sort)
+      Criterion { column: condition.column, symbol: condition.comparison.symbol, operand }
+    }))
+    8 if not kinds.is_empty() =>
+      :increment(@pick(if integers.is_empty() { kinds.keys() } else { integers }), @pick(numbers))
+    else => :get
+  }
+}
+
+fn step_of(table: Text, key: Text, action: Action) -> Step {
+  match action {
+    :get => :get(Lookup { table, key })
+    :insert(row) => :insert(Write { table, key, row: values_of(row) })
+    :update(row) => :update(Write { table, key, row: values_of(row) })
+    :delete => :delete(Lookup { table, key })
+    :check(criteria) => :check(Check { table, key, conditions: criteria.map(condition_of) })
+    :check_absent => :check(Check { table, key, absent: true })
+    :increment(column, by) => :increment(Increment { table, key, column, by })
+  }
+}
+
+fn condition_of(criterion: Criterion) -> Condition {
+  comparison = Comparison.all.first_where(each => each.symbol == criterion.symbol)
+    else panic("a criterion's symbol comes from a comparison")
+  Condition { column: criterion.column, comparison, value: some(criterion.operand), param: none }
+}
+
+// Most of the steps that the model refuses are drawn again, or few batches would get far.
+fn World.batch(edit self) {
+  version = max(@pick_version(), @pick_version())
+  var models = copy @models, steps = List<Step>(), expected = List<StepResult>()
+  var first_refusal: (Text, Int?, Int?)? = none
+  for _ in 0..12 {
+    table = @pick_table()
+    key = @pick(keys[..3])
+    action = @pick_action(table, version)
+    answer = models[table].act(version, key, action)
+    if answer is :refused(_, _) and @rng.below(12) > 0 { continue }
+
+    steps.push(step_of(table, key, action))
+    if first_refusal is not none { continue }
+    match answer {
+      :done => expected.push(:ok(true))
+      :row(row) => expected.push(:row(values_of(row)))
+      :sum(sum) => expected.push(:value(sum))
+      :refused(error, migration) => first_refusal = (error, migration, steps.size)
+    }
+  }
+
+  // The store discards its draft in the same way.
+  var draft = copy @state
+  results = batches.run(edit draft, version, steps) catch refusal {
+    expect first_refusal == (refusal.error.name, refusal.migration, refusal.step)
+    if not expected.is_empty() { @tally.late_refusals += 1 }
+    return
+  }
+
+  expect first_refusal is none and results == expected
+  @state = draft
+  @models = models
+  if steps.size >= 4 { @tally.long_batches += 1 }
+  @tally.sums += results.count(found => found is :value(_))
+  @tally.checks_met += steps.count(
+    step => step is :check(check) and not (check.conditions else []).is_empty()
+  )
 }
 
 // ## Filters and cursors
@@ -417,9 +506,9 @@ fn World.compare_schemas(self) {
 
 fn run_history(seed: u64) -> Tally {
   var world = World { rng: random.new(seed) }
-  for _ in 0..250 {
+  for _ in 0..280 {
     table = world.pick_table()
-    match world.rng.below(56) {
+    match world.rng.below(62) {
       0 => world.retire()
       1 | 2 => world.delete(table)
       3..=5 => world.watch(table)
@@ -429,6 +518,7 @@ fn run_history(seed: u64) -> Tally {
         world.try_drops(table)
       }
       22..=33 => world.fetch()
+      34..=39 => world.batch()
       else => world.write(table)
     }
 
@@ -445,7 +535,7 @@ test "every served version of every table agrees with the model after each step"
   _ = run_history(seed)
 }
 
-test "the histories have many accepted writes, unfaithful ones, later pages and rows left out" {
+test "the histories have many accepted writes, unfaithful ones, later pages, batches and the rest" {
   set_time_limit(120s)
   tallies = List.filled_by(30, seed => run_history(u64(seed)))
   expect tallies.sum(tally => tally.accepted) > 300
@@ -454,4 +544,8 @@ test "the histories have many accepted writes, unfaithful ones, later pages and 
   expect tallies.sum(tally => tally.rows_left_out) > 300
   expect tallies.sum(tally => tally.too_wide_fills) > 30
   expect tallies.sum(tally => tally.fills_with_separator) > 30
+  expect tallies.sum(tally => tally.long_batches) > 100
+  expect tallies.sum(tally => tally.late_refusals) > 100
+  expect tallies.sum(tally => tally.sums) > 30
+  expect tallies.sum(tally => tally.checks_met) > 30
 }

@@ -228,3 +228,61 @@ pub fn Model.select(self, version: Int, criteria: [Criterion], last_key: Str) ->
   keys.sort_with((a, b) => text_order(a, b) == -1)
   keys
 }
+
+// ## The steps of a batch
+
+pub type Action =
+  | get
+  | insert(values: RowCopy)
+  | update(values: RowCopy)
+  | delete
+  | check(criteria: List<Criterion>)
+  | check_absent
+  | increment(column: Text, by: Int)
+
+pub type Answer = done | row(RowCopy) | sum(Int) | refused(error: Text, migration: Int?)
+
+fn refused(error: Text) -> Answer { :refused(error, none) }
+
+// Does one step by itself. Its columns have to be ones that the version has.
+pub fn Model.act(edit self, version: Int, key: Text, action: Action) -> Answer {
+  if not @exists_in(version) { return refused("no_table") }
+
+  copies = @rows.get(key) else return match action {
+    :insert(values) => @answer_write(version, key, values, :done)
+    :check(_) => refused("check_failed")
+    :check_absent => :done
+    :get | :update(_) | :delete | :increment(_, _) => refused("no_row")
+  }
+
+  row = copies[version]
+  match action {
+    :get => :row(row)
+    :insert(_) => refused("exists")
+    :update(values) => @answer_write(version, key, values, :done)
+    :delete => {
+      @rows.swap_remove(key)
+      :done
+    }
+    :check(criteria) if criteria.all(criterion => meets(row, criterion)) => :done
+    :check(_) | :check_absent => refused("check_failed")
+    :increment(column, by) => {
+      some(:int(value)) = row[column] else return refused("bad_value")
+      @answer_write(version, key, Map.of_pairs([(column, :int(value + by))]), :sum(value + by))
+    }
+  }
+}
+
+fn Model.answer_write(
+  edit self,
+  version: Int,
+  key: Text,
+  values: RowCopy,
+  success: Answer,
+) -> Answer {
+  match @write(version, key, values) {
+    :accepted => success
+    :bad_value => refused("bad_value")
+    :unfaithful(migration) => :refused("unfaithful", migration)
+  }
+}
