@@ -1,10 +1,10 @@
 // A batch runs several steps as one change to the store. That's what keeps other sessions from
 // coming between them, and what saves all of their writes or none.
 import json { Json }
-import ./protocol { Step }
+import ./protocol { Lookup, Step, Write }
 import ./refusals { Refusal }
 import ./state { State }
-import ./values { size_of, Values, Version }
+import ./values { Name, size_of, Values, Version }
 
 const max_steps = 100
 
@@ -15,13 +15,91 @@ const max_rows_size = 1 << 20
 pub type StepResult = ok(Bool) | row(Values) | value(Int)
 pub StepResult is Json
 
+// Whether a step by itself, with nobody else connected, could give this result and make this
+// change.
+spec fn is_taken(
+  step: Step,
+  version: Version,
+  before: State,
+  after: State,
+  given: StepResult,
+) -> Bool {
+  opaque
+  match step {
+    :get(Lookup { table, key }) => identical(after, before)
+      and before.has_row(table, version, key)
+      and given is :row(values)
+      and every name: Name { values.get(name) == before.cell(table, version, key, name) }
+    :insert(Write { table, key, row }) => given is :ok(true)
+      and before.lacks_row(table, version, key)
+      and after.differs_only_at(before, table, key)
+      and every name, cell in row { after.cell(table, version, key, name) == some(cell) }
+    :update(Write { table, key, row }) => given is :ok(true)
+      and before.has_row(table, version, key)
+      and after.differs_only_at(before, table, key)
+      and (after.full_row(table, key) != before.full_row(table, key) or identical(after, before))
+      and every name: Name {
+        after.cell(table, version, key, name)
+          == if row.has(name) { row.get(name) } else { before.cell(table, version, key, name) }
+      }
+    :delete(Lookup { table, key }) => given is :ok(true)
+      and before.has_row(table, version, key)
+      and after.differs_only_at(before, table, key)
+      and after.full_row(table, key) is none
+    :check(check) => given is :ok(true)
+      and identical(after, before)
+      and if check.absent is none {
+        before.meets(check.table, version, check.key, check.conditions else [])
+      } else {
+        before.lacks_row(check.table, version, check.key)
+      }
+    :increment(add) => given is :value(sum)
+      and after.differs_only_at(before, add.table, add.key)
+      and after.has_added(before, add.table, version, add.key, add.column, add.by, sum)
+  }
+}
+
+// Whether the steps, taken in order, lead from one State to the other and give these results.
+spec fn are_taken(
+  steps: [Step],
+  version: Version,
+  before: State,
+  after: State,
+  results: [StepResult],
+) -> Bool {
+  step = steps.last() else return results.is_empty() and identical(after, before)
+  last_result = results.last() else return false
+  any between: State {
+    are_taken(steps[..steps.size - 1], version, before, between, results[..results.size - 1])
+      and is_taken(step, version, between, after, last_result)
+  }
+}
+
 // If this fails, discard the State, which has the writes of the steps before the refused one.
 pub fn run(edit state: State, version: Version, steps: [Step]) -> List<StepResult> {
   claim if succeeds and (old state).is_valid() { state.is_valid() }
 
+  // **One at a time.** Each step starts from what the one before it left, and nothing else changes.
+  claim if succeeds and (old state).is_valid() {
+    are_taken(steps, version, old state, state, result)
+  }
+
+  // A refusal names a step unless it's of the whole batch.
+  claim if fails Refusal { step: named, .. } {
+    if (old state).serves(version) and steps.size <= 100 {
+      named is some(number) and 1 <= number <= steps.size
+    } else {
+      named is none
+    }
+  }
+
   admit(state, version, steps)
   var results = List<StepResult>(), rows_size = 0
   for done, step in steps {
+    invariant if (old state).is_valid() {
+      state.is_valid() and are_taken(steps[..done], version, old state, state, results)
+    }
+
     step_result = run_step(edit state, version, step) catch Refusal(refusal) {
       fail Refusal { ..refusal, step: done + 1 }
     }
@@ -47,6 +125,10 @@ fn admit(state: State, version: Version, steps: [Step]) {
 }
 
 fn run_step(edit state: State, version: Version, step: Step) -> StepResult {
+  claim if succeeds and (old state).is_valid() {
+    state.is_valid() and is_taken(step, version, old state, state, result)
+  }
+
   match step {
     :get(get) => return :row(state.get(get.table, version, get.key))
     :insert(insert) => state.insert(insert.table, version, insert.key, insert.row)

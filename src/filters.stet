@@ -69,6 +69,18 @@ pub spec fn Condition.is_true_of(self, seen: Cell?, params: Values) -> Bool {
   seen is some(cell) and operand is some(given) and @comparison.is_true_of(cell, given)
 }
 
+// Whether it compares one of the view's columns with a value, in a way that the column allows.
+pub spec fn Condition.suits(self, view: View) -> Bool {
+  column = view.columns.first_where(column => column.name == @column) else return false
+  @value is some(cell)
+    and column.type.widest().holds(cell)
+    and (@comparison is not :starts_with or column.type.base is :text(_))
+}
+
+pub spec fn can_check(view: View, conditions: [Condition]) -> Bool {
+  conditions.size <= 100 and every condition in conditions { condition.suits(view) }
+}
+
 pub spec fn all_pass(tests: [Test], row: Row) -> Bool {
   every test in tests { test.comparison.is_true_of(row.at(test.slot), test.operand) }
 }
@@ -110,6 +122,7 @@ pub fn prepare(view: View, conditions: [Condition]) -> Filter {
 
 // A batch's check is a filter that's used once, and has no params.
 pub fn tests_for_check(view: View, conditions: [Condition]) -> List<Test> {
+  claim succeeds == can_check(view, conditions)
   claim if succeeds { stand_for(result, view, conditions, Map()) }
 
   if conditions.size > max_check_conditions {

@@ -72,6 +72,28 @@ pub data Close { cursor: Name }
 pub data SignIn { token: Text }
 pub data Retire { before: Version }
 
+// Whether this request asks for the step, by itself or in a batch.
+pub spec fn Request.has_step(self, step: Step) -> Bool {
+  match self {
+    :get(lookup) => step == :get(lookup)
+    :insert(write) => step == :insert(write)
+    :update(write) => step == :update(write)
+    :delete(lookup) => step == :delete(lookup)
+    :batch(batch) => any asked in batch.steps { asked == step }
+    else => false
+  }
+}
+
+// Whether it asks for an increment of this row, and these values are for just that column.
+pub spec fn Request.increments(self, table: Name, key: RowKey, row: Values) -> Bool {
+  self is :batch(batch) and any step in batch.steps {
+    step is :increment(add)
+      and add.table == table
+      and add.key == key
+      and every name, _ in row { name == add.column }
+  }
+}
+
 pub fn parse(line: [u8]) -> Request {
   // allow(mass-assignment): the administrator sets every field of a Migration.
   json.decode_strict<Request>(line) catch e { fail Refusal(:bad_request, "{e}") }

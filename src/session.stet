@@ -34,19 +34,25 @@ pub fn Session.respond(
 
   // It reads and writes what the client asked for, in the version that the client announced.
   claim before State.get(_, table, version, key) {
-    old @version == version and request == :get(Lookup { table, key })
+    old @version == version and request.has_step(:get(Lookup { table, key }))
   }
 
   claim before State.insert(_, table, version, key, row) {
-    old @version == version and request == :insert(Write { table, key, row })
+    old @version == version and request.has_step(:insert(Write { table, key, row }))
   }
 
   claim before State.update(_, table, version, key, row) {
-    old @version == version and request == :update(Write { table, key, row })
+    old @version == version
+      and (request.has_step(:update(Write { table, key, row }))
+        or request.increments(table, key, row))
   }
 
   claim before State.delete(_, table, version, key) {
-    old @version == version and request == :delete(Lookup { table, key })
+    old @version == version and request.has_step(:delete(Lookup { table, key }))
+  }
+
+  claim before batches.run(_, version, steps) {
+    old @version == version and request is :batch(batch) and steps == batch.steps
   }
 
   claim before Queries.prepare(_, _, version, asked) {
@@ -63,6 +69,10 @@ pub fn Session.respond(
   claim if succeeds and request is :insert(_) | :update(_) | :delete(_) | :migrate(_) | :retire(_) {
     save returned _
   }
+
+  // **Whole or not at all.** A batch is one change, which the store saves before it's answered.
+  claim commit.calls.size <= 1
+  claim if succeeds and request is :batch(_) { saved_state.Database.change returned _ }
 
   match request {
     :versions => {
@@ -169,6 +179,7 @@ fn commit<T: Copy + Owned>(change: pure fn(edit State) -> T fails Refusal uses n
     fails Refusal {
   // The store only returns from a change once it's on disk.
   claim if succeeds { saved_state.Database.change returned _ }
+  claim saved_state.Database.change.calls.size <= 1
 
   database.change(rules.no_caller(), (state, _) => change(edit state)) catch error.Error(e) {
     fail report_unsaved(e, is_unknown: not e.had_no_effect())

@@ -89,8 +89,47 @@ spec fn State.all_can_hold(self, table: Name, name: Name, cell: Cell) -> Bool {
 }
 
 // Whether the version is served, and has this table, and the table has this row.
-spec fn State.has_row(self, table: Name, version: Version, key: RowKey) -> Bool {
+pub spec fn State.has_row(self, table: Name, version: Version, key: RowKey) -> Bool {
   @serves(version) and @view_at(table, version) is not none and @rows.row((table, key)) is not none
+}
+
+// Whether the version is served, and has this table, and no row has this key.
+pub spec fn State.lacks_row(self, table: Name, version: Version, key: RowKey) -> Bool {
+  @serves(version) and @view_at(table, version) is not none and @rows.row((table, key)) is none
+}
+
+// Whether the row exists, and what the version sees in it meets every condition.
+pub spec fn State.meets(
+  self,
+  table: Name,
+  version: Version,
+  key: RowKey,
+  conditions: [Condition],
+) -> Bool {
+  @has_row(table, version, key) and every condition in conditions {
+    condition.is_true_of(@cell(table, version, key, condition.column), Map())
+  }
+}
+
+// Whether the column now has `sum`, which is exactly `amount` more than it had, and the version's
+// other columns are as they were.
+pub spec fn State.has_added(
+  self,
+  before: State,
+  table: Name,
+  version: Version,
+  key: RowKey,
+  name: Name,
+  amount: Int,
+  sum: Int,
+) -> Bool {
+  before.cell(table, version, key, name) is some(some(:int(was)))
+    and @cell(table, version, key, name) is some(some(:int(now)))
+    and now == sum
+    and sum == was + amount
+    and every other: Name {
+      other == name or @cell(table, version, key, other) == before.cell(table, version, key, other)
+    }
 }
 
 // It's none unless the version is served, and has this table.
@@ -219,6 +258,19 @@ pub fn State.get(self, table: Name, version: Version, key: RowKey) -> Values {
 
 // Fails unless the row exists, and what this version sees in it meets every condition.
 pub fn State.check(self, table: Name, version: Version, key: RowKey, conditions: [Condition]) {
+  claim if succeeds { @meets(table, version, key, conditions) }
+
+  // Conditions that suit the version are only refused if they aren't met.
+  claim if @serves(version)
+      and @view_at(table, version) is some(view)
+      and filters.can_check(view, conditions) {
+    if @meets(table, version, key, conditions) {
+      succeeds
+    } else {
+      fails Refusal { error: :check_failed, .. }
+    }
+  }
+
   tests = filters.tests_for_check(@view(table, version), conditions)
   is_met = @read_lineage(table, lineage => {
     selection = lineage.select(tests.map(test => test.slot))
@@ -234,6 +286,8 @@ pub fn State.check(self, table: Name, version: Version, key: RowKey, conditions:
 }
 
 pub fn State.check_absent(self, table: Name, version: Version, key: RowKey) {
+  claim succeeds == @lacks_row(table, version, key)
+
   _ = @view(table, version)
   if @rows.has((table, key)) { fail Refusal(:check_failed, "a row has that key") }
 }
@@ -338,7 +392,23 @@ pub fn State.increment(
   name: Name,
   amount: Int,
 ) -> Int {
-  claim if succeeds and (old self).is_valid() { @is_valid() }
+  spec was = old self
+
+  claim if succeeds and was.is_valid() { @is_valid() }
+  claim if fails { identical(self, was) } else { @differs_only_at(was, table, key) }
+  claim if succeeds and was.is_valid() {
+    @has_added(was, table, version, key, name, amount, result)
+  }
+
+  claim if was.is_valid() and amount == 0 { identical(self, was) }
+
+  // A sum that fits its own version is accepted, unless a migration is named.
+  claim if was.is_valid() and was.translator_at(table, version) is some(writer) {
+    if was.cell(table, version, key, name) is some(some(:int(value)))
+        and writer.view.can_take_int(name, value + amount) {
+      succeeds or fails Refusal { error: :unfaithful, migration: some(_), .. }
+    }
+  }
 
   view = @view(table, version)
   cell = @read_lineage(table, lineage => {

@@ -67,6 +67,13 @@ pub spec fn View.can_take(self, values: Values) -> Bool {
   }
 }
 
+// Whether the column of this name is an integer, with room for the number.
+pub spec fn View.can_take_int(self, name: Name, number: Int) -> Bool {
+  any column in @columns {
+    column.name == name and column.type.base is :int(width) and width.min <= number <= width.max
+  }
+}
+
 // Whether each column of `row` has the value that's given for it, or else what it has in `start`.
 pub spec fn View.is_written(self, row: Row, start: Row, values: Values) -> Bool {
   every column in @columns {
