@@ -50,7 +50,8 @@ None.
 - When memory or the disk is nearly full, a write that adds data gets `unavailable`. An update
   that changes nothing needs no room, and nor does a batch none of whose steps changes anything.
 - A batch is judged for `bad_request`, `no_version`, `retired` and its number of steps, in that
-  order, before any step runs. Whether there's room for it is judged after they all have.
+  order, before any step runs. Whether there's room for it is judged after they all have, unless
+  memory runs out first. Then it gets `unavailable`, even if a later step would have been refused.
 - Each write in a batch has to suit every served version as it runs, even if a later step would undo
   it.
 - A check sees only its session's version. Its table and conditions are judged before its row, so a
