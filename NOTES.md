@@ -1,14 +1,17 @@
 # Notes
 
 ## Open questions
-None.
+- Should a put that replaces a row also reset the columns that its version can't see? Its ticket says
+  that it "starts afresh, as an insert does", but that would break rules 1 and 2, which the ticket
+  doesn't name. So only the writer's own columns start afresh, and the others keep their values. A
+  delete and an insert in one batch still reset them all.
 
 ## Rules that must always hold
-1. My update never erases a column that I can't see, whether it's newer or older than my version. If I
-   write a split column's whole, that sets both parts, and may make the second null. I saw that part
-   inside the whole, so it isn't erasure.
-2. If I read a row and write it back unchanged, that's accepted, and the row stays identical in
-   every version.
+1. My update or put never erases a column that I can't see, whether it's newer or older than my
+   version. If I write a split column's whole, that sets both parts, and may make the second null. I
+   saw that part inside the whole, so it isn't erasure.
+2. If I read a row and write it back unchanged, by an update or a put, that's accepted, and the row
+   stays identical in every version.
 3. What I write is what I read back, and every version that's served can read it too. Otherwise my
    write is refused, changes nothing, and I'm told which migration is responsible.
 4. My filter picks the rows that I'd pick from what my version shows, whatever is migrated after I
@@ -24,6 +27,9 @@ None.
     of it.
 11. An accepted batch gives the results, and leaves every version's rows, just as its steps would
     have one at a time with nobody else connected.
+12. After my put is accepted, I read the same row whether or not the key had one before.
+13. Nobody finds the key missing while my put replaces its row, and of several puts that race for a
+    new key, just one gets `"created":true`.
 
 ## Other rules
 - A write has to suit every served version, so a widened column's new room can only be used once the
@@ -47,8 +53,10 @@ None.
 - The server closes a connection after a `bad_request`, a `bad_token`, a line that's too long, or ten
   idle minutes. A request with an unknown member, a fraction or an integer past 64 bits is a
   `bad_request`.
-- When memory or the disk is nearly full, a write that adds data gets `unavailable`. An update
-  that changes nothing needs no room, and nor does a batch none of whose steps changes anything.
+- When memory or the disk is nearly full, a write that adds data gets `unavailable`. An update or a
+  put that changes nothing needs no room, and nor does a batch none of whose steps changes anything.
+- A put that replaces a row is judged with the hidden values that it keeps, and uses no drop's fill.
+  So the same put can be `unfaithful` under a new key and accepted under an old one, or the reverse.
 - A batch is judged for `bad_request`, `no_version`, `retired` and its number of steps, in that
   order, before any step runs. Whether there's room for it is judged after they all have, unless
   memory runs out first. Then it gets `unavailable`, even if a later step would have been refused.
