@@ -1148,3 +1148,114 @@ test "whatever fails, a write that a batch has shown is kept" {
     if shown.contains(`"balance":40`) { expect balances("reader") == [40, 32760] }
   })
 }
+
+// ## Puts
+
+const created = `{"created":true}`
+const replaced = `{"created":false}`
+
+fn put(key: Str, row: Str) -> Text { write_of("put", key, row, "people") }
+
+// Returns the row, or else the error.
+fn person(connection: Str, key: Str) -> Text {
+  reply = send(connection, get_of(key, "people"))
+  reply.strip_prefix(`{"row":`)?.strip_suffix("}") else error_of(reply)
+}
+
+const ann_lee = `{"first":"Ann","last":"Lee","visits":3,"remark":"new"}`
+
+// The connections "v1" and "v4" speak those versions, and Ann Lee has been put under "a".
+fn with_visitors(scenario: fn()) {
+  with_server(() => {
+    changes = [
+      `{"kind":"create","columns":[{"name":"name","type":"text(20)"},`
+        + `{"name":"visits","type":"int16","default":0},{"name":"note","type":"text(20)?"}]}`,
+      `{"kind":"widen","column":"visits","to":"int32"}`,
+      split_name,
+      `{"kind":"rename","column":"note","to":"remark"}`,
+    ]
+    for i, change in changes { expect send("admin", migration(i + 1, change)) == ok }
+    hello("v1", 1)
+    hello("v4", 4)
+    expect send("v1", put("a", `{"name":"Ann Lee","visits":3,"note":"new"}`)) == created
+    scenario()
+  })
+}
+
+test "a put leaves the same row whether or not its key had one, and says which" {
+  with_visitors(() => {
+    expect person("v4", "a") == ann_lee
+    expect error_of(send("v1", insert_at("a", `{"name":"Ann Ng"}`))) == "exists"
+
+    for (key, reply) in [("a", replaced), ("a", replaced), ("b", created)] {
+      expect send("v1", put(key, `{"name":"Ann Ng"}`)) == reply
+      expect person("v1", key) == `{"name":"Ann Ng","visits":0,"note":null}`
+    }
+
+    expect person("v4", "a") == person("v4", "b")
+
+    expect send("v4", put("b", `{"first":"Bo","visits":7}`)) == replaced
+    expect person("v4", "b") == `{"first":"Bo","last":null,"visits":7,"remark":null}`
+    expect person("v1", "b") == `{"name":"Bo","visits":7,"note":null}`
+  })
+}
+
+test "a put gets the same refusal whether or not its key has a row, and changes nothing" {
+  with_visitors(() => {
+    expect send("v4", put("b", `{"first":"Bo","visits":7}`)) == created
+    refusals: List<(Text, Text, Int?)> = [
+      (`{"visits":1}`, "bad_value", none),
+      (`{"first":"Bo","visits":null}`, "bad_value", none),
+      (`{"first":"Bo","note":"x"}`, "no_column", none),
+      (`{"note":"x"}`, "no_column", none),
+      (`{"first":"Bo","visits":40000}`, "unfaithful", 2),
+      (`{"first":"Mary Ann"}`, "unfaithful", 3),
+    ]
+    for (row, error, blamed) in refusals {
+      reply = send("v4", put("b", row))
+      expect blame_of(reply) == (error, blamed)
+      expect send("v4", put("z", row)) == reply
+    }
+
+    speak("v0", 0)
+    for key in ["b", "z"] {
+      expect error_of(send("stranger", put(key, `{"name":"Cy"}`))) == "no_version"
+      expect error_of(send("v0", put(key, `{"name":"Cy"}`))) == "no_table"
+    }
+
+    expect error_of(send("v1", about("put", "b", "people").finish())) == "bad_request"
+    expect person("v4", "b") == `{"first":"Bo","last":null,"visits":7,"remark":null}`
+    expect person("v4", "z") == "no_row"
+  })
+}
+
+test "a retired version can't put or hold a put back, and a confirmed put survives a power failure" {
+  with_visitors(() => {
+    expect send("v4", put("b", `{"first":"Bo","visits":7}`)) == created
+    expect send("admin", `{"op":"retire","before":2}`) == ok
+    for key in ["b", "z"] {
+      expect error_of(send("v1", put(key, `{"name":"Cy"}`))) == "retired"
+    }
+
+    expect send("v4", put("b", `{"first":"Bo","visits":40000}`)) == replaced
+
+    power_loss()
+    start([])
+    hello("v2", 2)
+    expect person("v2", "b") == `{"name":"Bo","visits":40000,"note":null}`
+  })
+}
+
+test "a row can be put back when there's no room, and keeps what its writer can't see" {
+  with_visitors(() => {
+    expect send("admin", migration(5, add_email)) == ok
+    hello("v5", 5)
+    expect send("v5", write_of("update", "a", `{"email":"ann@example.com"}`, "people")) == ok
+    before = person("v5", "a")
+
+    if each(false, true) { set_disk_fault(:full) } else { runtime.simulate_memory_shortage(true) }
+    expect error_of(send("v4", put("b", ann_lee))) == "unavailable"
+    for name in ["v1", "v4", "v5"] { expect send(name, put("a", person(name, "a"))) == replaced }
+    expect person("v5", "a") == before and person("v5", "b") == "no_row"
+  })
+}

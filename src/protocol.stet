@@ -13,6 +13,7 @@ pub type Request =
   | get(Lookup)
   | insert(Write)
   | update(Write)
+  | put(Write)
   | delete(Lookup)
   | batch(Batch)
   | prepare(Prepare)

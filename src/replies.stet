@@ -22,6 +22,8 @@ pub fn columns(view: View) -> Text {
 
 pub fn row(values: Values) -> Text { json.object().put("row", values).finish() }
 
+pub fn created(is_new: Bool) -> Text { json.object().put("created", is_new).finish() }
+
 pub fn page(page: Page) -> Text { json.encode(page) }
 
 pub fn results(each_step: [StepResult]) -> Text { json.object().put("results", each_step).finish() }

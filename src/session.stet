@@ -90,6 +90,10 @@ pub fn Session.respond(
       version = @announced()
       save(state => state.update(update.table, version, update.key, update.row))
     }
+    :put(put) => {
+      version = @announced()
+      replies.created(commit(state => state.put(put.table, version, put.key, put.row)))
+    }
     :delete(delete) => {
       version = @announced()
       save(state => state.delete(delete.table, version, delete.key))

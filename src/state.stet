@@ -383,6 +383,18 @@ pub fn State.update(edit self, table: Name, version: Version, key: RowKey, value
   }
 }
 
+// Returns whether the key is new. A row is replaced by an update of all of this version's columns,
+// since a fresh one would erase those that it can't see.
+pub fn State.put(edit self, table: Name, version: Version, key: RowKey, values: Values) -> Bool {
+  if not @rows.has((table, key)) {
+    @insert(table, version, key, values)
+    return true
+  }
+
+  @update(table, version, key, @translator(table, version).with_defaults(values))
+  false
+}
+
 // Updates the column to its value plus `amount`, and returns that sum.
 pub fn State.increment(
   edit self,

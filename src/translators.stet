@@ -67,6 +67,19 @@ pub fn Translator.insert(self, values: Values) -> Row {
     }
   }
 
+  var row = @fresh_row(values)
+  @lineage.carry(edit row, @version, @oldest)
+  row
+}
+
+// Returns all of this version's columns, as an insert of these values would set them.
+pub fn Translator.with_defaults(self, values: Values) -> Values {
+  row = @fresh_row(values)
+  Map.of(@view.columns, column => (column.name, row.cells[column.slot]))
+}
+
+// A new row with these values, before it's carried to the other versions.
+fn Translator.fresh_row(self, values: Values) -> Row {
   var row = @lineage.new_row(@version)
   @view.assign(edit row, values)
   for column in @view.columns {
@@ -75,7 +88,6 @@ pub fn Translator.insert(self, values: Values) -> Row {
     }
   }
 
-  @lineage.carry(edit row, @version, @oldest)
   row
 }
 

@@ -12,6 +12,10 @@ pub fn update(edit state: State, version: Version, row: Str) {
   state.update("people", version, "k", parse_values(row))
 }
 
+fn put(edit state: State, version: Version, row: Str) -> Bool {
+  state.put("people", version, "k", parse_values(row))
+}
+
 pub fn get(state: State, version: Version) -> Text {
   json.encode(state.get("people", version, "k"))
 }
@@ -204,4 +208,40 @@ test "once a split's older version is retired, its parts are free" {
   state.retire(test_admin(), 2)
   update(edit state, 2, `{"first":"Mary Ann"}`)
   expect get(state, 2) == `{"first":"Mary Ann","last":"Lee","age":0}`
+}
+
+// ## Puts
+
+test "a put resets the columns that it leaves out, and keeps a newer one that it can't see" {
+  var state = people([add_email])
+  expect put(edit state, 2, `{"name":"Ann","age":30,"email":"ann@example.com"}`)
+  expect not put(edit state, 1, `{"name":"Bo"}`)
+  expect get(state, 2) == `{"name":"Bo","age":0,"email":"ann@example.com"}`
+  expect not put(edit state, 2, `{"name":"Bo"}`)
+  expect get(state, 2) == `{"name":"Bo","age":0,"email":"unknown"}`
+}
+
+test "a put gives a dropped column its fill in a new row, and keeps its value in an old one" {
+  var state = people([`{"kind":"drop","column":"age","fill":9}`])
+  expect put(edit state, 2, `{"name":"Ann"}`)
+  expect get(state, 1) == `{"name":"Ann","age":9}`
+  update(edit state, 1, `{"age":30}`)
+  expect not put(edit state, 2, `{"name":"Bo"}`)
+  expect get(state, 1) == `{"name":"Bo","age":30}`
+}
+
+test "after a drop with no fill or default, a put can replace a row but not make one" {
+  var state = people([`{"kind":"drop","column":"name"}`])
+  expect put(edit state, 2, `{}`) fails Refusal { error: :unfaithful, migration: 2, .. }
+  insert(edit state, 1, `{"name":"Ann","age":30}`)
+  expect not put(edit state, 2, `{}`)
+  expect get(state, 1) == `{"name":"Ann","age":0}`
+}
+
+test "a put keeps a part that its version dropped, and is refused if the two don't fit together" {
+  var state = people([split_name, `{"kind":"drop","column":"last"}`])
+  insert(edit state, 1, `{"name":"Ann Lee"}`)
+  expect not put(edit state, 3, `{"first":"Bo"}`)
+  expect put(edit state, 3, `{"first":"Bartholomew"}`) fails Refusal { migration: 2, .. }
+  expect get(state, 1) == `{"name":"Bo Lee","age":0}`
 }
