@@ -12,7 +12,7 @@ const max_steps = 100
 const max_rows_size = 1 << 20
 
 // Each case is written as an object with one member, such as {"ok":true}.
-pub type StepResult = ok(Bool) | row(Values) | value(Int)
+pub type StepResult = ok(Bool) | row(Values) | value(Int) | created(Bool)
 pub StepResult is Json
 
 // Whether a step by itself, with nobody else connected, could give this result and make this
@@ -42,6 +42,10 @@ spec fn is_taken(
         after.cell(table, version, key, name)
           == if row.has(name) { row.get(name) } else { before.cell(table, version, key, name) }
       }
+    :put(Write { table, key, row }) => given is :created(is_new)
+      and is_new == before.lacks_row(table, version, key)
+      and after.differs_only_at(before, table, key)
+      and after.shows_afresh(table, version, key, row)
     :delete(Lookup { table, key }) => given is :ok(true)
       and before.has_row(table, version, key)
       and after.differs_only_at(before, table, key)
@@ -133,6 +137,7 @@ fn run_step(edit state: State, version: Version, step: Step) -> StepResult {
     :get(get) => return :row(state.get(get.table, version, get.key))
     :insert(insert) => state.insert(insert.table, version, insert.key, insert.row)
     :update(update) => state.update(update.table, version, update.key, update.row)
+    :put(put) => return :created(state.put(put.table, version, put.key, put.row))
     :delete(delete) => state.delete(delete.table, version, delete.key)
     :check(check) if check.absent == true => state.check_absent(check.table, version, check.key)
     :check(check) => state.check(check.table, version, check.key, check.conditions else [])

@@ -1259,3 +1259,23 @@ test "a row can be put back when there's no room, and keeps what its writer can'
     expect person("v5", "a") == before and person("v5", "b") == "no_row"
   })
 }
+
+test "a batch's puts see its earlier steps, and are undone with them" {
+  with_visitors(() => {
+    steps = [
+      put("c", `{"first":"Cy","visits":5}`),
+      put("c", `{"first":"Cy","last":"Oz"}`),
+      about("increment", "c", "people").put("column", "visits").put("by", 2).finish(),
+      put("a", `{"first":"Al"}`),
+      put("d", `{"first":"Mary Ann"}`),
+    ]
+    reply = send("v4", batch(steps))
+    expect blame_of(reply) == ("unfaithful", 3) and step_of(reply) == ("unfaithful", 5)
+    expect person("v4", "c") == "no_row" and person("v4", "a") == ann_lee
+
+    expect send("v4", batch(steps[..4]))
+      == `{"results":[{"created":true},{"created":false},{"value":2},{"created":false}]}`
+    expect person("v1", "c") == `{"name":"Cy Oz","visits":2,"note":null}`
+    expect person("v1", "a") == `{"name":"Al","visits":0,"note":null}`
+  })
+}

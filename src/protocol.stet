@@ -38,6 +38,7 @@ pub type Step =
   | get(Lookup)
   | insert(Write)
   | update(Write)
+  | put(Write)
   | delete(Lookup)
   | check(Check)
   | increment(Increment)
@@ -79,6 +80,7 @@ pub spec fn Request.has_step(self, step: Step) -> Bool {
     :get(lookup) => step == :get(lookup)
     :insert(write) => step == :insert(write)
     :update(write) => step == :update(write)
+    :put(write) => step == :put(write)
     :delete(lookup) => step == :delete(lookup)
     :batch(batch) => any asked in batch.steps { asked == step }
     else => false

@@ -111,6 +111,20 @@ pub spec fn State.meets(
   }
 }
 
+// Whether the row exists, and each of the version's columns has the value that's given for it, or
+// else its default.
+pub spec fn State.shows_afresh(
+  self,
+  table: Name,
+  version: Version,
+  key: RowKey,
+  values: Values,
+) -> Bool {
+  writer = @translator_at(table, version) else return false
+  row = @full_row(table, key) else return false
+  writer.view.is_written(row, Row { cells: writer.lineage.defaults }, values)
+}
+
 // Whether the column now has `sum`, which is exactly `amount` more than it had, and the version's
 // other columns are as they were.
 pub spec fn State.has_added(
