@@ -55,6 +55,9 @@ data Tally {
   late_refusals: Int = 0,
   sums: Int = 0,
   checks_met: Int = 0,
+  creating_puts: Int = 0,
+  replacing_puts: Int = 0,
+  unfaithful_puts: Int = 0,
 }
 
 type World {
@@ -278,12 +281,28 @@ fn World.outcome_of_write(
   :accepted
 }
 
+fn World.put(edit self, table: Text) {
+  version = @pick_version()
+  key = @pick(keys)
+  row = @pick_row(table, version)
+  answer = @models[table].act(version, key, :put(row))
+  is_new = @state.put(table, version, key, values_of(row)) catch refusal {
+    expect answer == :refused(refusal.error.name, refusal.migration)
+    if refusal.error is :unfaithful { @tally.unfaithful_puts += 1 }
+    return
+  }
+
+  expect answer == :created(is_new)
+  if is_new { @tally.creating_puts += 1 } else { @tally.replacing_puts += 1 }
+}
+
 // The model isn't told, so any change that this makes is a difference between the two.
 fn World.write_back(edit self, table: Text) {
   version = @pick_version()
   if not @models[table].exists_in(version) { return }
   for key in @models[table].rows.keys() {
     @state.update(table, version, key, @state.get(table, version, key))
+    expect not @state.put(table, version, key, @state.get(table, version, key))
   }
 }
 
@@ -304,7 +323,7 @@ fn World.delete(edit self, table: Text) {
 fn World.pick_action(edit self, table: Text, version: Int) -> Action {
   kinds = copy @models[table].kinds[version]
   integers = kinds.keys().filter(name => kinds[name].sort is :int)
-  match @rng.below(10) {
+  match @rng.below(11) {
     0 => :delete
     1 => :check_absent
     2 | 3 => :insert(@pick_row(table, version))
@@ -316,6 +335,7 @@ fn World.pick_action(edit self, table: Text, version: Int) -> Action {
     }))
     8 if not kinds.is_empty() =>
       :increment(@pick(if integers.is_empty() { kinds.keys() } else { integers }), @pick(numbers))
+    9 => :put(@pick_row(table, version))
     else => :get
   }
 }
@@ -325,6 +345,7 @@ fn step_of(table: Text, key: Text, action: Action) -> Step {
     :get => :get(Lookup { table, key })
     :insert(row) => :insert(Write { table, key, row: values_of(row) })
     :update(row) => :update(Write { table, key, row: values_of(row) })
+    :put(row) => :put(Write { table, key, row: values_of(row) })
     :delete => :delete(Lookup { table, key })
     :check(criteria) => :check(Check { table, key, conditions: criteria.map(condition_of) })
     :check_absent => :check(Check { table, key, absent: true })
@@ -356,6 +377,7 @@ fn World.batch(edit self) {
       :done => expected.push(:ok(true))
       :row(row) => expected.push(:row(values_of(row)))
       :sum(sum) => expected.push(:value(sum))
+      :created(is_new) => expected.push(:created(is_new))
       :refused(error, migration) => first_refusal = (error, migration, steps.size)
     }
   }
@@ -506,9 +528,9 @@ fn World.compare_schemas(self) {
 
 fn run_history(seed: u64) -> Tally {
   var world = World { rng: random.new(seed) }
-  for _ in 0..280 {
+  for _ in 0..310 {
     table = world.pick_table()
-    match world.rng.below(62) {
+    match world.rng.below(68) {
       0 => world.retire()
       1 | 2 => world.delete(table)
       3..=5 => world.watch(table)
@@ -519,6 +541,7 @@ fn run_history(seed: u64) -> Tally {
       }
       22..=33 => world.fetch()
       34..=39 => world.batch()
+      40..=45 => world.put(table)
       else => world.write(table)
     }
 
@@ -548,4 +571,7 @@ test "the histories have many accepted writes, unfaithful ones, later pages, bat
   expect tallies.sum(tally => tally.late_refusals) > 100
   expect tallies.sum(tally => tally.sums) > 30
   expect tallies.sum(tally => tally.checks_met) > 30
+  expect tallies.sum(tally => tally.creating_puts) > 30
+  expect tallies.sum(tally => tally.replacing_puts) > 100
+  expect tallies.sum(tally => tally.unfaithful_puts) > 10
 }

@@ -235,12 +235,18 @@ pub type Action =
   | get
   | insert(values: RowCopy)
   | update(values: RowCopy)
+  | put(values: RowCopy)
   | delete
   | check(criteria: List<Criterion>)
   | check_absent
   | increment(column: Text, by: Int)
 
-pub type Answer = done | row(RowCopy) | sum(Int) | refused(error: Text, migration: Int?)
+pub type Answer =
+  | done
+  | row(RowCopy)
+  | sum(Int)
+  | created(Bool)
+  | refused(error: Text, migration: Int?)
 
 fn refused(error: Text) -> Answer { :refused(error, none) }
 
@@ -250,6 +256,7 @@ pub fn Model.act(edit self, version: Int, key: Text, action: Action) -> Answer {
 
   copies = @rows.get(key) else return match action {
     :insert(values) => @answer_write(version, key, values, :done)
+    :put(values) => @answer_write(version, key, values, :created(true))
     :check(_) => refused("check_failed")
     :check_absent => :done
     :get | :update(_) | :delete | :increment(_, _) => refused("no_row")
@@ -260,6 +267,11 @@ pub fn Model.act(edit self, version: Int, key: Text, action: Action) -> Answer {
     :get => :row(row)
     :insert(_) => refused("exists")
     :update(values) => @answer_write(version, key, values, :done)
+    :put(values) => {
+      var whole = copy @defaults[version]
+      for name, cell in values { whole[name] = cell }
+      @answer_write(version, key, whole, :created(false))
+    }
     :delete => {
       @rows.swap_remove(key)
       :done
