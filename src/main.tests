@@ -1279,3 +1279,68 @@ test "a batch's puts see its earlier steps, and are undone with them" {
     expect person("v1", "a") == `{"name":"Al","visits":0,"note":null}`
   })
 }
+
+// ## Puts that race or meet faults
+
+const di_wu = `{"name":"Di Wu","visits":0,"note":null}`
+
+// Versions 1 and 4 put the same row at once. Returns their replies.
+fn race_to_put(key: Str) -> List<Text> {
+  rows = [("v1", `{"name":"Di Wu"}`), ("v4", `{"first":"Di","last":"Wu"}`)]
+  tasks.map(rows, ((name, row)) => send(name, put(key, row)))
+}
+
+test "of puts that race for a new key, just one creates it" {
+  with_visitors(() => {
+    expect simulate(only: [], () => race_to_put("r")).sorted() == [replaced, created]
+    expect person("v1", "r") == di_wu
+  })
+}
+
+test "a reader finds the old row or the new one while puts replace it" {
+  with_visitors(() => {
+    hello("reader", 1)
+    before = person("reader", "a")
+    (replies, found) = simulate(
+      only: [],
+      () => tasks.all(() => race_to_put("a"), () => List.filled_by(3, _ => person("reader", "a"))),
+    )
+
+    expect replies == [replaced, replaced]
+    expect found.all(row => row == before or row == di_wu)
+  })
+}
+
+test "a put doesn't undo a write that races it, to a column that it can't see" {
+  with_visitors(() => {
+    expect send("admin", migration(5, add_email)) == ok
+    hello("v5", 5)
+    set_email = write_of("update", "a", `{"email":"di@example.com"}`, "people")
+    (replies, updated) =
+      simulate(only: [], () => tasks.all(() => race_to_put("a"), () => send("v5", set_email)))
+
+    expect replies == [replaced, replaced] and updated == ok
+    expect person("v5", "a")
+      == `{"first":"Di","last":"Wu","visits":0,"remark":null,"email":"di@example.com"}`
+  })
+}
+
+// The later of the two finds nothing to store, but what it found may not be on disk yet.
+test "whatever fails, a confirmed put is kept, a refused one isn't, and no row goes missing" {
+  with_visitors(() => {
+    key = each("a", "new")
+    before = person("v1", key)
+    replies = simulate(() => race_to_put(key))
+
+    // A change whose connection was reset may still be on its way to the disk.
+    scenarios.wait(1m)
+    hello("reader", 1)
+    after = person("reader", key)
+    expect after == before or after == di_wu
+    expect replies.count(reply => reply == created) <= if key == "new" { 1 } else { 0 }
+    if replies.has(created) or replies.has(replaced) { expect after == di_wu }
+    if replies.all(reply => reply != "" and error_of(reply) == "unavailable") {
+      expect after == before
+    }
+  })
+}
