@@ -19,9 +19,9 @@ pub fn Client.ask(edit self, request: Str) -> Text {
   @connection.read_line(8 << 20).utf8_lossy()
 }
 
-pub fn Client.confirm(edit self, request: Str) {
+pub fn Client.confirm(edit self, request: Str, expected: Str = ok) {
   reply = @ask(request)
-  if reply != ok {
+  if reply != expected {
     panic("{request.first_bytes(100)} gave {reply.first_bytes(200)}")
   }
 }
