@@ -397,16 +397,15 @@ pub fn State.update(edit self, table: Name, version: Version, key: RowKey, value
   }
 }
 
-// Returns whether the key is new. A row is replaced by an update of all of this version's columns,
-// since a fresh one would erase those that it can't see.
+// Returns whether the key is new.
 pub fn State.put(edit self, table: Name, version: Version, key: RowKey, values: Values) -> Bool {
-  if not @rows.has((table, key)) {
-    @insert(table, version, key, values)
-    return true
-  }
+  translator = @translator(table, version)
+  stored = @rows.get((table, key))
+  row = translator.put(stored, values) catch Unfaithful(reason) { fail @blame(reason) }
+  if stored is some(earlier) and row == translator.lineage.complete(earlier) { return false }
 
-  @update(table, version, key, @translator(table, version).with_defaults(values))
-  false
+  @rows.put((table, key), row)
+  stored is none
 }
 
 // Updates the column to its value plus `amount`, and returns that sum.

@@ -72,8 +72,15 @@ pub fn Translator.insert(self, values: Values) -> Row {
   row
 }
 
+// A stored row is replaced by an update of all of this version's columns, since a fresh one would
+// erase those that it can't see.
+pub fn Translator.put(self, stored: Row?, values: Values) -> Row {
+  earlier = stored else return @insert(values)
+  @update(earlier, @with_defaults(values))
+}
+
 // Returns all of this version's columns, as an insert of these values would set them.
-pub fn Translator.with_defaults(self, values: Values) -> Values {
+fn Translator.with_defaults(self, values: Values) -> Values {
   row = @fresh_row(values)
   Map.of(@view.columns, column => (column.name, row.cells[column.slot]))
 }
