@@ -47,6 +47,10 @@ pub fn Session.respond(
         or request.increments(table, key, row))
   }
 
+  claim before State.put(_, table, version, key, row) {
+    old @version == version and request.has_step(:put(Write { table, key, row }))
+  }
+
   claim before State.delete(_, table, version, key) {
     old @version == version and request.has_step(:delete(Lookup { table, key }))
   }
@@ -69,6 +73,8 @@ pub fn Session.respond(
   claim if succeeds and request is :insert(_) | :update(_) | :delete(_) | :migrate(_) | :retire(_) {
     save returned _
   }
+
+  claim if succeeds and request is :put(_) { saved_state.Database.change returned _ }
 
   // **Whole or not at all.** A batch is one change, which the store saves before it's answered.
   claim commit.calls.size <= 1

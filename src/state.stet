@@ -399,12 +399,56 @@ pub fn State.update(edit self, table: Name, version: Version, key: RowKey, value
 
 // Returns whether the key is new.
 pub fn State.put(edit self, table: Name, version: Version, key: RowKey, values: Values) -> Bool {
+  spec was = old self
+
+  claim if succeeds and was.is_valid() { @is_valid() }
+  claim if fails { identical(self, was) } else { @differs_only_at(was, table, key) }
+  claim if succeeds {
+    result == was.lacks_row(table, version, key) and @has_row(table, version, key)
+  }
+
+  // **Reading back.** What the writer sees doesn't depend on what the key had.
+  claim if succeeds and was.is_valid() { @shows_afresh(table, version, key, values) }
+
+  // **Hidden columns.**
+  claim if succeeds and was.is_valid() and was.full_row(table, key) is some(before) {
+    was.translator_at(table, version) is some(writer)
+      and @full_row(table, key) is some(after)
+      and writer.keeps_unseen(before, after)
+  }
+
+  // **Writing back.** What `get` gave is accepted, and stores nothing.
+  claim if was.is_valid() and was.has_row(table, version, key) {
+    if every name: Name { values.get(name) == was.cell(table, version, key, name) } {
+      succeeds and identical(self, was)
+    }
+  }
+
+  // A row that suits its own version is accepted under any key, unless a migration is named.
+  claim if was.is_valid() and was.translator_at(table, version) is some(writer) {
+    if writer.is_complete(values) {
+      succeeds
+        or (fails Refusal { error: :unfaithful, migration: some(blamed), .. }
+          and writer.may_blame(blamed))
+    }
+  }
+
+  claim if fails Refusal { error, .. } { error is not :exists | :no_row }
+
+  proof if was.is_valid() and was.serves(version) { stored_row_is_sound(was, table, key, version) }
+
   translator = @translator(table, version)
   stored = @rows.get((table, key))
   row = translator.put(stored, values) catch Unfaithful(reason) { fail @blame(reason) }
   if stored is some(earlier) and row == translator.lineage.complete(earlier) { return false }
 
+  spec written = row
+  proof soundness.written_row_is_complete(translator.lineage, written)
   @rows.put((table, key), row)
+  prove if (old self).is_valid() { @is_valid() } by {
+    write_keeps_state(self, old self, table, key, translator, written)
+  }
+
   stored is none
 }
 

@@ -38,6 +38,17 @@ pub spec fn Translator.keeps_hidden(self, before: Row, after: Row, values: Value
   }
 }
 
+// The same for a put, which writes all of this version's columns, whichever the client named.
+pub spec fn Translator.keeps_unseen(self, before: Row, after: Row) -> Bool {
+  after.cells.size == before.cells.size and every slot in 0..before.cells.size {
+    after.cells[slot] == before.cells[slot]
+      or any column in @view.columns { column.slot == slot }
+      or any step in @lineage.steps {
+        step.derives(slot, @version) and not step.has_same_source(before, after, @version)
+      }
+  }
+}
+
 pub fn Translator.insert(self, values: Values) -> Row {
   spec defaults = Row { cells: @lineage.defaults }
 
@@ -75,12 +86,31 @@ pub fn Translator.insert(self, values: Values) -> Row {
 // A stored row is replaced by an update of all of this version's columns, since a fresh one would
 // erase those that it can't see.
 pub fn Translator.put(self, stored: Row?, values: Values) -> Row {
+  // **Writing back.** All that the view shows is accepted, and changes no slot.
+  claim if stored is some(kept) and @is_sound() and @view.has_names_of(values) {
+    before = @lineage.completed(kept)
+    if @lineage.is_faithful(before, @oldest)
+        and @view.can_show(before)
+        and @view.shows(before, values) {
+      succeeds and result == before
+    }
+  }
+
+  claim if fails Refusal { error, .. } { error is :no_column | :bad_value }
+
   earlier = stored else return @insert(values)
   @update(earlier, @with_defaults(values))
 }
 
 // Returns all of this version's columns, as an insert of these values would set them.
 fn Translator.with_defaults(self, values: Values) -> Values {
+  claim if @is_sound() { succeeds == @is_complete(values) }
+  claim if succeeds and @is_sound() {
+    @view.can_take(result) and every column in @view.columns {
+      result.get(column.name) == some(values.get(column.name) else @lineage.defaults[column.slot])
+    }
+  }
+
   row = @fresh_row(values)
   Map.of(@view.columns, column => (column.name, row.cells[column.slot]))
 }
