@@ -48,3 +48,62 @@ Each of these is named in the documents or looks deliberate, but could hurt a us
 Harmless, but not as written: `close` and `forget` still work in a retired session, where NOTES.md
 says that it gets `retired`. Before `hello`, they and `fetch` get `no_cursor` or `no_filter`, and not
 `no_version`.
+
+## 2027-01-07, at 400c2ac
+
+**One bug found.** It's about disk space. I saw no wrong answer and no lost write. This review looked
+where the one above didn't, and all of it was tried on the built server.
+
+### Bug: repeated batches of large rows take hundreds of times the rows' size on disk
+
+**Input.** Create `t` with `n`, an `int64` with default 0, and `c0` to `c9`, each a `text(4096)`. Put
+400 rows, `k0` to `k399`, with every text full. That's 16 MB of rows, and 15 MB on disk. Then, from
+one client that waits for each reply, send 1,000 batches. Each has 100 steps like
+`{"op":"increment","table":"t","key":"k7","column":"n","by":1}`, on different keys drawn at random.
+
+**The right answer.** The data folder stays within a small multiple of the rows, which never grow.
+`stet doc STORE` says to allow twelve times their size if they're rewritten without a pause. README.md
+allows such batches, and gives an owner no reason to allow more.
+
+**What it did.** Every batch was confirmed, and after 27 s the folder had 7.6 GB, in `state.0` and
+`state.1`. It went back to 15 MB about 35 s after the last batch. In another run it had 16 GB after
+2,307 batches, and was still growing when I stopped.
+
+- A slow pace does it too. An importer that put 100 of those rows once a second took the folder to
+  3.1 GB in eight minutes. It grew steadily for the last six, and hadn't shrunk 80 s after the end.
+- It takes batches of over about 1 MB of rows. With 16 MB of rows and 10 s of batches, the folder
+  peaked at 163 MB if each row had 8 KB, and at 3.3 GB if each had 12 KB. With 100 clients that each
+  wrote one 40 KB row at a time, it peaked at 106 MB.
+- With each file limited to 1 GB, to stand for a small disk, the batches got `unavailable` after 4 s.
+  Retried once a second, they were accepted again about 55 s later. In a run with 80 MB of rows and
+  faster retries, none was accepted in the remaining 95 s. Small writes still worked in the first
+  run, and weren't tried in the second.
+
+### What else was tried
+
+- **Upgrades.** 60 random folders went from the builds at 7af3fa5, d10922b or ab04bbe to this one,
+  back, and forward again. Every served version read the same rows, and putting each one back changed
+  nothing.
+- **Stopping.** Over 40 stops by SIGTERM or SIGINT, with eight busy clients, the writes that were saved
+  were just those that had been confirmed.
+- **Connections.** Half-closed, idle for ten minutes, trickling, over the limit on their number, and
+  2,000 at once. Blank lines, CRLF, a byte order mark, and lines of exactly 4 MiB and more.
+- **Tokens** in `ADMIN_TOKEN` with spaces, commas, colons, quotes or JSON. None let a part of it sign in.
+- **A full server** still took deletes, a retirement and updates that added nothing, and took new rows
+  again after the deletes. It refuses migrations until then.
+- **Size.** 50,000 tables, 10,000 migrations of one table, a batch that stored 330 MB, and 12 scans of
+  1.5 million rows at once beside two writers.
+
+### For the owner to decide
+
+These go on from the seven above, which are still open.
+
+8. **Scans beside writes can fill a server whose rows take under half of its memory.** With 2.5
+   million small rows in 101 MB of 256, 30 clients scanned with a filter of 32 conditions, and two
+   sent batches of increments. In 40 s, 402 of 11,203 batches got `unavailable`, and 29 scans got it
+   and were cut off. With 1.5 million rows and 12 clients, nothing was refused.
+9. **A client that closes its sending side doesn't get its turn.** On a 256 MB server with one row of
+   100 null `text(4096)?` columns, 20 clients each sent a batch of three gets and a put, and then
+   closed that side, as `nc -N` does. Fourteen got "the server is full" at once, and nothing of theirs
+   was saved. With that side left open, all of 500 were answered. NOTES.md only tells of a refusal
+   after 30 to 60 seconds. It's the listener's doing.
