@@ -1,7 +1,9 @@
 // What the scripts use to start the built server and talk to it.
 import exec
+import io
 import json
 import net
+import tasks
 import server/listener
 
 pub const ok: Str = `{"ok":true}`
@@ -73,4 +75,21 @@ pub fn batch(steps: [Text]) -> Text {
 
 pub fn about(op: Str, table: Str, key: Str) -> json.Writer {
   json.object().put("op", op).put("table", table).put("key", key)
+}
+
+// Runs `work`, and panics if the data folder of the server at this port ever has more bytes.
+pub fn keep_folder_within<E>(port: net.Port, max_size: Int, work: fn() fails E) fails E {
+  tasks.cancel_when(work, () => {
+    while tasks.sleep(2ms) is :woke {
+      files = io.list("data-{port}") catch e {
+        if tasks.is_canceled() { return }
+        panic("{e}")
+      }
+
+      size = files.sum(file => file.stat.size)
+      if size > max_size {
+        panic("the data folder has {size} bytes, which is over {max_size}")
+      }
+    }
+  })
 }
