@@ -77,19 +77,21 @@ pub fn about(op: Str, table: Str, key: Str) -> json.Writer {
   json.object().put("op", op).put("table", table).put("key", key)
 }
 
-// Runs `work`, and panics if the data folder of the server at this port ever has more bytes.
-pub fn keep_folder_within<E>(port: net.Port, max_size: Int, work: fn() fails E) fails E {
-  tasks.cancel_when(work, () => {
-    while tasks.sleep(2ms) is :woke {
-      files = io.list("data-{port}") catch e {
-        if tasks.is_canceled() { return }
-        panic("{e}")
-      }
+// The bytes in the data folder of the server at this port.
+pub fn folder_size(port: net.Port) -> Int {
+  files = tasks.uncanceled(10s, () => io.list("data-{port}")) catch e { panic("{e}") }
+  files.sum(file => file.stat.size)
+}
 
-      size = files.sum(file => file.stat.size)
+// Runs `work`, and panics if that folder ever has more bytes.
+pub fn keep_folder_within<E>(port: net.Port, max_size: Int, work: fn() fails E) fails E {
+  tasks.cancel_when(
+    work,
+    () => while tasks.sleep(2ms) is :woke {
+      size = folder_size(port)
       if size > max_size {
         panic("the data folder has {size} bytes, which is over {max_size}")
       }
-    }
-  })
+    },
+  )
 }
