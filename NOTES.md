@@ -19,17 +19,19 @@
 5. My cursor keeps the same columns until it closes. It never gives a key twice, and never skips a
    row that my filter picks for the whole scan.
 6. Only an administrator can migrate or retire, and a version never changes once it's registered.
-7. A write that was confirmed survives a crash.
+7. A write that was confirmed survives a crash, also while disk space is being won back.
 8. If a drop is accepted with a fill, every served version that has the column can hold that fill in
    it.
 9. A refused migration changes nothing.
-10. My batch happens whole or not at all, in every version, even across a crash, and nobody sees part
-    of it.
+10. My batch happens whole or not at all, in every version, even across a crash while disk space is
+    being won back, and nobody sees part of it.
 11. An accepted batch gives the results, and leaves every version's rows, just as its steps would
     have one at a time with nobody else connected.
 12. After my put is accepted, I read the same row whether or not the key had one before.
 13. Nobody finds the key missing while my put replaces its row, and of several puts that race for a
     new key, just one gets `"created":true`.
+14. However long rows are rewritten, the data folder stays within twelve times their size plus 256 MB.
+    A large write may wait for that, but isn't refused for it, and a small one doesn't wait.
 
 ## Other rules
 - A write has to suit every served version, so a widened column's new room can only be used once the
@@ -55,6 +57,8 @@
   `bad_request`.
 - When memory or the disk is nearly full, a write that adds data gets `unavailable`. An update or a
   put that changes nothing needs no room, and nor does a batch none of whose steps changes anything.
+- Smaller writes may go ahead of a large one that waits its turn, and it's judged on the rows as they
+  are when that comes. If the server stops first, it gets `unavailable`.
 - A put that replaces a row is judged with the hidden values that it keeps, and uses no drop's fill.
   So the same put can be `unfaithful` under a new key and accepted under an old one, or the reverse.
 - A batch is judged for `bad_request`, `no_version`, `retired` and its number of steps, in that

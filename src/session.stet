@@ -12,6 +12,7 @@ import ./protocol { Lookup, Request, Step, Write }
 import ./queries { Queries }
 import ./refusals { Refusal }
 import ./replies
+import ./space { Space, TooLarge }
 import ./state { database, State }
 import ./values { Version }
 
@@ -76,8 +77,12 @@ pub fn Session.respond(
 
   claim if succeeds and request is :put(_) { saved_state.Database.change returned _ }
 
-  // **Whole or not at all.** A batch is one change, which the store saves before it's answered.
-  claim commit.calls.size <= 1
+  // **Whole or not at all.** A batch is one change, which the store saves before it's answered. A
+  // request tries no other after one that was saved, or that may have been.
+  claim before commit_within(_, _) {
+    commit_within never returned _ and report_unsaved never called
+  }
+
   claim if succeeds and request is :batch(_) { saved_state.Database.change returned _ }
 
   match request {
@@ -177,23 +182,45 @@ fn save(change: pure fn(edit State) fails Refusal uses nothing) -> Text fails Re
 // A short batch can write a hundred large rows, and run out of memory before the store can refuse
 // them. In a task of its own, that ends the batch and not the connection.
 fn commit_batch(version: Version, steps: [Step]) -> List<StepResult> fails Refusal {
-  tasks.isolated(
-    () => commit(state => batches.run(edit state, version, steps))
-  ) catch tasks.StopReport(stop) {
-    fail report_unsaved(stop, is_unknown: stop.had_side_effect)
-  }
+  space.paced(max_size => {
+    tasks.isolated(
+      () => commit_within(max_size, state => batches.run(edit state, version, steps))
+    ) catch tasks.StopReport(stop) {
+      fail report_unsaved(stop, is_unknown: stop.had_side_effect)
+    }
+  }) else fail report_unsaved("it was canceled before its turn", is_unknown: false)
 }
 
-// Runs `change` on a draft of the State, which is discarded if it fails.
 fn commit<T: Copy + Owned>(change: pure fn(edit State) -> T fails Refusal uses nothing) -> T
     fails Refusal {
+  claim if succeeds { saved_state.Database.change returned _ }
+
+  space.paced(max_size => commit_within(max_size, change))
+    else fail report_unsaved("it was canceled before its turn", is_unknown: false)
+}
+
+// Runs `change` on a draft of the State, which is discarded if it fails or writes too much.
+fn commit_within<T: Copy + Owned>(
+  max_size: Int,
+  change: pure fn(edit State) -> T fails Refusal uses nothing,
+) -> T fails Refusal | TooLarge {
   // The store only returns from a change once it's on disk.
   claim if succeeds { saved_state.Database.change returned _ }
+  claim if fails TooLarge {} { saved_state.Database.change never returned _ }
   claim saved_state.Database.change.calls.size <= 1
 
-  database.change(rules.no_caller(), (state, _) => change(edit state)) catch error.Error(e) {
+  (outcome, turnover) = database.change(rules.no_caller(), (state, _) => {
+    before = copy state
+    outcome = change(edit state)
+    turnover = state.turnover_since(before)
+    if turnover.written > max_size { fail TooLarge {} }
+    (outcome, turnover)
+  }) catch error.Error(e) {
     fail report_unsaved(e, is_unknown: not e.had_no_effect())
   }
+
+  Space.record(turnover)
+  outcome
 }
 
 fn report_unsaved<E: Shown>(e: E, is_unknown: Bool) -> Refusal {

@@ -1,5 +1,5 @@
 // The stored data, and the rules that every change to it has to follow.
-part validity
+part sizes, validity
 
 import server/saved_state
 import server/store

@@ -64,6 +64,13 @@ fn check_batches_fill_memory(port: net.Port) {
 
   var count = 0
   while client.ask(write("insert", "long", "{count}", `{}`)) == ok { count += 1 }
+
+  // The store goes by the memory in use before a write, which varies by a few KB. So this leaves it
+  // a whole row over the limit, where the last insert may have left it only just over.
+  for key in ["0", "1"] { client.confirm(about("delete", "long", key).finish()) }
+  inserts = ["0", "1", "extra"].map(key => write("insert", "long", key, `{}`))
+  expect_reply(edit client, batch(inserts), accepted)
+
   refused = write("insert", "long", "{count}", `{}`)
   expect_reply(edit client, refused, no_room)
   expect_reply(edit client, batch([increment("long", "b", 1), refused]), no_room)

@@ -77,7 +77,7 @@ fn kill_among_eight_clients(port: net.Port, server: exec.Child) -> Int {
         }
       }),
       () => {
-        while Confirmed.total() < 200 { _ = tasks.sleep(1ms) }
+        while Confirmed.total() < 200 and tasks.sleep(1ms) is :woke {}
         _ = exec.stop(server, :kill, 10s)
       },
     )

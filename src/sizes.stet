@@ -1,0 +1,49 @@
+// About how many bytes the rows and lineages take on disk. Nothing else that's saved is rewritten.
+part of state
+
+// What one change wrote, and what it replaced or removed.
+pub data Turnover { written: Int = 0, replaced: Int = 0 }
+
+pub fn State.stored_size(self) -> Int {
+  var size = 0
+  for entry in @rows.all() { size += entry.read(row => size_of_row(entry.key(), row)) }
+  for entry in @lineages.all() { size += entry.read(size_of_lineage) }
+  size
+}
+
+// `before` has to be a copy of this State from earlier in the same change.
+pub fn State.turnover_since(self, before: State) -> Turnover {
+  var turnover = Turnover {}
+  _ = @rows.all_changes(before.rows, (key, was, now) => {
+    if was is some(row) { turnover.replaced += size_of_row(key, row) }
+    if now is some(row) { turnover.written += size_of_row(key, row) }
+    true
+  })
+
+  _ = @lineages.all_changes(before.lineages, (_, was, now) => {
+    if was is some(lineage) { turnover.replaced += size_of_lineage(lineage) }
+    if now is some(lineage) { turnover.written += size_of_lineage(lineage) }
+    true
+  })
+
+  turnover
+}
+
+fn size_of_row(key: (Name, RowKey), row: Row) -> Int {
+  8 + key.0.size + key.1.size + row.cells.sum(size_of_cell)
+}
+
+fn size_of_lineage(lineage: Lineage) -> Int {
+  fills =
+    lineage.steps.sum(step => if step.effect is :dropped(fill) { size_of_cell(fill) } else { 0 })
+  lineage.defaults.sum(size_of_cell) + 24 * lineage.steps.size + fills
+}
+
+fn size_of_cell(cell: Cell) -> Int {
+  match cell {
+    none => 2
+    some(:bool(_)) => 4
+    some(:int(_)) => 8
+    some(:text(text)) => 6 + text.size
+  }
+}
