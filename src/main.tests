@@ -466,6 +466,52 @@ test "a drop is refused if a served version can't take its fill, and accepted if
   })
 }
 
+fn confirm_migration(version: Int, table: Str, change: Str) {
+  expect send("admin", migration(version, change, table)) == ok
+}
+
+// This registers versions 1 and 2.
+fn drop_plan_with_null() {
+  create = `{"kind":"create","columns":[{"name":"id","type":"int32"},`
+    + `{"name":"plan","type":"text(10)?","default":"free"}]}`
+  confirm_migration(1, "users", create)
+  confirm_migration(2, "users", drop("plan", "null"))
+}
+
+test "older versions see a fill of null in newer inserts and puts, also after a restart" {
+  with_server(() => {
+    drop_plan_with_null()
+    for version in [1, 2] { speak("v{version}", version) }
+    expect send("v2", write_of("insert", "a", `{"id":1}`, "users")) == ok
+    expect send("v1", write_of("insert", "b", `{"id":2}`, "users")) == ok
+    expect send("v1", get_of("a", "users")) == `{"row":{"id":1,"plan":null}}`
+    expect send("v1", get_of("b", "users")) == `{"row":{"id":2,"plan":"free"}}`
+
+    start([])
+    for version in [1, 2] { speak("later v{version}", version) }
+    expect send("later v2", write_of("put", "c", `{"id":3}`, "users")) == created
+    expect send("later v1", get_of("c", "users")) == `{"row":{"id":3,"plan":null}}`
+  })
+}
+
+test "a fill of null is refused if a served version can't hold it, and leaving it out isn't" {
+  with_server(() => {
+    drop_plan_with_null()
+    create = `{"kind":"create","columns":[{"name":"n","type":"int8","default":5}]}`
+    confirm_migration(3, "stock", create)
+    reply = send("admin", migration(4, drop("n", "null"), "stock"))
+    expect blame_of(reply) == ("bad_migration", none)
+
+    confirm_migration(4, "stock", `{"kind":"widen","column":"n","to":"int8?"}`)
+    expect blame_of(send("admin", migration(5, drop("n", "null"), "stock"))) == ("bad_migration", 4)
+
+    confirm_migration(5, "stock", `{"kind":"drop","column":"n"}`)
+    for version in [3, 5] { speak("v{version}", version) }
+    expect send("v5", write_of("insert", "a", `{}`, "stock")) == ok
+    expect send("v3", get_of("a", "stock")) == `{"row":{"n":5}}`
+  })
+}
+
 // ## Filters and cursors
 
 const split_name = `{"kind":"split","column":"name","at":" ","into":["first","last"]}`
