@@ -1,11 +1,12 @@
 // Random histories of migrations, retirements, writes, batches and fetches, run on both the State
 // and the model.
+import json
 import random
 import ./admins { test_admin }
 import ./batches { StepResult }
 import ./cursors { Page, PageLimit, PageRow }
 import ./filters { Comparison, Condition }
-import ./migrations { Change, Create, Drop, Migration, NewColumn, Rename, Split, Widen }
+import ./migrations { Change, Create, Migration, NewColumn, Rename, Split, Widen }
 import ./model { Action, Answer, Criterion, Edit, Field, Kind, Model, Outcome, RowCopy, Sort }
 import ./protocol { Check, Fetch, Increment, Lookup, Open, Prepare, Step, Write }
 import ./queries { Queries }
@@ -49,6 +50,7 @@ data Tally {
   unfaithful: Int = 0,
   later_pages: Int = 0,
   rows_left_out: Int = 0,
+  null_fills: Int = 0,
   too_wide_fills: Int = 0,
   fills_with_separator: Int = 0,
   long_batches: Int = 0,
@@ -84,13 +86,20 @@ fn column_of(field: Field) -> NewColumn {
   NewColumn { name: field.name, type: type_of(field.kind), default: field.default }
 }
 
+// It's read from JSON, which is where a null has to be told from a fill that's left out.
+fn drop_of(name: Text, fill: Cell?) -> Change {
+  var drop = json.object().put("kind", "drop").put("column", name)
+  if fill is some(cell) { drop = drop.raw("fill", json.encode(cell)) }
+  json.decode_strict<Change>(drop.finish()) catch e { panic("{e}") }
+}
+
 fn change_of(change: Edit) -> Change {
   match change {
     :create(fields) => :create(Create { columns: fields.map(column_of) })
     :add(name, kind, default) => :add(NewColumn { name, type: type_of(kind), default })
     :rename(name, to) => :rename(Rename { column: name, to })
     :widen(name, to) => :widen(Widen { column: name, to: type_of(to) })
-    :drop(name, fill) => :drop(Drop { column: name, fill })
+    :drop(name, fill) => drop_of(name, fill)
     :split(name, at, head, tail) => :split(Split { column: name, at, into: (head, tail) })
     :other_table => panic("only the model is told of this")
   }
@@ -120,6 +129,10 @@ fn World.pick_cell(edit self, sort: Sort) -> Cell {
     :int => :int(@pick(numbers))
     :bool => :bool(@pick([false, true]))
   }
+}
+
+fn World.pick_fill(edit self, sort: Sort) -> Cell {
+  if @rng.below(5) == 0 { none } else { @pick_cell(sort) }
 }
 
 // Returns a value that any column of this sort can hold.
@@ -177,7 +190,7 @@ fn World.pick_edit(edit self, table: Text) -> Edit? {
     1 if kind.sort is not :bool and kind.room < 32 =>
       :widen(name, Kind { ..kind, room: kind.room * 2 })
     2 if not kind.is_nullable => :widen(name, Kind { ..kind, is_nullable: true })
-    3 => :drop(name, if @rng.below(2) == 0 { @pick_cell(kind.sort) } else { none })
+    3 => :drop(name, if @rng.below(2) == 0 { some(@pick_fill(kind.sort)) } else { none })
     4 | 5 if kind.sort is :text and not kinds.has(other) =>
       :split(name, @pick(separators), other, name)
     else => none
@@ -197,6 +210,7 @@ fn World.migrate(edit self, table: Text) {
   expect outcome_of_migration(edit @state, table, change) == outcome
   if outcome is not :accepted { return }
 
+  if change is :drop(_, some(none)) { @tally.null_fills += 1 }
   @newest += 1
   for name in tables {
     @models[name].migrate(if name == table { change } else { :other_table })
@@ -217,7 +231,7 @@ fn outcome_of_migration(edit state: State, table: Text, change: Edit) -> Outcome
 // copy of the State.
 fn World.try_drops(edit self, table: Text) {
   for name, kind in copy @models[table].kinds[@newest] {
-    fill = @pick_cell(kind.sort)
+    fill = some(@pick_fill(kind.sort))
     outcome = @models[table].judge_fill(name, fill)
     var state = copy @state
     expect outcome_of_migration(edit state, table, :drop(name, fill)) == outcome
@@ -565,6 +579,7 @@ test "the histories have many accepted writes, unfaithful ones, later pages, bat
   expect tallies.sum(tally => tally.unfaithful) > 50
   expect tallies.sum(tally => tally.later_pages) > 100
   expect tallies.sum(tally => tally.rows_left_out) > 300
+  expect tallies.sum(tally => tally.null_fills) > 5
   expect tallies.sum(tally => tally.too_wide_fills) > 30
   expect tallies.sum(tally => tally.fills_with_separator) > 30
   expect tallies.sum(tally => tally.long_batches) > 100

@@ -16,7 +16,7 @@ pub type Edit =
   | add(name: Text, kind: Kind, default: Cell)
   | rename(name: Text, to: Text)
   | widen(name: Text, to: Kind)
-  | drop(name: Text, fill: Cell)
+  | drop(name: Text, fill: Cell?)
   | split(name: Text, at: Text, head: Text, tail: Text)
   | other_table
 
@@ -86,8 +86,8 @@ fn backward(change: Edit, newer: RowCopy, previous: RowCopy, is_insert: Bool) ->
       row[name] = newer[to]
     }
     :widen(_, _) | :other_table => {}
-    :drop(name, fill) => row[name] = if is_insert and fill is not none {
-      fill
+    :drop(name, fill) => row[name] = if is_insert and fill is some(cell) {
+      cell
     } else {
       previous[name]
     }
@@ -134,8 +134,8 @@ pub fn Model.migrate(edit self, change: Edit) {
 
 // What a drop of the newest version's column comes to. It follows the column back through the
 // served versions, to where it was made.
-pub fn Model.judge_fill(self, name: Text, fill: Cell) -> Outcome {
-  if fill is none { return :accepted }
+pub fn Model.judge_fill(self, name: Text, given: Cell?) -> Outcome {
+  fill = given else return :accepted
   if not fits(@kinds[@edits.size][name], fill) { return :bad_value }
 
   var column = name
