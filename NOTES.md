@@ -20,8 +20,8 @@
    row that my filter picks for the whole scan.
 6. Only an administrator can migrate or retire, and a version never changes once it's registered.
 7. A write that was confirmed survives a crash, also while disk space is being won back.
-8. If a drop is accepted with a fill, every served version that has the column can hold that fill in
-   it.
+8. If a drop is accepted with a fill, null included, every served version that has the column can hold
+   that fill in it, and sees it in the rows that newer versions insert.
 9. A refused migration changes nothing.
 10. My batch happens whole or not at all, in every version, even across a crash while disk space is
     being won back, and nobody sees part of it.
@@ -45,6 +45,8 @@
   parts of its default.
 - A fill is only checked when its drop is registered. Saved data may have one that a served version
   can't take, and newer inserts then get `unfaithful` until that version is retired.
+- A drop that an earlier build saved with `"fill":null` has no fill, as it had then. Such a build
+  refuses a data folder once this one has saved a drop in it, as it may by rewriting the files.
 - A column that takes the name of a renamed or dropped one is a different column.
 - A cursor isn't a snapshot. Each page shows the rows after its last key as they are then, and once
   it's done it stays done. A page ends early after about 1 MiB of names and texts.

@@ -6,7 +6,7 @@ part selections
 
 import server/store
 import ./separators { Parts, Separator }
-import ./values { Cell, ColumnType, Version }
+import ./values { Cell, ColumnType, Value, Version }
 
 pub type Slot = Size
 
@@ -17,8 +17,28 @@ pub data Step { migration: Version, slot: Slot, earlier_type: ColumnType, effect
 
 pub type Effect =
   | widened
-  | dropped(fill: Cell)
+  | dropped(fill: Value?)                    // It's none if there's no fill.
+  | dropped_with_null                        // The fill is null.
   | split(separator: Separator, head: Slot)  // The tail's slot is the one after the head's.
+
+pub fn Effect.of_drop(fill: Cell?) -> Effect {
+  claim result.fill() == fill
+
+  match fill {
+    none => :dropped(none)
+    some(none) => :dropped_with_null
+    some(some(value)) => :dropped(value)
+  }
+}
+
+// It's none unless this is a drop with a fill.
+pub fn Effect.fill(self) -> Cell? {
+  match self {
+    :dropped(some(value)) => some(some(value))
+    :dropped_with_null => some(none)
+    :dropped(none) | :widened | :split(_, _) => none
+  }
+}
 
 fn Row.parts(self, head: Slot) -> Parts { Parts { head: @cells[head], tail: @cells[head + 1] } }
 
@@ -126,7 +146,7 @@ pub fn Lineage.new_row(self, version: Version) -> Row {
 
   var row = Row { cells: @defaults }
   for step in @steps {
-    if step.migration <= version and step.effect is :dropped(some(fill)) {
+    if step.migration <= version and step.effect.fill() is some(fill) {
       row.cells[step.slot] = fill
     }
   }

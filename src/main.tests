@@ -512,6 +512,29 @@ test "a fill of null is refused if a served version can't hold it, and leaving i
   })
 }
 
+// An earlier build saved this. It has the two versions of `drop_plan_with_null`, and no rows. Then
+// version 3 creates "people", with "name" text(10), "n" int8 and "b" bool. Versions 4 and 5 drop
+// "n" with 0 and "b" with false, 6 splits "name" at a space, and 7 drops "last" with "(no value)".
+const earlier_state_0: [u8] = embed "earlier_data/state.0"
+const earlier_state_1: [u8] = embed "earlier_data/state.1"
+
+test "the drops that an earlier build saved behave as they did, and there a null was no fill" {
+  settings: List<Text> = ["ADMIN_TOKEN={token}", "--listen", "127.0.0.1:8090"]
+  files: List<(Str, [u8])> = [("data/state.0", earlier_state_0), ("data/state.1", earlier_state_1)]
+  scenarios.run(main, settings: settings, files: files, () => {
+    for key in ["a", "b"] {
+      for version in [1, 2, 3, 5, 7] { speak("{key}{version}", version) }
+      expect send("{key}2", write_of("insert", key, `{"id":1}`, "users")) == ok
+      expect send("{key}1", get_of(key, "users")) == `{"row":{"id":1,"plan":"free"}}`
+
+      expect blame_of(send("{key}7", insert_at(key, `{"first":""}`))) == ("unfaithful", 6)
+      expect send("{key}5", insert_at(key, `{"name":"Bo"}`)) == ok
+      expect person("{key}3", key) == `{"name":"Bo","n":0,"b":false}`
+      start([])
+    }
+  })
+}
+
 // ## Filters and cursors
 
 const split_name = `{"kind":"split","column":"name","at":" ","into":["first","last"]}`

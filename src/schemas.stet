@@ -1,9 +1,9 @@
 // What each kind of migration does to a table. None of them reads or rewrites a row.
-import ./lineages { Lineage }
+import ./lineages { Effect, Lineage }
 import ./migrations { Drop, Migration, NewColumn, Rename, Split, Widen }
 import ./refusals { Refusal }
 import ./soundness { follows, is_sound }
-import ./values { Cell, ColumnType, Version }
+import ./values { Cell, ColumnType, Name, Version }
 import ./views { Column, View }
 
 const max_columns = 100
@@ -19,10 +19,10 @@ pub spec fn Schema.is_next(self, before: Schema, version: Version) -> Bool {
 }
 
 // Whether the column can hold the fill, and could before each step whose older version is served.
-pub spec fn Schema.can_fill(self, drop: Drop, oldest: Version) -> Bool {
-  column = @view.columns.first_where(column => column.name == drop.column) else return false
-  column.type.holds(drop.fill) and every step in @lineage.steps {
-    step.migration <= oldest or step.slot != column.slot or step.earlier_type.holds(drop.fill)
+pub spec fn Schema.can_fill(self, name: Name, fill: Cell, oldest: Version) -> Bool {
+  column = @view.columns.first_where(column => column.name == name) else return false
+  column.type.holds(fill) and every step in @lineage.steps {
+    step.migration <= oldest or step.slot != column.slot or step.earlier_type.holds(fill)
   }
 }
 
@@ -36,8 +36,8 @@ pub fn after(take before: Schema?, migration: Migration, oldest: Version) -> Sch
     }
   }
 
-  claim if succeeds and migration.change is :drop(drop) and drop.fill is not none {
-    old before is some(earlier) and earlier.can_fill(drop, oldest)
+  claim if succeeds and migration.change is :drop(drop) and drop.fill is some(fill) {
+    old before is some(earlier) and earlier.can_fill(drop.column, fill, oldest)
   }
 
   change = migration.change
@@ -101,11 +101,11 @@ fn Schema.widen(edit self, version: Version, widen: Widen) {
 // The slot stays, since older versions still read and write it.
 fn Schema.drop(edit self, version: Version, drop: Drop, oldest: Version) {
   claim if succeeds { @is_next(old self, version) }
-  claim if succeeds and drop.fill is not none { (old self).can_fill(drop, oldest) }
+  claim if succeeds and drop.fill is some(fill) { (old self).can_fill(drop.column, fill, oldest) }
 
   column = @view.columns.remove(@view.position(drop.column))
-  if drop.fill is not none { @check_fill(column, drop.fill, oldest) }
-  @lineage.record(version, column.slot, column.type, :dropped(drop.fill))
+  if drop.fill is some(fill) { @check_fill(column, fill, oldest) }
+  @lineage.record(version, column.slot, column.type, Effect.of_drop(drop.fill))
 }
 
 // A fill can't be corrected, and one that an older version can't take would block newer inserts.

@@ -35,7 +35,8 @@ fn size_of_row(key: (Name, RowKey), row: Row) -> Int {
 
 fn size_of_lineage(lineage: Lineage) -> Int {
   fills =
-    lineage.steps.sum(step => if step.effect is :dropped(fill) { size_of_cell(fill) } else { 0 })
+    lineage.steps.sum(step => if step.effect.fill() is some(fill) { size_of_cell(fill) } else { 0 })
+
   lineage.defaults.sum(size_of_cell) + 24 * lineage.steps.size + fills
 }
 

@@ -6,7 +6,7 @@ import server/store
 import ./admins { Admin }
 import ./filters { Condition }
 import ./lineages { Lineage, Row, Unfaithful }
-import ./migrations { Drop, Migration }
+import ./migrations { Migration }
 import ./refusals { Refusal }
 import ./schemas { Schema }
 import ./soundness
@@ -199,7 +199,7 @@ pub fn State.migrate(edit self, _by: Admin, migration: Migration) {
 
   // Every later insert gives older versions the fill, so none of them may be unable to hold it.
   claim if succeeds and (old self).is_valid() and migration.change is :drop(drop) {
-    drop.fill is none or (old self).all_can_hold(migration.table, drop.column, drop.fill)
+    if drop.fill is some(fill) { (old self).all_can_hold(migration.table, drop.column, fill) }
   }
 
   // The versions that were already registered have the same columns, and see the same in each row.
@@ -216,8 +216,8 @@ pub fn State.migrate(edit self, _by: Admin, migration: Migration) {
   }
 
   schema = schemas.after(@newest_schema(migration.table), migration, @oldest)
-  proof if @is_valid() and migration.change is :drop(drop) {
-    served_versions_hold_fill(self, migration.table, drop)
+  proof if @is_valid() and migration.change is :drop(drop) and drop.fill is some(fill) {
+    served_versions_hold_fill(self, migration.table, drop.column, fill)
   }
 
   spec made = schema

@@ -96,10 +96,10 @@ proof fn write_keeps_state(
 // ## Migrations
 
 // A served version's column either has the newest type, or one that a later step recorded.
-proof fn served_versions_hold_fill(state: State, table: Name, drop: Drop) {
+proof fn served_versions_hold_fill(state: State, table: Name, name: Name, fill: Cell) {
   require state.is_valid()
-  claim if state.schema(table) is some(schema) and schema.can_fill(drop, state.oldest) {
-    state.all_can_hold(table, drop.column, drop.fill)
+  claim if state.schema(table) is some(schema) and schema.can_fill(name, fill, state.oldest) {
+    state.all_can_hold(table, name, fill)
   }
 }
 
