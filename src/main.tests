@@ -512,6 +512,55 @@ test "a fill of null is refused if a served version can't hold it, and leaving i
   })
 }
 
+fn split(column: Str, at: Str, head: Text, tail: Text) -> Text {
+  json.object()
+    .put("kind", "split")
+    .put("column", column)
+    .put("at", at)
+    .put("into", [head, tail])
+    .finish()
+}
+
+test "a fill is refused if it wouldn't fit its whole, even beside an empty first part" {
+  with_server(() => {
+    confirm_migration(
+      1,
+      "people",
+      `{"kind":"create","columns":[{"name":"name","type":"text(10)"}]}`,
+    )
+    confirm_migration(2, "people", split_name)
+    expect blame_of(send("admin", migration(3, drop("last", `"(no value)"`))))
+      == ("bad_migration", 2)
+    confirm_migration(3, "people", drop("last", `"(unknown)"`))
+
+    for version in [1, 3] { speak("v{version}", version) }
+    expect send("v3", insert_at("a", `{"first":""}`)) == ok
+    expect person("v1", "a") == `{"name":" (unknown)"}`
+    expect blame_of(send("v3", insert_at("b", `{"first":"Bo"}`))) == ("unfaithful", 2)
+  })
+}
+
+// This registers versions 1 to 3.
+fn split_parts_twice() {
+  confirm_migration(1, "parts", `{"kind":"create","columns":[{"name":"code","type":"text(30)"}]}`)
+  confirm_migration(2, "parts", split("code", "/", "model", "lot"))
+  confirm_migration(3, "parts", split("model", "-", "make", "size"))
+}
+
+test "a fill with the separator of a split further back is refused, until that's retired" {
+  with_server(() => {
+    split_parts_twice()
+    drop_size = migration(4, drop("size", `"n/a"`), "parts")
+    expect blame_of(send("admin", drop_size)) == ("bad_migration", 2)
+    expect send("admin", `{"op":"retire","before":2}`) == ok
+    expect send("admin", drop_size) == ok
+
+    for version in [2, 4] { speak("v{version}", version) }
+    expect send("v4", write_of("insert", "a", `{"make":"x","lot":"7"}`, "parts")) == ok
+    expect send("v2", get_of("a", "parts")) == `{"row":{"model":"x-n/a","lot":"7"}}`
+  })
+}
+
 // An earlier build saved this. It has the two versions of `drop_plan_with_null`, and no rows. Then
 // version 3 creates "people", with "name" text(10), "n" int8 and "b" bool. Versions 4 and 5 drop
 // "n" with 0 and "b" with false, 6 splits "name" at a space, and 7 drops "last" with "(no value)".
