@@ -132,10 +132,10 @@ pub fn Model.migrate(edit self, change: Edit) {
   for key in @rows.keys() { @rows[key].push(forward(change, @rows[key][newest], Map())) }
 }
 
-// What a drop of the newest version's column comes to. It follows the column back through the
-// served versions, to where it was made.
+// What a drop of the newest version's column comes to. It follows the fill back through the served
+// versions, and into each whole that the column was cut from, to where that was made.
 pub fn Model.judge_fill(self, name: Text, given: Cell?) -> Outcome {
-  fill = given else return :accepted
+  var fill = given else return :accepted
   if not fits(@kinds[@edits.size][name], fill) { return :bad_value }
 
   var column = name
@@ -143,9 +143,14 @@ pub fn Model.judge_fill(self, name: Text, given: Cell?) -> Outcome {
     match @edits[n] {
       :create(_) => break
       :add(added, _, _) if added == column => break
-      :split(_, at, head, _) if head == column and pieces(fill, at).1 is not none =>
-        return :unfaithful(n + 1)
-      :split(_, _, head, tail) if head == column or tail == column => break
+      :split(whole, at, head, _) if head == column => {
+        if pieces(fill, at).1 is not none { return :unfaithful(n + 1) }
+        column = whole
+      }
+      :split(whole, at, _, tail) if tail == column => {
+        fill = if fill is some(:text(text)) { :text("{at}{text}") } else { :text("") }
+        column = whole
+      }
       :rename(earlier, to) if to == column => column = earlier
       else => {}
     }
