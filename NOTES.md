@@ -21,7 +21,8 @@
 6. Only an administrator can migrate or retire, and a version never changes once it's registered.
 7. A write that was confirmed survives a crash, also while disk space is being won back.
 8. If a drop is accepted with a fill, null included, every served version that has the column can hold
-   that fill in it, and sees it in the rows that newer versions insert.
+   that fill in it, and sees it in the rows that newer versions insert. The fill also suits each whole
+   that the column was cut from, with every other part empty if it's a first and null if it's a second.
 9. A refused migration changes nothing.
 10. My batch happens whole or not at all, in every version, even across a crash while disk space is
     being won back, and nobody sees part of it.

@@ -1,6 +1,5 @@
 // A fill is judged once, and can't be corrected. These tests compare that judgment with what real
 // inserts get, on a text that has been split and widened at random.
-import json
 import random
 import ./admins { test_admin }
 import ./migrations { Change, Create, Drop, Migration, NewColumn, Split, Widen }

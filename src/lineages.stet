@@ -63,11 +63,17 @@ fn Step.accepts(self, row: Row) -> Bool {
   separators.cut(cell, separator) == row.parts(head)
 }
 
-// Whether the version before this step couldn't take `fill` in the slot, whatever else a row has.
-fn Step.objects_to(self, slot: Slot, fill: Cell) -> Bool {
-  if slot == @slot { return not @earlier_type.holds(fill) }
-  :split(separator, head) = @effect else return false
-  slot == head and separators.tail_of(fill, separator) is not none
+// Whether the version before this step can take a fill. `cells` has the fill, and each whole that
+// it has been joined into so far. A split adds its own, with the other part as blank as it can be.
+fn Step.takes_fill(self, edit cells: Map<Slot, Cell>) -> Bool {
+  if @effect is :split(separator, head) and (cells.has(head) or cells.has(head + 1)) {
+    parts = Parts { head: cells.get(head) else :text(""), tail: cells.get(head + 1) else none }
+    whole = separators.join(parts, separator)
+    if separators.cut(whole, separator) != parts { return false }
+    cells[@slot] = whole
+  }
+
+  cells.get(@slot) is not some(cell) or @earlier_type.holds(cell)
 }
 
 // Only a split has to move values, since the other steps keep a column in its slot.
@@ -134,7 +140,24 @@ pub fn Lineage.split(
 
 // Returns the newest migration whose older version is served, and couldn't take this fill.
 pub fn Lineage.objector(self, slot: Slot, fill: Cell, oldest: Version) -> Version? {
-  @steps.last_where(step => step.migration > oldest and step.objects_to(slot, fill))?.migration
+  claim if result is none {
+    every step in @steps {
+      step.migration <= oldest or step.slot != slot or step.earlier_type.holds(fill)
+    }
+  }
+
+  var cells = Map.of_pairs([(slot, fill)])
+  for done, step in reverse @steps {
+    // A whole's slot is before its parts', so the fill itself is never replaced.
+    invariant cells.get(slot) == some(fill) and every other, _ in cells { other <= slot }
+    invariant every later in @steps[done..] {
+      later.migration <= oldest or later.slot != slot or later.earlier_type.holds(fill)
+    }
+
+    if step.migration > oldest and not step.takes_fill(edit cells) { return step.migration }
+  }
+
+  none
 }
 
 // Returns the row that an insert by this version starts from.
