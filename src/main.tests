@@ -653,6 +653,33 @@ test "a cursor gives no more rows once its version is retired" {
   })
 }
 
+fn fetch(cursor: Str) -> Text {
+  json.object().put("op", "fetch").put("cursor", cursor).finish()
+}
+
+fn close(cursor: Str) -> Text {
+  json.object().put("op", "close").put("cursor", cursor).finish()
+}
+
+fn forget(filter: Str) -> Text {
+  json.object().put("op", "forget").put("filter", filter).finish()
+}
+
+test "filters and cursors need a version that's served, whether or not their names are known" {
+  with_server(() => {
+    split_parts_twice()
+    speak("v2", 2)
+    expect send("v2", `{"op":"prepare","filter":"f","table":"parts"}`) == ok
+    expect send("v2", open("c", "f")) == ok
+    expect send("admin", `{"op":"retire","before":3}`) == ok
+
+    lines = [fetch("c"), fetch("z"), close("c"), close("z"), forget("f"), forget("z")]
+    for line in lines[..] + [open("d", "z")] { expect error_of(send("v2", line)) == "retired" }
+    expect send("v2", `{"op":"versions"}`) == `{"oldest":3,"newest":3}`
+    for line in lines { expect error_of(send("stranger", line)) == "no_version" }
+  })
+}
+
 test "a session may have 64 filters and 16 cursors" {
   with_ann(() => {
     for i in 0..64 { expect send("old", prepare("f{i}")) == ok }
