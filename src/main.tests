@@ -680,6 +680,44 @@ test "filters and cursors need a version that's served, whether or not their nam
   })
 }
 
+// The twelve requests that need a version.
+fn requests_naming(table: Str, key: Str, filter: Str, cursor: Str) -> List<Text> {
+  [
+    json.object().put("op", "describe").put("table", table).finish(),
+    get_of(key, table),
+    write_of("insert", key, `{}`, table),
+    write_of("update", key, `{}`, table),
+    write_of("put", key, `{}`, table),
+    about("delete", key, table).finish(),
+    batch([get_of(key, table)]),
+    json.object().put("op", "prepare").put("filter", filter).put("table", table).finish(),
+    forget(filter),
+    open(cursor, filter),
+    fetch(cursor),
+    close(cursor),
+  ]
+}
+
+test "twelve requests get no_version before hello, and retired afterward, whatever they name" {
+  with_ann(() => {
+    is_at_limits = each(false, true)
+    for i in 0..if is_at_limits { 64 } else { 1 } { expect send("old", prepare("f{i}")) == ok }
+    for i in 0..if is_at_limits { 16 } else { 1 } { expect send("old", open("c{i}", "f0")) == ok }
+    expect send("admin", migration(2, split_name)) == ok
+    expect send("admin", `{"op":"retire","before":2}`) == ok
+
+    for line in requests_naming(
+      each("people", "z"),
+      each("k", "z"),
+      each("f0", "z"),
+      each("c0", "z"),
+    ) {
+      expect error_of(send("stranger", line)) == "no_version"
+      expect error_of(send("old", line)) == "retired"
+    }
+  })
+}
+
 test "a session may have 64 filters and 16 cursors" {
   with_ann(() => {
     for i in 0..64 { expect send("old", prepare("f{i}")) == ok }

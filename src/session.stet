@@ -70,6 +70,17 @@ pub fn Session.respond(
 
   claim if succeeds and request is :hello(hello) { @version == hello.version }
 
+  // **A served version.** Any request but these five is refused without one, whatever it names.
+  claim if request is not :versions | :hello(_) | :sign_in(_) | :migrate(_) | :retire(_) {
+    if old @version is some(announced) {
+      any saved_state.Database<State>.state(_) returned state {
+        if announced < state.oldest <= state.newest() { fails Refusal { error: :retired, .. } }
+      }
+    } else {
+      fails Refusal { error: :no_version, .. }
+    }
+  }
+
   // No write is confirmed without being saved.
   claim if succeeds and request is :insert(_) | :update(_) | :delete(_) | :migrate(_) | :retire(_) {
     save returned _
