@@ -41,7 +41,7 @@
 - If several migrations object to a write, the newest is named, so retiring the versions before it
   lets the write through. A value that doesn't fit the writer's own version is a `bad_value`.
 - Retiring doesn't wait for sessions. One that speaks a retired version gets `retired` from then on,
-  even from a cursor that's open. Retiring what's already retired is confirmed, and does nothing.
+  for each request that needs a version, whatever it names. Retiring what's already retired is confirmed, and does nothing.
 - A split's parts have the type of the whole, and the second also allows null. Their defaults are the
   parts of its default.
 - A fill is only checked when its drop is registered. Saved data may have one that a served version

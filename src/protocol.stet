@@ -74,6 +74,14 @@ pub data Close { cursor: Name }
 pub data SignIn { token: Text }
 pub data Retire { before: Version }
 
+pub fn Request.needs_version(self) -> Bool {
+  match self {
+    :versions | :hello(_) | :sign_in(_) | :migrate(_) | :retire(_) => false
+    :describe(_) | :get(_) | :insert(_) | :update(_) | :put(_) | :delete(_) | :batch(_) => true
+    :prepare(_) | :forget(_) | :open(_) | :fetch(_) | :close(_) => true
+  }
+}
+
 // Whether this request asks for the step, by itself or in a batch.
 pub spec fn Request.has_step(self, step: Step) -> Bool {
   match self {

@@ -96,6 +96,8 @@ pub fn Session.respond(
 
   claim if succeeds and request is :batch(_) { saved_state.Database.change returned _ }
 
+  if request.needs_version() { database.state().check_served(@announced()) }
+
   match request {
     :versions => {
       state = database.state()
