@@ -77,4 +77,5 @@
   filter.
 - A client may send several requests without waiting, and gets each reply before the next starts.
 - When memory is short, large reads take turns. One that waits for 30 to 60 seconds gets
-  `unavailable` and its connection is closed, and a client that stops reading one is cut off.
+  `unavailable` and its connection is closed, and a client that stops reading one is cut off. A client
+  that has closed its sending side gets that refusal without the wait.

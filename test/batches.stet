@@ -113,6 +113,38 @@ fn check_largest_batch(port: net.Port) {
   _ = exec.stop(second_server, :kill, 10s)
 }
 
+// These replies could be so large that only some fit in memory at once, and the others have to
+// wait.
+fn check_closed_sending_side(port: net.Port) {
+  server = start_server(port)
+  columns =
+    List.filled_by(100, i => json.object().put("name", "c{i}").put("type", "text(4096)?").finish())
+  var admin = signed_in(port)
+  admin.confirm(migration(1, "wide", `{"kind":"create","columns":[` + columns.join(",") + "]}"))
+  var reader = speaking(port, 1)
+  reader.confirm(write("insert", "wide", "k", `{}`))
+
+  for closes in [false, true] {
+    var clients = List.filled_by(20, _ => speaking(port, 1))
+    for i, edit client in clients {
+      steps = List.filled(3, about("get", "wide", "k").finish())
+        + [write("put", "wide", "{closes}-{i}", `{}`)]
+      client.send(batch(steps))
+      if closes { client.close_sending_side() }
+    }
+
+    for i, edit client in clients {
+      reply = client.read_reply()
+      is_refused = closes and reply == `{"error":"unavailable","message":"the server is full"}`
+      if not is_refused and not reply.starts_with(accepted) { panic("a batch gave {reply}") }
+      get = about("get", "wide", "{closes}-{i}").finish()
+      expect_reply(edit reader, get, if is_refused { `{"error":"no_row"` } else { `{"row":` })
+    }
+  }
+
+  _ = exec.stop(server, :kill, 10s)
+}
+
 // ## Sharing rows
 
 // It has "a" with a balance of 5, and "c" with 0. Versions 1 and 5 have different columns.
@@ -217,4 +249,5 @@ fn main() {
   check_batches_fill_memory(port)
   check_largest_batch(port + 1)
   check_shared_rows(port + 2)
+  check_closed_sending_side(port + 3)
 }

@@ -17,9 +17,18 @@ pub fn Client.new(port: net.Port) -> Client {
 }
 
 pub fn Client.ask(edit self, request: Str) -> Text {
-  @connection.send("{request}\n")
-  @connection.read_line(8 << 20).utf8_lossy()
+  @send(request)
+  @read_reply()
 }
+
+pub fn Client.send(edit self, request: Str) {
+  @connection.send("{request}\n")
+  @connection.flush()
+}
+
+pub fn Client.read_reply(edit self) -> Text { @connection.read_line(8 << 20).utf8_lossy() }
+
+pub fn Client.close_sending_side(self) { Net.shutdown(@socket.id()) }
 
 pub fn Client.confirm(edit self, request: Str, expected: Str = ok) {
   reply = @ask(request)
