@@ -1,11 +1,5 @@
 # Notes
 
-## Open questions
-- Should a put that replaces a row also reset the columns that its version can't see? Its ticket says
-  that it "starts afresh, as an insert does", but that would break rules 1 and 2, which the ticket
-  doesn't name. So only the writer's own columns start afresh, and the others keep their values. A
-  delete and an insert in one batch still reset them all.
-
 ## Rules that must always hold
 1. My update or put never erases a column that I can't see, whether it's newer or older than my
    version. If I write a split column's whole, that sets both parts, and may make the second null. I
