@@ -160,6 +160,27 @@ pub fn Lineage.objector(self, slot: Slot, fill: Cell, oldest: Version) -> Versio
   none
 }
 
+// Whether no column is dropped or split again once it's dropped with a fill, or the reverse, and no
+// later split makes a part in its slot.
+pub spec fn Lineage.has_final_fills(self) -> Bool {
+  every drop in @steps {
+    drop.effect.fill() is none or every step in @steps {
+      (step.slot != drop.slot or step.effect is :widened or step.effect == drop.effect)
+        and if step.migration > drop.migration and step.effect is :split(_, head) {
+          head > drop.slot
+        }
+    }
+  }
+}
+
+// Whether each column that was dropped with a fill, at or before `version`, has that fill in the
+// row.
+pub spec fn Lineage.is_filled(self, row: Row, version: Version) -> Bool {
+  every step in @steps {
+    if step.migration <= version and step.effect.fill() is some(fill) { row.at(step.slot) == fill }
+  }
+}
+
 // Returns the row that an insert by this version starts from.
 pub fn Lineage.new_row(self, version: Version) -> Row {
   claim result.cells.size == @defaults.size
@@ -167,8 +188,18 @@ pub fn Lineage.new_row(self, version: Version) -> Row {
     result.cells[slot] == default or any step in @steps { step.ends(slot, version) }
   }
 
+  claim if @has_final_fills() { @is_filled(result, version) }
+
   var row = Row { cells: @defaults }
-  for step in @steps {
+  for done, step in @steps {
+    invariant if @has_final_fills() {
+      every earlier in @steps[..done] {
+        if earlier.migration <= version and earlier.effect.fill() is some(fill) {
+          row.at(earlier.slot) == fill
+        }
+      }
+    }
+
     if step.migration <= version and step.effect.fill() is some(fill) {
       row.cells[step.slot] = fill
     }

@@ -14,6 +14,7 @@ pub spec fn is_sound(schema: Schema, newest: Version) -> Bool {
   opaque
   schema.view.suits(schema.lineage, newest)
     and schema.lineage.is_in_order()
+    and schema.lineage.has_final_fills()
     and every step in schema.lineage.steps {
       step.migration <= newest and every column in schema.view.columns { has_room(column, step) }
     }

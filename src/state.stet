@@ -125,6 +125,13 @@ pub spec fn State.shows_afresh(
   writer.view.is_written(row, Row { cells: writer.lineage.defaults }, values)
 }
 
+// Whether the row exists, and each column that was dropped with a fill, at or before this version,
+// has that fill. Every version that has such a column reads it from the same slot.
+spec fn State.has_fills(self, table: Name, version: Version, key: RowKey) -> Bool {
+  lineage = @lineages.row(table) else return false
+  @full_row(table, key) is some(row) and lineage.is_filled(row, version)
+}
+
 // Whether the column now has `sum`, which is exactly `amount` more than it had, and the version's
 // other columns are as they were.
 pub spec fn State.has_added(
@@ -319,6 +326,9 @@ pub fn State.insert(edit self, table: Name, version: Version, key: RowKey, value
     every name, cell in values { @cell(table, version, key, name) == some(cell) }
   }
 
+  // **Fills.**
+  claim if succeeds and was.is_valid() { @has_fills(table, version, key) }
+
   // A new row that suits its own version is accepted, unless a migration is named.
   claim if was.is_valid() and was.translator_at(table, version) is some(writer) {
     if was.rows.row((table, key)) is none and writer.is_complete(values) {
@@ -409,6 +419,9 @@ pub fn State.put(edit self, table: Name, version: Version, key: RowKey, values: 
 
   // **Reading back.** What the writer sees doesn't depend on what the key had.
   claim if succeeds and was.is_valid() { @shows_afresh(table, version, key, values) }
+
+  // **Fills.**
+  claim if succeeds and was.is_valid() and result { @has_fills(table, version, key) }
 
   // **Hidden columns.**
   claim if succeeds and was.is_valid() and was.full_row(table, key) is some(before) {
@@ -519,7 +532,7 @@ pub inline fn State.read_lineage<R: Owned, E>(self, table: Name, f: fn(Lineage) 
 fn State.translator(self, table: Name, version: Version) -> Translator {
   claim if succeeds { result == @translator_at(table, version) }
   claim succeeds == (@serves(version) and @view_at(table, version) is not none)
-  claim if succeeds and @is_valid() { result.is_sound() }
+  claim if succeeds and @is_valid() { result.is_sound() and result.lineage.has_final_fills() }
 
   view = @view(table, version)
   lineage = @read_lineage(table, lent => copy lent)

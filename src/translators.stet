@@ -78,6 +78,10 @@ pub fn Translator.insert(self, values: Values) -> Row {
     }
   }
 
+  claim if succeeds and @is_sound() and @lineage.has_final_fills() {
+    @lineage.is_filled(result, @version)
+  }
+
   var row = @fresh_row(values)
   @lineage.carry(edit row, @version, @oldest)
   row
