@@ -17,7 +17,7 @@ const text_size = 4_096
 // Each load rewrites this much, which is enough to pass the bound if no room is won back.
 const load_size = 300_000_000
 
-type Rewrite = increment | update | put | move | migrate
+type Rewrite = increment | update | put | move | restore | add_and_drop | rename
 
 // Each client has `steps` rows of its own, and rewrites them all in each request.
 data Load { rewrite: Rewrite, texts: Int, steps: Int, clients: Int }
@@ -67,14 +67,20 @@ fn steps_for(rewrite: Rewrite, key: Str, round: Int) -> List<Text> {
       (from, to) = if round % 2 == 1 { ("", "'") } else { ("'", "") }
       [about("delete", "t", key + from).finish(), set_n("insert", key + to, round)]
     }
-    :migrate => panic("a migration isn't a step")
+    :restore => [set_n("update", key, round), set_n("update", key, 0)]
+    :add_and_drop | :rename => panic("a migration isn't a step")
   }
 }
 
-// Each migration saves all of its table's defaults again.
-fn keep_migrating(port: net.Port, newest: Int, rounds: Int) {
+// A migration may save all of its table's defaults again.
+fn keep_migrating(port: net.Port, rewrite: Rewrite, newest: Int, rounds: Int) {
   var admin = signed_in(port)
-  changes = [`{"kind":"add","name":"flag","type":"bool?"}`, `{"kind":"drop","column":"flag"}`]
+  changes = if rewrite is :rename {
+    [`{"kind":"rename","column":"n","to":"m"}`, `{"kind":"rename","column":"m","to":"n"}`]
+  } else {
+    [`{"kind":"add","name":"flag","type":"bool?"}`, `{"kind":"drop","column":"flag"}`]
+  }
+
   for round in 0..rounds {
     admin.confirm(migration(newest + 1 + round, "t", changes[round % 2]))
   }
@@ -91,7 +97,10 @@ fn check_load(port: net.Port, load: Load) {
       var client = speaking(port, newest)
       keys = List.filled_by(load.steps, i => "{number}-{i}")
       send_steps(edit client, keys.map(key => set_n("insert", key, 0)))
-      if load.rewrite is :migrate { return keep_migrating(port, newest, rounds) }
+      if load.rewrite is :add_and_drop | :rename {
+        return keep_migrating(port, load.rewrite, newest, rounds)
+      }
+
       for round in 1..=rounds {
         send_steps(edit client, keys.flat_map(key => steps_for(load.rewrite, key, round)))
       }
@@ -140,7 +149,7 @@ fn main() {
     }
   }
 
-  for rewrite in [Rewrite.update, :migrate] {
+  for rewrite in [Rewrite.update, :restore, :add_and_drop, :rename] {
     check_load(port, Load { rewrite, texts: 400, steps: 1, clients: 1 })
   }
 
