@@ -14,7 +14,7 @@ import ./refusals { Refusal }
 import ./replies
 import ./space { Space, TooLarge }
 import ./state { database, State }
-import ./values { Version }
+import ./values { Name, RowKey, Version }
 
 pub type Session { version: Version? = none, admin: Admin? = none, queries: Queries = Queries() }
   // Its filters and cursors rely on this.
@@ -90,7 +90,7 @@ pub fn Session.respond(
 
   // **Whole or not at all.** A batch is one change, which the store saves before it's answered. A
   // request tries no other after one that was saved, or that may have been.
-  claim before commit_within(_, _) {
+  claim before commit_within(_, _, _) {
     commit_within never returned _ and report_unsaved never called
   }
 
@@ -195,9 +195,10 @@ fn save(change: pure fn(edit State) fails Refusal uses nothing) -> Text fails Re
 // A short batch can write a hundred large rows, and run out of memory before the store can refuse
 // them. In a task of its own, that ends the batch and not the connection.
 fn commit_batch(version: Version, steps: [Step]) -> List<StepResult> fails Refusal {
+  retouched = batches.retouched_rows(steps)
   space.paced(max_size => {
     tasks.isolated(
-      () => commit_within(max_size, state => batches.run(edit state, version, steps))
+      () => commit_within(max_size, retouched, state => batches.run(edit state, version, steps))
     ) catch tasks.StopReport(stop) {
       fail report_unsaved(stop, is_unknown: stop.had_side_effect)
     }
@@ -208,13 +209,14 @@ fn commit<T: Copy + Owned>(change: pure fn(edit State) -> T fails Refusal uses n
     fails Refusal {
   claim if succeeds { saved_state.Database.change returned _ }
 
-  space.paced(max_size => commit_within(max_size, change))
+  space.paced(max_size => commit_within(max_size, Set(), change))
     else fail report_unsaved("it was canceled before its turn", is_unknown: false)
 }
 
 // Runs `change` on a draft of the State, which is discarded if it fails or writes too much.
 fn commit_within<T: Copy + Owned>(
   max_size: Int,
+  retouched: Set<(Name, RowKey)>,
   change: pure fn(edit State) -> T fails Refusal uses nothing,
 ) -> T fails Refusal | TooLarge {
   // The store only returns from a change once it's on disk.
@@ -225,7 +227,7 @@ fn commit_within<T: Copy + Owned>(
   (outcome, turnover) = database.change(rules.no_caller(), (state, _) => {
     before = copy state
     outcome = change(edit state)
-    turnover = state.turnover_since(before)
+    turnover = state.turnover_since(before, retouched)
     if turnover.written > max_size { fail TooLarge {} }
     (outcome, turnover)
   }) catch error.Error(e) {

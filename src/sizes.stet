@@ -11,14 +11,22 @@ pub fn State.stored_size(self) -> Int {
   size
 }
 
-// `before` has to be a copy of this State from earlier in the same change.
-pub fn State.turnover_since(self, before: State) -> Turnover {
-  var turnover = Turnover {}
+// `before` has to be a copy of this State from earlier in the same change. The store also saves a
+// row that was changed and then changed back, so `retouched` has to have the keys of any such rows.
+pub fn State.turnover_since(self, before: State, retouched: Set<(Name, RowKey)>) -> Turnover {
+  var turnover = Turnover {}, restored = copy retouched
   _ = @rows.all_changes(before.rows, (key, was, now) => {
+    restored.swap_remove(key)
     if was is some(row) { turnover.replaced += size_of_row(key, row) }
     if now is some(row) { turnover.written += size_of_row(key, row) }
     true
   })
+
+  for key in restored {
+    size = @rows.read(key, row => size_of_row(key, row)) else continue
+    turnover.replaced += size
+    turnover.written += size
+  }
 
   _ = @lineages.all_changes(before.lineages, (_, was, now) => {
     if was is some(lineage) { turnover.replaced += size_of_lineage(lineage) }

@@ -229,7 +229,12 @@ pub fn State.migrate(edit self, _by: Admin, migration: Migration) {
 
   spec made = schema
   @views.insert((migration.table, migration.version), schema.view)
-  @lineages.put(migration.table, schema.lineage)
+
+  // The store would save it again even if it's the same, which `turnover_since` couldn't see.
+  if @lineages.get(migration.table) != schema.lineage {
+    @lineages.put(migration.table, schema.lineage)
+  }
+
   @migrations.insert(migration.version, migration)
   prove if (old self).is_valid() {
     every table: Name { @has_kept(old self, table) }
