@@ -18,8 +18,8 @@
    that fill in it, and sees it in the rows that newer versions insert. The fill also suits each whole
    that the column was cut from, with every other part empty if it's a first and null if it's a second.
 9. A refused migration changes nothing.
-10. My batch happens whole or not at all, in every version, even across a crash while disk space is
-    being won back, and nobody sees part of it.
+10. My batch happens whole or not at all, in every version, even across a crash or while disk space
+    is being won back, and nobody sees part of it.
 11. An accepted batch gives the results, and leaves every version's rows, just as its steps would
     have one at a time with nobody else connected.
 12. After my put is accepted, I read the same row whether or not the key had one before.
@@ -35,7 +35,8 @@
 - If several migrations object to a write, the newest is named, so retiring the versions before it
   lets the write through. A value that doesn't fit the writer's own version is a `bad_value`.
 - Retiring doesn't wait for sessions. One that speaks a retired version gets `retired` from then on,
-  for each request that needs a version, whatever it names. Retiring what's already retired is confirmed, and does nothing.
+  for each request that needs a version, whatever it names. Retiring what's already retired is
+  confirmed, and does nothing.
 - A split's parts have the type of the whole, and the second also allows null. Their defaults are the
   parts of its default.
 - A fill is only checked when its drop is registered. Saved data may have one that a served version
