@@ -7,42 +7,38 @@
 2. If I read a row and write it back unchanged, by an update or a put, that's accepted, and the row
    stays identical in every version.
 3. What I write is what I read back, and every version that's served can read it too. Otherwise my
-   write is refused, changes nothing, and I'm told which migration is responsible.
+   write is refused, and I'm told which migration is responsible. A refused write or migration changes
+   nothing.
 4. My filter picks the rows that I'd pick from what my version shows, whatever is migrated after I
    prepare it.
 5. My cursor keeps the same columns until it closes. It never gives a key twice, and never skips a
    row that my filter picks for the whole scan.
 6. Only an administrator can migrate or retire, and a version never changes once it's registered.
-7. A write that was confirmed survives a crash, also while disk space is being won back.
+7. A crash loses no confirmed write and leaves no batch half done, even while disk space is being won
+   back.
 8. If a drop is accepted with a fill, null included, every served version that has the column can hold
    that fill in it, and sees it in the rows that newer versions insert. The fill also suits each whole
    that the column was cut from, with every other part empty if it's a first and null if it's a second.
-9. A refused migration changes nothing.
-10. My batch happens whole or not at all, in every version, even across a crash or while disk space
-    is being won back, and nobody sees part of it.
-11. An accepted batch gives the results, and leaves every version's rows, just as its steps would
-    have one at a time with nobody else connected.
-12. After my put is accepted, I read the same row whether or not the key had one before.
-13. Nobody finds the key missing while my put replaces its row, and of several puts that race for a
-    new key, just one gets `"created":true`.
-14. However long rows are rewritten, the data folder stays within twelve times their size plus 256 MB.
+9. My batch happens whole or not at all, in every version, and nobody sees part of it. If it's accepted,
+   its results and every version's rows are just as if its steps had run one at a time, with nobody
+   else connected.
+10. After my put is accepted, I read the same row whether or not the key had one before. Nobody finds
+    the key missing while it replaces a row, and of several puts that race for a new key, just one gets
+    `"created":true`.
+11. However long rows are rewritten, the data folder stays within twelve times their size plus 256 MB.
     A large write may wait for that, but isn't refused for it, and a small one doesn't wait.
 
 ## Other rules
-- A write has to suit every served version, so a widened column's new room can only be used once the
-  versions before the widening are retired.
 - Versions are numbered across all tables, and retiring applies to all of them.
 - If several migrations object to a write, the newest is named, so retiring the versions before it
   lets the write through. A value that doesn't fit the writer's own version is a `bad_value`.
-- Retiring doesn't wait for sessions. One that speaks a retired version gets `retired` from then on,
-  for each request that needs a version, whatever it names. Retiring what's already retired is
-  confirmed, and does nothing.
+- Retiring doesn't wait for sessions. Retiring what's already retired is confirmed, and does nothing.
 - A split's parts have the type of the whole, and the second also allows null. Their defaults are the
   parts of its default.
 - A fill is only checked when its drop is registered. Saved data may have one that a served version
   can't take, and newer inserts then get `unfaithful` until that version is retired.
-- A drop that an earlier build saved with `"fill":null` has no fill, as it had then. Such a build
-  refuses a data folder once this one has saved a drop in it, as it may by rewriting the files.
+- A drop that an earlier build saved with `"fill":null` has no fill. Such a build refuses a data folder
+  once this one has saved a drop in it, as it may by rewriting the files.
 - A column that takes the name of a renamed or dropped one is a different column.
 - A cursor isn't a snapshot. Each page shows the rows after its last key as they are then, and once
   it's done it stays done. A page ends early after about 1 MiB of names and texts.
@@ -54,7 +50,7 @@
   idle minutes. A request with an unknown member, a fraction or an integer past 64 bits is a
   `bad_request`.
 - When memory or the disk is nearly full, a write that adds data gets `unavailable`. An update or a
-  put that changes nothing needs no room, and nor does a batch none of whose steps changes anything.
+  put that changes nothing needs no room.
 - Smaller writes may go ahead of a large one that waits its turn, and it's judged on the rows as they
   are when that comes. If the server stops first, it gets `unavailable`.
 - A put that replaces a row is judged with the hidden values that it keeps, and uses no drop's fill.
@@ -64,13 +60,9 @@
   memory runs out first. Then it gets `unavailable`, even if a later step would have been refused.
 - Each write in a batch has to suit every served version as it runs, even if a later step would undo
   it.
-- A check sees only its session's version. Its table and conditions are judged before its row, so a
-  mistake in them is never a `check_failed`.
-- An increment never wraps. Like an update, it gets `no_row` before its column is looked at, and one
-  by 0 changes nothing.
-- A check's `where` or `absent` can't be null. A condition's `"param":null` is no param, as in a
-  filter.
+- A check's table and conditions are judged before its row, so a mistake in them is never a
+  `check_failed`.
+- Like an update, an increment gets `no_row` before its column is looked at.
+- A check's `where` or `absent` can't be null. In a filter or a check, `"param":null` is no param.
 - A client may send several requests without waiting, and gets each reply before the next starts.
-- When memory is short, large reads take turns. One that waits for 30 to 60 seconds gets
-  `unavailable` and its connection is closed, and a client that stops reading one is cut off. A client
-  that has closed its sending side gets that refusal without the wait.
+- When memory is short, large reads take turns, and a client that stops reading one is cut off.
