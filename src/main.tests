@@ -3,10 +3,12 @@ import json
 import runtime
 import tasks
 import server/scenarios { checkpoint, power_loss, send_sigterm, set_disk_fault, start, write_bytes }
+import /test/requests {
+  about, batch, check, check_absent, check_exists, condition, created, delete, get, increment,
+  insert, ok, put, replaced, results, row_reply, sum_of, update,
+}
 
 with scenarios
-
-const ok = `{"ok":true}`
 
 const token = "0123456789abcdef0123456789abcdef"
 
@@ -30,6 +32,12 @@ fn sign_in(connection: Str) {
 
 fn error_of(reply: Str) -> Text { json.parse(reply).at("error").opt_text() else "none" }
 
+// Gets a row. Returns its JSON, or else the error.
+fn read_row(connection: Str, table: Str, key: Str) -> Text {
+  reply = send(connection, get(table, key))
+  reply.strip_prefix(`{"row":`)?.strip_suffix("}") else error_of(reply)
+}
+
 fn migration(version: Int, change: Str, table: Str = "people") -> Text {
   json.object()
     .put("op", "migrate")
@@ -46,50 +54,36 @@ fn hello(connection: Str, version: Int) {
   expect send(connection, `{"op":"hello","version":` + "{version}}") == `{"tables":["people"]}`
 }
 
-fn insert_at(key: Str, row: Str) -> Text {
-  `{"op":"insert","table":"people","key":"` + key + `","row":` + row + "}"
-}
-
-// These are about the row whose key is "k".
-fn insert(row: Str) -> Text { insert_at("k", row) }
-
-fn update(row: Str) -> Text {
-  `{"op":"update","table":"people","key":"k","row":` + row + "}"
-}
-
-const get = `{"op":"get","table":"people","key":"k"}`
-const delete = `{"op":"delete","table":"people","key":"k"}`
-
 // The connection "old" speaks version 1, and has inserted Ann Lee.
 fn with_ann(scenario: fn()) {
   with_server(() => {
     expect send("admin", migration(1, create_people)) == ok
     hello("old", 1)
-    expect send("old", insert(`{"name":"Ann Lee","age":30}`)) == ok
+    expect send("old", insert("people", "k", `{"name":"Ann Lee","age":30}`)) == ok
     scenario()
   })
 }
 
 test "confirmed writes survive a power failure" {
   with_ann(() => {
-    expect send("old", update(`{"age":31}`)) == ok
+    expect send("old", update("people", "k", `{"age":31}`)) == ok
     power_loss()
     start([])
     hello("after", 1)
-    expect send("after", get) == `{"row":{"name":"Ann Lee","age":31}}`
-    expect send("after", delete) == ok
-    expect error_of(send("after", get)) == "no_row"
+    expect read_row("after", "people", "k") == `{"name":"Ann Lee","age":31}`
+    expect send("after", delete("people", "k")) == ok
+    expect read_row("after", "people", "k") == "no_row"
   })
 }
 
 test "a write that can't be saved isn't visible to later reads" {
   with_ann(() => {
     set_disk_fault(:full)
-    expect error_of(send("old", update(`{"age":31}`))) == "unavailable"
-    expect send("old", get) == `{"row":{"name":"Ann Lee","age":30}}`
+    expect error_of(send("old", update("people", "k", `{"age":31}`))) == "unavailable"
+    expect read_row("old", "people", "k") == `{"name":"Ann Lee","age":30}`
 
     set_disk_fault(:ok)
-    expect send("old", update(`{"age":32}`)) == ok
+    expect send("old", update("people", "k", `{"age":32}`)) == ok
   })
 }
 
@@ -98,7 +92,7 @@ test "a client that retries for five seconds gets each reply, and adds at most s
     runtime.simulate_memory_shortage(true)
     since = checkpoint()
     while checkpoint().at - since.at < 5_000 {
-      expect error_of(send("old", insert_at("m", `{"name":"Bo Ng"}`))) == "unavailable"
+      expect error_of(send("old", insert("people", "m", `{"name":"Bo Ng"}`))) == "unavailable"
     }
 
     expect 1 <= since.log_lines().size <= 6
@@ -112,8 +106,8 @@ type Tries = List<(Writer, Pause)> where it.size <= 12
 // Each writer has its own session.
 fn try_to_write(writer: Writer) -> Text {
   error_of(match writer {
-    :inserter => send("inserter", insert_at("m", `{"name":"Bo Ng"}`))
-    :other_inserter => send("old", insert_at("n", `{"name":"Cy"}`))
+    :inserter => send("inserter", insert("people", "m", `{"name":"Bo Ng"}`))
+    :other_inserter => send("old", insert("people", "n", `{"name":"Cy"}`))
     :migrator => send("admin", migration(2, split_name))
   })
 }
@@ -174,16 +168,16 @@ test "a row can be written back when there's no room, even if it's older than a 
     expect send("admin", migration(2, split_name)) == ok
     hello("new", 2)
     set_disk_fault(:full)
-    expect send("old", update(`{"name":"Ann Lee","age":30}`)) == ok
-    expect send("new", update(`{"first":"Ann","last":"Lee","age":30}`)) == ok
-    expect error_of(send("new", update(`{"age":31}`))) == "unavailable"
+    expect send("old", update("people", "k", `{"name":"Ann Lee","age":30}`)) == ok
+    expect send("new", update("people", "k", `{"first":"Ann","last":"Lee","age":30}`)) == ok
+    expect error_of(send("new", update("people", "k", `{"age":31}`))) == "unavailable"
   })
 }
 
 test "a write's confirmation doesn't wait for the request that was sent after it" {
   with_ann(() => {
     set_disk_fault(:slow(1s))
-    lines = update(`{"age":31}`) + "\n" + update(`{"age":32}`) + "\n"
+    lines = update("people", "k", `{"age":31}`) + "\n" + update("people", "k", `{"age":32}`) + "\n"
     first = scenarios.write_bytes_until("old", lines, 10s, reply => reply.contains("\n"))
     expect first.body == "{ok}\n"
     expect write_bytes("old", "", 10s).body == "{ok}\n"
@@ -207,16 +201,19 @@ test "every sort of value, and every kind of migration, is the same after a powe
     expect send("new", `{"op":"versions"}`) == `{"oldest":2,"newest":6}`
     hello("new", 6)
     hello("middle", 2)
-    expect send("middle", get) == `{"row":{"name":"Ann Lee","age":30,"is_staff":true}}`
-    expect send("new", update(`{"age":null}`)).contains(`"migration":5`)
-    expect send("new", update(`{"first":"a→b"}`)).contains(`"migration":3`)
+    expect read_row("middle", "people", "k") == `{"name":"Ann Lee","age":30,"is_staff":true}`
+    expect send("new", update("people", "k", `{"age":null}`)).contains(`"migration":5`)
+    expect send("new", update("people", "k", `{"first":"a→b"}`)).contains(`"migration":3`)
 
-    expect send("new", delete) == ok
-    expect send("new", insert(`{"first":"true","rest":"\u00e9\ud83d\ude00","age":-128}`)) == ok
+    expect send("new", delete("people", "k")) == ok
+    expect send(
+      "new",
+      insert("people", "k", `{"first":"true","rest":"\u00e9\ud83d\ude00","age":-128}`),
+    ) == ok
     power_loss()
     start([])
     hello("after", 2)
-    expect send("after", get) == `{"row":{"name":"true→é😀","age":-128,"is_staff":false}}`
+    expect read_row("after", "people", "k") == `{"name":"true→é😀","age":-128,"is_staff":false}`
   })
 }
 
@@ -226,14 +223,14 @@ test "a wide value is refused until the old version is retired, which shuts out 
   with_ann(() => {
     expect send("admin", migration(2, widen_age)) == ok
     hello("new", 2)
-    expect send("new", update(`{"age":300}`))
+    expect send("new", update("people", "k", `{"age":300}`))
       == `{"error":"unfaithful","migration":2,"message":`
         + `"migration 2 (widen age to int16) can't carry this write back to version 1"}`
 
     expect send("admin", `{"op":"retire","before":2}`) == ok
-    expect send("new", update(`{"age":300}`)) == ok
-    expect error_of(send("old", get)) == "retired"
-    expect error_of(send("old", update(`{"age":1}`))) == "retired"
+    expect send("new", update("people", "k", `{"age":300}`)) == ok
+    expect read_row("old", "people", "k") == "retired"
+    expect error_of(send("old", update("people", "k", `{"age":1}`))) == "retired"
     expect error_of(send("late", `{"op":"hello","version":1}`)) == "retired"
   })
 }
@@ -241,7 +238,7 @@ test "a wide value is refused until the old version is retired, which shuts out 
 test "a value that no column could hold is a bad request, and is never rounded" {
   with_ann(() => {
     row = each(`{"age":1.5}`, `{"age":9223372036854775808}`, `{"age":[1]}`, `{"age":1,"age":2}`)
-    expect error_of(send("old", update(row))) == "bad_request"
+    expect error_of(send("old", update("people", "k", row))) == "bad_request"
   })
 }
 
@@ -279,17 +276,25 @@ test "an old session keeps to its own tables and columns, and can do nothing onc
     expect send("admin", migration(2, split_name)) == ok
     expect send("admin", create_pets) == ok
     expect send("new", `{"op":"hello","version":3}`) == `{"tables":["people","pets"]}`
-    expect send("new", `{"op":"insert","table":"pets","key":"k","row":{"name":"Rex"}}`) == ok
+    expect send("new", insert("pets", "k", `{"name":"Rex"}`)) == ok
 
     hello("late", 1)
     describe = `{"op":"describe","table":"people"}`
     expect send("late", describe)
       == `{"columns":[{"name":"name","type":"text(20)"},{"name":"age","type":"int8"}]}`
     expect send("late", prepare("f", `{"column":"name","is":"=","value":"Ann Lee"}`)) == ok
-    expect error_of(send("late", `{"op":"delete","table":"pets","key":"k"}`)) == "no_table"
+    expect error_of(send("late", delete("pets", "k"))) == "no_table"
 
     expect send("admin", `{"op":"retire","before":2}`) == ok
-    for line in [describe, get, insert(`{}`), update(`{}`), delete, prepare("g"), open("c", "f")] {
+    for line in [
+      describe,
+      get("people", "k"),
+      insert("people", "k", `{}`),
+      update("people", "k", `{}`),
+      delete("people", "k"),
+      prepare("g"),
+      open("c", "f"),
+    ] {
       expect error_of(send("late", line)) == "retired"
     }
   })
@@ -366,7 +371,7 @@ test "the server doesn't start with a token of 15 bytes, and does with one of 16
     start(["ADMIN_TOKEN={token[..16]}"])
     expect send("owner", `{"op":"sign_in","token":"` + token[..16] + `"}`) == ok
     _ = send("reader", `{"op":"hello","version":2}`)
-    expect send("reader", get_nut) == `{"row":{"item":"nut","n":1000}}`
+    expect read_row("reader", "stock", "a") == `{"item":"nut","n":1000}`
   })
 }
 
@@ -408,8 +413,6 @@ fn blame_of(reply: Str) -> (Text, Int?) {
   (error_of(reply), json.parse(reply).at("migration").opt_int())
 }
 
-const get_nut = `{"op":"get","table":"stock","key":"a"}`
-
 // This registers versions 1 to 5.
 fn drop_a_widened_column() {
   changes = [
@@ -433,9 +436,9 @@ fn drop_a_widened_column() {
   expect send("admin", `{"op":"retire","before":2}`) == ok
   expect send("admin", migration(5, drop("qty", "1000"), "stock")) == ok
   _ = send("v5", `{"op":"hello","version":5}`)
-  expect send("v5", `{"op":"insert","table":"stock","key":"a","row":{"item":"nut"}}`) == ok
+  expect send("v5", insert("stock", "a", `{"item":"nut"}`)) == ok
   _ = send("v2", `{"op":"hello","version":2}`)
-  expect send("v2", get_nut) == `{"row":{"item":"nut","n":1000}}`
+  expect read_row("v2", "stock", "a") == `{"item":"nut","n":1000}`
 }
 
 // This registers versions 6 to 8.
@@ -448,10 +451,10 @@ fn drop_a_first_part() {
   expect send("admin", migration(8, drop("first", `"Mary"`))) == ok
 
   _ = send("v8", `{"op":"hello","version":8}`)
-  expect send("v8", insert(`{"last":"Lee","age":30}`)) == ok
+  expect send("v8", insert("people", "k", `{"last":"Lee","age":30}`)) == ok
   _ = send("v6", `{"op":"hello","version":6}`)
-  expect send("v6", get) == `{"row":{"name":"Mary Lee","age":30}}`
-  reply = send("v8", insert_at("m", `{"last":"Featherstone","age":30}`))
+  expect read_row("v6", "people", "k") == `{"name":"Mary Lee","age":30}`
+  reply = send("v8", insert("people", "m", `{"last":"Featherstone","age":30}`))
   expect blame_of(reply) == ("unfaithful", 7)
 }
 
@@ -462,7 +465,7 @@ test "a drop is refused if a served version can't take its fill, and accepted if
 
     expect send("admin", migration(9, `{"kind":"drop","column":"age"}`)) == ok
     _ = send("v9", `{"op":"hello","version":9}`)
-    expect blame_of(send("v9", insert_at("n", `{"last":"Ng"}`))) == ("unfaithful", 9)
+    expect blame_of(send("v9", insert("people", "n", `{"last":"Ng"}`))) == ("unfaithful", 9)
   })
 }
 
@@ -482,15 +485,15 @@ test "older versions see a fill of null in newer inserts and puts, also after a 
   with_server(() => {
     drop_plan_with_null()
     for version in [1, 2] { speak("v{version}", version) }
-    expect send("v2", write_of("insert", "a", `{"id":1}`, "users")) == ok
-    expect send("v1", write_of("insert", "b", `{"id":2}`, "users")) == ok
-    expect send("v1", get_of("a", "users")) == `{"row":{"id":1,"plan":null}}`
-    expect send("v1", get_of("b", "users")) == `{"row":{"id":2,"plan":"free"}}`
+    expect send("v2", insert("users", "a", `{"id":1}`)) == ok
+    expect send("v1", insert("users", "b", `{"id":2}`)) == ok
+    expect read_row("v1", "users", "a") == `{"id":1,"plan":null}`
+    expect read_row("v1", "users", "b") == `{"id":2,"plan":"free"}`
 
     start([])
     for version in [1, 2] { speak("later v{version}", version) }
-    expect send("later v2", write_of("put", "c", `{"id":3}`, "users")) == created
-    expect send("later v1", get_of("c", "users")) == `{"row":{"id":3,"plan":null}}`
+    expect send("later v2", put("users", "c", `{"id":3}`)) == created
+    expect read_row("later v1", "users", "c") == `{"id":3,"plan":null}`
   })
 }
 
@@ -507,8 +510,8 @@ test "a fill of null is refused if a served version can't hold it, and leaving i
 
     confirm_migration(5, "stock", `{"kind":"drop","column":"n"}`)
     for version in [3, 5] { speak("v{version}", version) }
-    expect send("v5", write_of("insert", "a", `{}`, "stock")) == ok
-    expect send("v3", get_of("a", "stock")) == `{"row":{"n":5}}`
+    expect send("v5", insert("stock", "a", `{}`)) == ok
+    expect read_row("v3", "stock", "a") == `{"n":5}`
   })
 }
 
@@ -534,9 +537,9 @@ test "a fill is refused if it wouldn't fit its whole, even beside an empty first
     confirm_migration(3, "people", drop("last", `"(unknown)"`))
 
     for version in [1, 3] { speak("v{version}", version) }
-    expect send("v3", insert_at("a", `{"first":""}`)) == ok
-    expect person("v1", "a") == `{"name":" (unknown)"}`
-    expect blame_of(send("v3", insert_at("b", `{"first":"Bo"}`))) == ("unfaithful", 2)
+    expect send("v3", insert("people", "a", `{"first":""}`)) == ok
+    expect read_row("v1", "people", "a") == `{"name":" (unknown)"}`
+    expect blame_of(send("v3", insert("people", "b", `{"first":"Bo"}`))) == ("unfaithful", 2)
   })
 }
 
@@ -556,8 +559,8 @@ test "a fill with the separator of a split further back is refused, until that's
     expect send("admin", drop_size) == ok
 
     for version in [2, 4] { speak("v{version}", version) }
-    expect send("v4", write_of("insert", "a", `{"make":"x","lot":"7"}`, "parts")) == ok
-    expect send("v2", get_of("a", "parts")) == `{"row":{"model":"x-n/a","lot":"7"}}`
+    expect send("v4", insert("parts", "a", `{"make":"x","lot":"7"}`)) == ok
+    expect read_row("v2", "parts", "a") == `{"model":"x-n/a","lot":"7"}`
   })
 }
 
@@ -573,12 +576,12 @@ test "the drops that an earlier build saved behave as they did, and there a null
   scenarios.run(main, settings: settings, files: files, () => {
     for key in ["a", "b"] {
       for version in [1, 2, 3, 5, 7] { speak("{key}{version}", version) }
-      expect send("{key}2", write_of("insert", key, `{"id":1}`, "users")) == ok
-      expect send("{key}1", get_of(key, "users")) == `{"row":{"id":1,"plan":"free"}}`
+      expect send("{key}2", insert("users", key, `{"id":1}`)) == ok
+      expect read_row("{key}1", "users", key) == `{"id":1,"plan":"free"}`
 
-      expect blame_of(send("{key}7", insert_at(key, `{"first":""}`))) == ("unfaithful", 6)
-      expect send("{key}5", insert_at(key, `{"name":"Bo"}`)) == ok
-      expect person("{key}3", key) == `{"name":"Bo","n":0,"b":false}`
+      expect blame_of(send("{key}7", insert("people", key, `{"first":""}`))) == ("unfaithful", 6)
+      expect send("{key}5", insert("people", key, `{"name":"Bo"}`)) == ok
+      expect read_row("{key}3", "people", key) == `{"name":"Bo","n":0,"b":false}`
       start([])
     }
   })
@@ -600,7 +603,7 @@ const fetch_one = `{"op":"fetch","cursor":"c","limit":1}`
 
 test "a filter and a cursor keep their meaning and their columns while migrations commit" {
   with_ann(() => {
-    expect send("old", `{"op":"insert","table":"people","key":"m","row":{"name":"Bo Ng"}}`) == ok
+    expect send("old", insert("people", "m", `{"name":"Bo Ng"}`)) == ok
     expect send("old", prepare("f", `{"column":"name","is":"starts_with","param":"p"}`)) == ok
     expect send("old", open("c", "f", `{"p":"Ann L"}`)) == ok
     expect send("old", fetch_one)
@@ -609,10 +612,7 @@ test "a filter and a cursor keep their meaning and their columns while migration
     expect send("admin", migration(2, split_name)) == ok
     expect send("admin", migration(3, `{"kind":"drop","column":"age"}`)) == ok
     hello("new", 3)
-    expect send(
-      "new",
-      `{"op":"update","table":"people","key":"m","row":{"first":"Ann","last":"Li"}}`,
-    ) == ok
+    expect send("new", update("people", "m", `{"first":"Ann","last":"Li"}`)) == ok
     expect send("old", fetch_one)
       == `{"rows":[{"key":"m","row":{"name":"Ann Li","age":0}}],"done":false}`
     expect send("old", fetch_one) == `{"rows":[],"done":true}`
@@ -684,12 +684,12 @@ test "filters and cursors need a version that's served, whether or not their nam
 fn requests_naming(table: Str, key: Str, filter: Str, cursor: Str) -> List<Text> {
   [
     json.object().put("op", "describe").put("table", table).finish(),
-    get_of(key, table),
-    write_of("insert", key, `{}`, table),
-    write_of("update", key, `{}`, table),
-    write_of("put", key, `{}`, table),
-    about("delete", key, table).finish(),
-    batch([get_of(key, table)]),
+    get(table, key),
+    insert(table, key, `{}`),
+    update(table, key, `{}`),
+    put(table, key, `{}`),
+    delete(table, key),
+    batch([get(table, key)]),
     json.object().put("op", "prepare").put("filter", filter).put("table", table).finish(),
     forget(filter),
     open(cursor, filter),
@@ -738,16 +738,16 @@ test "old and new clients who update one row during a migration lose nothing of 
     expect send("admin", migration(2, add_email)) == ok
     hello("new", 2)
     requests = [
-      ("old", update(`{"name":"Ann Ng","age":31}`)),
-      ("new", update(`{"email":"ann@example.com"}`)),
+      ("old", update("people", "k", `{"name":"Ann Ng","age":31}`)),
+      ("new", update("people", "k", `{"email":"ann@example.com"}`)),
       ("admin", migration(3, split_name)),
     ]
     replies = simulate(only: [], () => tasks.map(requests, ((name, line)) => send(name, line)))
     expect replies.all(reply => reply == ok)
 
     hello("newest", 3)
-    expect send("newest", get)
-      == `{"row":{"first":"Ann","last":"Ng","age":31,"email":"ann@example.com"}}`
+    expect read_row("newest", "people", "k")
+      == `{"first":"Ann","last":"Ng","age":31,"email":"ann@example.com"}`
   })
 }
 
@@ -756,7 +756,7 @@ test "of clients who insert the same key at once, only one succeeds" {
     expect send("admin", migration(1, create_people)) == ok
     for i in 0..3 { hello("client-{i}", 1) }
     replies = simulate(only: [], () => {
-      tasks.map_index(3, i => send("client-{i}", insert(`{"name":"Ann"}`)))
+      tasks.map_index(3, i => send("client-{i}", insert("people", "k", `{"name":"Ann"}`)))
     })
 
     expect replies.map(reply => error_of(reply)).sorted() == ["exists", "exists", "none"]
@@ -770,23 +770,26 @@ test "an old client's write that races its retirement is either carried forward 
     (reply, _) = simulate(
       only: [],
       () => tasks.all(
-        () => send("old", update(`{"name":"Bo Ng"}`)),
+        () => send("old", update("people", "k", `{"name":"Bo Ng"}`)),
         () => send("admin", `{"op":"retire","before":2}`),
       ),
     )
 
     if reply == ok {
-      expect send("new", get) == `{"row":{"first":"Bo","last":"Ng","age":30}}`
+      expect read_row("new", "people", "k") == `{"first":"Bo","last":"Ng","age":30}`
     } else {
       expect error_of(reply) == "retired"
-      expect send("new", get) == `{"row":{"first":"Ann","last":"Lee","age":30}}`
+      expect read_row("new", "people", "k") == `{"first":"Ann","last":"Lee","age":30}`
     }
   })
 }
 
 test "a cursor gives each lasting row once, while others write and a migration commits" {
   with_ann(() => {
-    for key in ["a", "p", "z"] { expect send("old", insert_at(key, `{"name":"Bo Ng"}`)) == ok }
+    for key in ["a", "p", "z"] {
+      expect send("old", insert("people", key, `{"name":"Bo Ng"}`)) == ok
+    }
+
     expect send("old", prepare("f", `{"column":"age","is":">=","param":"age"}`)) == ok
     expect send("old", open("c", "f", `{"age":0}`)) == ok
     hello("writer", 1)
@@ -795,9 +798,9 @@ test "a cursor gives each lasting row once, while others write and a migration c
       () => tasks.all(
         () => List.filled_by(6, _ => json.parse(send("old", fetch_one))),
         () => [
-          delete,
-          insert_at("b", `{"name":"Cy"}`),
-          insert_at("y", `{"name":"Di","age":-1}`),
+          delete("people", "k"),
+          insert("people", "b", `{"name":"Cy"}`),
+          insert("people", "y", `{"name":"Di","age":-1}`),
         ].map(line => send("writer", line)),
         () => send("admin", migration(2, split_name)),
       ),
@@ -822,16 +825,19 @@ test "a cursor gives each lasting row once, while others write and a migration c
 test "whatever fails, a confirmed migration and write are kept, and both versions agree" {
   with_ann(() => {
     (migrated, updated) = simulate(() => {
-      (send("admin", migration(2, split_name)), send("old", update(`{"name":"Bo Ng"}`)))
+      (
+        send("admin", migration(2, split_name)),
+        send("old", update("people", "k", `{"name":"Bo Ng"}`)),
+      )
     })
 
     // A change whose connection was reset may still be on its way to the disk.
     scenarios.wait(1m)
     hello("old reader", 1)
-    is_updated = send("old reader", get) == `{"row":{"name":"Bo Ng","age":30}}`
+    is_updated = read_row("old reader", "people", "k") == `{"name":"Bo Ng","age":30}`
     if not is_updated {
       expect updated != ok
-      expect send("old reader", get) == `{"row":{"name":"Ann Lee","age":30}}`
+      expect read_row("old reader", "people", "k") == `{"name":"Ann Lee","age":30}`
     } else {
       expect updated == "" or error_of(updated) != "unavailable"
     }
@@ -843,7 +849,7 @@ test "whatever fails, a confirmed migration and write are kept, and both version
 
     hello("new reader", 2)
     parts = if is_updated { `"first":"Bo","last":"Ng"` } else { `"first":"Ann","last":"Lee"` }
-    expect send("new reader", get) == `{"row":{` + parts + `,"age":30}}`
+    expect read_row("new reader", "people", "k") == `{` + parts + `,"age":30}`
   })
 }
 
@@ -851,11 +857,13 @@ test "whatever fails, a confirmed migration and write are kept, and both version
 test "whatever fails, a value that two clients write at once is kept if either is confirmed" {
   with_ann(() => {
     for i in 0..2 { hello("client-{i}", 1) }
-    replies = simulate(() => tasks.map_index(2, i => send("client-{i}", update(`{"age":31}`))))
+    replies = simulate(
+      () => tasks.map_index(2, i => send("client-{i}", update("people", "k", `{"age":31}`)))
+    )
 
     hello("reader", 1)
     if replies.has(ok) {
-      expect send("reader", get) == `{"row":{"name":"Ann Lee","age":31}}`
+      expect read_row("reader", "people", "k") == `{"name":"Ann Lee","age":31}`
     }
   })
 }
@@ -871,21 +879,20 @@ test "whatever fails, a confirmed insert, delete and retirement are kept, and re
     expect send("admin", migration(2, split_name)) == ok
     (inserted, deleted, retired) = simulate(() => {
       (
-        send("old", insert_at("m", `{"name":"Bo Ng"}`)),
-        send("old", delete),
+        send("old", insert("people", "m", `{"name":"Bo Ng"}`)),
+        send("old", delete("people", "k")),
         send("admin", `{"op":"retire","before":2}`),
       )
     })
 
     hello("reader", 2)
-    new_row = send("reader", `{"op":"get","table":"people","key":"m"}`)
-    expect new_row == `{"row":{"first":"Bo","last":"Ng","age":0}}` or error_of(new_row) == "no_row"
-    expect_outcome(inserted, is_made: error_of(new_row) != "no_row")
+    new_row = read_row("reader", "people", "m")
+    expect new_row == `{"first":"Bo","last":"Ng","age":0}` or new_row == "no_row"
+    expect_outcome(inserted, is_made: new_row != "no_row")
 
-    old_row = send("reader", get)
-    expect old_row == `{"row":{"first":"Ann","last":"Lee","age":30}}`
-      or error_of(old_row) == "no_row"
-    expect_outcome(deleted, is_made: error_of(old_row) == "no_row")
+    old_row = read_row("reader", "people", "k")
+    expect old_row == `{"first":"Ann","last":"Lee","age":30}` or old_row == "no_row"
+    expect_outcome(deleted, is_made: old_row == "no_row")
 
     versions = send("reader", `{"op":"versions"}`)
     expect versions is `{"oldest":0,"newest":2}` | `{"oldest":2,"newest":2}`
@@ -895,26 +902,10 @@ test "whatever fails, a confirmed insert, delete and retirement are kept, and re
 
 // ## Batches
 
-fn batch(steps: [Text]) -> Text {
-  json.object().put("op", "batch").raw_list("steps", steps).finish()
-}
-
-fn results(each_step: [Text]) -> Text { json.object().raw_list("results", each_step).finish() }
-
 // Returns a refusal's error, and the step that it names.
 fn step_of(reply: Str) -> (Text, Int?) { (error_of(reply), json.parse(reply).at("step").opt_int()) }
 
-fn about(op: Str, key: Str, table: Str = "accounts") -> json.Writer {
-  json.object().put("op", op).put("table", table).put("key", key)
-}
-
-fn get_of(key: Str, table: Str = "accounts") -> Text { about("get", key, table).finish() }
-
-fn write_of(op: Str, key: Str, row: Str, table: Str = "accounts") -> Text {
-  about(op, key, table).raw("row", row).finish()
-}
-
-const ann = `{"row":{"first":"Ann","last":"Lee","balance":100,"email":"ann@example.com"}}`
+const ann = `{"first":"Ann","last":"Lee","balance":100,"email":"ann@example.com"}`
 
 // The connections "v1" and "v5" speak those versions, and there are accounts under "a" and "b".
 fn with_accounts(scenario: fn()) {
@@ -936,13 +927,13 @@ fn with_accounts(scenario: fn()) {
     speak("v5", 5)
 
     steps = [
-      write_of(
-        "insert",
+      insert(
+        "accounts",
         "a",
         `{"first":"Ann","last":"Lee","balance":100,"email":"ann@example.com"}`,
       ),
-      write_of("insert", "b", `{"first":"Bo","balance":32700}`),
-      get_of("b"),
+      insert("accounts", "b", `{"first":"Bo","balance":32700}`),
+      get("accounts", "b"),
     ]
     expect send("v5", batch(steps))
       == `{"results":[{"ok":true},{"ok":true},`
@@ -959,51 +950,52 @@ fn speak(connection: Str, version: Int) {
 test "each step sees what the earlier ones did, and a row that's inserted again is a new one" {
   with_accounts(() => {
     steps = [
-      write_of("update", "a", `{"balance":7}`),
-      get_of("a"),
-      about("delete", "a").finish(),
-      write_of("insert", "a", `{"name":"Al","balance":5}`),
+      update("accounts", "a", `{"balance":7}`),
+      get("accounts", "a"),
+      delete("accounts", "a"),
+      insert("accounts", "a", `{"name":"Al","balance":5}`),
     ]
     expect send("v1", batch(steps))
-      == results([ok, `{"row":{"name":"Ann Lee","balance":7}}`, ok, ok])
+      == results([ok, row_reply(`{"name":"Ann Lee","balance":7}`), ok, ok])
 
     power_loss()
     start([])
     speak("after", 5)
-    expect send("after", get_of("a"))
-      == `{"row":{"first":"Al","last":null,"balance":5,"email":null}}`
+    expect read_row("after", "accounts", "a")
+      == `{"first":"Al","last":null,"balance":5,"email":null}`
   })
 }
 
 test "a refused step is named, and undoes the steps before it in every table" {
   with_accounts(() => {
     steps = [
-      write_of("insert", "1", `{"note":"pay"}`, "log"),
-      about("delete", "a").finish(),
-      write_of("update", "b", `{"balance":32768}`),
-      write_of("update", "b", `{"balance":0}`),
+      insert("log", "1", `{"note":"pay"}`),
+      delete("accounts", "a"),
+      update("accounts", "b", `{"balance":32768}`),
+      update("accounts", "b", `{"balance":0}`),
     ]
     expect send("v5", batch(steps))
       == `{"error":"unfaithful","migration":2,"step":3,"message":`
         + `"migration 2 (widen balance to int32) can't carry this write back to version 1"}`
     expect step_of(send("v1", batch(steps))) == ("no_table", 1)
-    expect step_of(send("v1", batch([steps[1], get_of("a")]))) == ("no_row", 2)
+    expect step_of(send("v1", batch([steps[1], get("accounts", "a")]))) == ("no_row", 2)
     expect step_of(send("v5", batch([steps[0], steps[0]]))) == ("exists", 2)
 
-    expect send("v5", get_of("a")) == ann
-    expect step_of(send("v5", get_of("1", "log"))) == ("no_row", none)
+    expect read_row("v5", "accounts", "a") == ann
+    expect step_of(send("v5", get("log", "1"))) == ("no_row", none)
   })
 }
 
 test "a batch needs a version that's served, and at most 100 steps" {
   with_accounts(() => {
-    expect send("v5", batch(List.filled(100, get_of("a")))) == results(List.filled(100, Text(ann)))
-    expect step_of(send("v5", batch(List.filled(101, get_of("a"))))) == ("limit", none)
-    expect step_of(send("v5", batch(List.filled(101, get_of("a", "pets"))))) == ("limit", none)
-    expect step_of(send("stranger", batch([get_of("a")]))) == ("no_version", none)
+    expect send("v5", batch(List.filled(100, get("accounts", "a"))))
+      == results(List.filled(100, row_reply(ann)))
+    expect step_of(send("v5", batch(List.filled(101, get("accounts", "a"))))) == ("limit", none)
+    expect step_of(send("v5", batch(List.filled(101, get("pets", "a"))))) == ("limit", none)
+    expect step_of(send("stranger", batch([get("accounts", "a")]))) == ("no_version", none)
 
     expect send("admin", `{"op":"retire","before":2}`) == ok
-    expect step_of(send("v1", batch([get_of("a")]))) == ("retired", none)
+    expect step_of(send("v1", batch([get("accounts", "a")]))) == ("retired", none)
   })
 }
 
@@ -1015,18 +1007,18 @@ test "two gets of a row with 100 full columns are answered, and a third is refus
     expect send("admin", migration(6, create, "wide")) == ok
     speak("v6", 6)
     row = json.encode(Map.of(names, name => (name, "x".repeat(4096))))
-    expect send("v6", write_of("insert", "k", row, "wide")) == ok
+    expect send("v6", insert("wide", "k", row)) == ok
 
-    gets = List.filled(3, get_of("k", "wide"))
-    expect send("v6", batch(gets[..2])) == results(List.filled(2, `{"row":` + row + "}"))
+    gets = List.filled(3, get("wide", "k"))
+    expect send("v6", batch(gets[..2])) == results(List.filled(2, row_reply(row)))
     expect step_of(send("v6", batch(gets))) == ("limit", 3)
-    expect step_of(send("v5", batch([get_of("a"), gets[0]]))) == ("no_table", 2)
+    expect step_of(send("v5", batch([get("accounts", "a"), gets[0]]))) == ("no_table", 2)
   })
 }
 
 // None of the batch runs, so its first step would be refused if it were looked at.
 fn expect_bad_step(step: Text) {
-  expect step_of(send("v5", batch([get_of("zz"), step]))) == ("bad_request", none)
+  expect step_of(send("v5", batch([get("accounts", "zz"), step]))) == ("bad_request", none)
 }
 
 test "a batch with no steps, or a step that isn't one, is a bad request" {
@@ -1036,9 +1028,9 @@ test "a batch with no steps, or a step that isn't one, is a bad request" {
       each<Text>(
         `{"op":"versions"}`,
         `{"op":"retire","before":2}`,
-        batch([get_of("a")]),
+        batch([get("accounts", "a")]),
         `{"op":"get","table":"accounts"}`,
-        about("get", "a").put("limit", 1).finish(),
+        about("get", "accounts", "a").put("limit", 1).finish(),
         `"get"`,
       )
     )
@@ -1047,27 +1039,22 @@ test "a batch with no steps, or a step that isn't one, is a bad request" {
 
 // ## Checks
 
-fn condition(column: Str, symbol: Str, value: Str) -> Text {
-  json.object().put("column", column).put("is", symbol).raw("value", value).finish()
+fn check_name(name: Str) -> Text {
+  check("accounts", "a", [condition("name", "=", json.quote(name))])
 }
-
-fn check(key: Str, conditions: [Text]) -> Text {
-  about("check", key).raw_list("where", conditions).finish()
-}
-
-fn check_name(name: Str) -> Text { check("a", [condition("name", "=", json.quote(name))]) }
 
 test "a check fails on a change that its version can see, and on no other" {
   with_accounts(() => {
-    expect send("v5", write_of("update", "a", `{"email":"ann@example.org"}`)) == ok
-    rename = batch([check_name("Ann Lee"), write_of("update", "a", `{"name":"Ann Ng"}`)])
+    expect send("v5", update("accounts", "a", `{"email":"ann@example.org"}`)) == ok
+    rename = batch([check_name("Ann Lee"), update("accounts", "a", `{"name":"Ann Ng"}`)])
     expect send("v1", rename) == results([ok, ok])
-    expect send("v5", get_of("a"))
-      == `{"row":{"first":"Ann","last":"Ng","balance":100,"email":"ann@example.org"}}`
+    expect read_row("v5", "accounts", "a")
+      == `{"first":"Ann","last":"Ng","balance":100,"email":"ann@example.org"}`
 
-    expect send("v5", write_of("update", "a", `{"last":"Wu"}`)) == ok
+    expect send("v5", update("accounts", "a", `{"last":"Wu"}`)) == ok
     expect step_of(send("v1", batch([check_name("Ann Ng")]))) == ("check_failed", 1)
-    expect send("v5", batch([check("b", [condition("email", "=", "null")])])) == results([ok])
+    expect send("v5", batch([check("accounts", "b", [condition("email", "=", "null")])]))
+      == results([ok])
   })
 }
 
@@ -1080,10 +1067,10 @@ test "a condition that prepare would refuse gets the same error, even if the row
     )
     conditions = [condition("balance", "<", "0"), wrong]
     for key in ["a", "zz"] {
-      expect step_of(send("v1", batch([check(key, conditions)]))) == (error, 1)
+      expect step_of(send("v1", batch([check("accounts", key, conditions)]))) == (error, 1)
     }
 
-    absent_log = about("check", "1", "log").put("absent", true).finish()
+    absent_log = check_absent("log", "1")
     expect step_of(send("v1", batch([absent_log]))) == ("no_table", 1)
   })
 }
@@ -1092,45 +1079,46 @@ test "a check may have 100 conditions, and each of them counts" {
   with_accounts(() => {
     most = List.filled(99, condition("balance", "<", "100000"))
     met = most + [condition("balance", "=", "100")]
-    expect send("v1", batch([check("a", met)])) == results([ok])
-    expect step_of(send("v1", batch([check("b", met)]))) == ("check_failed", 1)
-    expect step_of(send("v1", batch([check("a", met + [most[0]])]))) == ("limit", 1)
+    expect send("v1", batch([check("accounts", "a", met)])) == results([ok])
+    expect step_of(send("v1", batch([check("accounts", "b", met)]))) == ("check_failed", 1)
+    expect step_of(send("v1", batch([check("accounts", "a", met + [most[0]])]))) == ("limit", 1)
   })
 }
 
 test "a check can require that a row is absent, or just that it exists" {
   with_accounts(() => {
     steps = [
-      about("check", "c").put("absent", true).finish(),
-      write_of("insert", "c", `{"name":"Cy Oz","balance":0}`),
-      about("delete", "a").finish(),
-      write_of("insert", "a", `{"name":"Al","balance":5}`),
-      about("check", "zz").finish(),
+      check_absent("accounts", "c"),
+      insert("accounts", "c", `{"name":"Cy Oz","balance":0}`),
+      delete("accounts", "a"),
+      insert("accounts", "a", `{"name":"Al","balance":5}`),
+      check_exists("accounts", "zz"),
     ]
     expect step_of(send("v1", batch(steps))) == ("check_failed", 5)
-    expect error_of(send("v5", get_of("c"))) == "no_row"
-    expect send("v5", get_of("a")) == ann
+    expect read_row("v5", "accounts", "c") == "no_row"
+    expect read_row("v5", "accounts", "a") == ann
 
     expect send("v1", batch(steps[..4])) == results([ok, ok, ok, ok])
-    expect send("v5", get_of("a")) == `{"row":{"first":"Al","last":null,"balance":5,"email":null}}`
+    expect read_row("v5", "accounts", "a") == `{"first":"Al","last":null,"balance":5,"email":null}`
     expect step_of(send("v1", batch(steps[..4]))) == ("check_failed", 1)
-    expect send("v1", batch([about("check", "c").finish(), check("c", [])])) == results([ok, ok])
+    expect send("v1", batch([check_exists("accounts", "c"), check("accounts", "c", [])]))
+      == results([ok, ok])
   })
 }
 
 test "a check with a param or a wrong absent is a bad request, and so is one outside a batch" {
   with_accounts(() => {
-    expect error_of(send("v1", check("a", []))) == "bad_request"
+    expect error_of(send("v1", check("accounts", "a", []))) == "bad_request"
     expect_bad_step(
       each<Text>(
-        check("a", [`{"column":"balance","is":"=","param":"p"}`]),
-        check("a", [`{"column":"balance","is":"=","value":1,"param":"p"}`]),
-        check("a", [`{"column":"balance","is":"="}`]),
-        about("check", "a").raw("where", "null").finish(),
-        about("check", "a").put("absent", true).raw("where", "[]").finish(),
-        about("check", "a").put("absent", false).finish(),
-        about("check", "a").raw("absent", "null").finish(),
-        about("check", "a").put("absent", 1).finish(),
+        check("accounts", "a", [`{"column":"balance","is":"=","param":"p"}`]),
+        check("accounts", "a", [`{"column":"balance","is":"=","value":1,"param":"p"}`]),
+        check("accounts", "a", [`{"column":"balance","is":"="}`]),
+        about("check", "accounts", "a").raw("where", "null").finish(),
+        about("check", "accounts", "a").put("absent", true).raw("where", "[]").finish(),
+        about("check", "accounts", "a").put("absent", false).finish(),
+        about("check", "accounts", "a").raw("absent", "null").finish(),
+        about("check", "accounts", "a").put("absent", 1).finish(),
       )
     )
   })
@@ -1138,26 +1126,24 @@ test "a check with a param or a wrong absent is a bad request, and so is one out
 
 // ## Increments
 
-fn increment(key: Str, by: Int, column: Str = "balance") -> Text {
-  about("increment", key).put("column", column).put("by", by).finish()
-}
-
-fn sum_of(sum: Int) -> Text { json.object().put("value", sum).finish() }
-
 fn balances(connection: Str) -> List<Int> {
-  reply = json.parse(send(connection, batch([get_of("a"), get_of("b")])))
+  reply = json.parse(send(connection, batch([get("accounts", "a"), get("accounts", "b")])))
   reply.at("results").items().map(found => found.at("row").at("balance").int())
 }
 
 fn pay_60() -> Text {
   conditions = [condition("name", "=", `"Ann Lee"`), condition("balance", ">=", "60")]
-  batch([check("a", conditions), increment("a", -60), increment("b", 60)])
+  batch([
+    check("accounts", "a", conditions),
+    increment("accounts", "a", "balance", -60),
+    increment("accounts", "b", "balance", 60),
+  ])
 }
 
 test "a check and two increments move an amount once, and keep the columns that they can't see" {
   with_accounts(() => {
     expect send("v1", pay_60()) == `{"results":[{"ok":true},{"value":40},{"value":32760}]}`
-    expect send("v5", get_of("a")) == ann.replace("100", "40")
+    expect read_row("v5", "accounts", "a") == ann.replace("100", "40")
     expect step_of(send("v1", pay_60())) == ("check_failed", 1)
     expect balances("v1") == [40, 32760]
   })
@@ -1167,16 +1153,16 @@ test "each sum has to suit every served version, even if a later step would undo
   with_accounts(() => {
     expect error_of(send("v1", pay_60())) == "none"
     steps = [
-      write_of("insert", "1", `{"note":"pay"}`, "log"),
-      increment("a", -10),
-      increment("b", 10),
-      increment("b", -10),
+      insert("log", "1", `{"note":"pay"}`),
+      increment("accounts", "a", "balance", -10),
+      increment("accounts", "b", "balance", 10),
+      increment("accounts", "b", "balance", -10),
     ]
     reply = send("v5", batch(steps))
     expect blame_of(reply) == ("unfaithful", 2) and step_of(reply) == ("unfaithful", 3)
     expect step_of(send("v1", batch(steps))) == ("no_table", 1)
     expect step_of(send("v1", batch(steps[1..]))) == ("bad_value", 2)
-    expect error_of(send("v5", get_of("1", "log"))) == "no_row"
+    expect read_row("v5", "log", "1") == "no_row"
     expect balances("v5") == [40, 32760]
 
     expect send("admin", `{"op":"retire","before":2}`) == ok
@@ -1188,35 +1174,38 @@ test "each sum has to suit every served version, even if a later step would undo
 test "an increment needs a row, and an integer in its column" {
   with_accounts(() => {
     refusals: List<(Text, Text)> = [
-      (increment("a", 1, "first"), "bad_value"),
-      (increment("b", 0, "email"), "bad_value"),
-      (increment("a", Int.max_value()), "bad_value"),
-      (increment("a", 1, "name"), "no_column"),
-      (increment("zz", 1), "no_row"),
-      (increment("zz", 1, "name"), "no_row"),
+      (increment("accounts", "a", "first", 1), "bad_value"),
+      (increment("accounts", "b", "email", 0), "bad_value"),
+      (increment("accounts", "a", "balance", Int.max_value()), "bad_value"),
+      (increment("accounts", "a", "name", 1), "no_column"),
+      (increment("accounts", "zz", "balance", 1), "no_row"),
+      (increment("accounts", "zz", "name", 1), "no_row"),
     ]
     for (step, error) in refusals { expect step_of(send("v5", batch([step]))) == (error, 1) }
 
-    expect error_of(send("v1", increment("a", 1))) == "bad_request"
+    expect error_of(send("v1", increment("accounts", "a", "balance", 1))) == "bad_request"
     by = each("9223372036854775808", "1.5", "null", `"1"`)
-    expect_bad_step(about("increment", "a").put("column", "balance").raw("by", by).finish())
+    expect_bad_step(
+      about("increment", "accounts", "a").put("column", "balance").raw("by", by).finish()
+    )
   })
 }
 
 test "a batch that changes nothing needs no room, and one that's refused for room does nothing" {
   with_accounts(() => {
     if each(false, true) { set_disk_fault(:full) } else { runtime.simulate_memory_shortage(true) }
-    add_note = write_of("insert", "1", `{"note":"pay"}`, "log")
+    add_note = insert("log", "1", `{"note":"pay"}`)
     expect error_of(send("v5", add_note)) == "unavailable"
 
     steps = [
-      check("a", [condition("balance", "=", "100")]),
-      write_of("update", "a", `{"balance":100}`),
-      increment("a", 0),
-      get_of("a"),
+      check("accounts", "a", [condition("balance", "=", "100")]),
+      update("accounts", "a", `{"balance":100}`),
+      increment("accounts", "a", "balance", 0),
+      get("accounts", "a"),
     ]
-    expect send("v5", batch(steps)) == results([ok, ok, sum_of(100), ann])
-    expect step_of(send("v5", batch([increment("b", 1), add_note]))) == ("unavailable", none)
+    expect send("v5", batch(steps)) == results([ok, ok, sum_of(100), row_reply(ann)])
+    expect step_of(send("v5", batch([increment("accounts", "b", "balance", 1), add_note])))
+      == ("unavailable", none)
     expect balances("v5") == [100, 32700]
   })
 }
@@ -1226,10 +1215,10 @@ test "a batch that changes nothing needs no room, and one that's refused for roo
 // Reads the balance of "a" and writes back one more, starting over if another client came between.
 fn add_one(connection: Str) {
   loop {
-    balance = json.parse(send(connection, get_of("a"))).at("row").at("balance").int()
+    balance = json.parse(read_row(connection, "accounts", "a")).at("balance").int()
     steps = [
-      check("a", [condition("balance", "=", "{balance}")]),
-      write_of("update", "a", json.object().put("balance", balance + 1).finish()),
+      check("accounts", "a", [condition("balance", "=", "{balance}")]),
+      update("accounts", "a", json.object().put("balance", balance + 1).finish()),
     ]
     reply = send(connection, batch(steps))
     if reply == results([ok, ok]) { return }
@@ -1298,9 +1287,9 @@ test "no migration or retirement comes between a batch's steps" {
 test "whatever fails, a batch happens whole or not at all, and as its reply says" {
   with_accounts(() => {
     steps = [
-      increment("a", -60),
-      write_of("insert", "1", `{"note":"pay"}`, "log"),
-      increment("b", 60),
+      increment("accounts", "a", "balance", -60),
+      insert("log", "1", `{"note":"pay"}`),
+      increment("accounts", "b", "balance", 60),
     ]
     reply = simulate(() => send("v5", batch(steps)))
 
@@ -1308,7 +1297,7 @@ test "whatever fails, a batch happens whole or not at all, and as its reply says
     scenarios.wait(1m)
     speak("old reader", 1)
     speak("new reader", 5)
-    is_made = error_of(send("new reader", get_of("1", "log"))) != "no_row"
+    is_made = read_row("new reader", "log", "1") != "no_row"
     for reader in ["old reader", "new reader"] {
       expect balances(reader) == if is_made { [40, 32760] } else { [100, 32700] }
     }
@@ -1324,8 +1313,9 @@ test "whatever fails, a batch happens whole or not at all, and as its reply says
 // A batch that only reads runs after writes that may not be on disk yet.
 test "whatever fails, a write that a batch has shown is kept" {
   with_accounts(() => {
-    (_, shown) =
-      simulate(() => tasks.all(() => send("v1", pay_60()), () => send("v5", batch([get_of("a")]))))
+    (_, shown) = simulate(
+      () => tasks.all(() => send("v1", pay_60()), () => send("v5", batch([get("accounts", "a")])))
+    )
 
     speak("reader", 5)
     if shown.contains(`"balance":40`) { expect balances("reader") == [40, 32760] }
@@ -1333,17 +1323,6 @@ test "whatever fails, a write that a batch has shown is kept" {
 }
 
 // ## Puts
-
-const created = `{"created":true}`
-const replaced = `{"created":false}`
-
-fn put(key: Str, row: Str) -> Text { write_of("put", key, row, "people") }
-
-// Returns the row, or else the error.
-fn person(connection: Str, key: Str) -> Text {
-  reply = send(connection, get_of(key, "people"))
-  reply.strip_prefix(`{"row":`)?.strip_suffix("}") else error_of(reply)
-}
 
 const ann_lee = `{"first":"Ann","last":"Lee","visits":3,"remark":"new"}`
 
@@ -1360,32 +1339,32 @@ fn with_visitors(scenario: fn()) {
     for i, change in changes { expect send("admin", migration(i + 1, change)) == ok }
     hello("v1", 1)
     hello("v4", 4)
-    expect send("v1", put("a", `{"name":"Ann Lee","visits":3,"note":"new"}`)) == created
+    expect send("v1", put("people", "a", `{"name":"Ann Lee","visits":3,"note":"new"}`)) == created
     scenario()
   })
 }
 
 test "a put leaves the same row whether or not its key had one, and says which" {
   with_visitors(() => {
-    expect person("v4", "a") == ann_lee
-    expect error_of(send("v1", insert_at("a", `{"name":"Ann Ng"}`))) == "exists"
+    expect read_row("v4", "people", "a") == ann_lee
+    expect error_of(send("v1", insert("people", "a", `{"name":"Ann Ng"}`))) == "exists"
 
     for (key, reply) in [("a", replaced), ("a", replaced), ("b", created)] {
-      expect send("v1", put(key, `{"name":"Ann Ng"}`)) == reply
-      expect person("v1", key) == `{"name":"Ann Ng","visits":0,"note":null}`
+      expect send("v1", put("people", key, `{"name":"Ann Ng"}`)) == reply
+      expect read_row("v1", "people", key) == `{"name":"Ann Ng","visits":0,"note":null}`
     }
 
-    expect person("v4", "a") == person("v4", "b")
+    expect read_row("v4", "people", "a") == read_row("v4", "people", "b")
 
-    expect send("v4", put("b", `{"first":"Bo","visits":7}`)) == replaced
-    expect person("v4", "b") == `{"first":"Bo","last":null,"visits":7,"remark":null}`
-    expect person("v1", "b") == `{"name":"Bo","visits":7,"note":null}`
+    expect send("v4", put("people", "b", `{"first":"Bo","visits":7}`)) == replaced
+    expect read_row("v4", "people", "b") == `{"first":"Bo","last":null,"visits":7,"remark":null}`
+    expect read_row("v1", "people", "b") == `{"name":"Bo","visits":7,"note":null}`
   })
 }
 
 test "a put gets the same refusal whether or not its key has a row, and changes nothing" {
   with_visitors(() => {
-    expect send("v4", put("b", `{"first":"Bo","visits":7}`)) == created
+    expect send("v4", put("people", "b", `{"first":"Bo","visits":7}`)) == created
     refusals: List<(Text, Text, Int?)> = [
       (`{"visits":1}`, "bad_value", none),
       (`{"first":"Bo","visits":null}`, "bad_value", none),
@@ -1395,37 +1374,37 @@ test "a put gets the same refusal whether or not its key has a row, and changes 
       (`{"first":"Mary Ann"}`, "unfaithful", 3),
     ]
     for (row, error, blamed) in refusals {
-      reply = send("v4", put("b", row))
+      reply = send("v4", put("people", "b", row))
       expect blame_of(reply) == (error, blamed)
-      expect send("v4", put("z", row)) == reply
+      expect send("v4", put("people", "z", row)) == reply
     }
 
     speak("v0", 0)
     for key in ["b", "z"] {
-      expect error_of(send("stranger", put(key, `{"name":"Cy"}`))) == "no_version"
-      expect error_of(send("v0", put(key, `{"name":"Cy"}`))) == "no_table"
+      expect error_of(send("stranger", put("people", key, `{"name":"Cy"}`))) == "no_version"
+      expect error_of(send("v0", put("people", key, `{"name":"Cy"}`))) == "no_table"
     }
 
-    expect error_of(send("v1", about("put", "b", "people").finish())) == "bad_request"
-    expect person("v4", "b") == `{"first":"Bo","last":null,"visits":7,"remark":null}`
-    expect person("v4", "z") == "no_row"
+    expect error_of(send("v1", about("put", "people", "b").finish())) == "bad_request"
+    expect read_row("v4", "people", "b") == `{"first":"Bo","last":null,"visits":7,"remark":null}`
+    expect read_row("v4", "people", "z") == "no_row"
   })
 }
 
 test "a retired version can't put or hold a put back, and a confirmed put survives a power failure" {
   with_visitors(() => {
-    expect send("v4", put("b", `{"first":"Bo","visits":7}`)) == created
+    expect send("v4", put("people", "b", `{"first":"Bo","visits":7}`)) == created
     expect send("admin", `{"op":"retire","before":2}`) == ok
     for key in ["b", "z"] {
-      expect error_of(send("v1", put(key, `{"name":"Cy"}`))) == "retired"
+      expect error_of(send("v1", put("people", key, `{"name":"Cy"}`))) == "retired"
     }
 
-    expect send("v4", put("b", `{"first":"Bo","visits":40000}`)) == replaced
+    expect send("v4", put("people", "b", `{"first":"Bo","visits":40000}`)) == replaced
 
     power_loss()
     start([])
     hello("v2", 2)
-    expect person("v2", "b") == `{"name":"Bo","visits":40000,"note":null}`
+    expect read_row("v2", "people", "b") == `{"name":"Bo","visits":40000,"note":null}`
   })
 }
 
@@ -1433,33 +1412,36 @@ test "a row can be put back when there's no room, and keeps what its writer can'
   with_visitors(() => {
     expect send("admin", migration(5, add_email)) == ok
     hello("v5", 5)
-    expect send("v5", write_of("update", "a", `{"email":"ann@example.com"}`, "people")) == ok
-    before = person("v5", "a")
+    expect send("v5", update("people", "a", `{"email":"ann@example.com"}`)) == ok
+    before = read_row("v5", "people", "a")
 
     if each(false, true) { set_disk_fault(:full) } else { runtime.simulate_memory_shortage(true) }
-    expect error_of(send("v4", put("b", ann_lee))) == "unavailable"
-    for name in ["v1", "v4", "v5"] { expect send(name, put("a", person(name, "a"))) == replaced }
-    expect person("v5", "a") == before and person("v5", "b") == "no_row"
+    expect error_of(send("v4", put("people", "b", ann_lee))) == "unavailable"
+    for name in ["v1", "v4", "v5"] {
+      expect send(name, put("people", "a", read_row(name, "people", "a"))) == replaced
+    }
+
+    expect read_row("v5", "people", "a") == before and read_row("v5", "people", "b") == "no_row"
   })
 }
 
 test "a batch's puts see its earlier steps, and are undone with them" {
   with_visitors(() => {
     steps = [
-      put("c", `{"first":"Cy","visits":5}`),
-      put("c", `{"first":"Cy","last":"Oz"}`),
-      about("increment", "c", "people").put("column", "visits").put("by", 2).finish(),
-      put("a", `{"first":"Al"}`),
-      put("d", `{"first":"Mary Ann"}`),
+      put("people", "c", `{"first":"Cy","visits":5}`),
+      put("people", "c", `{"first":"Cy","last":"Oz"}`),
+      increment("people", "c", "visits", 2),
+      put("people", "a", `{"first":"Al"}`),
+      put("people", "d", `{"first":"Mary Ann"}`),
     ]
     reply = send("v4", batch(steps))
     expect blame_of(reply) == ("unfaithful", 3) and step_of(reply) == ("unfaithful", 5)
-    expect person("v4", "c") == "no_row" and person("v4", "a") == ann_lee
+    expect read_row("v4", "people", "c") == "no_row" and read_row("v4", "people", "a") == ann_lee
 
     expect send("v4", batch(steps[..4]))
       == `{"results":[{"created":true},{"created":false},{"value":2},{"created":false}]}`
-    expect person("v1", "c") == `{"name":"Cy Oz","visits":2,"note":null}`
-    expect person("v1", "a") == `{"name":"Al","visits":0,"note":null}`
+    expect read_row("v1", "people", "c") == `{"name":"Cy Oz","visits":2,"note":null}`
+    expect read_row("v1", "people", "a") == `{"name":"Al","visits":0,"note":null}`
   })
 }
 
@@ -1470,23 +1452,26 @@ const di_wu = `{"name":"Di Wu","visits":0,"note":null}`
 // Versions 1 and 4 put the same row at once. Returns their replies.
 fn race_to_put(key: Str) -> List<Text> {
   rows = [("v1", `{"name":"Di Wu"}`), ("v4", `{"first":"Di","last":"Wu"}`)]
-  tasks.map(rows, ((name, row)) => send(name, put(key, row)))
+  tasks.map(rows, ((name, row)) => send(name, put("people", key, row)))
 }
 
 test "of puts that race for a new key, just one creates it" {
   with_visitors(() => {
     expect simulate(only: [], () => race_to_put("r")).sorted() == [replaced, created]
-    expect person("v1", "r") == di_wu
+    expect read_row("v1", "people", "r") == di_wu
   })
 }
 
 test "a reader finds the old row or the new one while puts replace it" {
   with_visitors(() => {
     hello("reader", 1)
-    before = person("reader", "a")
+    before = read_row("reader", "people", "a")
     (replies, found) = simulate(
       only: [],
-      () => tasks.all(() => race_to_put("a"), () => List.filled_by(3, _ => person("reader", "a"))),
+      () => tasks.all(
+        () => race_to_put("a"),
+        () => List.filled_by(3, _ => read_row("reader", "people", "a")),
+      ),
     )
 
     expect replies == [replaced, replaced]
@@ -1498,12 +1483,12 @@ test "a put doesn't undo a write that races it, to a column that it can't see" {
   with_visitors(() => {
     expect send("admin", migration(5, add_email)) == ok
     hello("v5", 5)
-    set_email = write_of("update", "a", `{"email":"di@example.com"}`, "people")
+    set_email = update("people", "a", `{"email":"di@example.com"}`)
     (replies, updated) =
       simulate(only: [], () => tasks.all(() => race_to_put("a"), () => send("v5", set_email)))
 
     expect replies == [replaced, replaced] and updated == ok
-    expect person("v5", "a")
+    expect read_row("v5", "people", "a")
       == `{"first":"Di","last":"Wu","visits":0,"remark":null,"email":"di@example.com"}`
   })
 }
@@ -1512,13 +1497,13 @@ test "a put doesn't undo a write that races it, to a column that it can't see" {
 test "whatever fails, a confirmed put is kept, a refused one isn't, and no row goes missing" {
   with_visitors(() => {
     key = each("a", "new")
-    before = person("v1", key)
+    before = read_row("v1", "people", key)
     replies = simulate(() => race_to_put(key))
 
     // A change whose connection was reset may still be on its way to the disk.
     scenarios.wait(1m)
     hello("reader", 1)
-    after = person("reader", key)
+    after = read_row("reader", "people", key)
     expect after == before or after == di_wu
     expect replies.count(reply => reply == created) <= if key == "new" { 1 } else { 0 }
     if replies.has(created) or replies.has(replaced) { expect after == di_wu }
@@ -1541,14 +1526,14 @@ fn main_with_little_slack() -> u8 {
 }
 
 fn note(key: Str, number: Int) -> Text {
-  write_of("put", key, json.object().put("note", "note {number}.".pad_end(40)).finish(), "log")
+  put("log", key, json.object().put("note", "note {number}.".pad_end(40)).finish())
 }
 
 fn pair_of_notes(number: Int) -> Text { batch([note("a", number), note("b", number)]) }
 
 // Returns the number of the note under this key.
 fn read_note(connection: Str, key: Str) -> Int {
-  text = json.parse(send(connection, get_of(key, "log"))).at("row").at("note").text()
+  text = json.parse(read_row(connection, "log", key)).at("note").text()
   text.trim().trim_prefix("note ").trim_suffix(".").to_int() else panic("{text} isn't a note")
 }
 
@@ -1606,8 +1591,7 @@ test "large writes that race are each made once" {
     create = `{"kind":"add","name":"n","type":"int8","default":0}`
     expect send("admin", migration(2, create, "log")) == ok
     for i in 0..3 { speak("client-{i}", 2) }
-    steps =
-      ["a", "b"].map(key => about("increment", key, "log").put("column", "n").put("by", 1).finish())
+    steps = ["a", "b"].map(key => increment("log", key, "n", 1))
     replies = simulate(only: [], () => {
       tasks.map_index(3, i => List.filled_by(2, _ => send("client-{i}", batch(steps))))
     })

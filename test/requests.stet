@@ -1,0 +1,65 @@
+// Builds the lines of the protocol, for the tests in src/ and the scripts here. It shares no code
+// with the server. A row, a value, a default, a fill and params are given as JSON.
+import json
+
+pub const ok: Str = `{"ok":true}`
+pub const created: Str = `{"created":true}`
+pub const replaced: Str = `{"created":false}`
+
+fn request(op: Str) -> json.Writer { json.object().put("op", op) }
+
+// ## Rows
+
+// The start of a request or a step about one row. Tests add to it to make one that's malformed.
+pub fn about(op: Str, table: Str, key: Str) -> json.Writer {
+  request(op).put("table", table).put("key", key)
+}
+
+pub fn get(table: Str, key: Str) -> Text { about("get", table, key).finish() }
+
+pub fn insert(table: Str, key: Str, row: Str) -> Text {
+  about("insert", table, key).raw("row", row).finish()
+}
+
+pub fn update(table: Str, key: Str, row: Str) -> Text {
+  about("update", table, key).raw("row", row).finish()
+}
+
+pub fn put(table: Str, key: Str, row: Str) -> Text {
+  about("put", table, key).raw("row", row).finish()
+}
+
+pub fn delete(table: Str, key: Str) -> Text { about("delete", table, key).finish() }
+
+// The reply to a get.
+pub fn row_reply(row: Str) -> Text { json.object().raw("row", row).finish() }
+
+// ## Batches
+
+pub fn batch(steps: [Text]) -> Text { request("batch").raw_list("steps", steps).finish() }
+
+pub fn check(table: Str, key: Str, conditions: [Text]) -> Text {
+  about("check", table, key).raw_list("where", conditions).finish()
+}
+
+pub fn check_exists(table: Str, key: Str) -> Text { about("check", table, key).finish() }
+
+pub fn check_absent(table: Str, key: Str) -> Text {
+  about("check", table, key).put("absent", true).finish()
+}
+
+pub fn increment(table: Str, key: Str, column: Str, by: Int) -> Text {
+  about("increment", table, key).put("column", column).put("by", by).finish()
+}
+
+// The reply to a batch.
+pub fn results(each_step: [Text]) -> Text { json.object().raw_list("results", each_step).finish() }
+
+// The result of an increment.
+pub fn sum_of(sum: Int) -> Text { json.object().put("value", sum).finish() }
+
+// ## Filters and cursors
+
+pub fn condition(column: Str, symbol: Str, value: Str) -> Text {
+  json.object().put("column", column).put("is", symbol).raw("value", value).finish()
+}
