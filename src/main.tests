@@ -4,18 +4,17 @@ import runtime
 import tasks
 import server/scenarios { checkpoint, power_loss, send_sigterm, set_disk_fault, start, write_bytes }
 import /test/requests {
-  about, batch, check, check_absent, check_exists, condition, created, delete, get, increment,
-  insert, ok, put, replaced, results, row_reply, sum_of, update,
+  about, admin_token, batch, check, check_absent, check_exists, close, condition,
+  condition_on_param, created, delete, describe, fetch, forget, get, hello, increment, insert, ok,
+  open, prepare, put, replaced, results, row_reply, sign_in, sum_of, update, versions,
 }
 
 with scenarios
 
-const token = "0123456789abcdef0123456789abcdef"
-
 // The connection "admin" is signed in.
 fn with_server(scenario: fn()) {
-  scenarios.run(main, settings: ["ADMIN_TOKEN={token}", "--listen", "127.0.0.1:8090"], () => {
-    sign_in("admin")
+  scenarios.run(main, settings: ["ADMIN_TOKEN={admin_token}", "--listen", "127.0.0.1:8090"], () => {
+    become_admin("admin")
     scenario()
   })
 }
@@ -26,8 +25,11 @@ fn send(connection: Str, request: Str) -> Text {
   write_bytes(connection, "{request}\n", 10s).bytes().utf8_lossy().trim_end()
 }
 
-fn sign_in(connection: Str) {
-  expect send(connection, `{"op":"sign_in","token":"` + token + `"}`) == ok
+fn become_admin(connection: Str) { expect send(connection, sign_in(admin_token)) == ok }
+
+// Announces the connection's version, which has to have just these tables.
+fn speak(connection: Str, version: Int, tables: [Text]) {
+  expect send(connection, hello(version)) == json.object().put("tables", tables).finish()
 }
 
 fn error_of(reply: Str) -> Text { json.parse(reply).at("error").opt_text() else "none" }
@@ -50,15 +52,11 @@ fn migration(version: Int, change: Str, table: Str = "people") -> Text {
 const create_people = `{"kind":"create","columns":[{"name":"name","type":"text(20)"},`
   + `{"name":"age","type":"int8","default":0}]}`
 
-fn hello(connection: Str, version: Int) {
-  expect send(connection, `{"op":"hello","version":` + "{version}}") == `{"tables":["people"]}`
-}
-
 // The connection "old" speaks version 1, and has inserted Ann Lee.
 fn with_ann(scenario: fn()) {
   with_server(() => {
     expect send("admin", migration(1, create_people)) == ok
-    hello("old", 1)
+    speak("old", 1, ["people"])
     expect send("old", insert("people", "k", `{"name":"Ann Lee","age":30}`)) == ok
     scenario()
   })
@@ -69,7 +67,7 @@ test "confirmed writes survive a power failure" {
     expect send("old", update("people", "k", `{"age":31}`)) == ok
     power_loss()
     start([])
-    hello("after", 1)
+    speak("after", 1, ["people"])
     expect read_row("after", "people", "k") == `{"name":"Ann Lee","age":31}`
     expect send("after", delete("people", "k")) == ok
     expect read_row("after", "people", "k") == "no_row"
@@ -121,7 +119,7 @@ test "a refused write is logged just if no session's was in the last second" (
   is_disk_full: Bool,
 ) {
   with_ann(() => {
-    hello("inserter", 1)
+    speak("inserter", 1, ["people"])
     if is_disk_full {
       set_disk_fault(:full, optional: true)
     } else {
@@ -148,7 +146,7 @@ test "a refused write is logged just if no session's was in the last second" (
 
 test "of writes that are refused at once, one is logged, and so is a later one that's unknown" {
   with_ann(() => {
-    hello("inserter", 1)
+    speak("inserter", 1, ["people"])
     runtime.simulate_memory_shortage(true)
     since = checkpoint()
     expect tasks
@@ -166,7 +164,7 @@ test "of writes that are refused at once, one is logged, and so is a later one t
 test "a row can be written back when there's no room, even if it's older than a migration" {
   with_ann(() => {
     expect send("admin", migration(2, split_name)) == ok
-    hello("new", 2)
+    speak("new", 2, ["people"])
     set_disk_fault(:full)
     expect send("old", update("people", "k", `{"name":"Ann Lee","age":30}`)) == ok
     expect send("new", update("people", "k", `{"first":"Ann","last":"Lee","age":30}`)) == ok
@@ -198,9 +196,9 @@ test "every sort of value, and every kind of migration, is the same after a powe
     power_loss()
     start([])
 
-    expect send("new", `{"op":"versions"}`) == `{"oldest":2,"newest":6}`
-    hello("new", 6)
-    hello("middle", 2)
+    expect send("new", versions) == `{"oldest":2,"newest":6}`
+    speak("new", 6, ["people"])
+    speak("middle", 2, ["people"])
     expect read_row("middle", "people", "k") == `{"name":"Ann Lee","age":30,"is_staff":true}`
     expect send("new", update("people", "k", `{"age":null}`)).contains(`"migration":5`)
     expect send("new", update("people", "k", `{"first":"a→b"}`)).contains(`"migration":3`)
@@ -212,7 +210,7 @@ test "every sort of value, and every kind of migration, is the same after a powe
     ) == ok
     power_loss()
     start([])
-    hello("after", 2)
+    speak("after", 2, ["people"])
     expect read_row("after", "people", "k") == `{"name":"true→é😀","age":-128,"is_staff":false}`
   })
 }
@@ -222,7 +220,7 @@ const widen_age = `{"kind":"widen","column":"age","to":"int16"}`
 test "a wide value is refused until the old version is retired, which shuts out its sessions" {
   with_ann(() => {
     expect send("admin", migration(2, widen_age)) == ok
-    hello("new", 2)
+    speak("new", 2, ["people"])
     expect send("new", update("people", "k", `{"age":300}`))
       == `{"error":"unfaithful","migration":2,"message":`
         + `"migration 2 (widen age to int16) can't carry this write back to version 1"}`
@@ -231,7 +229,7 @@ test "a wide value is refused until the old version is retired, which shuts out 
     expect send("new", update("people", "k", `{"age":300}`)) == ok
     expect read_row("old", "people", "k") == "retired"
     expect error_of(send("old", update("people", "k", `{"age":1}`))) == "retired"
-    expect error_of(send("late", `{"op":"hello","version":1}`)) == "retired"
+    expect error_of(send("late", hello(1))) == "retired"
   })
 }
 
@@ -244,7 +242,7 @@ test "a value that no column could hold is a bad request, and is never rounded" 
 
 test "of administrators who register the same version at once, only one succeeds" {
   with_server(() => {
-    for i in 0..3 { sign_in("admin-{i}") }
+    for i in 0..3 { become_admin("admin-{i}") }
     replies = simulate(only: [], () => {
       tasks.map_index(3, i => send("admin-{i}", migration(1, create_people)))
     })
@@ -255,18 +253,17 @@ test "of administrators who register the same version at once, only one succeeds
 
 test "a session announces one version, and sees that version's tables" {
   with_server(() => {
-    describe = `{"op":"describe","table":"people"}`
     expect send("admin", migration(1, create_people)) == ok
-    expect send("new", `{"op":"versions"}`) == `{"oldest":0,"newest":1}`
-    expect error_of(send("new", describe)) == "no_version"
-    expect error_of(send("new", `{"op":"hello","version":2}`)) == "no_version"
-    expect send("new", `{"op":"hello","version":1}`) == `{"tables":["people"]}`
-    expect error_of(send("new", `{"op":"hello","version":0}`)) == "version_fixed"
-    expect send("new", describe)
+    expect send("new", versions) == `{"oldest":0,"newest":1}`
+    expect error_of(send("new", describe("people"))) == "no_version"
+    expect error_of(send("new", hello(2))) == "no_version"
+    speak("new", 1, ["people"])
+    expect error_of(send("new", hello(0))) == "version_fixed"
+    expect send("new", describe("people"))
       == `{"columns":[{"name":"name","type":"text(20)"},{"name":"age","type":"int8"}]}`
 
-    expect send("old", `{"op":"hello","version":0}`) == `{"tables":[]}`
-    expect error_of(send("old", describe)) == "no_table"
+    speak("old", 0, [])
+    expect error_of(send("old", describe("people"))) == "no_table"
   })
 }
 
@@ -275,24 +272,23 @@ test "an old session keeps to its own tables and columns, and can do nothing onc
     create_pets = `{"op":"migrate","table":"pets","version":3,"change":` + create_people + "}"
     expect send("admin", migration(2, split_name)) == ok
     expect send("admin", create_pets) == ok
-    expect send("new", `{"op":"hello","version":3}`) == `{"tables":["people","pets"]}`
+    speak("new", 3, ["people", "pets"])
     expect send("new", insert("pets", "k", `{"name":"Rex"}`)) == ok
 
-    hello("late", 1)
-    describe = `{"op":"describe","table":"people"}`
-    expect send("late", describe)
+    speak("late", 1, ["people"])
+    expect send("late", describe("people"))
       == `{"columns":[{"name":"name","type":"text(20)"},{"name":"age","type":"int8"}]}`
-    expect send("late", prepare("f", `{"column":"name","is":"=","value":"Ann Lee"}`)) == ok
+    expect send("late", prepare("f", "people", [condition("name", "=", `"Ann Lee"`)])) == ok
     expect error_of(send("late", delete("pets", "k"))) == "no_table"
 
     expect send("admin", `{"op":"retire","before":2}`) == ok
     for line in [
-      describe,
+      describe("people"),
       get("people", "k"),
       insert("people", "k", `{}`),
       update("people", "k", `{}`),
       delete("people", "k"),
-      prepare("g"),
+      prepare("g", "people", []),
       open("c", "f"),
     ] {
       expect error_of(send("late", line)) == "retired"
@@ -315,7 +311,7 @@ test "a line that isn't a request closes the connection, and the lines after it 
     expect error_of(reply.bytes().utf8_lossy()) == "bad_request"
     expect reply.is_closed()
 
-    sign_in("second admin")
+    become_admin("second admin")
     expect send("second admin", migration(1, create_people)) == ok
   })
 }
@@ -325,7 +321,7 @@ test "only an administrator can migrate or retire" {
     expect error_of(send("stranger", migration(1, create_people))) == "forbidden"
     expect error_of(send("stranger", `{"op":"retire","before":0}`)) == "forbidden"
 
-    reply = write_bytes("stranger", `{"op":"sign_in","token":"guess"}` + "\n", 10s)
+    reply = write_bytes("stranger", sign_in("guess") + "\n", 10s)
     expect error_of(reply.bytes().utf8_lossy()) == "bad_token"
     expect reply.is_closed()
     expect send("admin", migration(1, create_people)) == ok
@@ -334,17 +330,23 @@ test "only an administrator can migrate or retire" {
 
 test "a wrong token gets the same reply however near it is to the right one" {
   with_server(() => {
-    guess = each<Text>("", token[..31], token + "0", token[..31] + "0", token.upper_ascii())
-    expect send("stranger", `{"op":"sign_in","token":"` + guess + `"}`)
+    guess = each<Text>(
+      "",
+      admin_token[..31],
+      admin_token + "0",
+      admin_token[..31] + "0",
+      admin_token.upper_ascii(),
+    )
+    expect send("stranger", sign_in(guess))
       == `{"error":"bad_token","message":"that isn't an administrator's token"}`
   })
 }
 
 // Sends a token on a new connection, which seems to come from one address on the Internet.
 fn sign_in_from_afar(connection: Str, guess: Str) -> Text {
-  _ = send(connection, `{"op":"versions"}`)
+  _ = send(connection, versions)
   Net.peer_key.answer_next(net.PeerKey { network: 1, subnet: 1, is_public: true })
-  send(connection, `{"op":"sign_in","token":"` + guess + `"}`)
+  send(connection, sign_in(guess))
 }
 
 test "a public address that keeps guessing is told to try later, but a long token still works" {
@@ -354,7 +356,7 @@ test "a public address that keeps guessing is told to try later, but a long toke
     expect replies.has(
       `{"error":"bad_token","message":"there have been too many wrong tokens, so try later"}`
     )
-    expect sign_in_from_afar("owner", token) == ok
+    expect sign_in_from_afar("owner", admin_token) == ok
   })
 }
 
@@ -364,13 +366,13 @@ test "the server doesn't start with a token of 15 bytes, and does with one of 16
     send_sigterm()
 
     since = checkpoint()
-    start(["ADMIN_TOKEN={token[..15]}"])
+    start(["ADMIN_TOKEN={admin_token[..15]}"])
     expect since.exit_codes() == [2]
     expect not since.output().contains("listening")
 
-    start(["ADMIN_TOKEN={token[..16]}"])
-    expect send("owner", `{"op":"sign_in","token":"` + token[..16] + `"}`) == ok
-    _ = send("reader", `{"op":"hello","version":2}`)
+    start(["ADMIN_TOKEN={admin_token[..16]}"])
+    expect send("owner", sign_in(admin_token[..16])) == ok
+    speak("reader", 2, ["stock"])
     expect read_row("reader", "stock", "a") == `{"item":"nut","n":1000}`
   })
 }
@@ -381,7 +383,7 @@ test "a token needs 16 bytes, and with fewer the server says so, hides it, and t
     since = checkpoint()
     start(["ADMIN_TOKEN={secret}", "--listen", "127.0.0.1:8090"])
     if secret.size >= 16 {
-      expect send("owner", `{"op":"sign_in","token":"` + secret + `"}`) == ok
+      expect send("owner", sign_in(secret)) == ok
       return
     }
 
@@ -431,13 +433,13 @@ fn drop_a_widened_column() {
     expect blame_of(reply) == ("bad_migration", blamed)
   }
 
-  expect send("admin", `{"op":"versions"}`) == `{"oldest":0,"newest":4}`
+  expect send("admin", versions) == `{"oldest":0,"newest":4}`
 
   expect send("admin", `{"op":"retire","before":2}`) == ok
   expect send("admin", migration(5, drop("qty", "1000"), "stock")) == ok
-  _ = send("v5", `{"op":"hello","version":5}`)
+  speak("v5", 5, ["stock"])
   expect send("v5", insert("stock", "a", `{"item":"nut"}`)) == ok
-  _ = send("v2", `{"op":"hello","version":2}`)
+  speak("v2", 2, ["stock"])
   expect read_row("v2", "stock", "a") == `{"item":"nut","n":1000}`
 }
 
@@ -450,9 +452,9 @@ fn drop_a_first_part() {
   expect blame_of(send("admin", migration(8, drop("first", `"Mary Ann"`)))) == ("bad_migration", 7)
   expect send("admin", migration(8, drop("first", `"Mary"`))) == ok
 
-  _ = send("v8", `{"op":"hello","version":8}`)
+  speak("v8", 8, ["people", "stock"])
   expect send("v8", insert("people", "k", `{"last":"Lee","age":30}`)) == ok
-  _ = send("v6", `{"op":"hello","version":6}`)
+  speak("v6", 6, ["people", "stock"])
   expect read_row("v6", "people", "k") == `{"name":"Mary Lee","age":30}`
   reply = send("v8", insert("people", "m", `{"last":"Featherstone","age":30}`))
   expect blame_of(reply) == ("unfaithful", 7)
@@ -464,7 +466,7 @@ test "a drop is refused if a served version can't take its fill, and accepted if
     drop_a_first_part()
 
     expect send("admin", migration(9, `{"kind":"drop","column":"age"}`)) == ok
-    _ = send("v9", `{"op":"hello","version":9}`)
+    speak("v9", 9, ["people", "stock"])
     expect blame_of(send("v9", insert("people", "n", `{"last":"Ng"}`))) == ("unfaithful", 9)
   })
 }
@@ -484,14 +486,14 @@ fn drop_plan_with_null() {
 test "older versions see a fill of null in newer inserts and puts, also after a restart" {
   with_server(() => {
     drop_plan_with_null()
-    for version in [1, 2] { speak("v{version}", version) }
+    for version in [1, 2] { speak("v{version}", version, ["users"]) }
     expect send("v2", insert("users", "a", `{"id":1}`)) == ok
     expect send("v1", insert("users", "b", `{"id":2}`)) == ok
     expect read_row("v1", "users", "a") == `{"id":1,"plan":null}`
     expect read_row("v1", "users", "b") == `{"id":2,"plan":"free"}`
 
     start([])
-    for version in [1, 2] { speak("later v{version}", version) }
+    for version in [1, 2] { speak("later v{version}", version, ["users"]) }
     expect send("later v2", put("users", "c", `{"id":3}`)) == created
     expect read_row("later v1", "users", "c") == `{"id":3,"plan":null}`
   })
@@ -509,7 +511,7 @@ test "a fill of null is refused if a served version can't hold it, and leaving i
     expect blame_of(send("admin", migration(5, drop("n", "null"), "stock"))) == ("bad_migration", 4)
 
     confirm_migration(5, "stock", `{"kind":"drop","column":"n"}`)
-    for version in [3, 5] { speak("v{version}", version) }
+    for version in [3, 5] { speak("v{version}", version, ["stock", "users"]) }
     expect send("v5", insert("stock", "a", `{}`)) == ok
     expect read_row("v3", "stock", "a") == `{"n":5}`
   })
@@ -536,7 +538,7 @@ test "a fill is refused if it wouldn't fit its whole, even beside an empty first
       == ("bad_migration", 2)
     confirm_migration(3, "people", drop("last", `"(unknown)"`))
 
-    for version in [1, 3] { speak("v{version}", version) }
+    for version in [1, 3] { speak("v{version}", version, ["people"]) }
     expect send("v3", insert("people", "a", `{"first":""}`)) == ok
     expect read_row("v1", "people", "a") == `{"name":" (unknown)"}`
     expect blame_of(send("v3", insert("people", "b", `{"first":"Bo"}`))) == ("unfaithful", 2)
@@ -558,7 +560,7 @@ test "a fill with the separator of a split further back is refused, until that's
     expect send("admin", `{"op":"retire","before":2}`) == ok
     expect send("admin", drop_size) == ok
 
-    for version in [2, 4] { speak("v{version}", version) }
+    for version in [2, 4] { speak("v{version}", version, ["parts"]) }
     expect send("v4", insert("parts", "a", `{"make":"x","lot":"7"}`)) == ok
     expect read_row("v2", "parts", "a") == `{"model":"x-n/a","lot":"7"}`
   })
@@ -571,11 +573,12 @@ const earlier_state_0: [u8] = embed "earlier_data/state.0"
 const earlier_state_1: [u8] = embed "earlier_data/state.1"
 
 test "the drops that an earlier build saved behave as they did, and there a null was no fill" {
-  settings: List<Text> = ["ADMIN_TOKEN={token}", "--listen", "127.0.0.1:8090"]
+  settings: List<Text> = ["ADMIN_TOKEN={admin_token}", "--listen", "127.0.0.1:8090"]
   files: List<(Str, [u8])> = [("data/state.0", earlier_state_0), ("data/state.1", earlier_state_1)]
   scenarios.run(main, settings: settings, files: files, () => {
     for key in ["a", "b"] {
-      for version in [1, 2, 3, 5, 7] { speak("{key}{version}", version) }
+      for version in [1, 2] { speak("{key}{version}", version, ["users"]) }
+      for version in [3, 5, 7] { speak("{key}{version}", version, ["people", "users"]) }
       expect send("{key}2", insert("users", key, `{"id":1}`)) == ok
       expect read_row("{key}1", "users", key) == `{"id":1,"plan":"free"}`
 
@@ -591,91 +594,70 @@ test "the drops that an earlier build saved behave as they did, and there a null
 
 const split_name = `{"kind":"split","column":"name","at":" ","into":["first","last"]}`
 
-fn prepare(filter: Str, conditions: Str = "") -> Text {
-  `{"op":"prepare","table":"people","filter":"` + filter + `","where":[` + conditions + "]}"
-}
-
-fn open(cursor: Str, filter: Str, params: Str = `{}`) -> Text {
-  `{"op":"open","cursor":"` + cursor + `","filter":"` + filter + `","params":` + params + "}"
-}
-
-const fetch_one = `{"op":"fetch","cursor":"c","limit":1}`
-
 test "a filter and a cursor keep their meaning and their columns while migrations commit" {
   with_ann(() => {
     expect send("old", insert("people", "m", `{"name":"Bo Ng"}`)) == ok
-    expect send("old", prepare("f", `{"column":"name","is":"starts_with","param":"p"}`)) == ok
+    expect send("old", prepare("f", "people", [condition_on_param("name", "starts_with", "p")]))
+      == ok
     expect send("old", open("c", "f", `{"p":"Ann L"}`)) == ok
-    expect send("old", fetch_one)
+    expect send("old", fetch("c", 1))
       == `{"rows":[{"key":"k","row":{"name":"Ann Lee","age":30}}],"done":false}`
 
     expect send("admin", migration(2, split_name)) == ok
     expect send("admin", migration(3, `{"kind":"drop","column":"age"}`)) == ok
-    hello("new", 3)
+    speak("new", 3, ["people"])
     expect send("new", update("people", "m", `{"first":"Ann","last":"Li"}`)) == ok
-    expect send("old", fetch_one)
+    expect send("old", fetch("c", 1))
       == `{"rows":[{"key":"m","row":{"name":"Ann Li","age":0}}],"done":false}`
-    expect send("old", fetch_one) == `{"rows":[],"done":true}`
+    expect send("old", fetch("c", 1)) == `{"rows":[],"done":true}`
 
-    expect send("old", `{"op":"close","cursor":"c"}`) == ok
-    expect error_of(send("old", fetch_one)) == "no_cursor"
+    expect send("old", close("c")) == ok
+    expect error_of(send("old", fetch("c", 1))) == "no_cursor"
     expect send("old", open("c", "f", `{"p":"Ann Li"}`)) == ok
-    expect send("old", `{"op":"fetch","cursor":"c"}`)
+    expect send("old", fetch("c"))
       == `{"rows":[{"key":"m","row":{"name":"Ann Li","age":0}}],"done":true}`
   })
 }
 
 test "filters and cursors belong to their session, and an open cursor isn't replaced" {
   with_ann(() => {
-    expect send("old", prepare("f")) == ok
-    expect send("old", open("c", "f")) == ok
+    expect send("old", prepare("f", "people", [])) == ok
+    expect send("old", open("c", "f", `{}`)) == ok
     expect error_of(send("old", open("c", "f"))) == "exists"
 
-    hello("other", 1)
+    speak("other", 1, ["people"])
     expect error_of(send("other", open("c", "f"))) == "no_filter"
-    expect error_of(send("other", fetch_one)) == "no_cursor"
+    expect error_of(send("other", fetch("c", 1))) == "no_cursor"
 
-    expect send("old", `{"op":"forget","filter":"f"}`) == ok
+    expect send("old", forget("f")) == ok
     expect error_of(send("old", open("d", "f"))) == "no_filter"
-    expect error_of(send("old", `{"op":"forget","filter":"f"}`)) == "no_filter"
-    expect error_of(send("other", `{"op":"close","cursor":"c"}`)) == "no_cursor"
-    expect error_of(send("old", fetch_one)) == "none"
+    expect error_of(send("old", forget("f"))) == "no_filter"
+    expect error_of(send("other", close("c"))) == "no_cursor"
+    expect error_of(send("old", fetch("c", 1))) == "none"
   })
 }
 
 test "a cursor gives no more rows once its version is retired" {
   with_ann(() => {
-    expect send("old", prepare("f")) == ok
+    expect send("old", prepare("f", "people", [])) == ok
     expect send("old", open("c", "f")) == ok
     expect send("admin", migration(2, split_name)) == ok
     expect send("admin", `{"op":"retire","before":2}`) == ok
-    expect error_of(send("old", fetch_one)) == "retired"
+    expect error_of(send("old", fetch("c", 1))) == "retired"
   })
-}
-
-fn fetch(cursor: Str) -> Text {
-  json.object().put("op", "fetch").put("cursor", cursor).finish()
-}
-
-fn close(cursor: Str) -> Text {
-  json.object().put("op", "close").put("cursor", cursor).finish()
-}
-
-fn forget(filter: Str) -> Text {
-  json.object().put("op", "forget").put("filter", filter).finish()
 }
 
 test "filters and cursors need a version that's served, whether or not their names are known" {
   with_server(() => {
     split_parts_twice()
-    speak("v2", 2)
-    expect send("v2", `{"op":"prepare","filter":"f","table":"parts"}`) == ok
+    speak("v2", 2, ["parts"])
+    expect send("v2", prepare("f", "parts")) == ok
     expect send("v2", open("c", "f")) == ok
     expect send("admin", `{"op":"retire","before":3}`) == ok
 
     lines = [fetch("c"), fetch("z"), close("c"), close("z"), forget("f"), forget("z")]
     for line in lines[..] + [open("d", "z")] { expect error_of(send("v2", line)) == "retired" }
-    expect send("v2", `{"op":"versions"}`) == `{"oldest":3,"newest":3}`
+    expect send("v2", versions) == `{"oldest":3,"newest":3}`
     for line in lines { expect error_of(send("stranger", line)) == "no_version" }
   })
 }
@@ -683,14 +665,14 @@ test "filters and cursors need a version that's served, whether or not their nam
 // The twelve requests that need a version.
 fn requests_naming(table: Str, key: Str, filter: Str, cursor: Str) -> List<Text> {
   [
-    json.object().put("op", "describe").put("table", table).finish(),
+    describe(table),
     get(table, key),
     insert(table, key, `{}`),
     update(table, key, `{}`),
     put(table, key, `{}`),
     delete(table, key),
     batch([get(table, key)]),
-    json.object().put("op", "prepare").put("filter", filter).put("table", table).finish(),
+    prepare(filter, table),
     forget(filter),
     open(cursor, filter),
     fetch(cursor),
@@ -701,7 +683,10 @@ fn requests_naming(table: Str, key: Str, filter: Str, cursor: Str) -> List<Text>
 test "twelve requests get no_version before hello, and retired afterward, whatever they name" {
   with_ann(() => {
     is_at_limits = each(false, true)
-    for i in 0..if is_at_limits { 64 } else { 1 } { expect send("old", prepare("f{i}")) == ok }
+    for i in 0..if is_at_limits { 64 } else { 1 } {
+      expect send("old", prepare("f{i}", "people", [])) == ok
+    }
+
     for i in 0..if is_at_limits { 16 } else { 1 } { expect send("old", open("c{i}", "f0")) == ok }
     expect send("admin", migration(2, split_name)) == ok
     expect send("admin", `{"op":"retire","before":2}`) == ok
@@ -720,9 +705,9 @@ test "twelve requests get no_version before hello, and retired afterward, whatev
 
 test "a session may have 64 filters and 16 cursors" {
   with_ann(() => {
-    for i in 0..64 { expect send("old", prepare("f{i}")) == ok }
-    expect error_of(send("old", prepare("more"))) == "limit"
-    expect send("old", prepare("f0")) == ok
+    for i in 0..64 { expect send("old", prepare("f{i}", "people", [])) == ok }
+    expect error_of(send("old", prepare("more", "people", []))) == "limit"
+    expect send("old", prepare("f0", "people", [])) == ok
 
     for i in 0..16 { expect send("old", open("c{i}", "f0")) == ok }
     expect error_of(send("old", open("more", "f0"))) == "limit"
@@ -736,7 +721,7 @@ const add_email = `{"kind":"add","name":"email","type":"text(20)?"}`
 test "old and new clients who update one row during a migration lose nothing of each other's" {
   with_ann(() => {
     expect send("admin", migration(2, add_email)) == ok
-    hello("new", 2)
+    speak("new", 2, ["people"])
     requests = [
       ("old", update("people", "k", `{"name":"Ann Ng","age":31}`)),
       ("new", update("people", "k", `{"email":"ann@example.com"}`)),
@@ -745,7 +730,7 @@ test "old and new clients who update one row during a migration lose nothing of 
     replies = simulate(only: [], () => tasks.map(requests, ((name, line)) => send(name, line)))
     expect replies.all(reply => reply == ok)
 
-    hello("newest", 3)
+    speak("newest", 3, ["people"])
     expect read_row("newest", "people", "k")
       == `{"first":"Ann","last":"Ng","age":31,"email":"ann@example.com"}`
   })
@@ -754,7 +739,7 @@ test "old and new clients who update one row during a migration lose nothing of 
 test "of clients who insert the same key at once, only one succeeds" {
   with_server(() => {
     expect send("admin", migration(1, create_people)) == ok
-    for i in 0..3 { hello("client-{i}", 1) }
+    for i in 0..3 { speak("client-{i}", 1, ["people"]) }
     replies = simulate(only: [], () => {
       tasks.map_index(3, i => send("client-{i}", insert("people", "k", `{"name":"Ann"}`)))
     })
@@ -766,7 +751,7 @@ test "of clients who insert the same key at once, only one succeeds" {
 test "an old client's write that races its retirement is either carried forward or refused" {
   with_ann(() => {
     expect send("admin", migration(2, split_name)) == ok
-    hello("new", 2)
+    speak("new", 2, ["people"])
     (reply, _) = simulate(
       only: [],
       () => tasks.all(
@@ -790,13 +775,13 @@ test "a cursor gives each lasting row once, while others write and a migration c
       expect send("old", insert("people", key, `{"name":"Bo Ng"}`)) == ok
     }
 
-    expect send("old", prepare("f", `{"column":"age","is":">=","param":"age"}`)) == ok
+    expect send("old", prepare("f", "people", [condition_on_param("age", ">=", "age")])) == ok
     expect send("old", open("c", "f", `{"age":0}`)) == ok
-    hello("writer", 1)
+    speak("writer", 1, ["people"])
     (pages, replies, migrated) = simulate(
       only: [],
       () => tasks.all(
-        () => List.filled_by(6, _ => json.parse(send("old", fetch_one))),
+        () => List.filled_by(6, _ => json.parse(send("old", fetch("c", 1)))),
         () => [
           delete("people", "k"),
           insert("people", "b", `{"name":"Cy"}`),
@@ -833,7 +818,7 @@ test "whatever fails, a confirmed migration and write are kept, and both version
 
     // A change whose connection was reset may still be on its way to the disk.
     scenarios.wait(1m)
-    hello("old reader", 1)
+    speak("old reader", 1, ["people"])
     is_updated = read_row("old reader", "people", "k") == `{"name":"Bo Ng","age":30}`
     if not is_updated {
       expect updated != ok
@@ -842,12 +827,12 @@ test "whatever fails, a confirmed migration and write are kept, and both version
       expect updated == "" or error_of(updated) != "unavailable"
     }
 
-    if send("new reader", `{"op":"versions"}`) == `{"oldest":0,"newest":1}` {
+    if send("new reader", versions) == `{"oldest":0,"newest":1}` {
       expect migrated != ok
       return
     }
 
-    hello("new reader", 2)
+    speak("new reader", 2, ["people"])
     parts = if is_updated { `"first":"Bo","last":"Ng"` } else { `"first":"Ann","last":"Lee"` }
     expect read_row("new reader", "people", "k") == `{` + parts + `,"age":30}`
   })
@@ -856,12 +841,12 @@ test "whatever fails, a confirmed migration and write are kept, and both version
 // The later of the two finds nothing to store, but what it found may not be on disk yet.
 test "whatever fails, a value that two clients write at once is kept if either is confirmed" {
   with_ann(() => {
-    for i in 0..2 { hello("client-{i}", 1) }
+    for i in 0..2 { speak("client-{i}", 1, ["people"]) }
     replies = simulate(
       () => tasks.map_index(2, i => send("client-{i}", update("people", "k", `{"age":31}`)))
     )
 
-    hello("reader", 1)
+    speak("reader", 1, ["people"])
     if replies.has(ok) {
       expect read_row("reader", "people", "k") == `{"name":"Ann Lee","age":31}`
     }
@@ -885,7 +870,7 @@ test "whatever fails, a confirmed insert, delete and retirement are kept, and re
       )
     })
 
-    hello("reader", 2)
+    speak("reader", 2, ["people"])
     new_row = read_row("reader", "people", "m")
     expect new_row == `{"first":"Bo","last":"Ng","age":0}` or new_row == "no_row"
     expect_outcome(inserted, is_made: new_row != "no_row")
@@ -894,9 +879,9 @@ test "whatever fails, a confirmed insert, delete and retirement are kept, and re
     expect old_row == `{"first":"Ann","last":"Lee","age":30}` or old_row == "no_row"
     expect_outcome(deleted, is_made: old_row == "no_row")
 
-    versions = send("reader", `{"op":"versions"}`)
-    expect versions is `{"oldest":0,"newest":2}` | `{"oldest":2,"newest":2}`
-    expect_outcome(retired, is_made: versions == `{"oldest":2,"newest":2}`)
+    served = send("reader", versions)
+    expect served is `{"oldest":0,"newest":2}` | `{"oldest":2,"newest":2}`
+    expect_outcome(retired, is_made: served == `{"oldest":2,"newest":2}`)
   })
 }
 
@@ -923,8 +908,8 @@ fn with_accounts(scenario: fn()) {
 
     create_log = `{"kind":"create","columns":[{"name":"note","type":"text(20)"}]}`
     expect send("admin", migration(5, create_log, "log")) == ok
-    speak("v1", 1)
-    speak("v5", 5)
+    speak("v1", 1, ["accounts"])
+    speak("v5", 5, ["accounts", "log"])
 
     steps = [
       insert(
@@ -942,11 +927,6 @@ fn with_accounts(scenario: fn()) {
   })
 }
 
-fn speak(connection: Str, version: Int) {
-  reply = send(connection, json.object().put("op", "hello").put("version", version).finish())
-  expect reply.starts_with(`{"tables":`)
-}
-
 test "each step sees what the earlier ones did, and a row that's inserted again is a new one" {
   with_accounts(() => {
     steps = [
@@ -960,7 +940,7 @@ test "each step sees what the earlier ones did, and a row that's inserted again 
 
     power_loss()
     start([])
-    speak("after", 5)
+    speak("after", 5, ["accounts", "log"])
     expect read_row("after", "accounts", "a")
       == `{"first":"Al","last":null,"balance":5,"email":null}`
   })
@@ -1005,7 +985,7 @@ test "two gets of a row with 100 full columns are answered, and a third is refus
     columns = names.map(name => json.object().put("name", name).put("type", "text(4096)").finish())
     create = json.object().put("kind", "create").raw_list("columns", columns).finish()
     expect send("admin", migration(6, create, "wide")) == ok
-    speak("v6", 6)
+    speak("v6", 6, ["accounts", "log", "wide"])
     row = json.encode(Map.of(names, name => (name, "x".repeat(4096))))
     expect send("v6", insert("wide", "k", row)) == ok
 
@@ -1026,7 +1006,7 @@ test "a batch with no steps, or a step that isn't one, is a bad request" {
     expect step_of(send("v1", each<Text>(batch([]), `{"op":"batch"}`))) == ("bad_request", none)
     expect_bad_step(
       each<Text>(
-        `{"op":"versions"}`,
+        versions,
         `{"op":"retire","before":2}`,
         batch([get("accounts", "a")]),
         `{"op":"get","table":"accounts"}`,
@@ -1228,9 +1208,8 @@ fn add_one(connection: Str) {
 
 test "clients in two versions who check what they read lose none of each other's writes" {
   with_accounts(() => {
-    for i in 0..4 {
-      speak("client-{i}", if i < 2 { 1 } else { 5 })
-    }
+    for i in 0..2 { speak("client-{i}", 1, ["accounts"]) }
+    for i in 2..4 { speak("client-{i}", 5, ["accounts", "log"]) }
 
     _ = simulate(only: [], () => tasks.map_index(4, i => for _ in 0..2 { add_one("client-{i}") }))
     expect balances("v5") == [108, 32700]
@@ -1239,15 +1218,15 @@ test "clients in two versions who check what they read lose none of each other's
 
 fn total_of_page(connection: Str) -> Int {
   expect send(connection, open("c", "f")) == ok
-  page = json.parse(send(connection, `{"op":"fetch","cursor":"c"}`))
-  expect send(connection, `{"op":"close","cursor":"c"}`) == ok
+  page = json.parse(send(connection, fetch("c")))
+  expect send(connection, close("c")) == ok
   page.at("rows").items().map(found => found.at("row").at("balance").int()).sum()
 }
 
 test "of two payments at once only one is made, and no batch or page sees half of it" {
   with_accounts(() => {
-    for name in ["payer-0", "payer-1", "scanner"] { speak(name, 1) }
-    expect send("scanner", `{"op":"prepare","filter":"f","table":"accounts"}`) == ok
+    for name in ["payer-0", "payer-1", "scanner"] { speak(name, 1, ["accounts"]) }
+    expect send("scanner", prepare("f", "accounts")) == ok
     (replies, batch_totals, page_totals) = simulate(
       only: [],
       () => tasks.all(
@@ -1265,7 +1244,7 @@ test "of two payments at once only one is made, and no batch or page sees half o
 
 test "no migration or retirement comes between a batch's steps" {
   with_accounts(() => {
-    sign_in("second admin")
+    become_admin("second admin")
     (reply, migrated, retired) = simulate(
       only: [],
       () => tasks.all(
@@ -1295,8 +1274,8 @@ test "whatever fails, a batch happens whole or not at all, and as its reply says
 
     // A change whose connection was reset may still be on its way to the disk.
     scenarios.wait(1m)
-    speak("old reader", 1)
-    speak("new reader", 5)
+    speak("old reader", 1, ["accounts"])
+    speak("new reader", 5, ["accounts", "log"])
     is_made = read_row("new reader", "log", "1") != "no_row"
     for reader in ["old reader", "new reader"] {
       expect balances(reader) == if is_made { [40, 32760] } else { [100, 32700] }
@@ -1317,7 +1296,7 @@ test "whatever fails, a write that a batch has shown is kept" {
       () => tasks.all(() => send("v1", pay_60()), () => send("v5", batch([get("accounts", "a")])))
     )
 
-    speak("reader", 5)
+    speak("reader", 5, ["accounts", "log"])
     if shown.contains(`"balance":40`) { expect balances("reader") == [40, 32760] }
   })
 }
@@ -1337,8 +1316,8 @@ fn with_visitors(scenario: fn()) {
       `{"kind":"rename","column":"note","to":"remark"}`,
     ]
     for i, change in changes { expect send("admin", migration(i + 1, change)) == ok }
-    hello("v1", 1)
-    hello("v4", 4)
+    speak("v1", 1, ["people"])
+    speak("v4", 4, ["people"])
     expect send("v1", put("people", "a", `{"name":"Ann Lee","visits":3,"note":"new"}`)) == created
     scenario()
   })
@@ -1379,7 +1358,7 @@ test "a put gets the same refusal whether or not its key has a row, and changes 
       expect send("v4", put("people", "z", row)) == reply
     }
 
-    speak("v0", 0)
+    speak("v0", 0, [])
     for key in ["b", "z"] {
       expect error_of(send("stranger", put("people", key, `{"name":"Cy"}`))) == "no_version"
       expect error_of(send("v0", put("people", key, `{"name":"Cy"}`))) == "no_table"
@@ -1403,7 +1382,7 @@ test "a retired version can't put or hold a put back, and a confirmed put surviv
 
     power_loss()
     start([])
-    hello("v2", 2)
+    speak("v2", 2, ["people"])
     expect read_row("v2", "people", "b") == `{"name":"Bo","visits":40000,"note":null}`
   })
 }
@@ -1411,7 +1390,7 @@ test "a retired version can't put or hold a put back, and a confirmed put surviv
 test "a row can be put back when there's no room, and keeps what its writer can't see" {
   with_visitors(() => {
     expect send("admin", migration(5, add_email)) == ok
-    hello("v5", 5)
+    speak("v5", 5, ["people"])
     expect send("v5", update("people", "a", `{"email":"ann@example.com"}`)) == ok
     before = read_row("v5", "people", "a")
 
@@ -1464,7 +1443,7 @@ test "of puts that race for a new key, just one creates it" {
 
 test "a reader finds the old row or the new one while puts replace it" {
   with_visitors(() => {
-    hello("reader", 1)
+    speak("reader", 1, ["people"])
     before = read_row("reader", "people", "a")
     (replies, found) = simulate(
       only: [],
@@ -1482,7 +1461,7 @@ test "a reader finds the old row or the new one while puts replace it" {
 test "a put doesn't undo a write that races it, to a column that it can't see" {
   with_visitors(() => {
     expect send("admin", migration(5, add_email)) == ok
-    hello("v5", 5)
+    speak("v5", 5, ["people"])
     set_email = update("people", "a", `{"email":"di@example.com"}`)
     (replies, updated) =
       simulate(only: [], () => tasks.all(() => race_to_put("a"), () => send("v5", set_email)))
@@ -1502,7 +1481,7 @@ test "whatever fails, a confirmed put is kept, a refused one isn't, and no row g
 
     // A change whose connection was reset may still be on its way to the disk.
     scenarios.wait(1m)
-    hello("reader", 1)
+    speak("reader", 1, ["people"])
     after = read_row("reader", "people", key)
     expect after == before or after == di_wu
     expect replies.count(reply => reply == created) <= if key == "new" { 1 } else { 0 }
@@ -1540,12 +1519,12 @@ fn read_note(connection: Str, key: Str) -> Int {
 // The connections "large" and "small" speak version 1, and "a", "b" and "c" have note 0. The log
 // has just been rewritten, and the seventh note from now makes it overdue.
 fn with_notes(scenario: fn()) {
-  settings: List<Text> = ["ADMIN_TOKEN={token}", "--listen", "127.0.0.1:8090"]
+  settings: List<Text> = ["ADMIN_TOKEN={admin_token}", "--listen", "127.0.0.1:8090"]
   scenarios.run(main_with_little_slack, settings: settings, () => {
-    sign_in("admin")
+    become_admin("admin")
     create = `{"kind":"create","columns":[{"name":"note","type":"text(40)"}]}`
     expect send("admin", migration(1, create, "log")) == ok
-    for name in ["large", "small"] { speak(name, 1) }
+    for name in ["large", "small"] { speak(name, 1, ["log"]) }
     expect send("large", batch(["a", "b", "c"].map(key => note(key, 0))))
       == results([created, created, created])
     scenario()
@@ -1590,7 +1569,7 @@ test "large writes that race are each made once" {
   with_notes(() => {
     create = `{"kind":"add","name":"n","type":"int8","default":0}`
     expect send("admin", migration(2, create, "log")) == ok
-    for i in 0..3 { speak("client-{i}", 2) }
+    for i in 0..3 { speak("client-{i}", 2, ["log"]) }
     steps = ["a", "b"].map(key => increment("log", key, "n", 1))
     replies = simulate(only: [], () => {
       tasks.map_index(3, i => List.filled_by(2, _ => send("client-{i}", batch(steps))))
@@ -1610,7 +1589,7 @@ test "whatever fails while the log is rewritten, confirmed writes are kept and a
 
     // A change whose connection was reset may still be on its way to the disk.
     scenarios.wait(1m)
-    speak("reader", 1)
+    speak("reader", 1, ["log"])
     expect read_note("reader", "a") == read_note("reader", "b")
     for (key, (confirmed, reply)) in [("a", large), ("c", small)] {
       found = read_note("reader", key)
@@ -1631,7 +1610,7 @@ test "a shutdown ends a rewrite that's stuck, and keeps just what was confirmed"
 
     set_disk_fault(:ok)
     start([])
-    speak("reader", 1)
+    speak("reader", 1, ["log"])
     expect read_note("reader", "a") == 4
   })
 }
@@ -1643,7 +1622,7 @@ test "a rewrite that fails is logged, holds up nobody, and is done once the disk
     set_disk_fault(:full)
     since = checkpoint()
     start([])
-    speak("writer", 1)
+    speak("writer", 1, ["log"])
     for _ in 0..3 {
       expect error_of(send("writer", pair_of_notes(3))) == "unavailable"
     }

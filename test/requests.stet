@@ -6,7 +6,19 @@ pub const ok: Str = `{"ok":true}`
 pub const created: Str = `{"created":true}`
 pub const replaced: Str = `{"created":false}`
 
+pub const admin_token: Str = "0123456789abcdef0123456789abcdef"
+
 fn request(op: Str) -> json.Writer { json.object().put("op", op) }
+
+// ## Sessions
+
+pub const versions: Str = `{"op":"versions"}`
+
+pub fn hello(version: Int) -> Text { request("hello").put("version", version).finish() }
+
+pub fn describe(table: Str) -> Text { request("describe").put("table", table).finish() }
+
+pub fn sign_in(token: Str) -> Text { request("sign_in").put("token", token).finish() }
 
 // ## Rows
 
@@ -63,3 +75,29 @@ pub fn sum_of(sum: Int) -> Text { json.object().put("value", sum).finish() }
 pub fn condition(column: Str, symbol: Str, value: Str) -> Text {
   json.object().put("column", column).put("is", symbol).raw("value", value).finish()
 }
+
+pub fn condition_on_param(column: Str, symbol: Str, param: Str) -> Text {
+  json.object().put("column", column).put("is", symbol).put("param", param).finish()
+}
+
+pub fn prepare(filter: Str, table: Str, conditions: [Text]? = none) -> Text {
+  var line = request("prepare").put("filter", filter).put("table", table)
+  if conditions is some(given) { line = line.raw_list("where", given) }
+  line.finish()
+}
+
+pub fn forget(filter: Str) -> Text { request("forget").put("filter", filter).finish() }
+
+pub fn open(cursor: Str, filter: Str, params: Str? = none) -> Text {
+  var line = request("open").put("cursor", cursor).put("filter", filter)
+  if params is some(given) { line = line.raw("params", given) }
+  line.finish()
+}
+
+pub fn fetch(cursor: Str, limit: Int? = none) -> Text {
+  var line = request("fetch").put("cursor", cursor)
+  if limit is some(given) { line = line.put("limit", given) }
+  line.finish()
+}
+
+pub fn close(cursor: Str) -> Text { request("close").put("cursor", cursor).finish() }
