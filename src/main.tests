@@ -4,9 +4,10 @@ import runtime
 import tasks
 import server/scenarios { checkpoint, power_loss, send_sigterm, set_disk_fault, start, write_bytes }
 import /test/requests {
-  about, admin_token, batch, check, check_absent, check_exists, close, condition,
-  condition_on_param, created, delete, describe, fetch, forget, get, hello, increment, insert, ok,
-  open, prepare, put, replaced, results, row_reply, sign_in, sum_of, update, versions,
+  about, add, admin_token, batch, check, check_absent, check_exists, close, column, condition,
+  condition_on_param, create, created, delete, describe, drop, fetch, forget, get, hello, increment,
+  insert, migrate, ok, open, prepare, put, rename, replaced, results, retire, row_reply, sign_in,
+  split, sum_of, update, versions, widen,
 }
 
 with scenarios
@@ -40,22 +41,16 @@ fn read_row(connection: Str, table: Str, key: Str) -> Text {
   reply.strip_prefix(`{"row":`)?.strip_suffix("}") else error_of(reply)
 }
 
-fn migration(version: Int, change: Str, table: Str = "people") -> Text {
-  json.object()
-    .put("op", "migrate")
-    .put("table", table)
-    .put("version", version)
-    .raw("change", change)
-    .finish()
+fn confirm_migration(version: Int, table: Str, change: Str) {
+  expect send("admin", migrate(version, table, change)) == ok
 }
 
-const create_people = `{"kind":"create","columns":[{"name":"name","type":"text(20)"},`
-  + `{"name":"age","type":"int8","default":0}]}`
+const create_people = create([column("name", "text(20)"), column("age", "int8", "0")])
 
 // The connection "old" speaks version 1, and has inserted Ann Lee.
 fn with_ann(scenario: fn()) {
   with_server(() => {
-    expect send("admin", migration(1, create_people)) == ok
+    confirm_migration(1, "people", create_people)
     speak("old", 1, ["people"])
     expect send("old", insert("people", "k", `{"name":"Ann Lee","age":30}`)) == ok
     scenario()
@@ -106,7 +101,7 @@ fn try_to_write(writer: Writer) -> Text {
   error_of(match writer {
     :inserter => send("inserter", insert("people", "m", `{"name":"Bo Ng"}`))
     :other_inserter => send("old", insert("people", "n", `{"name":"Cy"}`))
-    :migrator => send("admin", migration(2, split_name))
+    :migrator => send("admin", migrate(2, "people", split_name))
   })
 }
 
@@ -163,7 +158,7 @@ test "of writes that are refused at once, one is logged, and so is a later one t
 
 test "a row can be written back when there's no room, even if it's older than a migration" {
   with_ann(() => {
-    expect send("admin", migration(2, split_name)) == ok
+    confirm_migration(2, "people", split_name)
     speak("new", 2, ["people"])
     set_disk_fault(:full)
     expect send("old", update("people", "k", `{"name":"Ann Lee","age":30}`)) == ok
@@ -184,15 +179,12 @@ test "a write's confirmation doesn't wait for the request that was sent after it
 
 test "every sort of value, and every kind of migration, is the same after a power failure" {
   with_ann(() => {
-    changes = [
-      `{"kind":"add","name":"is_staff","type":"bool","default":true}`,
-      `{"kind":"split","column":"name","at":"→","into":["first","last"]}`,
-      `{"kind":"rename","column":"last","to":"rest"}`,
-      `{"kind":"widen","column":"age","to":"int64?"}`,
-      `{"kind":"drop","column":"is_staff","fill":false}`,
-    ]
-    for i, change in changes { expect send("admin", migration(i + 2, change)) == ok }
-    expect send("admin", `{"op":"retire","before":2}`) == ok
+    confirm_migration(2, "people", add("is_staff", "bool", "true"))
+    confirm_migration(3, "people", split("name", "→", "first", "last"))
+    confirm_migration(4, "people", rename("last", "rest"))
+    confirm_migration(5, "people", widen("age", "int64?"))
+    confirm_migration(6, "people", drop("is_staff", "false"))
+    expect send("admin", retire(2)) == ok
     power_loss()
     start([])
 
@@ -215,17 +207,15 @@ test "every sort of value, and every kind of migration, is the same after a powe
   })
 }
 
-const widen_age = `{"kind":"widen","column":"age","to":"int16"}`
-
 test "a wide value is refused until the old version is retired, which shuts out its sessions" {
   with_ann(() => {
-    expect send("admin", migration(2, widen_age)) == ok
+    confirm_migration(2, "people", widen("age", "int16"))
     speak("new", 2, ["people"])
     expect send("new", update("people", "k", `{"age":300}`))
       == `{"error":"unfaithful","migration":2,"message":`
         + `"migration 2 (widen age to int16) can't carry this write back to version 1"}`
 
-    expect send("admin", `{"op":"retire","before":2}`) == ok
+    expect send("admin", retire(2)) == ok
     expect send("new", update("people", "k", `{"age":300}`)) == ok
     expect read_row("old", "people", "k") == "retired"
     expect error_of(send("old", update("people", "k", `{"age":1}`))) == "retired"
@@ -244,7 +234,7 @@ test "of administrators who register the same version at once, only one succeeds
   with_server(() => {
     for i in 0..3 { become_admin("admin-{i}") }
     replies = simulate(only: [], () => {
-      tasks.map_index(3, i => send("admin-{i}", migration(1, create_people)))
+      tasks.map_index(3, i => send("admin-{i}", migrate(1, "people", create_people)))
     })
 
     expect replies.map(reply => error_of(reply)).sorted() == ["conflict", "conflict", "none"]
@@ -253,7 +243,7 @@ test "of administrators who register the same version at once, only one succeeds
 
 test "a session announces one version, and sees that version's tables" {
   with_server(() => {
-    expect send("admin", migration(1, create_people)) == ok
+    confirm_migration(1, "people", create_people)
     expect send("new", versions) == `{"oldest":0,"newest":1}`
     expect error_of(send("new", describe("people"))) == "no_version"
     expect error_of(send("new", hello(2))) == "no_version"
@@ -269,9 +259,8 @@ test "a session announces one version, and sees that version's tables" {
 
 test "an old session keeps to its own tables and columns, and can do nothing once it's retired" {
   with_ann(() => {
-    create_pets = `{"op":"migrate","table":"pets","version":3,"change":` + create_people + "}"
-    expect send("admin", migration(2, split_name)) == ok
-    expect send("admin", create_pets) == ok
+    confirm_migration(2, "people", split_name)
+    confirm_migration(3, "pets", create_people)
     speak("new", 3, ["people", "pets"])
     expect send("new", insert("pets", "k", `{"name":"Rex"}`)) == ok
 
@@ -281,7 +270,7 @@ test "an old session keeps to its own tables and columns, and can do nothing onc
     expect send("late", prepare("f", "people", [condition("name", "=", `"Ann Lee"`)])) == ok
     expect error_of(send("late", delete("pets", "k"))) == "no_table"
 
-    expect send("admin", `{"op":"retire","before":2}`) == ok
+    expect send("admin", retire(2)) == ok
     for line in [
       describe("people"),
       get("people", "k"),
@@ -298,33 +287,33 @@ test "an old session keeps to its own tables and columns, and can do nothing onc
 
 test "a version can't be skipped" {
   with_server(() => {
-    expect send("admin", migration(2, create_people))
+    expect send("admin", migrate(2, "people", create_people))
       == `{"error":"conflict","message":"the next migration is number 1"}`
-    expect send("admin", migration(1, create_people)) == ok
+    confirm_migration(1, "people", create_people)
   })
 }
 
 test "a line that isn't a request closes the connection, and the lines after it aren't run" {
   with_server(() => {
     line = each("HELLO", `{}`, `{"op":"eat"}`, `{"op":"migrate"}`)
-    reply = write_bytes("admin", "{line}\n{migration(1, create_people)}\n", 1s)
+    reply = write_bytes("admin", "{line}\n{migrate(1, "people", create_people)}\n", 1s)
     expect error_of(reply.bytes().utf8_lossy()) == "bad_request"
     expect reply.is_closed()
 
     become_admin("second admin")
-    expect send("second admin", migration(1, create_people)) == ok
+    expect send("second admin", migrate(1, "people", create_people)) == ok
   })
 }
 
 test "only an administrator can migrate or retire" {
   with_server(() => {
-    expect error_of(send("stranger", migration(1, create_people))) == "forbidden"
-    expect error_of(send("stranger", `{"op":"retire","before":0}`)) == "forbidden"
+    expect error_of(send("stranger", migrate(1, "people", create_people))) == "forbidden"
+    expect error_of(send("stranger", retire(0))) == "forbidden"
 
     reply = write_bytes("stranger", sign_in("guess") + "\n", 10s)
     expect error_of(reply.bytes().utf8_lossy()) == "bad_token"
     expect reply.is_closed()
-    expect send("admin", migration(1, create_people)) == ok
+    confirm_migration(1, "people", create_people)
   })
 }
 
@@ -396,7 +385,7 @@ test "a token needs 16 bytes, and with fewer the server says so, hides it, and t
 
 test "a shutdown doesn't wait for an idle client" {
   with_server(() => {
-    expect send("admin", migration(1, create_people)) == ok
+    confirm_migration(1, "people", create_people)
     since = checkpoint()
     send_sigterm()
     expect since.exit_codes() == [0]
@@ -406,10 +395,6 @@ test "a shutdown doesn't wait for an idle client" {
 
 // ## Drops with a fill
 
-fn drop(column: Str, fill: Str) -> Text {
-  json.object().put("kind", "drop").put("column", column).raw("fill", fill).finish()
-}
-
 // Returns a refusal's error, and the migration that it names.
 fn blame_of(reply: Str) -> (Text, Int?) {
   (error_of(reply), json.parse(reply).at("migration").opt_int())
@@ -417,26 +402,21 @@ fn blame_of(reply: Str) -> (Text, Int?) {
 
 // This registers versions 1 to 5.
 fn drop_a_widened_column() {
-  changes = [
-    `{"kind":"create","columns":[{"name":"item","type":"text(20)"},{"name":"n","type":"int8"}]}`,
-    `{"kind":"widen","column":"n","to":"int16"}`,
-    `{"kind":"rename","column":"n","to":"qty"}`,
-    `{"kind":"widen","column":"qty","to":"int32"}`,
-  ]
-  for i, change in changes {
-    expect send("admin", migration(i + 1, change, "stock")) == ok
-  }
+  confirm_migration(1, "stock", create([column("item", "text(20)"), column("n", "int8")]))
+  confirm_migration(2, "stock", widen("n", "int16"))
+  confirm_migration(3, "stock", rename("n", "qty"))
+  confirm_migration(4, "stock", widen("qty", "int32"))
 
   refusals: List<(Text, Int?)> = [("1000", 2), ("128", 2), ("100000", 4), (`"x"`, none)]
   for (fill, blamed) in refusals {
-    reply = send("admin", migration(5, drop("qty", fill), "stock"))
+    reply = send("admin", migrate(5, "stock", drop("qty", fill)))
     expect blame_of(reply) == ("bad_migration", blamed)
   }
 
   expect send("admin", versions) == `{"oldest":0,"newest":4}`
 
-  expect send("admin", `{"op":"retire","before":2}`) == ok
-  expect send("admin", migration(5, drop("qty", "1000"), "stock")) == ok
+  expect send("admin", retire(2)) == ok
+  confirm_migration(5, "stock", drop("qty", "1000"))
   speak("v5", 5, ["stock"])
   expect send("v5", insert("stock", "a", `{"item":"nut"}`)) == ok
   speak("v2", 2, ["stock"])
@@ -445,12 +425,11 @@ fn drop_a_widened_column() {
 
 // This registers versions 6 to 8.
 fn drop_a_first_part() {
-  create = `{"kind":"create","columns":[{"name":"name","type":"text(12)"},`
-    + `{"name":"age","type":"int8"}]}`
-  expect send("admin", migration(6, create)) == ok
-  expect send("admin", migration(7, split_name)) == ok
-  expect blame_of(send("admin", migration(8, drop("first", `"Mary Ann"`)))) == ("bad_migration", 7)
-  expect send("admin", migration(8, drop("first", `"Mary"`))) == ok
+  confirm_migration(6, "people", create([column("name", "text(12)"), column("age", "int8")]))
+  confirm_migration(7, "people", split_name)
+  expect blame_of(send("admin", migrate(8, "people", drop("first", `"Mary Ann"`))))
+    == ("bad_migration", 7)
+  confirm_migration(8, "people", drop("first", `"Mary"`))
 
   speak("v8", 8, ["people", "stock"])
   expect send("v8", insert("people", "k", `{"last":"Lee","age":30}`)) == ok
@@ -465,21 +444,18 @@ test "a drop is refused if a served version can't take its fill, and accepted if
     drop_a_widened_column()
     drop_a_first_part()
 
-    expect send("admin", migration(9, `{"kind":"drop","column":"age"}`)) == ok
+    confirm_migration(9, "people", drop("age"))
     speak("v9", 9, ["people", "stock"])
     expect blame_of(send("v9", insert("people", "n", `{"last":"Ng"}`))) == ("unfaithful", 9)
   })
 }
 
-fn confirm_migration(version: Int, table: Str, change: Str) {
-  expect send("admin", migration(version, change, table)) == ok
-}
-
 // This registers versions 1 and 2.
 fn drop_plan_with_null() {
-  create = `{"kind":"create","columns":[{"name":"id","type":"int32"},`
-    + `{"name":"plan","type":"text(10)?","default":"free"}]}`
-  confirm_migration(1, "users", create)
+  confirm_migration(1, "users", create([
+    column("id", "int32"),
+    column("plan", "text(10)?", `"free"`),
+  ]))
   confirm_migration(2, "users", drop("plan", "null"))
 }
 
@@ -502,39 +478,25 @@ test "older versions see a fill of null in newer inserts and puts, also after a 
 test "a fill of null is refused if a served version can't hold it, and leaving it out isn't" {
   with_server(() => {
     drop_plan_with_null()
-    create = `{"kind":"create","columns":[{"name":"n","type":"int8","default":5}]}`
-    confirm_migration(3, "stock", create)
-    reply = send("admin", migration(4, drop("n", "null"), "stock"))
+    confirm_migration(3, "stock", create([column("n", "int8", "5")]))
+    reply = send("admin", migrate(4, "stock", drop("n", "null")))
     expect blame_of(reply) == ("bad_migration", none)
 
-    confirm_migration(4, "stock", `{"kind":"widen","column":"n","to":"int8?"}`)
-    expect blame_of(send("admin", migration(5, drop("n", "null"), "stock"))) == ("bad_migration", 4)
+    confirm_migration(4, "stock", widen("n", "int8?"))
+    expect blame_of(send("admin", migrate(5, "stock", drop("n", "null")))) == ("bad_migration", 4)
 
-    confirm_migration(5, "stock", `{"kind":"drop","column":"n"}`)
+    confirm_migration(5, "stock", drop("n"))
     for version in [3, 5] { speak("v{version}", version, ["stock", "users"]) }
     expect send("v5", insert("stock", "a", `{}`)) == ok
     expect read_row("v3", "stock", "a") == `{"n":5}`
   })
 }
 
-fn split(column: Str, at: Str, head: Text, tail: Text) -> Text {
-  json.object()
-    .put("kind", "split")
-    .put("column", column)
-    .put("at", at)
-    .put("into", [head, tail])
-    .finish()
-}
-
 test "a fill is refused if it wouldn't fit its whole, even beside an empty first part" {
   with_server(() => {
-    confirm_migration(
-      1,
-      "people",
-      `{"kind":"create","columns":[{"name":"name","type":"text(10)"}]}`,
-    )
+    confirm_migration(1, "people", create([column("name", "text(10)")]))
     confirm_migration(2, "people", split_name)
-    expect blame_of(send("admin", migration(3, drop("last", `"(no value)"`))))
+    expect blame_of(send("admin", migrate(3, "people", drop("last", `"(no value)"`))))
       == ("bad_migration", 2)
     confirm_migration(3, "people", drop("last", `"(unknown)"`))
 
@@ -547,7 +509,7 @@ test "a fill is refused if it wouldn't fit its whole, even beside an empty first
 
 // This registers versions 1 to 3.
 fn split_parts_twice() {
-  confirm_migration(1, "parts", `{"kind":"create","columns":[{"name":"code","type":"text(30)"}]}`)
+  confirm_migration(1, "parts", create([column("code", "text(30)")]))
   confirm_migration(2, "parts", split("code", "/", "model", "lot"))
   confirm_migration(3, "parts", split("model", "-", "make", "size"))
 }
@@ -555,9 +517,9 @@ fn split_parts_twice() {
 test "a fill with the separator of a split further back is refused, until that's retired" {
   with_server(() => {
     split_parts_twice()
-    drop_size = migration(4, drop("size", `"n/a"`), "parts")
+    drop_size = migrate(4, "parts", drop("size", `"n/a"`))
     expect blame_of(send("admin", drop_size)) == ("bad_migration", 2)
-    expect send("admin", `{"op":"retire","before":2}`) == ok
+    expect send("admin", retire(2)) == ok
     expect send("admin", drop_size) == ok
 
     for version in [2, 4] { speak("v{version}", version, ["parts"]) }
@@ -592,7 +554,7 @@ test "the drops that an earlier build saved behave as they did, and there a null
 
 // ## Filters and cursors
 
-const split_name = `{"kind":"split","column":"name","at":" ","into":["first","last"]}`
+const split_name = split("name", " ", "first", "last")
 
 test "a filter and a cursor keep their meaning and their columns while migrations commit" {
   with_ann(() => {
@@ -603,8 +565,8 @@ test "a filter and a cursor keep their meaning and their columns while migration
     expect send("old", fetch("c", 1))
       == `{"rows":[{"key":"k","row":{"name":"Ann Lee","age":30}}],"done":false}`
 
-    expect send("admin", migration(2, split_name)) == ok
-    expect send("admin", migration(3, `{"kind":"drop","column":"age"}`)) == ok
+    confirm_migration(2, "people", split_name)
+    confirm_migration(3, "people", drop("age"))
     speak("new", 3, ["people"])
     expect send("new", update("people", "m", `{"first":"Ann","last":"Li"}`)) == ok
     expect send("old", fetch("c", 1))
@@ -641,8 +603,8 @@ test "a cursor gives no more rows once its version is retired" {
   with_ann(() => {
     expect send("old", prepare("f", "people", [])) == ok
     expect send("old", open("c", "f")) == ok
-    expect send("admin", migration(2, split_name)) == ok
-    expect send("admin", `{"op":"retire","before":2}`) == ok
+    confirm_migration(2, "people", split_name)
+    expect send("admin", retire(2)) == ok
     expect error_of(send("old", fetch("c", 1))) == "retired"
   })
 }
@@ -653,7 +615,7 @@ test "filters and cursors need a version that's served, whether or not their nam
     speak("v2", 2, ["parts"])
     expect send("v2", prepare("f", "parts")) == ok
     expect send("v2", open("c", "f")) == ok
-    expect send("admin", `{"op":"retire","before":3}`) == ok
+    expect send("admin", retire(3)) == ok
 
     lines = [fetch("c"), fetch("z"), close("c"), close("z"), forget("f"), forget("z")]
     for line in lines[..] + [open("d", "z")] { expect error_of(send("v2", line)) == "retired" }
@@ -688,8 +650,8 @@ test "twelve requests get no_version before hello, and retired afterward, whatev
     }
 
     for i in 0..if is_at_limits { 16 } else { 1 } { expect send("old", open("c{i}", "f0")) == ok }
-    expect send("admin", migration(2, split_name)) == ok
-    expect send("admin", `{"op":"retire","before":2}`) == ok
+    confirm_migration(2, "people", split_name)
+    expect send("admin", retire(2)) == ok
 
     for line in requests_naming(
       each("people", "z"),
@@ -716,16 +678,16 @@ test "a session may have 64 filters and 16 cursors" {
 
 // ## Races and faults
 
-const add_email = `{"kind":"add","name":"email","type":"text(20)?"}`
+const add_email = add("email", "text(20)?")
 
 test "old and new clients who update one row during a migration lose nothing of each other's" {
   with_ann(() => {
-    expect send("admin", migration(2, add_email)) == ok
+    confirm_migration(2, "people", add_email)
     speak("new", 2, ["people"])
     requests = [
       ("old", update("people", "k", `{"name":"Ann Ng","age":31}`)),
       ("new", update("people", "k", `{"email":"ann@example.com"}`)),
-      ("admin", migration(3, split_name)),
+      ("admin", migrate(3, "people", split_name)),
     ]
     replies = simulate(only: [], () => tasks.map(requests, ((name, line)) => send(name, line)))
     expect replies.all(reply => reply == ok)
@@ -738,7 +700,7 @@ test "old and new clients who update one row during a migration lose nothing of 
 
 test "of clients who insert the same key at once, only one succeeds" {
   with_server(() => {
-    expect send("admin", migration(1, create_people)) == ok
+    confirm_migration(1, "people", create_people)
     for i in 0..3 { speak("client-{i}", 1, ["people"]) }
     replies = simulate(only: [], () => {
       tasks.map_index(3, i => send("client-{i}", insert("people", "k", `{"name":"Ann"}`)))
@@ -750,13 +712,13 @@ test "of clients who insert the same key at once, only one succeeds" {
 
 test "an old client's write that races its retirement is either carried forward or refused" {
   with_ann(() => {
-    expect send("admin", migration(2, split_name)) == ok
+    confirm_migration(2, "people", split_name)
     speak("new", 2, ["people"])
     (reply, _) = simulate(
       only: [],
       () => tasks.all(
         () => send("old", update("people", "k", `{"name":"Bo Ng"}`)),
-        () => send("admin", `{"op":"retire","before":2}`),
+        () => send("admin", retire(2)),
       ),
     )
 
@@ -787,7 +749,7 @@ test "a cursor gives each lasting row once, while others write and a migration c
           insert("people", "b", `{"name":"Cy"}`),
           insert("people", "y", `{"name":"Di","age":-1}`),
         ].map(line => send("writer", line)),
-        () => send("admin", migration(2, split_name)),
+        () => send("admin", migrate(2, "people", split_name)),
       ),
     )
     expect replies.all(reply => reply == ok) and migrated == ok
@@ -811,7 +773,7 @@ test "whatever fails, a confirmed migration and write are kept, and both version
   with_ann(() => {
     (migrated, updated) = simulate(() => {
       (
-        send("admin", migration(2, split_name)),
+        send("admin", migrate(2, "people", split_name)),
         send("old", update("people", "k", `{"name":"Bo Ng"}`)),
       )
     })
@@ -861,12 +823,12 @@ fn expect_outcome(reply: Str, is_made: Bool) {
 
 test "whatever fails, a confirmed insert, delete and retirement are kept, and refused ones aren't" {
   with_ann(() => {
-    expect send("admin", migration(2, split_name)) == ok
+    confirm_migration(2, "people", split_name)
     (inserted, deleted, retired) = simulate(() => {
       (
         send("old", insert("people", "m", `{"name":"Bo Ng"}`)),
         send("old", delete("people", "k")),
-        send("admin", `{"op":"retire","before":2}`),
+        send("admin", retire(2)),
       )
     })
 
@@ -895,19 +857,14 @@ const ann = `{"first":"Ann","last":"Lee","balance":100,"email":"ann@example.com"
 // The connections "v1" and "v5" speak those versions, and there are accounts under "a" and "b".
 fn with_accounts(scenario: fn()) {
   with_server(() => {
-    changes = [
-      `{"kind":"create","columns":[{"name":"name","type":"text(20)"},`
-        + `{"name":"balance","type":"int16"}]}`,
-      `{"kind":"widen","column":"balance","to":"int32"}`,
-      split_name,
-      `{"kind":"add","name":"email","type":"text(40)?"}`,
-    ]
-    for i, change in changes {
-      expect send("admin", migration(i + 1, change, "accounts")) == ok
-    }
-
-    create_log = `{"kind":"create","columns":[{"name":"note","type":"text(20)"}]}`
-    expect send("admin", migration(5, create_log, "log")) == ok
+    confirm_migration(1, "accounts", create([
+      column("name", "text(20)"),
+      column("balance", "int16"),
+    ]))
+    confirm_migration(2, "accounts", widen("balance", "int32"))
+    confirm_migration(3, "accounts", split_name)
+    confirm_migration(4, "accounts", add("email", "text(40)?"))
+    confirm_migration(5, "log", create([column("note", "text(20)")]))
     speak("v1", 1, ["accounts"])
     speak("v5", 5, ["accounts", "log"])
 
@@ -974,7 +931,7 @@ test "a batch needs a version that's served, and at most 100 steps" {
     expect step_of(send("v5", batch(List.filled(101, get("pets", "a"))))) == ("limit", none)
     expect step_of(send("stranger", batch([get("accounts", "a")]))) == ("no_version", none)
 
-    expect send("admin", `{"op":"retire","before":2}`) == ok
+    expect send("admin", retire(2)) == ok
     expect step_of(send("v1", batch([get("accounts", "a")]))) == ("retired", none)
   })
 }
@@ -982,9 +939,7 @@ test "a batch needs a version that's served, and at most 100 steps" {
 test "two gets of a row with 100 full columns are answered, and a third is refused" {
   with_accounts(() => {
     names = List.filled_by(100, i => "c" + i.zero_pad(2))
-    columns = names.map(name => json.object().put("name", name).put("type", "text(4096)").finish())
-    create = json.object().put("kind", "create").raw_list("columns", columns).finish()
-    expect send("admin", migration(6, create, "wide")) == ok
+    confirm_migration(6, "wide", create(names.map(name => column(name, "text(4096)"))))
     speak("v6", 6, ["accounts", "log", "wide"])
     row = json.encode(Map.of(names, name => (name, "x".repeat(4096))))
     expect send("v6", insert("wide", "k", row)) == ok
@@ -1007,7 +962,7 @@ test "a batch with no steps, or a step that isn't one, is a bad request" {
     expect_bad_step(
       each<Text>(
         versions,
-        `{"op":"retire","before":2}`,
+        retire(2),
         batch([get("accounts", "a")]),
         `{"op":"get","table":"accounts"}`,
         about("get", "accounts", "a").put("limit", 1).finish(),
@@ -1145,7 +1100,7 @@ test "each sum has to suit every served version, even if a later step would undo
     expect read_row("v5", "log", "1") == "no_row"
     expect balances("v5") == [40, 32760]
 
-    expect send("admin", `{"op":"retire","before":2}`) == ok
+    expect send("admin", retire(2)) == ok
     expect step_of(send("v1", batch(steps[1..]))) == ("retired", none)
     expect send("v5", batch(steps)) == results([ok, sum_of(30), sum_of(32770), sum_of(32760)])
   })
@@ -1249,8 +1204,8 @@ test "no migration or retirement comes between a batch's steps" {
       only: [],
       () => tasks.all(
         () => send("v1", pay_60()),
-        () => send("admin", migration(6, `{"kind":"drop","column":"balance"}`, "accounts")),
-        () => send("second admin", `{"op":"retire","before":2}`),
+        () => send("admin", migrate(6, "accounts", drop("balance"))),
+        () => send("second admin", retire(2)),
       ),
     )
 
@@ -1308,14 +1263,14 @@ const ann_lee = `{"first":"Ann","last":"Lee","visits":3,"remark":"new"}`
 // The connections "v1" and "v4" speak those versions, and Ann Lee has been put under "a".
 fn with_visitors(scenario: fn()) {
   with_server(() => {
-    changes = [
-      `{"kind":"create","columns":[{"name":"name","type":"text(20)"},`
-        + `{"name":"visits","type":"int16","default":0},{"name":"note","type":"text(20)?"}]}`,
-      `{"kind":"widen","column":"visits","to":"int32"}`,
-      split_name,
-      `{"kind":"rename","column":"note","to":"remark"}`,
-    ]
-    for i, change in changes { expect send("admin", migration(i + 1, change)) == ok }
+    confirm_migration(1, "people", create([
+      column("name", "text(20)"),
+      column("visits", "int16", "0"),
+      column("note", "text(20)?"),
+    ]))
+    confirm_migration(2, "people", widen("visits", "int32"))
+    confirm_migration(3, "people", split_name)
+    confirm_migration(4, "people", rename("note", "remark"))
     speak("v1", 1, ["people"])
     speak("v4", 4, ["people"])
     expect send("v1", put("people", "a", `{"name":"Ann Lee","visits":3,"note":"new"}`)) == created
@@ -1373,7 +1328,7 @@ test "a put gets the same refusal whether or not its key has a row, and changes 
 test "a retired version can't put or hold a put back, and a confirmed put survives a power failure" {
   with_visitors(() => {
     expect send("v4", put("people", "b", `{"first":"Bo","visits":7}`)) == created
-    expect send("admin", `{"op":"retire","before":2}`) == ok
+    expect send("admin", retire(2)) == ok
     for key in ["b", "z"] {
       expect error_of(send("v1", put("people", key, `{"name":"Cy"}`))) == "retired"
     }
@@ -1389,7 +1344,7 @@ test "a retired version can't put or hold a put back, and a confirmed put surviv
 
 test "a row can be put back when there's no room, and keeps what its writer can't see" {
   with_visitors(() => {
-    expect send("admin", migration(5, add_email)) == ok
+    confirm_migration(5, "people", add_email)
     speak("v5", 5, ["people"])
     expect send("v5", update("people", "a", `{"email":"ann@example.com"}`)) == ok
     before = read_row("v5", "people", "a")
@@ -1460,7 +1415,7 @@ test "a reader finds the old row or the new one while puts replace it" {
 
 test "a put doesn't undo a write that races it, to a column that it can't see" {
   with_visitors(() => {
-    expect send("admin", migration(5, add_email)) == ok
+    confirm_migration(5, "people", add_email)
     speak("v5", 5, ["people"])
     set_email = update("people", "a", `{"email":"di@example.com"}`)
     (replies, updated) =
@@ -1522,8 +1477,7 @@ fn with_notes(scenario: fn()) {
   settings: List<Text> = ["ADMIN_TOKEN={admin_token}", "--listen", "127.0.0.1:8090"]
   scenarios.run(main_with_little_slack, settings: settings, () => {
     become_admin("admin")
-    create = `{"kind":"create","columns":[{"name":"note","type":"text(40)"}]}`
-    expect send("admin", migration(1, create, "log")) == ok
+    confirm_migration(1, "log", create([column("note", "text(40)")]))
     for name in ["large", "small"] { speak(name, 1, ["log"]) }
     expect send("large", batch(["a", "b", "c"].map(key => note(key, 0))))
       == results([created, created, created])
@@ -1567,8 +1521,7 @@ test "a restart doesn't forget that the log is overdue" {
 
 test "large writes that race are each made once" {
   with_notes(() => {
-    create = `{"kind":"add","name":"n","type":"int8","default":0}`
-    expect send("admin", migration(2, create, "log")) == ok
+    confirm_migration(2, "log", add("n", "int8", "0"))
     for i in 0..3 { speak("client-{i}", 2, ["log"]) }
     steps = ["a", "b"].map(key => increment("log", key, "n", 1))
     replies = simulate(only: [], () => {

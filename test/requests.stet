@@ -10,6 +10,11 @@ pub const admin_token: Str = "0123456789abcdef0123456789abcdef"
 
 fn request(op: Str) -> json.Writer { json.object().put("op", op) }
 
+// Ends the object with this member, unless it has no value.
+fn finish_with(take object: json.Writer, name: Str, value: Str?) -> Text {
+  if value is some(given) { object.raw(name, given).finish() } else { object.finish() }
+}
+
 // ## Sessions
 
 pub const versions: Str = `{"op":"versions"}`
@@ -19,6 +24,42 @@ pub fn hello(version: Int) -> Text { request("hello").put("version", version).fi
 pub fn describe(table: Str) -> Text { request("describe").put("table", table).finish() }
 
 pub fn sign_in(token: Str) -> Text { request("sign_in").put("token", token).finish() }
+
+// ## Migrations
+
+pub fn migrate(version: Int, table: Str, change: Str) -> Text {
+  request("migrate").put("version", version).put("table", table).raw("change", change).finish()
+}
+
+pub fn retire(before: Int) -> Text { request("retire").put("before", before).finish() }
+
+fn change_of(kind: Str) -> json.Writer { json.object().put("kind", kind) }
+
+pub fn create(columns: [Text]) -> Text { change_of("create").raw_list("columns", columns).finish() }
+
+pub fn column(name: Str, column_type: Str, default: Str? = none) -> Text {
+  finish_with(json.object().put("name", name).put("type", column_type), "default", default)
+}
+
+pub fn add(name: Str, column_type: Str, default: Str? = none) -> Text {
+  finish_with(change_of("add").put("name", name).put("type", column_type), "default", default)
+}
+
+pub fn rename(name: Str, to: Str) -> Text {
+  change_of("rename").put("column", name).put("to", to).finish()
+}
+
+pub fn widen(name: Str, to: Str) -> Text {
+  change_of("widen").put("column", name).put("to", to).finish()
+}
+
+pub fn drop(name: Str, fill: Str? = none) -> Text {
+  finish_with(change_of("drop").put("column", name), "fill", fill)
+}
+
+pub fn split(name: Str, at: Str, head: Text, tail: Text) -> Text {
+  change_of("split").put("column", name).put("at", at).put("into", [head, tail]).finish()
+}
 
 // ## Rows
 
@@ -60,8 +101,8 @@ pub fn check_absent(table: Str, key: Str) -> Text {
   about("check", table, key).put("absent", true).finish()
 }
 
-pub fn increment(table: Str, key: Str, column: Str, by: Int) -> Text {
-  about("increment", table, key).put("column", column).put("by", by).finish()
+pub fn increment(table: Str, key: Str, name: Str, by: Int) -> Text {
+  about("increment", table, key).put("column", name).put("by", by).finish()
 }
 
 // The reply to a batch.
@@ -72,12 +113,12 @@ pub fn sum_of(sum: Int) -> Text { json.object().put("value", sum).finish() }
 
 // ## Filters and cursors
 
-pub fn condition(column: Str, symbol: Str, value: Str) -> Text {
-  json.object().put("column", column).put("is", symbol).raw("value", value).finish()
+pub fn condition(name: Str, symbol: Str, value: Str) -> Text {
+  json.object().put("column", name).put("is", symbol).raw("value", value).finish()
 }
 
-pub fn condition_on_param(column: Str, symbol: Str, param: Str) -> Text {
-  json.object().put("column", column).put("is", symbol).put("param", param).finish()
+pub fn condition_on_param(name: Str, symbol: Str, param: Str) -> Text {
+  json.object().put("column", name).put("is", symbol).put("param", param).finish()
 }
 
 pub fn prepare(filter: Str, table: Str, conditions: [Text]? = none) -> Text {
@@ -89,9 +130,7 @@ pub fn prepare(filter: Str, table: Str, conditions: [Text]? = none) -> Text {
 pub fn forget(filter: Str) -> Text { request("forget").put("filter", filter).finish() }
 
 pub fn open(cursor: Str, filter: Str, params: Str? = none) -> Text {
-  var line = request("open").put("cursor", cursor).put("filter", filter)
-  if params is some(given) { line = line.raw("params", given) }
-  line.finish()
+  finish_with(request("open").put("cursor", cursor).put("filter", filter), "params", params)
 }
 
 pub fn fetch(cursor: Str, limit: Int? = none) -> Text {
