@@ -9,50 +9,39 @@ import /test/requests {
   insert, migrate, ok, open, prepare, put, rename, replaced, results, retire, row_reply, sign_in,
   split, sum_of, update, versions, widen,
 }
+import ./scenes/fixtures {
+  account_ann, add_email, balances, create_people, drop_a_widened_column, expect_bad_step, pay_60,
+  split_name, split_parts_twice, visitor_ann, with_accounts, with_ann, with_visitors,
+}
+import ./scenes/helpers {
+  become_admin, blame_of, confirm_migration, error_of, read_row, send, speak, step_of,
+}
 
 with scenarios
 
-// The connection "admin" is signed in.
-fn with_server(scenario: fn()) {
-  scenarios.run(main, settings: ["ADMIN_TOKEN={admin_token}", "--listen", "127.0.0.1:8090"], () => {
+const server_settings: List<Text> = ["ADMIN_TOKEN={admin_token}", "--listen", "127.0.0.1:8090"]
+
+// Its data folder starts with these files, and the connection "admin" is signed in.
+pub fn with_server(files: [(Str, [u8])] = [], scenario: fn()) {
+  scenarios.run(main, settings: server_settings, files: files, () => {
     become_admin("admin")
     scenario()
   })
 }
 
-// Sends a request on the named connection, which stays open. Returns the reply, which is empty if
-// there wasn't one.
-fn send(connection: Str, request: Str) -> Text {
-  write_bytes(connection, "{request}\n", 10s).bytes().utf8_lossy().trim_end()
+fn main_with_little_slack() -> u8 {
+  run(space.Limits { max_small_write: 100, slack: 0 }) catch e {
+    Log.line("{e}")
+    return 1
+  }
+
+  0
 }
 
-fn become_admin(connection: Str) { expect send(connection, sign_in(admin_token)) == ok }
-
-// Announces the connection's version, which has to have just these tables.
-fn speak(connection: Str, version: Int, tables: [Text]) {
-  expect send(connection, hello(version)) == json.object().put("tables", tables).finish()
-}
-
-fn error_of(reply: Str) -> Text { json.parse(reply).at("error").opt_text() else "none" }
-
-// Gets a row. Returns its JSON, or else the error.
-fn read_row(connection: Str, table: Str, key: Str) -> Text {
-  reply = send(connection, get(table, key))
-  reply.strip_prefix(`{"row":`)?.strip_suffix("}") else error_of(reply)
-}
-
-fn confirm_migration(version: Int, table: Str, change: Str) {
-  expect send("admin", migrate(version, table, change)) == ok
-}
-
-const create_people = create([column("name", "text(20)"), column("age", "int8", "0")])
-
-// The connection "old" speaks version 1, and has inserted Ann Lee.
-fn with_ann(scenario: fn()) {
-  with_server(() => {
-    confirm_migration(1, "people", create_people)
-    speak("old", 1, ["people"])
-    expect send("old", insert("people", "k", `{"name":"Ann Lee","age":30}`)) == ok
+// On this server a write of over 100 bytes is large, and few rewrites make the log overdue.
+pub fn with_little_slack(scenario: fn()) {
+  scenarios.run(main_with_little_slack, settings: server_settings, () => {
+    become_admin("admin")
     scenario()
   })
 }
@@ -395,34 +384,6 @@ test "a shutdown doesn't wait for an idle client" {
 
 // ## Drops with a fill
 
-// Returns a refusal's error, and the migration that it names.
-fn blame_of(reply: Str) -> (Text, Int?) {
-  (error_of(reply), json.parse(reply).at("migration").opt_int())
-}
-
-// This registers versions 1 to 5.
-fn drop_a_widened_column() {
-  confirm_migration(1, "stock", create([column("item", "text(20)"), column("n", "int8")]))
-  confirm_migration(2, "stock", widen("n", "int16"))
-  confirm_migration(3, "stock", rename("n", "qty"))
-  confirm_migration(4, "stock", widen("qty", "int32"))
-
-  refusals: List<(Text, Int?)> = [("1000", 2), ("128", 2), ("100000", 4), (`"x"`, none)]
-  for (fill, blamed) in refusals {
-    reply = send("admin", migrate(5, "stock", drop("qty", fill)))
-    expect blame_of(reply) == ("bad_migration", blamed)
-  }
-
-  expect send("admin", versions) == `{"oldest":0,"newest":4}`
-
-  expect send("admin", retire(2)) == ok
-  confirm_migration(5, "stock", drop("qty", "1000"))
-  speak("v5", 5, ["stock"])
-  expect send("v5", insert("stock", "a", `{"item":"nut"}`)) == ok
-  speak("v2", 2, ["stock"])
-  expect read_row("v2", "stock", "a") == `{"item":"nut","n":1000}`
-}
-
 // This registers versions 6 to 8.
 fn drop_a_first_part() {
   confirm_migration(6, "people", create([column("name", "text(12)"), column("age", "int8")]))
@@ -507,13 +468,6 @@ test "a fill is refused if it wouldn't fit its whole, even beside an empty first
   })
 }
 
-// This registers versions 1 to 3.
-fn split_parts_twice() {
-  confirm_migration(1, "parts", create([column("code", "text(30)")]))
-  confirm_migration(2, "parts", split("code", "/", "model", "lot"))
-  confirm_migration(3, "parts", split("model", "-", "make", "size"))
-}
-
 test "a fill with the separator of a split further back is refused, until that's retired" {
   with_server(() => {
     split_parts_twice()
@@ -535,9 +489,8 @@ const earlier_state_0: [u8] = embed "earlier_data/state.0"
 const earlier_state_1: [u8] = embed "earlier_data/state.1"
 
 test "the drops that an earlier build saved behave as they did, and there a null was no fill" {
-  settings: List<Text> = ["ADMIN_TOKEN={admin_token}", "--listen", "127.0.0.1:8090"]
   files: List<(Str, [u8])> = [("data/state.0", earlier_state_0), ("data/state.1", earlier_state_1)]
-  scenarios.run(main, settings: settings, files: files, () => {
+  with_server(files, () => {
     for key in ["a", "b"] {
       for version in [1, 2] { speak("{key}{version}", version, ["users"]) }
       for version in [3, 5, 7] { speak("{key}{version}", version, ["people", "users"]) }
@@ -553,8 +506,6 @@ test "the drops that an earlier build saved behave as they did, and there a null
 }
 
 // ## Filters and cursors
-
-const split_name = split("name", " ", "first", "last")
 
 test "a filter and a cursor keep their meaning and their columns while migrations commit" {
   with_ann(() => {
@@ -677,8 +628,6 @@ test "a session may have 64 filters and 16 cursors" {
 }
 
 // ## Races and faults
-
-const add_email = add("email", "text(20)?")
 
 test "old and new clients who update one row during a migration lose nothing of each other's" {
   with_ann(() => {
@@ -849,41 +798,6 @@ test "whatever fails, a confirmed insert, delete and retirement are kept, and re
 
 // ## Batches
 
-// Returns a refusal's error, and the step that it names.
-fn step_of(reply: Str) -> (Text, Int?) { (error_of(reply), json.parse(reply).at("step").opt_int()) }
-
-const ann = `{"first":"Ann","last":"Lee","balance":100,"email":"ann@example.com"}`
-
-// The connections "v1" and "v5" speak those versions, and there are accounts under "a" and "b".
-fn with_accounts(scenario: fn()) {
-  with_server(() => {
-    confirm_migration(1, "accounts", create([
-      column("name", "text(20)"),
-      column("balance", "int16"),
-    ]))
-    confirm_migration(2, "accounts", widen("balance", "int32"))
-    confirm_migration(3, "accounts", split_name)
-    confirm_migration(4, "accounts", add("email", "text(40)?"))
-    confirm_migration(5, "log", create([column("note", "text(20)")]))
-    speak("v1", 1, ["accounts"])
-    speak("v5", 5, ["accounts", "log"])
-
-    steps = [
-      insert(
-        "accounts",
-        "a",
-        `{"first":"Ann","last":"Lee","balance":100,"email":"ann@example.com"}`,
-      ),
-      insert("accounts", "b", `{"first":"Bo","balance":32700}`),
-      get("accounts", "b"),
-    ]
-    expect send("v5", batch(steps))
-      == `{"results":[{"ok":true},{"ok":true},`
-        + `{"row":{"first":"Bo","last":null,"balance":32700,"email":null}}]}`
-    scenario()
-  })
-}
-
 test "each step sees what the earlier ones did, and a row that's inserted again is a new one" {
   with_accounts(() => {
     steps = [
@@ -918,7 +832,7 @@ test "a refused step is named, and undoes the steps before it in every table" {
     expect step_of(send("v1", batch([steps[1], get("accounts", "a")]))) == ("no_row", 2)
     expect step_of(send("v5", batch([steps[0], steps[0]]))) == ("exists", 2)
 
-    expect read_row("v5", "accounts", "a") == ann
+    expect read_row("v5", "accounts", "a") == account_ann
     expect step_of(send("v5", get("log", "1"))) == ("no_row", none)
   })
 }
@@ -926,7 +840,7 @@ test "a refused step is named, and undoes the steps before it in every table" {
 test "a batch needs a version that's served, and at most 100 steps" {
   with_accounts(() => {
     expect send("v5", batch(List.filled(100, get("accounts", "a"))))
-      == results(List.filled(100, row_reply(ann)))
+      == results(List.filled(100, row_reply(account_ann)))
     expect step_of(send("v5", batch(List.filled(101, get("accounts", "a"))))) == ("limit", none)
     expect step_of(send("v5", batch(List.filled(101, get("pets", "a"))))) == ("limit", none)
     expect step_of(send("stranger", batch([get("accounts", "a")]))) == ("no_version", none)
@@ -949,11 +863,6 @@ test "two gets of a row with 100 full columns are answered, and a third is refus
     expect step_of(send("v6", batch(gets))) == ("limit", 3)
     expect step_of(send("v5", batch([get("accounts", "a"), gets[0]]))) == ("no_table", 2)
   })
-}
-
-// None of the batch runs, so its first step would be refused if it were looked at.
-fn expect_bad_step(step: Text) {
-  expect step_of(send("v5", batch([get("accounts", "zz"), step]))) == ("bad_request", none)
 }
 
 test "a batch with no steps, or a step that isn't one, is a bad request" {
@@ -1031,7 +940,7 @@ test "a check can require that a row is absent, or just that it exists" {
     ]
     expect step_of(send("v1", batch(steps))) == ("check_failed", 5)
     expect read_row("v5", "accounts", "c") == "no_row"
-    expect read_row("v5", "accounts", "a") == ann
+    expect read_row("v5", "accounts", "a") == account_ann
 
     expect send("v1", batch(steps[..4])) == results([ok, ok, ok, ok])
     expect read_row("v5", "accounts", "a") == `{"first":"Al","last":null,"balance":5,"email":null}`
@@ -1061,24 +970,10 @@ test "a check with a param or a wrong absent is a bad request, and so is one out
 
 // ## Increments
 
-fn balances(connection: Str) -> List<Int> {
-  reply = json.parse(send(connection, batch([get("accounts", "a"), get("accounts", "b")])))
-  reply.at("results").items().map(found => found.at("row").at("balance").int())
-}
-
-fn pay_60() -> Text {
-  conditions = [condition("name", "=", `"Ann Lee"`), condition("balance", ">=", "60")]
-  batch([
-    check("accounts", "a", conditions),
-    increment("accounts", "a", "balance", -60),
-    increment("accounts", "b", "balance", 60),
-  ])
-}
-
 test "a check and two increments move an amount once, and keep the columns that they can't see" {
   with_accounts(() => {
     expect send("v1", pay_60()) == `{"results":[{"ok":true},{"value":40},{"value":32760}]}`
-    expect read_row("v5", "accounts", "a") == ann.replace("100", "40")
+    expect read_row("v5", "accounts", "a") == account_ann.replace("100", "40")
     expect step_of(send("v1", pay_60())) == ("check_failed", 1)
     expect balances("v1") == [40, 32760]
   })
@@ -1138,7 +1033,7 @@ test "a batch that changes nothing needs no room, and one that's refused for roo
       increment("accounts", "a", "balance", 0),
       get("accounts", "a"),
     ]
-    expect send("v5", batch(steps)) == results([ok, ok, sum_of(100), row_reply(ann)])
+    expect send("v5", batch(steps)) == results([ok, ok, sum_of(100), row_reply(account_ann)])
     expect step_of(send("v5", batch([increment("accounts", "b", "balance", 1), add_note])))
       == ("unavailable", none)
     expect balances("v5") == [100, 32700]
@@ -1258,29 +1153,9 @@ test "whatever fails, a write that a batch has shown is kept" {
 
 // ## Puts
 
-const ann_lee = `{"first":"Ann","last":"Lee","visits":3,"remark":"new"}`
-
-// The connections "v1" and "v4" speak those versions, and Ann Lee has been put under "a".
-fn with_visitors(scenario: fn()) {
-  with_server(() => {
-    confirm_migration(1, "people", create([
-      column("name", "text(20)"),
-      column("visits", "int16", "0"),
-      column("note", "text(20)?"),
-    ]))
-    confirm_migration(2, "people", widen("visits", "int32"))
-    confirm_migration(3, "people", split_name)
-    confirm_migration(4, "people", rename("note", "remark"))
-    speak("v1", 1, ["people"])
-    speak("v4", 4, ["people"])
-    expect send("v1", put("people", "a", `{"name":"Ann Lee","visits":3,"note":"new"}`)) == created
-    scenario()
-  })
-}
-
 test "a put leaves the same row whether or not its key had one, and says which" {
   with_visitors(() => {
-    expect read_row("v4", "people", "a") == ann_lee
+    expect read_row("v4", "people", "a") == visitor_ann
     expect error_of(send("v1", insert("people", "a", `{"name":"Ann Ng"}`))) == "exists"
 
     for (key, reply) in [("a", replaced), ("a", replaced), ("b", created)] {
@@ -1350,7 +1225,7 @@ test "a row can be put back when there's no room, and keeps what its writer can'
     before = read_row("v5", "people", "a")
 
     if each(false, true) { set_disk_fault(:full) } else { runtime.simulate_memory_shortage(true) }
-    expect error_of(send("v4", put("people", "b", ann_lee))) == "unavailable"
+    expect error_of(send("v4", put("people", "b", visitor_ann))) == "unavailable"
     for name in ["v1", "v4", "v5"] {
       expect send(name, put("people", "a", read_row(name, "people", "a"))) == replaced
     }
@@ -1370,7 +1245,8 @@ test "a batch's puts see its earlier steps, and are undone with them" {
     ]
     reply = send("v4", batch(steps))
     expect blame_of(reply) == ("unfaithful", 3) and step_of(reply) == ("unfaithful", 5)
-    expect read_row("v4", "people", "c") == "no_row" and read_row("v4", "people", "a") == ann_lee
+    expect read_row("v4", "people", "c") == "no_row"
+      and read_row("v4", "people", "a") == visitor_ann
 
     expect send("v4", batch(steps[..4]))
       == `{"results":[{"created":true},{"created":false},{"value":2},{"created":false}]}`
@@ -1449,16 +1325,7 @@ test "whatever fails, a confirmed put is kept, a refused one isn't, and no row g
 
 // ## Winning back disk space
 
-// Here a batch of two notes is large and one note is small, and few rewrites make the log overdue.
-fn main_with_little_slack() -> u8 {
-  run(space.Limits { max_small_write: 100, slack: 0 }) catch e {
-    Log.line("{e}")
-    return 1
-  }
-
-  0
-}
-
+// With little slack, a batch of two notes is a large write, and one note is a small one.
 fn note(key: Str, number: Int) -> Text {
   put("log", key, json.object().put("note", "note {number}.".pad_end(40)).finish())
 }
@@ -1474,9 +1341,7 @@ fn read_note(connection: Str, key: Str) -> Int {
 // The connections "large" and "small" speak version 1, and "a", "b" and "c" have note 0. The log
 // has just been rewritten, and the seventh note from now makes it overdue.
 fn with_notes(scenario: fn()) {
-  settings: List<Text> = ["ADMIN_TOKEN={admin_token}", "--listen", "127.0.0.1:8090"]
-  scenarios.run(main_with_little_slack, settings: settings, () => {
-    become_admin("admin")
+  with_little_slack(() => {
     confirm_migration(1, "log", create([column("note", "text(40)")]))
     for name in ["large", "small"] { speak(name, 1, ["log"]) }
     expect send("large", batch(["a", "b", "c"].map(key => note(key, 0))))
