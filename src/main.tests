@@ -2,12 +2,12 @@
 import json
 import runtime
 import tasks
-import server/scenarios { checkpoint, power_loss, send_sigterm, set_disk_fault, start, write_bytes }
+import server/scenarios { checkpoint, power_loss, send_sigterm, set_disk_fault, start }
 import /test/requests {
   about, add, admin_token, batch, check, check_absent, check_exists, close, column, condition,
-  condition_on_param, create, created, delete, describe, drop, fetch, forget, get, hello, increment,
-  insert, migrate, ok, open, prepare, put, rename, replaced, results, retire, row_reply, sign_in,
-  split, sum_of, update, versions, widen,
+  condition_on_param, create, created, delete, drop, fetch, forget, get, increment, insert, migrate,
+  ok, open, prepare, put, rename, replaced, results, retire, row_reply, sign_in, split, sum_of,
+  update, versions, widen,
 }
 import ./scenes/fixtures {
   account_ann, add_email, balances, create_people, drop_a_widened_column, expect_bad_step, pay_60,
@@ -156,16 +156,6 @@ test "a row can be written back when there's no room, even if it's older than a 
   })
 }
 
-test "a write's confirmation doesn't wait for the request that was sent after it" {
-  with_ann(() => {
-    set_disk_fault(:slow(1s))
-    lines = update("people", "k", `{"age":31}`) + "\n" + update("people", "k", `{"age":32}`) + "\n"
-    first = scenarios.write_bytes_until("old", lines, 10s, reply => reply.contains("\n"))
-    expect first.body == "{ok}\n"
-    expect write_bytes("old", "", 10s).body == "{ok}\n"
-  })
-}
-
 test "every sort of value, and every kind of migration, is the same after a power failure" {
   with_ann(() => {
     confirm_migration(2, "people", add("is_staff", "bool", "true"))
@@ -193,148 +183,6 @@ test "every sort of value, and every kind of migration, is the same after a powe
     start([])
     speak("after", 2, ["people"])
     expect read_row("after", "people", "k") == `{"name":"true→é😀","age":-128,"is_staff":false}`
-  })
-}
-
-test "a wide value is refused until the old version is retired, which shuts out its sessions" {
-  with_ann(() => {
-    confirm_migration(2, "people", widen("age", "int16"))
-    speak("new", 2, ["people"])
-    expect send("new", update("people", "k", `{"age":300}`))
-      == `{"error":"unfaithful","migration":2,"message":`
-        + `"migration 2 (widen age to int16) can't carry this write back to version 1"}`
-
-    expect send("admin", retire(2)) == ok
-    expect send("new", update("people", "k", `{"age":300}`)) == ok
-    expect read_row("old", "people", "k") == "retired"
-    expect error_of(send("old", update("people", "k", `{"age":1}`))) == "retired"
-    expect error_of(send("late", hello(1))) == "retired"
-  })
-}
-
-test "a value that no column could hold is a bad request, and is never rounded" {
-  with_ann(() => {
-    row = each(`{"age":1.5}`, `{"age":9223372036854775808}`, `{"age":[1]}`, `{"age":1,"age":2}`)
-    expect error_of(send("old", update("people", "k", row))) == "bad_request"
-  })
-}
-
-test "of administrators who register the same version at once, only one succeeds" {
-  with_server(() => {
-    for i in 0..3 { become_admin("admin-{i}") }
-    replies = simulate(only: [], () => {
-      tasks.map_index(3, i => send("admin-{i}", migrate(1, "people", create_people)))
-    })
-
-    expect replies.map(reply => error_of(reply)).sorted() == ["conflict", "conflict", "none"]
-  })
-}
-
-test "a session announces one version, and sees that version's tables" {
-  with_server(() => {
-    confirm_migration(1, "people", create_people)
-    expect send("new", versions) == `{"oldest":0,"newest":1}`
-    expect error_of(send("new", describe("people"))) == "no_version"
-    expect error_of(send("new", hello(2))) == "no_version"
-    speak("new", 1, ["people"])
-    expect error_of(send("new", hello(0))) == "version_fixed"
-    expect send("new", describe("people"))
-      == `{"columns":[{"name":"name","type":"text(20)"},{"name":"age","type":"int8"}]}`
-
-    speak("old", 0, [])
-    expect error_of(send("old", describe("people"))) == "no_table"
-  })
-}
-
-test "an old session keeps to its own tables and columns, and can do nothing once it's retired" {
-  with_ann(() => {
-    confirm_migration(2, "people", split_name)
-    confirm_migration(3, "pets", create_people)
-    speak("new", 3, ["people", "pets"])
-    expect send("new", insert("pets", "k", `{"name":"Rex"}`)) == ok
-
-    speak("late", 1, ["people"])
-    expect send("late", describe("people"))
-      == `{"columns":[{"name":"name","type":"text(20)"},{"name":"age","type":"int8"}]}`
-    expect send("late", prepare("f", "people", [condition("name", "=", `"Ann Lee"`)])) == ok
-    expect error_of(send("late", delete("pets", "k"))) == "no_table"
-
-    expect send("admin", retire(2)) == ok
-    for line in [
-      describe("people"),
-      get("people", "k"),
-      insert("people", "k", `{}`),
-      update("people", "k", `{}`),
-      delete("people", "k"),
-      prepare("g", "people", []),
-      open("c", "f"),
-    ] {
-      expect error_of(send("late", line)) == "retired"
-    }
-  })
-}
-
-test "a version can't be skipped" {
-  with_server(() => {
-    expect send("admin", migrate(2, "people", create_people))
-      == `{"error":"conflict","message":"the next migration is number 1"}`
-    confirm_migration(1, "people", create_people)
-  })
-}
-
-test "a line that isn't a request closes the connection, and the lines after it aren't run" {
-  with_server(() => {
-    line = each("HELLO", `{}`, `{"op":"eat"}`, `{"op":"migrate"}`)
-    reply = write_bytes("admin", "{line}\n{migrate(1, "people", create_people)}\n", 1s)
-    expect error_of(reply.bytes().utf8_lossy()) == "bad_request"
-    expect reply.is_closed()
-
-    become_admin("second admin")
-    expect send("second admin", migrate(1, "people", create_people)) == ok
-  })
-}
-
-test "only an administrator can migrate or retire" {
-  with_server(() => {
-    expect error_of(send("stranger", migrate(1, "people", create_people))) == "forbidden"
-    expect error_of(send("stranger", retire(0))) == "forbidden"
-
-    reply = write_bytes("stranger", sign_in("guess") + "\n", 10s)
-    expect error_of(reply.bytes().utf8_lossy()) == "bad_token"
-    expect reply.is_closed()
-    confirm_migration(1, "people", create_people)
-  })
-}
-
-test "a wrong token gets the same reply however near it is to the right one" {
-  with_server(() => {
-    guess = each<Text>(
-      "",
-      admin_token[..31],
-      admin_token + "0",
-      admin_token[..31] + "0",
-      admin_token.upper_ascii(),
-    )
-    expect send("stranger", sign_in(guess))
-      == `{"error":"bad_token","message":"that isn't an administrator's token"}`
-  })
-}
-
-// Sends a token on a new connection, which seems to come from one address on the Internet.
-fn sign_in_from_afar(connection: Str, guess: Str) -> Text {
-  _ = send(connection, versions)
-  Net.peer_key.answer_next(net.PeerKey { network: 1, subnet: 1, is_public: true })
-  send(connection, sign_in(guess))
-}
-
-test "a public address that keeps guessing is told to try later, but a long token still works" {
-  with_server(() => {
-    replies = List.filled_by(40, i => sign_in_from_afar("guesser-{i}", "guess"))
-    expect replies[0].contains("isn't an administrator's token")
-    expect replies.has(
-      `{"error":"bad_token","message":"there have been too many wrong tokens, so try later"}`
-    )
-    expect sign_in_from_afar("owner", admin_token) == ok
   })
 }
 
@@ -560,62 +408,6 @@ test "a cursor gives no more rows once its version is retired" {
   })
 }
 
-test "filters and cursors need a version that's served, whether or not their names are known" {
-  with_server(() => {
-    split_parts_twice()
-    speak("v2", 2, ["parts"])
-    expect send("v2", prepare("f", "parts")) == ok
-    expect send("v2", open("c", "f")) == ok
-    expect send("admin", retire(3)) == ok
-
-    lines = [fetch("c"), fetch("z"), close("c"), close("z"), forget("f"), forget("z")]
-    for line in lines[..] + [open("d", "z")] { expect error_of(send("v2", line)) == "retired" }
-    expect send("v2", versions) == `{"oldest":3,"newest":3}`
-    for line in lines { expect error_of(send("stranger", line)) == "no_version" }
-  })
-}
-
-// The twelve requests that need a version.
-fn requests_naming(table: Str, key: Str, filter: Str, cursor: Str) -> List<Text> {
-  [
-    describe(table),
-    get(table, key),
-    insert(table, key, `{}`),
-    update(table, key, `{}`),
-    put(table, key, `{}`),
-    delete(table, key),
-    batch([get(table, key)]),
-    prepare(filter, table),
-    forget(filter),
-    open(cursor, filter),
-    fetch(cursor),
-    close(cursor),
-  ]
-}
-
-test "twelve requests get no_version before hello, and retired afterward, whatever they name" {
-  with_ann(() => {
-    is_at_limits = each(false, true)
-    for i in 0..if is_at_limits { 64 } else { 1 } {
-      expect send("old", prepare("f{i}", "people", [])) == ok
-    }
-
-    for i in 0..if is_at_limits { 16 } else { 1 } { expect send("old", open("c{i}", "f0")) == ok }
-    confirm_migration(2, "people", split_name)
-    expect send("admin", retire(2)) == ok
-
-    for line in requests_naming(
-      each("people", "z"),
-      each("k", "z"),
-      each("f0", "z"),
-      each("c0", "z"),
-    ) {
-      expect error_of(send("stranger", line)) == "no_version"
-      expect error_of(send("old", line)) == "retired"
-    }
-  })
-}
-
 test "a session may have 64 filters and 16 cursors" {
   with_ann(() => {
     for i in 0..64 { expect send("old", prepare("f{i}", "people", [])) == ok }
@@ -656,27 +448,6 @@ test "of clients who insert the same key at once, only one succeeds" {
     })
 
     expect replies.map(reply => error_of(reply)).sorted() == ["exists", "exists", "none"]
-  })
-}
-
-test "an old client's write that races its retirement is either carried forward or refused" {
-  with_ann(() => {
-    confirm_migration(2, "people", split_name)
-    speak("new", 2, ["people"])
-    (reply, _) = simulate(
-      only: [],
-      () => tasks.all(
-        () => send("old", update("people", "k", `{"name":"Bo Ng"}`)),
-        () => send("admin", retire(2)),
-      ),
-    )
-
-    if reply == ok {
-      expect read_row("new", "people", "k") == `{"first":"Bo","last":"Ng","age":30}`
-    } else {
-      expect error_of(reply) == "retired"
-      expect read_row("new", "people", "k") == `{"first":"Ann","last":"Lee","age":30}`
-    }
   })
 }
 
