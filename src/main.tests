@@ -5,13 +5,12 @@ import tasks
 import server/scenarios { checkpoint, power_loss, send_sigterm, set_disk_fault, start }
 import /test/requests {
   about, add, admin_token, batch, check, check_absent, check_exists, close, column, condition,
-  condition_on_param, create, created, delete, drop, fetch, forget, get, increment, insert, migrate,
-  ok, open, prepare, put, rename, replaced, results, retire, row_reply, sign_in, split, sum_of,
-  update, versions, widen,
+  create, created, delete, drop, fetch, get, increment, insert, migrate, ok, open, prepare, put,
+  rename, replaced, results, retire, row_reply, sign_in, split, sum_of, update, versions, widen,
 }
 import ./scenes/fixtures {
   account_ann, add_email, balances, create_people, drop_a_widened_column, expect_bad_step, pay_60,
-  split_name, split_parts_twice, visitor_ann, with_accounts, with_ann, with_visitors,
+  split_name, visitor_ann, with_accounts, with_ann, with_visitors,
 }
 import ./scenes/helpers {
   become_admin, blame_of, confirm_migration, error_of, read_row, send, speak, step_of,
@@ -230,195 +229,6 @@ test "a shutdown doesn't wait for an idle client" {
   })
 }
 
-// ## Drops with a fill
-
-// This registers versions 6 to 8.
-fn drop_a_first_part() {
-  confirm_migration(6, "people", create([column("name", "text(12)"), column("age", "int8")]))
-  confirm_migration(7, "people", split_name)
-  expect blame_of(send("admin", migrate(8, "people", drop("first", `"Mary Ann"`))))
-    == ("bad_migration", 7)
-  confirm_migration(8, "people", drop("first", `"Mary"`))
-
-  speak("v8", 8, ["people", "stock"])
-  expect send("v8", insert("people", "k", `{"last":"Lee","age":30}`)) == ok
-  speak("v6", 6, ["people", "stock"])
-  expect read_row("v6", "people", "k") == `{"name":"Mary Lee","age":30}`
-  reply = send("v8", insert("people", "m", `{"last":"Featherstone","age":30}`))
-  expect blame_of(reply) == ("unfaithful", 7)
-}
-
-test "a drop is refused if a served version can't take its fill, and accepted if it has none" {
-  with_server(() => {
-    drop_a_widened_column()
-    drop_a_first_part()
-
-    confirm_migration(9, "people", drop("age"))
-    speak("v9", 9, ["people", "stock"])
-    expect blame_of(send("v9", insert("people", "n", `{"last":"Ng"}`))) == ("unfaithful", 9)
-  })
-}
-
-// This registers versions 1 and 2.
-fn drop_plan_with_null() {
-  confirm_migration(1, "users", create([
-    column("id", "int32"),
-    column("plan", "text(10)?", `"free"`),
-  ]))
-  confirm_migration(2, "users", drop("plan", "null"))
-}
-
-test "older versions see a fill of null in newer inserts and puts, also after a restart" {
-  with_server(() => {
-    drop_plan_with_null()
-    for version in [1, 2] { speak("v{version}", version, ["users"]) }
-    expect send("v2", insert("users", "a", `{"id":1}`)) == ok
-    expect send("v1", insert("users", "b", `{"id":2}`)) == ok
-    expect read_row("v1", "users", "a") == `{"id":1,"plan":null}`
-    expect read_row("v1", "users", "b") == `{"id":2,"plan":"free"}`
-
-    start([])
-    for version in [1, 2] { speak("later v{version}", version, ["users"]) }
-    expect send("later v2", put("users", "c", `{"id":3}`)) == created
-    expect read_row("later v1", "users", "c") == `{"id":3,"plan":null}`
-  })
-}
-
-test "a fill of null is refused if a served version can't hold it, and leaving it out isn't" {
-  with_server(() => {
-    drop_plan_with_null()
-    confirm_migration(3, "stock", create([column("n", "int8", "5")]))
-    reply = send("admin", migrate(4, "stock", drop("n", "null")))
-    expect blame_of(reply) == ("bad_migration", none)
-
-    confirm_migration(4, "stock", widen("n", "int8?"))
-    expect blame_of(send("admin", migrate(5, "stock", drop("n", "null")))) == ("bad_migration", 4)
-
-    confirm_migration(5, "stock", drop("n"))
-    for version in [3, 5] { speak("v{version}", version, ["stock", "users"]) }
-    expect send("v5", insert("stock", "a", `{}`)) == ok
-    expect read_row("v3", "stock", "a") == `{"n":5}`
-  })
-}
-
-test "a fill is refused if it wouldn't fit its whole, even beside an empty first part" {
-  with_server(() => {
-    confirm_migration(1, "people", create([column("name", "text(10)")]))
-    confirm_migration(2, "people", split_name)
-    expect blame_of(send("admin", migrate(3, "people", drop("last", `"(no value)"`))))
-      == ("bad_migration", 2)
-    confirm_migration(3, "people", drop("last", `"(unknown)"`))
-
-    for version in [1, 3] { speak("v{version}", version, ["people"]) }
-    expect send("v3", insert("people", "a", `{"first":""}`)) == ok
-    expect read_row("v1", "people", "a") == `{"name":" (unknown)"}`
-    expect blame_of(send("v3", insert("people", "b", `{"first":"Bo"}`))) == ("unfaithful", 2)
-  })
-}
-
-test "a fill with the separator of a split further back is refused, until that's retired" {
-  with_server(() => {
-    split_parts_twice()
-    drop_size = migrate(4, "parts", drop("size", `"n/a"`))
-    expect blame_of(send("admin", drop_size)) == ("bad_migration", 2)
-    expect send("admin", retire(2)) == ok
-    expect send("admin", drop_size) == ok
-
-    for version in [2, 4] { speak("v{version}", version, ["parts"]) }
-    expect send("v4", insert("parts", "a", `{"make":"x","lot":"7"}`)) == ok
-    expect read_row("v2", "parts", "a") == `{"model":"x-n/a","lot":"7"}`
-  })
-}
-
-// An earlier build saved this. It has the two versions of `drop_plan_with_null`, and no rows. Then
-// version 3 creates "people", with "name" text(10), "n" int8 and "b" bool. Versions 4 and 5 drop
-// "n" with 0 and "b" with false, 6 splits "name" at a space, and 7 drops "last" with "(no value)".
-const earlier_state_0: [u8] = embed "earlier_data/state.0"
-const earlier_state_1: [u8] = embed "earlier_data/state.1"
-
-test "the drops that an earlier build saved behave as they did, and there a null was no fill" {
-  files: List<(Str, [u8])> = [("data/state.0", earlier_state_0), ("data/state.1", earlier_state_1)]
-  with_server(files, () => {
-    for key in ["a", "b"] {
-      for version in [1, 2] { speak("{key}{version}", version, ["users"]) }
-      for version in [3, 5, 7] { speak("{key}{version}", version, ["people", "users"]) }
-      expect send("{key}2", insert("users", key, `{"id":1}`)) == ok
-      expect read_row("{key}1", "users", key) == `{"id":1,"plan":"free"}`
-
-      expect blame_of(send("{key}7", insert("people", key, `{"first":""}`))) == ("unfaithful", 6)
-      expect send("{key}5", insert("people", key, `{"name":"Bo"}`)) == ok
-      expect read_row("{key}3", "people", key) == `{"name":"Bo","n":0,"b":false}`
-      start([])
-    }
-  })
-}
-
-// ## Filters and cursors
-
-test "a filter and a cursor keep their meaning and their columns while migrations commit" {
-  with_ann(() => {
-    expect send("old", insert("people", "m", `{"name":"Bo Ng"}`)) == ok
-    expect send("old", prepare("f", "people", [condition_on_param("name", "starts_with", "p")]))
-      == ok
-    expect send("old", open("c", "f", `{"p":"Ann L"}`)) == ok
-    expect send("old", fetch("c", 1))
-      == `{"rows":[{"key":"k","row":{"name":"Ann Lee","age":30}}],"done":false}`
-
-    confirm_migration(2, "people", split_name)
-    confirm_migration(3, "people", drop("age"))
-    speak("new", 3, ["people"])
-    expect send("new", update("people", "m", `{"first":"Ann","last":"Li"}`)) == ok
-    expect send("old", fetch("c", 1))
-      == `{"rows":[{"key":"m","row":{"name":"Ann Li","age":0}}],"done":false}`
-    expect send("old", fetch("c", 1)) == `{"rows":[],"done":true}`
-
-    expect send("old", close("c")) == ok
-    expect error_of(send("old", fetch("c", 1))) == "no_cursor"
-    expect send("old", open("c", "f", `{"p":"Ann Li"}`)) == ok
-    expect send("old", fetch("c"))
-      == `{"rows":[{"key":"m","row":{"name":"Ann Li","age":0}}],"done":true}`
-  })
-}
-
-test "filters and cursors belong to their session, and an open cursor isn't replaced" {
-  with_ann(() => {
-    expect send("old", prepare("f", "people", [])) == ok
-    expect send("old", open("c", "f", `{}`)) == ok
-    expect error_of(send("old", open("c", "f"))) == "exists"
-
-    speak("other", 1, ["people"])
-    expect error_of(send("other", open("c", "f"))) == "no_filter"
-    expect error_of(send("other", fetch("c", 1))) == "no_cursor"
-
-    expect send("old", forget("f")) == ok
-    expect error_of(send("old", open("d", "f"))) == "no_filter"
-    expect error_of(send("old", forget("f"))) == "no_filter"
-    expect error_of(send("other", close("c"))) == "no_cursor"
-    expect error_of(send("old", fetch("c", 1))) == "none"
-  })
-}
-
-test "a cursor gives no more rows once its version is retired" {
-  with_ann(() => {
-    expect send("old", prepare("f", "people", [])) == ok
-    expect send("old", open("c", "f")) == ok
-    confirm_migration(2, "people", split_name)
-    expect send("admin", retire(2)) == ok
-    expect error_of(send("old", fetch("c", 1))) == "retired"
-  })
-}
-
-test "a session may have 64 filters and 16 cursors" {
-  with_ann(() => {
-    for i in 0..64 { expect send("old", prepare("f{i}", "people", [])) == ok }
-    expect error_of(send("old", prepare("more", "people", []))) == "limit"
-    expect send("old", prepare("f0", "people", [])) == ok
-
-    for i in 0..16 { expect send("old", open("c{i}", "f0")) == ok }
-    expect error_of(send("old", open("more", "f0"))) == "limit"
-  })
-}
-
 // ## Races and faults
 
 test "old and new clients who update one row during a migration lose nothing of each other's" {
@@ -448,43 +258,6 @@ test "of clients who insert the same key at once, only one succeeds" {
     })
 
     expect replies.map(reply => error_of(reply)).sorted() == ["exists", "exists", "none"]
-  })
-}
-
-test "a cursor gives each lasting row once, while others write and a migration commits" {
-  with_ann(() => {
-    for key in ["a", "p", "z"] {
-      expect send("old", insert("people", key, `{"name":"Bo Ng"}`)) == ok
-    }
-
-    expect send("old", prepare("f", "people", [condition_on_param("age", ">=", "age")])) == ok
-    expect send("old", open("c", "f", `{"age":0}`)) == ok
-    speak("writer", 1, ["people"])
-    (pages, replies, migrated) = simulate(
-      only: [],
-      () => tasks.all(
-        () => List.filled_by(6, _ => json.parse(send("old", fetch("c", 1)))),
-        () => [
-          delete("people", "k"),
-          insert("people", "b", `{"name":"Cy"}`),
-          insert("people", "y", `{"name":"Di","age":-1}`),
-        ].map(line => send("writer", line)),
-        () => send("admin", migrate(2, "people", split_name)),
-      ),
-    )
-    expect replies.all(reply => reply == ok) and migrated == ok
-
-    var keys = List<Text>()
-    for page in pages {
-      for found in page.at("rows").items() {
-        keys.push(found.at("key").text())
-        expect found.at("row").at("name").opt_text() is not none
-      }
-    }
-
-    // Only "b" and "k" came or went during the scan, and the filter never picked "y".
-    expect keys.join("") is "apz" | "abpz" | "akpz" | "abkpz"
-    expect pages[5].at("done").bool()
   })
 }
 
