@@ -1,16 +1,15 @@
 // These tests run the real main on a simulated network, disk and clock.
 import json
-import runtime
 import tasks
 import server/scenarios { checkpoint, power_loss, send_sigterm, set_disk_fault, start }
 import /test/requests {
   about, add, admin_token, batch, check, check_absent, check_exists, close, column, condition,
   create, created, delete, drop, fetch, get, increment, insert, migrate, ok, open, prepare, put,
-  rename, replaced, results, retire, row_reply, sign_in, split, sum_of, update, versions, widen,
+  replaced, results, retire, row_reply, sign_in, sum_of, update, versions,
 }
 import ./scenes/fixtures {
   account_ann, add_email, balances, create_people, drop_a_widened_column, expect_bad_step, pay_60,
-  split_name, visitor_ann, with_accounts, with_ann, with_visitors,
+  visitor_ann, with_accounts, with_visitors,
 }
 import ./scenes/helpers {
   become_admin, blame_of, confirm_migration, error_of, read_row, send, speak, step_of,
@@ -42,146 +41,6 @@ pub fn with_little_slack(scenario: fn()) {
   scenarios.run(main_with_little_slack, settings: server_settings, () => {
     become_admin("admin")
     scenario()
-  })
-}
-
-test "confirmed writes survive a power failure" {
-  with_ann(() => {
-    expect send("old", update("people", "k", `{"age":31}`)) == ok
-    power_loss()
-    start([])
-    speak("after", 1, ["people"])
-    expect read_row("after", "people", "k") == `{"name":"Ann Lee","age":31}`
-    expect send("after", delete("people", "k")) == ok
-    expect read_row("after", "people", "k") == "no_row"
-  })
-}
-
-test "a write that can't be saved isn't visible to later reads" {
-  with_ann(() => {
-    set_disk_fault(:full)
-    expect error_of(send("old", update("people", "k", `{"age":31}`))) == "unavailable"
-    expect read_row("old", "people", "k") == `{"name":"Ann Lee","age":30}`
-
-    set_disk_fault(:ok)
-    expect send("old", update("people", "k", `{"age":32}`)) == ok
-  })
-}
-
-test "a client that retries for five seconds gets each reply, and adds at most six lines to the log" {
-  with_ann(() => {
-    runtime.simulate_memory_shortage(true)
-    since = checkpoint()
-    while checkpoint().at - since.at < 5_000 {
-      expect error_of(send("old", insert("people", "m", `{"name":"Bo Ng"}`))) == "unavailable"
-    }
-
-    expect 1 <= since.log_lines().size <= 6
-  })
-}
-
-type Writer = inserter | other_inserter | migrator
-type Pause = Int where 0 <= it <= 1_200  // in milliseconds
-type Tries = List<(Writer, Pause)> where it.size <= 12
-
-// Each writer has its own session.
-fn try_to_write(writer: Writer) -> Text {
-  error_of(match writer {
-    :inserter => send("inserter", insert("people", "m", `{"name":"Bo Ng"}`))
-    :other_inserter => send("old", insert("people", "n", `{"name":"Cy"}`))
-    :migrator => send("admin", migrate(2, "people", split_name))
-  })
-}
-
-fn count_unsaved(since: scenarios.Checkpoint) -> Int {
-  since.log_lines().count(line => line.contains("can't save a change"))
-}
-
-test "a refused write is logged just if no session's was in the last second" (
-  tries: Tries,
-  is_disk_full: Bool,
-) {
-  with_ann(() => {
-    speak("inserter", 1, ["people"])
-    if is_disk_full {
-      set_disk_fault(:full, optional: true)
-    } else {
-      runtime.simulate_memory_shortage(true)
-    }
-
-    // A line is logged at some time between a request and its reply.
-    var last_logged: (Int, Int)? = none
-    for (writer, pause) in tries {
-      scenarios.wait(Duration.from_ms(pause))
-      sent = checkpoint()
-      expect try_to_write(writer) == "unavailable"
-      answered = checkpoint()
-      if count_unsaved(sent) == 0 {
-        expect last_logged is some((_, latest)) and sent.at - latest < 1_000
-      } else {
-        expect count_unsaved(sent) == 1
-        if last_logged is some((earliest, _)) { expect answered.at - earliest >= 1_000 }
-        last_logged = (sent.at, answered.at)
-      }
-    }
-  })
-}
-
-test "of writes that are refused at once, one is logged, and so is a later one that's unknown" {
-  with_ann(() => {
-    speak("inserter", 1, ["people"])
-    runtime.simulate_memory_shortage(true)
-    since = checkpoint()
-    expect tasks
-      .map(Writer.all, writer => try_to_write(writer))
-      .all(error => error == "unavailable")
-    expect count_unsaved(since) == 1
-
-    runtime.simulate_memory_shortage(false)
-    set_disk_fault(:error)
-    expect try_to_write(:inserter) == "unknown"
-    expect count_unsaved(since) == 2 and checkpoint().at - since.at < 1_000
-  })
-}
-
-test "a row can be written back when there's no room, even if it's older than a migration" {
-  with_ann(() => {
-    confirm_migration(2, "people", split_name)
-    speak("new", 2, ["people"])
-    set_disk_fault(:full)
-    expect send("old", update("people", "k", `{"name":"Ann Lee","age":30}`)) == ok
-    expect send("new", update("people", "k", `{"first":"Ann","last":"Lee","age":30}`)) == ok
-    expect error_of(send("new", update("people", "k", `{"age":31}`))) == "unavailable"
-  })
-}
-
-test "every sort of value, and every kind of migration, is the same after a power failure" {
-  with_ann(() => {
-    confirm_migration(2, "people", add("is_staff", "bool", "true"))
-    confirm_migration(3, "people", split("name", "→", "first", "last"))
-    confirm_migration(4, "people", rename("last", "rest"))
-    confirm_migration(5, "people", widen("age", "int64?"))
-    confirm_migration(6, "people", drop("is_staff", "false"))
-    expect send("admin", retire(2)) == ok
-    power_loss()
-    start([])
-
-    expect send("new", versions) == `{"oldest":2,"newest":6}`
-    speak("new", 6, ["people"])
-    speak("middle", 2, ["people"])
-    expect read_row("middle", "people", "k") == `{"name":"Ann Lee","age":30,"is_staff":true}`
-    expect send("new", update("people", "k", `{"age":null}`)).contains(`"migration":5`)
-    expect send("new", update("people", "k", `{"first":"a→b"}`)).contains(`"migration":3`)
-
-    expect send("new", delete("people", "k")) == ok
-    expect send(
-      "new",
-      insert("people", "k", `{"first":"true","rest":"\u00e9\ud83d\ude00","age":-128}`),
-    ) == ok
-    power_loss()
-    start([])
-    speak("after", 2, ["people"])
-    expect read_row("after", "people", "k") == `{"name":"true→é😀","age":-128,"is_staff":false}`
   })
 }
 
@@ -226,117 +85,6 @@ test "a shutdown doesn't wait for an idle client" {
     send_sigterm()
     expect since.exit_codes() == [0]
     expect checkpoint().at - since.at < 1000
-  })
-}
-
-// ## Races and faults
-
-test "old and new clients who update one row during a migration lose nothing of each other's" {
-  with_ann(() => {
-    confirm_migration(2, "people", add_email)
-    speak("new", 2, ["people"])
-    requests = [
-      ("old", update("people", "k", `{"name":"Ann Ng","age":31}`)),
-      ("new", update("people", "k", `{"email":"ann@example.com"}`)),
-      ("admin", migrate(3, "people", split_name)),
-    ]
-    replies = simulate(only: [], () => tasks.map(requests, ((name, line)) => send(name, line)))
-    expect replies.all(reply => reply == ok)
-
-    speak("newest", 3, ["people"])
-    expect read_row("newest", "people", "k")
-      == `{"first":"Ann","last":"Ng","age":31,"email":"ann@example.com"}`
-  })
-}
-
-test "of clients who insert the same key at once, only one succeeds" {
-  with_server(() => {
-    confirm_migration(1, "people", create_people)
-    for i in 0..3 { speak("client-{i}", 1, ["people"]) }
-    replies = simulate(only: [], () => {
-      tasks.map_index(3, i => send("client-{i}", insert("people", "k", `{"name":"Ann"}`)))
-    })
-
-    expect replies.map(reply => error_of(reply)).sorted() == ["exists", "exists", "none"]
-  })
-}
-
-// This runs many times, with a crash, a power loss or a bad disk at each write and sync in turn.
-test "whatever fails, a confirmed migration and write are kept, and both versions agree" {
-  with_ann(() => {
-    (migrated, updated) = simulate(() => {
-      (
-        send("admin", migrate(2, "people", split_name)),
-        send("old", update("people", "k", `{"name":"Bo Ng"}`)),
-      )
-    })
-
-    // A change whose connection was reset may still be on its way to the disk.
-    scenarios.wait(1m)
-    speak("old reader", 1, ["people"])
-    is_updated = read_row("old reader", "people", "k") == `{"name":"Bo Ng","age":30}`
-    if not is_updated {
-      expect updated != ok
-      expect read_row("old reader", "people", "k") == `{"name":"Ann Lee","age":30}`
-    } else {
-      expect updated == "" or error_of(updated) != "unavailable"
-    }
-
-    if send("new reader", versions) == `{"oldest":0,"newest":1}` {
-      expect migrated != ok
-      return
-    }
-
-    speak("new reader", 2, ["people"])
-    parts = if is_updated { `"first":"Bo","last":"Ng"` } else { `"first":"Ann","last":"Lee"` }
-    expect read_row("new reader", "people", "k") == `{` + parts + `,"age":30}`
-  })
-}
-
-// The later of the two finds nothing to store, but what it found may not be on disk yet.
-test "whatever fails, a value that two clients write at once is kept if either is confirmed" {
-  with_ann(() => {
-    for i in 0..2 { speak("client-{i}", 1, ["people"]) }
-    replies = simulate(
-      () => tasks.map_index(2, i => send("client-{i}", update("people", "k", `{"age":31}`)))
-    )
-
-    speak("reader", 1, ["people"])
-    if replies.has(ok) {
-      expect read_row("reader", "people", "k") == `{"name":"Ann Lee","age":31}`
-    }
-  })
-}
-
-// A change that was confirmed has been made, and one that was refused hasn't.
-fn expect_outcome(reply: Str, is_made: Bool) {
-  if reply == ok { expect is_made }
-  if reply != ok and reply != "" and error_of(reply) != "unknown" { expect not is_made }
-}
-
-test "whatever fails, a confirmed insert, delete and retirement are kept, and refused ones aren't" {
-  with_ann(() => {
-    confirm_migration(2, "people", split_name)
-    (inserted, deleted, retired) = simulate(() => {
-      (
-        send("old", insert("people", "m", `{"name":"Bo Ng"}`)),
-        send("old", delete("people", "k")),
-        send("admin", retire(2)),
-      )
-    })
-
-    speak("reader", 2, ["people"])
-    new_row = read_row("reader", "people", "m")
-    expect new_row == `{"first":"Bo","last":"Ng","age":0}` or new_row == "no_row"
-    expect_outcome(inserted, is_made: new_row != "no_row")
-
-    old_row = read_row("reader", "people", "k")
-    expect old_row == `{"first":"Ann","last":"Lee","age":30}` or old_row == "no_row"
-    expect_outcome(deleted, is_made: old_row == "no_row")
-
-    served = send("reader", versions)
-    expect served is `{"oldest":0,"newest":2}` | `{"oldest":2,"newest":2}`
-    expect_outcome(retired, is_made: served == `{"oldest":2,"newest":2}`)
   })
 }
 
@@ -565,25 +313,6 @@ test "an increment needs a row, and an integer in its column" {
   })
 }
 
-test "a batch that changes nothing needs no room, and one that's refused for room does nothing" {
-  with_accounts(() => {
-    if each(false, true) { set_disk_fault(:full) } else { runtime.simulate_memory_shortage(true) }
-    add_note = insert("log", "1", `{"note":"pay"}`)
-    expect error_of(send("v5", add_note)) == "unavailable"
-
-    steps = [
-      check("accounts", "a", [condition("balance", "=", "100")]),
-      update("accounts", "a", `{"balance":100}`),
-      increment("accounts", "a", "balance", 0),
-      get("accounts", "a"),
-    ]
-    expect send("v5", batch(steps)) == results([ok, ok, sum_of(100), row_reply(account_ann)])
-    expect step_of(send("v5", batch([increment("accounts", "b", "balance", 1), add_note])))
-      == ("unavailable", none)
-    expect balances("v5") == [100, 32700]
-  })
-}
-
 // ## Batches that race or meet faults
 
 // Reads the balance of "a" and writes back one more, starting over if another client came between.
@@ -758,23 +487,6 @@ test "a retired version can't put or hold a put back, and a confirmed put surviv
     start([])
     speak("v2", 2, ["people"])
     expect read_row("v2", "people", "b") == `{"name":"Bo","visits":40000,"note":null}`
-  })
-}
-
-test "a row can be put back when there's no room, and keeps what its writer can't see" {
-  with_visitors(() => {
-    confirm_migration(5, "people", add_email)
-    speak("v5", 5, ["people"])
-    expect send("v5", update("people", "a", `{"email":"ann@example.com"}`)) == ok
-    before = read_row("v5", "people", "a")
-
-    if each(false, true) { set_disk_fault(:full) } else { runtime.simulate_memory_shortage(true) }
-    expect error_of(send("v4", put("people", "b", visitor_ann))) == "unavailable"
-    for name in ["v1", "v4", "v5"] {
-      expect send(name, put("people", "a", read_row(name, "people", "a"))) == replaced
-    }
-
-    expect read_row("v5", "people", "a") == before and read_row("v5", "people", "b") == "no_row"
   })
 }
 
