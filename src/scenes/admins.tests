@@ -1,10 +1,10 @@
 // Signing in, and what only an administrator may do.
 import net
-import server/scenarios { write_bytes }
-import /test/requests { admin_token, migrate, ok, retire, sign_in, versions }
+import server/scenarios
+import /test/requests { add, admin_token, hello, migrate, ok, rename, retire, sign_in, versions }
 import ../main { with_server }
-import ./fixtures { create_people }
-import ./helpers { confirm_migration, error_of, send }
+import ./fixtures { create_people, with_four_rows }
+import ./helpers { confirm_migration, error_of, expect_closing_refusal, read_row, send, speak }
 
 with scenarios
 
@@ -13,9 +13,7 @@ test "only an administrator can migrate or retire" {
     expect error_of(send("stranger", migrate(1, "people", create_people))) == "forbidden"
     expect error_of(send("stranger", retire(0))) == "forbidden"
 
-    reply = write_bytes("stranger", sign_in("guess") + "\n", 10s)
-    expect error_of(reply.bytes().utf8_lossy()) == "bad_token"
-    expect reply.is_closed()
+    expect_closing_refusal("stranger", sign_in("guess"), "bad_token")
     confirm_migration(1, "people", create_people)
   })
 }
@@ -49,5 +47,18 @@ test "a public address that keeps guessing is told to try later, but a long toke
       `{"error":"bad_token","message":"there have been too many wrong tokens, so try later"}`
     )
     expect sign_in_from_afar("owner", admin_token) == ok
+  })
+}
+
+test "an administrator who retires their own session's version can still migrate" {
+  with_four_rows(() => {
+    confirm_migration(2, "t", add("N", "bool", "true"))
+    speak("admin", 1, ["t"])
+    expect send("admin", retire(2)) == ok
+    expect read_row("admin", "t", "a") == "retired"
+    expect error_of(send("admin", hello(2))) == "version_fixed"
+
+    confirm_migration(3, "t", rename("N", "flag"))
+    expect send("admin", versions) == `{"oldest":2,"newest":3}`
   })
 }

@@ -6,8 +6,8 @@ import /test/requests {
   close, condition_on_param, delete, drop, fetch, forget, insert, migrate, ok, open, prepare,
   retire, update,
 }
-import ./fixtures { split_name, with_ann }
-import ./helpers { confirm_migration, error_of, send, speak }
+import ./fixtures { split_name, with_ann, with_four_rows }
+import ./helpers { confirm_migration, error_of, expect_closing_refusal, send, speak }
 
 with scenarios
 
@@ -109,5 +109,50 @@ test "a cursor gives each lasting row once, while others write and a migration c
     // Only "b" and "k" came or went during the scan, and the filter never picked "y".
     expect keys.join("") is "apz" | "abpz" | "akpz" | "abkpz"
     expect pages[5].at("done").bool()
+  })
+}
+
+// ## Several cursors, and the size of a page
+
+const row_a = `{"key":"a","row":{"name":"Ann Lee","n":1}}`
+const row_b = `{"key":"b","row":{"name":"Bo Ng","n":2}}`
+const row_c = `{"key":"c","row":{"name":"Cy Lee","n":1}}`
+const row_d = `{"key":"d","row":{"name":"Di Wu","n":2}}`
+
+fn page_of(rows: [Text], done: Bool) -> Text {
+  json.object().raw_list("rows", rows).put("done", done).finish()
+}
+
+test "each of a session's cursors keeps its own place and params, even if its filter is replaced" {
+  with_four_rows(() => {
+    expect send("v1", prepare("f", "t", [condition_on_param("n", "=", "p")])) == ok
+    expect send("v1", open("x", "f", `{"p":1}`)) == ok
+    expect send("v1", open("y", "f", `{"p":2}`)) == ok
+    expect send("v1", fetch("x", 1)) == page_of([row_a], done: false)
+    expect send("v1", fetch("y", 1)) == page_of([row_b], done: false)
+    expect send("v1", fetch("x")) == page_of([row_c], done: true)
+    expect send("v1", close("x")) == ok
+
+    with_null_param = `{"column":"name","is":"starts_with","value":"A","param":null}`
+    expect send("v1", prepare("f", "t", [with_null_param])) == ok
+    expect send("v1", open("x", "f")) == ok
+    expect send("v1", fetch("x")) == page_of([row_a], done: true)
+    expect send("v1", fetch("y")) == page_of([row_d], done: true)
+  })
+}
+
+test "a fetch's limit may be 1,000, and one of 0 or 1,001 is a bad request" {
+  with_four_rows(() => {
+    for limit in [1_000, 0, 1_001] {
+      speak("reader-{limit}", 1, ["t"])
+      expect send("reader-{limit}", prepare("f", "t")) == ok
+      expect send("reader-{limit}", open("c", "f")) == ok
+    }
+
+    expect send("reader-1000", fetch("c", 1_000))
+      == page_of([row_a, row_b, row_c, row_d], done: true)
+    for limit in [0, 1_001] {
+      expect_closing_refusal("reader-{limit}", fetch("c", limit), "bad_request")
+    }
   })
 }

@@ -129,3 +129,18 @@ pub fn split_parts_twice() {
   confirm_migration(2, "parts", split("code", "/", "model", "lot"))
   confirm_migration(3, "parts", split("model", "-", "make", "size"))
 }
+
+// ## Four rows
+
+// The connection "v1" speaks version 1, which has the table "t" with rows under "a" to "d".
+pub fn with_four_rows(scenario: fn()) {
+  with_server(() => {
+    confirm_migration(1, "t", create([column("name", "text(20)"), column("n", "int8")]))
+    speak("v1", 1, ["t"])
+    expect send("v1", insert("t", "a", `{"name":"Ann Lee","n":1}`)) == ok
+    expect send("v1", insert("t", "b", `{"name":"Bo Ng","n":2}`)) == ok
+    expect send("v1", insert("t", "c", `{"name":"Cy Lee","n":1}`)) == ok
+    expect send("v1", insert("t", "d", `{"name":"Di Wu","n":2}`)) == ok
+    scenario()
+  })
+}

@@ -39,3 +39,10 @@ pub fn blame_of(reply: Str) -> (Text, Int?) {
 pub fn step_of(reply: Str) -> (Text, Int?) {
   (error_of(reply), json.parse(reply).at("step").opt_int())
 }
+
+// Sends the lines, and expects just this refusal, after which the server closes the connection.
+pub fn expect_closing_refusal(connection: Str, lines: Str, error: Str) {
+  reply = write_bytes(connection, "{lines}\n", 10s)
+  expect error_of(reply.bytes().utf8_lossy()) == error
+  expect reply.is_closed()
+}
