@@ -82,6 +82,11 @@ pub fn Request.needs_version(self) -> Bool {
   }
 }
 
+// Whether it can change the saved data.
+pub spec fn Request.is_write(self) -> Bool {
+  self is :insert(_) | :update(_) | :put(_) | :delete(_) | :batch(_) | :migrate(_) | :retire(_)
+}
+
 // Whether this request asks for the step, by itself or in a batch.
 pub spec fn Request.has_step(self, step: Step) -> Bool {
   match self {

@@ -1,20 +1,17 @@
 // Carries out one client's requests. A write is answered only once it's on disk.
-import error
 import net
-import rate_limit
-import tasks
 import server/config
-import server/rules
 import server/saved_state
 import ./admins { Admin }
-import ./batches { StepResult }
-import ./protocol { Lookup, Request, Step, Write }
+import ./batches
+import ./commits { commit, commit_batch }
+import ./protocol { Lookup, Request, Write }
 import ./queries { Queries }
 import ./refusals { Refusal }
 import ./replies
-import ./space { Space, TooLarge }
 import ./state { database, State }
-import ./values { Name, RowKey, Version }
+import ./unsaved
+import ./values { Version }
 
 pub type Session { version: Version? = none, admin: Admin? = none, queries: Queries = Queries() }
   // Its filters and cursors rely on this.
@@ -82,19 +79,13 @@ pub fn Session.respond(
   }
 
   // No write is confirmed without being saved.
-  claim if succeeds and request is :insert(_) | :update(_) | :delete(_) | :migrate(_) | :retire(_) {
-    save returned _
+  claim if succeeds and request.is_write() { saved_state.Database.change returned _ }
+
+  // **Whole or not at all.** A batch is one change to the store. A request tries no other after one
+  // that was saved, or that may have been.
+  claim before commits.attempt(_, _, _) {
+    commits.attempt never returned _ and unsaved.report never called
   }
-
-  claim if succeeds and request is :put(_) { saved_state.Database.change returned _ }
-
-  // **Whole or not at all.** A batch is one change, which the store saves before it's answered. A
-  // request tries no other after one that was saved, or that may have been.
-  claim before commit_within(_, _, _) {
-    commit_within never returned _ and report_unsaved never called
-  }
-
-  claim if succeeds and request is :batch(_) { saved_state.Database.change returned _ }
 
   if request.needs_version() { database.state().check_served(@announced()) }
 
@@ -108,11 +99,13 @@ pub fn Session.respond(
     :get(get) => replies.row(database.state().get(get.table, @announced(), get.key))
     :insert(insert) => {
       version = @announced()
-      save(state => state.insert(insert.table, version, insert.key, insert.row))
+      commit(state => state.insert(insert.table, version, insert.key, insert.row))
+      replies.ok
     }
     :update(update) => {
       version = @announced()
-      save(state => state.update(update.table, version, update.key, update.row))
+      commit(state => state.update(update.table, version, update.key, update.row))
+      replies.ok
     }
     :put(put) => {
       version = @announced()
@@ -120,7 +113,8 @@ pub fn Session.respond(
     }
     :delete(delete) => {
       version = @announced()
-      save(state => state.delete(delete.table, version, delete.key))
+      commit(state => state.delete(delete.table, version, delete.key))
+      replies.ok
     }
     :batch(batch) => replies.results(commit_batch(@announced(), batch.steps))
     :prepare(prepare) => {
@@ -146,11 +140,13 @@ pub fn Session.respond(
     }
     :migrate(migration) => {
       admin = @signed_in_admin()
-      save(state => state.migrate(admin, migration))
+      commit(state => state.migrate(admin, migration))
+      replies.ok
     }
     :retire(retire) => {
       admin = @signed_in_admin()
-      save(state => state.retire(admin, retire.before))
+      commit(state => state.retire(admin, retire.before))
+      replies.ok
     }
   }
 }
@@ -182,79 +178,4 @@ fn Session.announced(self) -> Version {
 
 fn Session.signed_in_admin(self) -> Admin {
   @admin else fail Refusal(:forbidden, "sign in as an administrator first")
-}
-
-// Commits a change that has no result, and confirms it.
-fn save(change: pure fn(edit State) fails Refusal uses nothing) -> Text fails Refusal {
-  claim if succeeds { saved_state.Database.change returned _ }
-
-  commit(change)
-  replies.ok
-}
-
-// A short batch can write a hundred large rows, and run out of memory before the store can refuse
-// them. In a task of its own, that ends the batch and not the connection.
-fn commit_batch(version: Version, steps: [Step]) -> List<StepResult> fails Refusal {
-  retouched = batches.retouched_rows(steps)
-  space.paced(max_size => {
-    tasks.isolated(
-      () => commit_within(max_size, retouched, state => batches.run(edit state, version, steps))
-    ) catch tasks.StopReport(stop) {
-      fail report_unsaved(stop, is_unknown: stop.had_side_effect)
-    }
-  }) else fail report_unsaved("it was canceled before its turn", is_unknown: false)
-}
-
-fn commit<T: Copy + Owned>(change: pure fn(edit State) -> T fails Refusal uses nothing) -> T
-    fails Refusal {
-  claim if succeeds { saved_state.Database.change returned _ }
-
-  space.paced(max_size => commit_within(max_size, Set(), change))
-    else fail report_unsaved("it was canceled before its turn", is_unknown: false)
-}
-
-// Runs `change` on a draft of the State, which is discarded if it fails or writes too much.
-fn commit_within<T: Copy + Owned>(
-  max_size: Int,
-  retouched: Set<(Name, RowKey)>,
-  change: pure fn(edit State) -> T fails Refusal uses nothing,
-) -> T fails Refusal | TooLarge {
-  // The store only returns from a change once it's on disk.
-  claim if succeeds { saved_state.Database.change returned _ }
-  claim if fails TooLarge {} { saved_state.Database.change never returned _ }
-  claim saved_state.Database.change.calls.size <= 1
-
-  (outcome, turnover) = database.change(rules.no_caller(), (state, _) => {
-    before = copy state
-    outcome = change(edit state)
-    turnover = state.turnover_since(before, retouched)
-    if turnover.written > max_size { fail TooLarge {} }
-    (outcome, turnover)
-  }) catch error.Error(e) {
-    fail report_unsaved(e, is_unknown: not e.had_no_effect())
-  }
-
-  Space.record(turnover)
-  outcome
-}
-
-fn report_unsaved<E: Shown>(e: E, is_unknown: Bool) -> Refusal {
-  claim if result.error is :unknown { Log.line called }
-
-  if is_unknown or RefusalLog.take_turn(Clock.monotonic()) { Log.line("can't save a change: {e}") }
-  if is_unknown {
-    return Refusal(:unknown, "the write may or may not have been saved")
-  }
-
-  Refusal(:unavailable, "the server can't save that now")
-}
-
-// All sessions share one line a second, since a full server refuses as fast as its clients retry.
-shared port RefusalLog = LogTurns { take_turn }
-default RefusalLog = LogTurns {}
-
-type LogTurns { window: rate_limit.Window = rate_limit.Window() }
-
-fn LogTurns.take_turn(edit self, now: MonotonicTime) -> Bool {
-  @window.try_take(rate_limit.WindowLimit { n: 1, per: 1s }, now) is :allowed
 }

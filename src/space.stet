@@ -4,7 +4,6 @@
 // Large changes outrun that, and it doesn't notice deletes. So this counts the bytes in the log,
 // and has the store finish a rewrite once there are too many. Large writes wait for that.
 import io
-import system
 import tasks
 import ./state { database, Turnover }
 import ./turns { Turn, wait_for_turn }
@@ -55,25 +54,14 @@ fn Ledger.record_rewrite(edit self, erased: Int) {
   @rewritten = @live
 }
 
-// An attempt fails with this, and saves nothing, if it would write more than it's allowed to.
-pub data TooLarge {}
+// Waits until a large write may go. They go one at a time, so that each is counted before the next
+// is let in, and it keeps the Turn until then. Returns none if the task is canceled first.
+pub fn wait_for_room() -> Turn? {
+  turn = try wait_for_turn()
 
-// Runs `attempt`, which is given the most bytes that it may write. A write's size is only known
-// once it has run, so one that turns out to be large is run again in its turn. Returns none if the
-// task is canceled before then.
-pub fn paced<T: Owned, E>(attempt: fn(Int) -> T fails TooLarge | E) -> T? fails E {
-  var turn: Turn? = none
-  loop {
-    max_size = if turn is none { Space.max_small_write() } else { system.no_limit }
-    return attempt(max_size) catch TooLarge(_) {
-      // Large writes go one at a time, so that each is counted before the next is let in.
-      turn = try wait_for_turn()
-
-      // `keep_reclaiming` logs a failure, and the store refuses this write if it doesn't fit.
-      reclaim() catch _ {}
-      continue
-    }
-  }
+  // `keep_reclaiming` logs a failure, and the store refuses this write if it doesn't fit.
+  reclaim() catch _ {}
+  turn
 }
 
 // Small writes and deletes don't wait for a rewrite, so this starts one for them.
