@@ -1,10 +1,10 @@
 // A batch runs several steps as one change to the store. That's what keeps other sessions from
 // coming between them, and what saves all of their writes or none.
 import json { Json }
-import ./protocol { Increment, Lookup, Step, Write }
+import ./protocol { Lookup, Step, Write }
 import ./refusals { Refusal }
 import ./state { State }
-import ./values { Name, RowKey, size_of, Values, Version }
+import ./values { Name, size_of, Values, Version }
 
 const max_steps = 100
 
@@ -146,25 +146,6 @@ fn run_step(edit state: State, version: Version, step: Step) -> StepResult {
   }
 
   :ok(true)
-}
-
-// The rows that more than one of the steps writes.
-pub fn retouched_rows(steps: [Step]) -> Set<(Name, RowKey)> {
-  var touched = Set<(Str, Str)>(), retouched = Set<(Name, RowKey)>()
-  for step in steps {
-    match step {
-      :insert(Write { table, key, .. })
-        | :update(Write { table, key, .. })
-        | :put(Write { table, key, .. })
-        | :delete(Lookup { table, key })
-        | :increment(Increment { table, key, .. }) => if not touched.add((table, key)) {
-          retouched.add((table, key))
-        }
-      :get(_) | :check(_) => {}
-    }
-  }
-
-  retouched
 }
 
 // The most bytes that the rows in a batch's reply take in JSON.

@@ -14,13 +14,13 @@ import ./space { Space }
 import ./state { database, State }
 import ./turns { Turn }
 import ./unsaved
-import ./values { Name, RowKey, Version }
+import ./values { Version }
 
 pub fn commit<T: Copy + Owned>(change: pure fn(edit State) -> T fails Refusal uses nothing) -> T
     fails Refusal {
   claim if succeeds { saved_state.Database.change returned _ }
 
-  paced(max_size => attempt(max_size, Set(), change))
+  paced(max_size => attempt(max_size, [], change))
 }
 
 // A short batch can write a hundred large rows, and run out of memory before the store can refuse
@@ -28,10 +28,9 @@ pub fn commit<T: Copy + Owned>(change: pure fn(edit State) -> T fails Refusal us
 pub fn commit_batch(version: Version, steps: [Step]) -> List<StepResult> fails Refusal {
   claim if succeeds { saved_state.Database.change returned _ }
 
-  retouched = batches.retouched_rows(steps)
   paced(max_size => {
     tasks.isolated(
-      () => attempt(max_size, retouched, state => batches.run(edit state, version, steps))
+      () => attempt(max_size, steps, state => batches.run(edit state, version, steps))
     ) catch tasks.StopReport(stop) {
       fail unsaved.report(stop, is_unknown: stop.had_side_effect)
     }
@@ -56,9 +55,10 @@ fn paced<T: Owned>(attempt_within: fn(Int) -> T fails Refusal | TooLarge) -> T f
 }
 
 // Runs `change` on a draft of the State, which is discarded if it fails or writes too much.
+// `steps` is empty unless it's a batch.
 fn attempt<T: Copy + Owned>(
   max_size: Int,
-  retouched: Set<(Name, RowKey)>,
+  steps: [Step],
   change: pure fn(edit State) -> T fails Refusal uses nothing,
 ) -> T fails Refusal | TooLarge {
   // The store only returns from a change once it's on disk.
@@ -69,7 +69,7 @@ fn attempt<T: Copy + Owned>(
   (outcome, turnover) = database.change(rules.no_caller(), (state, _) => {
     before = copy state
     outcome = change(edit state)
-    turnover = state.turnover_since(before, retouched)
+    turnover = state.turnover_since(before, steps)
     if turnover.written > max_size { fail TooLarge {} }
     (outcome, turnover)
   }) catch error.Error(e) {

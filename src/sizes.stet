@@ -1,4 +1,5 @@
-// About how many bytes the rows and lineages take on disk. Nothing else that's saved is rewritten.
+// Measures the saved data and each change to it, as about the bytes that its rows and lineages take
+// on disk. Nothing else that's saved is rewritten.
 part of state
 
 // What one change wrote, and what it replaced or removed.
@@ -11,10 +12,11 @@ pub fn State.stored_size(self) -> Int {
   size
 }
 
-// `before` has to be a copy of this State from earlier in the same change. The store also saves a
-// row that was changed and then changed back, so `retouched` has to have the keys of any such rows.
-pub fn State.turnover_since(self, before: State, retouched: Set<(Name, RowKey)>) -> Turnover {
-  var turnover = Turnover {}, restored = copy retouched
+// `before` has to be a copy of this State from earlier in the same change. `steps` are those that
+// have run since then, or empty if the change isn't a batch.
+pub fn State.turnover_since(self, before: State, steps: [Step]) -> Turnover {
+  // The store also saves a row that was changed and then changed back, which isn't a difference.
+  var turnover = Turnover {}, restored = retouched_rows(steps)
   _ = @rows.all_changes(before.rows, (key, was, now) => {
     restored.swap_remove(key)
     if was is some(row) { turnover.replaced += size_of_row(key, row) }
@@ -35,6 +37,25 @@ pub fn State.turnover_since(self, before: State, retouched: Set<(Name, RowKey)>)
   })
 
   turnover
+}
+
+// The rows that more than one of the steps writes.
+fn retouched_rows(steps: [Step]) -> Set<(Name, RowKey)> {
+  var touched = Set<(Str, Str)>(), retouched = Set<(Name, RowKey)>()
+  for step in steps {
+    match step {
+      :insert(Write { table, key, .. })
+        | :update(Write { table, key, .. })
+        | :put(Write { table, key, .. })
+        | :delete(Lookup { table, key })
+        | :increment(Increment { table, key, .. }) => if not touched.add((table, key)) {
+          retouched.add((table, key))
+        }
+      :get(_) | :check(_) => {}
+    }
+  }
+
+  retouched
 }
 
 fn size_of_row(key: (Name, RowKey), row: Row) -> Int {

@@ -7,6 +7,7 @@ import ./admins { Admin }
 import ./filters { Condition }
 import ./lineages { Lineage, Row, Unfaithful }
 import ./migrations { Migration }
+import ./protocol { Increment, Lookup, Step, Write }
 import ./refusals { Refusal }
 import ./schemas { Schema }
 import ./soundness
