@@ -9,7 +9,7 @@ import ./values { Name, size_of, Values, Version }
 const max_steps = 100
 
 // The most bytes of names and texts that a batch's gets may return in all.
-const max_rows_size = 1 << 20
+const max_gets_size = 1 << 20
 
 // Each case is written as an object with one member, such as {"ok":true}.
 pub type StepResult = ok(Bool) | row(Values) | value(Int) | created(Bool)
@@ -97,7 +97,12 @@ pub fn run(edit state: State, version: Version, steps: [Step]) -> List<StepResul
     }
   }
 
-  admit(state, version, steps)
+  // A retirement that raced the batch has to refuse all of it, and not just its first step.
+  state.check_served(version)
+  if steps.size > max_steps {
+    fail Refusal(:limit, "a batch may have at most {max_steps} steps")
+  }
+
   var results = List<StepResult>(), rows_size = 0
   for done, step in steps {
     invariant if (old state).is_valid() {
@@ -109,8 +114,8 @@ pub fn run(edit state: State, version: Version, steps: [Step]) -> List<StepResul
     }
 
     if step_result is :row(values) { rows_size += size_of(values) }
-    if rows_size > max_rows_size {
-      message = "a batch's gets may return at most {max_rows_size} bytes of names and texts"
+    if rows_size > max_gets_size {
+      message = "a batch's gets may return at most {max_gets_size} bytes of names and texts"
       fail Refusal { error: :limit, step: done + 1, message }
     }
 
@@ -118,14 +123,6 @@ pub fn run(edit state: State, version: Version, steps: [Step]) -> List<StepResul
   }
 
   results
-}
-
-// These refusals are of the whole batch, so they name no step.
-fn admit(state: State, version: Version, steps: [Step]) {
-  state.check_served(version)
-  if steps.size > max_steps {
-    fail Refusal(:limit, "a batch may have at most {max_steps} steps")
-  }
 }
 
 fn run_step(edit state: State, version: Version, step: Step) -> StepResult {
@@ -148,19 +145,19 @@ fn run_step(edit state: State, version: Version, step: Step) -> StepResult {
   :ok(true)
 }
 
-// The most bytes that the rows in a batch's reply take in JSON.
+// The most bytes that the rows in a batch's reply take in JSON. It leaves out gets that `run` won't
+// reach.
 pub fn max_json_size(state: State, version: Version, steps: [Step]) -> Int {
-  admit(state, version, steps)
+  if steps.size > max_steps { return 0 }
+
   var widest_size = 0, uncounted_size = 0
   for step in steps {
     :get(get) = step else continue
-
-    // `run` refuses it, and names the step.
     view = state.view(get.table, version) catch _ { break }
     widest_size += view.max_json_size()
     uncounted_size += view.max_uncounted_size()
   }
 
   // Escaping can make a text six times as long.
-  min(widest_size, 6 * max_rows_size + uncounted_size)
+  min(widest_size, 6 * max_gets_size + uncounted_size)
 }

@@ -74,14 +74,6 @@ pub data Close { cursor: Name }
 pub data SignIn { token: Text }
 pub data Retire { before: Version }
 
-pub fn Request.needs_version(self) -> Bool {
-  match self {
-    :versions | :hello(_) | :sign_in(_) | :migrate(_) | :retire(_) => false
-    :describe(_) | :get(_) | :insert(_) | :update(_) | :put(_) | :delete(_) | :batch(_) => true
-    :prepare(_) | :forget(_) | :open(_) | :fetch(_) | :close(_) => true
-  }
-}
-
 // Whether it can change the saved data.
 pub spec fn Request.is_write(self) -> Bool {
   self is :insert(_) | :update(_) | :put(_) | :delete(_) | :batch(_) | :migrate(_) | :retire(_)

@@ -30,40 +30,19 @@ pub fn Session.respond(
   claim old @admin is not none or @admin is none or admins.sign_in returned _
   claim if old @admin is none { State.migrate never called and State.retire never called }
 
-  // It reads and writes what the client asked for, in the version that the client announced.
-  claim before State.get(_, table, version, key) {
-    old @version == version and request.has_step(:get(Lookup { table, key }))
+  // Rows, filters and cursors are only reached in the version that the client announced.
+  claim before Session.respond_in(_, version, asked) {
+    old @version == version and identical(asked, request)
   }
 
-  claim before State.insert(_, table, version, key, row) {
-    old @version == version and request.has_step(:insert(Write { table, key, row }))
-  }
-
-  claim before State.update(_, table, version, key, row) {
-    old @version == version
-      and (request.has_step(:update(Write { table, key, row }))
-        or request.increments(table, key, row))
-  }
-
-  claim before State.put(_, table, version, key, row) {
-    old @version == version and request.has_step(:put(Write { table, key, row }))
-  }
-
-  claim before State.delete(_, table, version, key) {
-    old @version == version and request.has_step(:delete(Lookup { table, key }))
-  }
-
-  claim before batches.run(_, version, steps) {
-    old @version == version and request is :batch(batch) and steps == batch.steps
-  }
-
-  claim before Queries.prepare(_, _, version, asked) {
-    old @version == version and request == :prepare(asked)
-  }
-
-  claim before Queries.open(_, _, version, asked) {
-    old @version == version and request == :open(asked)
-  }
+  claim never uses State.get except [Session.respond_in]
+  claim never uses State.insert except [Session.respond_in]
+  claim never uses State.update except [Session.respond_in]
+  claim never uses State.put except [Session.respond_in]
+  claim never uses State.delete except [Session.respond_in]
+  claim never uses batches.run except [Session.respond_in]
+  claim never uses Queries.prepare except [Session.respond_in]
+  claim never uses Queries.open except [Session.respond_in]
 
   claim if succeeds and request is :hello(hello) { @version == hello.version }
 
@@ -87,75 +66,88 @@ pub fn Session.respond(
     commits.attempt never returned _ and unsaved.report never called
   }
 
-  if request.needs_version() { database.state().check_served(@announced()) }
-
   match request {
     :versions => {
       state = database.state()
-      replies.versions(state.oldest, state.newest())
+      return replies.versions(state.oldest, state.newest())
     }
-    :hello(hello) => @announce(hello.version)
-    :describe(describe) => replies.columns(database.state().view(describe.table, @announced()))
-    :get(get) => replies.row(database.state().get(get.table, @announced(), get.key))
-    :insert(insert) => {
-      version = @announced()
-      commit(state => state.insert(insert.table, version, insert.key, insert.row))
-      replies.ok
-    }
-    :update(update) => {
-      version = @announced()
-      commit(state => state.update(update.table, version, update.key, update.row))
-      replies.ok
-    }
-    :put(put) => {
-      version = @announced()
-      replies.created(commit(state => state.put(put.table, version, put.key, put.row)))
-    }
-    :delete(delete) => {
-      version = @announced()
-      commit(state => state.delete(delete.table, version, delete.key))
-      replies.ok
-    }
-    :batch(batch) => replies.results(commit_batch(@announced(), batch.steps))
-    :prepare(prepare) => {
-      @queries.prepare(database.state(), @announced(), prepare)
-      replies.ok
-    }
-    :forget(forget) => {
-      @queries.forget(forget.filter)
-      replies.ok
-    }
-    :open(open) => {
-      @queries.open(database.state(), @announced(), open)
-      replies.ok
-    }
-    :fetch(fetch) => replies.page(@queries.fetch(database.state(), fetch))
-    :close(close) => {
-      @queries.close(close.cursor)
-      replies.ok
-    }
-    :sign_in(sign_in) => {
-      @admin = admins.sign_in(socket, sign_in.token, admin_tokens)
-      replies.ok
-    }
+    :hello(hello) => return @announce(hello.version)
+    :sign_in(sign_in) => @admin = admins.sign_in(socket, sign_in.token, admin_tokens)
     :migrate(migration) => {
       admin = @signed_in_admin()
       commit(state => state.migrate(admin, migration))
-      replies.ok
     }
     :retire(retire) => {
       admin = @signed_in_admin()
       commit(state => state.retire(admin, retire.before))
-      replies.ok
     }
+    else => return @respond_in(@served_version(), request)
   }
+
+  replies.ok
 }
 
-// The most bytes of rows that the reply to this request can have.
-pub fn Session.max_rows_size(self, request: Request) -> Int fails Refusal {
+// Answers a request that needs a version.
+fn Session.respond_in(edit self, version: Version, request: Request) -> Text fails Refusal {
+  // It reads and writes what the client asked for, in that version.
+  claim before State.get(_, table, used, key) {
+    used == version and request.has_step(:get(Lookup { table, key }))
+  }
+
+  claim before State.insert(_, table, used, key, row) {
+    used == version and request.has_step(:insert(Write { table, key, row }))
+  }
+
+  claim before State.update(_, table, used, key, row) {
+    used == version
+      and (request.has_step(:update(Write { table, key, row }))
+        or request.increments(table, key, row))
+  }
+
+  claim before State.put(_, table, used, key, row) {
+    used == version and request.has_step(:put(Write { table, key, row }))
+  }
+
+  claim before State.delete(_, table, used, key) {
+    used == version and request.has_step(:delete(Lookup { table, key }))
+  }
+
+  claim before batches.run(_, used, steps) {
+    used == version and request is :batch(batch) and steps == batch.steps
+  }
+
+  claim before Queries.prepare(_, _, used, asked) { used == version and request == :prepare(asked) }
+
+  claim before Queries.open(_, _, used, asked) { used == version and request == :open(asked) }
+
   match request {
-    :get(get) => database.state().view(get.table, @announced()).max_json_size()
-    :batch(batch) => batches.max_json_size(database.state(), @announced(), batch.steps)
+    :describe(describe) => return replies.columns(database.state().view(describe.table, version))
+    :get(get) => return replies.row(database.state().get(get.table, version, get.key))
+    :insert(insert) => commit(state => state.insert(insert.table, version, insert.key, insert.row))
+    :update(update) => commit(state => state.update(update.table, version, update.key, update.row))
+    :put(put) =>
+      return replies.created(commit(state => state.put(put.table, version, put.key, put.row)))
+    :delete(delete) => commit(state => state.delete(delete.table, version, delete.key))
+    :batch(batch) => return replies.results(commit_batch(version, batch.steps))
+    :prepare(prepare) => @queries.prepare(database.state(), version, prepare)
+    :forget(forget) => @queries.forget(forget.filter)
+    :open(open) => @queries.open(database.state(), version, open)
+    :fetch(fetch) => return replies.page(@queries.fetch(database.state(), fetch))
+    :close(close) => @queries.close(close.cursor)
+    :versions | :hello(_) | :sign_in(_) | :migrate(_) | :retire(_) =>
+      panic("`respond` answers the requests that need no version")
+  }
+
+  replies.ok
+}
+
+// The most bytes that the rows in the reply to this request can take in JSON. It refuses nothing,
+// since `respond` does that.
+pub fn Session.max_reply_size(self, request: Request) -> Int {
+  version = @version else return 0
+  match request {
+    :get(get) => database.state().view(get.table, version).max_json_size() catch _ { 0 }
+    :batch(batch) => batches.max_json_size(database.state(), version, batch.steps)
     :fetch(fetch) => @queries.max_page_size(fetch)
     else => 0
   }
@@ -172,8 +164,13 @@ fn Session.announce(edit self, version: Version) -> Text {
   replies.tables(state.table_names(version))
 }
 
-fn Session.announced(self) -> Version {
-  @version else fail Refusal(:no_version, "announce a version with hello first")
+// This is the session's one check of its version, and it comes before any other refusal. It doesn't
+// guard against a retirement that's saved while a write waits. `State.view` and `batches.run` do
+// that, by checking again inside the write's own change.
+fn Session.served_version(self) -> Version {
+  version = @version else fail Refusal(:no_version, "announce a version with hello first")
+  database.state().check_served(version)
+  version
 }
 
 fn Session.signed_in_admin(self) -> Admin {

@@ -179,6 +179,8 @@ pub fn State.table_names(self, version: Version) -> List<Name> {
   @lineages.all().keys().filter(name => @find_view(name, version) is not none)
 }
 
+// A write calls this inside its change to the store, so its check of the version is the one that
+// guards against a racing retirement.
 pub fn State.view(self, table: Name, version: Version) -> View {
   claim succeeds == (@serves(version) and @view_at(table, version) is not none)
   claim if succeeds { result == @view_at(table, version) }

@@ -48,7 +48,7 @@ fn answer(
   request = protocol.parse(line)
 
   // A reply is built from a copy of its rows, in a text that grows by doubling.
-  memory = 3 * session.max_rows_size(request)
+  memory = 3 * session.max_reply_size(request)
 
   // Large replies take turns when memory is short. But if it's the stored rows that leave no room,
   // waiting wouldn't help, and most replies are far smaller than they could be.
