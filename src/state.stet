@@ -5,7 +5,7 @@ import server/saved_state
 import server/store
 import ./admins { Admin }
 import ./filters { Condition }
-import ./lineages { Lineage, Row, Unfaithful }
+import ./lineages { Lineage, Row, SelectedRow, Slot, Unfaithful }
 import ./migrations { Migration }
 import ./protocol { Increment, Lookup, Step, Write }
 import ./refusals { Refusal }
@@ -279,10 +279,7 @@ pub fn State.get(self, table: Name, version: Version, key: RowKey) -> Values {
 
   proof if @is_valid() and @serves(version) { stored_row_is_sound(self, table, key, version) }
   view = @view(table, version)
-  @read_lineage(table, lineage => {
-    selection = lineage.select(view.slots())
-    @rows.read((table, key), stored => view.show(selection.of(stored))) else fail no_row()
-  })
+  @read_slots(table, key, view.slots(), row => view.show(row)) else fail no_row()
 }
 
 // Fails unless the row exists, and what this version sees in it meets every condition.
@@ -301,13 +298,9 @@ pub fn State.check(self, table: Name, version: Version, key: RowKey, conditions:
   }
 
   tests = filters.tests_for_check(@view(table, version), conditions)
-  is_met = @read_lineage(table, lineage => {
-    selection = lineage.select(tests.map(test => test.slot))
-    @rows.read((table, key), stored => {
-      row = selection.of(stored)
-      tests.all(test => test.is_met_by(row.cell(test.slot)))
-    }) else fail Refusal(:check_failed, "no row has that key")
-  })
+  is_met = @read_slots(table, key, tests.map(test => test.slot), row => {
+    tests.all(test => test.is_met_by(row.cell(test.slot)))
+  }) else fail Refusal(:check_failed, "no row has that key")
 
   if not is_met {
     fail Refusal(:check_failed, "the row doesn't meet every condition")
@@ -349,11 +342,7 @@ pub fn State.insert(edit self, table: Name, version: Version, key: RowKey, value
   translator = @translator(table, version)
   if @rows.has((table, key)) { fail Refusal(:exists, "a row already has that key") }
   row = translator.insert(values) catch Unfaithful(reason) { fail @blame(reason) }
-  spec written = row
-  @rows.insert((table, key), row)
-  prove if (old self).is_valid() { @is_valid() } by {
-    write_keeps_state(self, old self, table, key, translator, written)
-  }
+  @store_row(table, key, translator, row)
 }
 
 pub fn State.update(edit self, table: Name, version: Version, key: RowKey, values: Values) {
@@ -406,13 +395,7 @@ pub fn State.update(edit self, table: Name, version: Version, key: RowKey, value
   stored = @row(table, key)
   row = translator.update(stored, values) catch Unfaithful(reason) { fail @blame(reason) }
   if row == translator.lineage.complete(stored) { return }
-
-  spec written = row
-  proof soundness.written_row_is_complete(translator.lineage, written)
-  @rows.put((table, key), row)
-  prove if (old self).is_valid() { @is_valid() } by {
-    write_keeps_state(self, old self, table, key, translator, written)
-  }
+  @store_row(table, key, translator, row)
 }
 
 // Returns whether the key is new.
@@ -462,14 +445,7 @@ pub fn State.put(edit self, table: Name, version: Version, key: RowKey, values: 
   stored = @rows.get((table, key))
   row = translator.put(stored, values) catch Unfaithful(reason) { fail @blame(reason) }
   if stored is some(earlier) and row == translator.lineage.complete(earlier) { return false }
-
-  spec written = row
-  proof soundness.written_row_is_complete(translator.lineage, written)
-  @rows.put((table, key), row)
-  prove if (old self).is_valid() { @is_valid() } by {
-    write_keeps_state(self, old self, table, key, translator, written)
-  }
-
+  @store_row(table, key, translator, row)
   stored is none
 }
 
@@ -492,6 +468,12 @@ pub fn State.increment(
 
   claim if was.is_valid() and amount == 0 { identical(self, was) }
 
+  // It writes just that column of that row.
+  claim before State.update(_, of_table, in_version, at_key, values) {
+    (of_table, in_version, at_key) == (table, version, key)
+      and every written, _ in values { written == name }
+  }
+
   // A sum that fits its own version is accepted, unless a migration is named.
   claim if was.is_valid() and was.translator_at(table, version) is some(writer) {
     if was.cell(table, version, key, name) is some(some(:int(value)))
@@ -501,13 +483,13 @@ pub fn State.increment(
   }
 
   view = @view(table, version)
-  cell = @read_lineage(table, lineage => {
-    @rows.read((table, key), stored => {
-      slot = view.column(name).slot
-      copy lineage.select([slot]).of(stored).cell(slot)
-    }) else fail no_row()
-  })
 
+  // As in an update, a missing row is reported before a missing column.
+  slot = view.column(name).slot catch no_column {
+    fail if @rows.has((table, key)) { no_column } else { no_row() }
+  }
+
+  cell = @read_slots(table, key, [slot], row => copy row.cell(slot)) else fail no_row()
   some(:int(value)) = cell else fail Refusal(:bad_value, "{name} doesn't hold an integer")
   sum = value.checked_add(amount) else fail Refusal(:bad_value, "the sum doesn't fit {name}")
   @update(table, version, key, Map.of_pairs([(name, :int(sum))]))
@@ -545,6 +527,40 @@ fn State.translator(self, table: Name, version: Version) -> Translator {
   view = @view(table, version)
   lineage = @read_lineage(table, lent => copy lent)
   Translator { view, lineage, version, oldest: @oldest }
+}
+
+// Stores the row that `writer` made for an insert, an update or a put.
+fn State.store_row(edit self, table: Name, key: RowKey, writer: Translator, take row: Row) {
+  spec was = old self
+
+  proved require @translator_at(table, writer.version) == writer
+  proved require row.cells.size == writer.lineage.defaults.size
+  proved require if @is_valid() and @schema(table) is some(schema) {
+    soundness.is_write(row, writer, schema.view)
+  }
+
+  claim if was.is_valid() { @is_valid() }
+  claim @differs_only_at(was, table, key) and @rows.row((table, key)) == old row
+  claim @full_row(table, key) == old row
+
+  spec written = row
+  proof soundness.written_row_is_complete(writer.lineage, written)
+  @rows.put((table, key), row)
+  proof if was.is_valid() { write_keeps_state(self, was, table, key, writer, written) }
+}
+
+// Lends `f` these slots of a row, and copies no others. Returns none if no row has the key.
+inline fn State.read_slots<R: Owned>(
+  self,
+  table: Name,
+  key: RowKey,
+  slots: [Slot],
+  f: fn(SelectedRow) -> R,
+) -> R? {
+  @read_lineage(table, lineage => {
+    selection = lineage.select(slots)
+    @rows.read((table, key), stored => f(selection.of(stored)))
+  })
 }
 
 fn State.row(self, table: Name, key: RowKey) -> Row { @rows.get((table, key)) else fail no_row() }
