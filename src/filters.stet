@@ -113,11 +113,7 @@ spec fn PreparedCondition.is_prepared_from(self, view: View, condition: Conditio
 pub fn prepare(view: View, conditions: [Condition]) -> Filter {
   claim if succeeds { result.is_prepared_from(view, conditions) }
 
-  if conditions.size > max_conditions {
-    fail Refusal(:limit, "a filter may have at most {max_conditions} conditions")
-  }
-
-  Filter { conditions: conditions.map(condition => prepare_condition(view, condition)) }
+  prepare_at_most(max_conditions, "a filter", view, conditions)
 }
 
 // A batch's check is a filter that's used once, and has no params.
@@ -125,14 +121,22 @@ pub fn tests_for_check(view: View, conditions: [Condition]) -> List<Test> {
   claim succeeds == can_check(view, conditions)
   claim if succeeds { stand_for(result, view, conditions, Map()) }
 
-  if conditions.size > max_check_conditions {
-    fail Refusal(:limit, "a check may have at most {max_check_conditions} conditions")
+  prepare_at_most(max_check_conditions, "a check", view, conditions).bind(Map())
+}
+
+// `subject` is what a refusal calls the thing that has too many conditions.
+fn prepare_at_most(limit: Int, subject: Str, view: View, conditions: [Condition]) -> Filter {
+  if conditions.size > limit {
+    fail Refusal(:limit, "{subject} may have at most {limit} conditions")
   }
 
-  Filter { conditions: conditions.map(condition => prepare_condition(view, condition)) }.bind(Map())
+  Filter { conditions: conditions.map(condition => prepare_condition(view, condition)) }
 }
 
 fn prepare_condition(view: View, condition: Condition) -> PreparedCondition {
+  claim if condition.param is none { succeeds == condition.suits(view) }
+  claim if succeeds { result.is_prepared_from(view, condition) }
+
   column = view.column(condition.column)
   if condition.comparison is :starts_with and column.type.base is not :text(_) {
     fail Refusal(:bad_value, "{column.name} isn't text")

@@ -365,7 +365,7 @@ pub fn State.update(edit self, table: Name, version: Version, key: RowKey, value
     was.translator_at(table, version) is some(writer)
       and was.full_row(table, key) is some(before)
       and @full_row(table, key) is some(after)
-      and writer.keeps_hidden(before, after, values)
+      and writer.changes_only(before, after, name => values.has(name))
   }
 
   // **Writing back.** What `get` gave, or any part of it, is accepted and changes no version's row.
@@ -414,11 +414,11 @@ pub fn State.put(edit self, table: Name, version: Version, key: RowKey, values: 
   // **Fills.**
   claim if succeeds and was.is_valid() and result { @has_fills(table, version, key) }
 
-  // **Hidden columns.**
+  // **Hidden columns.** A put writes all of its version's columns, whichever the client named.
   claim if succeeds and was.is_valid() and was.full_row(table, key) is some(before) {
     was.translator_at(table, version) is some(writer)
       and @full_row(table, key) is some(after)
-      and writer.keeps_unseen(before, after)
+      and writer.changes_only(before, after, _ => true)
   }
 
   // **Writing back.** What `get` gave is accepted, and stores nothing.

@@ -1,7 +1,7 @@
 // Translates the named values that one version writes into a table's stored rows.
 import ./lineages { Lineage, Row, Unfaithful }
 import ./refusals { Refusal }
-import ./values { Values, Version }
+import ./values { Name, Values, Version }
 import ./views { View }
 
 pub data Translator {
@@ -26,23 +26,17 @@ pub spec fn Translator.may_blame(self, migration: Version) -> Bool {
   migration > @oldest and any step in @lineage.steps { step.migration == migration }
 }
 
-// **Hidden columns.** A slot changes only if the client named its column, or it's on one side of a
-// split whose other side changed.
-pub spec fn Translator.keeps_hidden(self, before: Row, after: Row, values: Values) -> Bool {
+// **Hidden columns.** A slot changes only if it belongs to one of this version's columns that's
+// written, or it's on one side of a split whose other side changed.
+pub spec fn Translator.changes_only(
+  self,
+  before: Row,
+  after: Row,
+  is_written: fn(Name) -> Bool,
+) -> Bool {
   after.cells.size == before.cells.size and every slot in 0..before.cells.size {
     after.cells[slot] == before.cells[slot]
-      or any column in @view.columns { column.slot == slot and values.has(column.name) }
-      or any step in @lineage.steps {
-        step.derives(slot, @version) and not step.has_same_source(before, after, @version)
-      }
-  }
-}
-
-// The same for a put, which writes all of this version's columns, whichever the client named.
-pub spec fn Translator.keeps_unseen(self, before: Row, after: Row) -> Bool {
-  after.cells.size == before.cells.size and every slot in 0..before.cells.size {
-    after.cells[slot] == before.cells[slot]
-      or any column in @view.columns { column.slot == slot }
+      or any column in @view.columns { column.slot == slot and is_written(column.name) }
       or any step in @lineage.steps {
         step.derives(slot, @version) and not step.has_same_source(before, after, @version)
       }
@@ -159,7 +153,7 @@ pub fn Translator.update(self, stored: Row, values: Values) -> Row {
     succeeds and result == before
   }
 
-  claim if succeeds and is_agreed { @keeps_hidden(before, result, values) }
+  claim if succeeds and is_agreed { @changes_only(before, result, name => values.has(name)) }
 
   var row = @lineage.complete(stored)
   @view.assign(edit row, values)
