@@ -15,6 +15,9 @@ pub data Row { cells: List<Cell> }
 // A migration after which a client can write something that the version before it can't hold.
 pub data Step { migration: Version, slot: Slot, earlier_type: ColumnType, effect: Effect }
 
+// Elsewhere a fill is a `Cell?`, which `of_drop` and `fill` convert. It takes two cases here
+// because saved data needs that: the first builds saved `dropped(none)` for a drop with no fill, so
+// that can't also stand for a fill of null. See `DropV1` in migrations.stet.
 pub type Effect =
   | widened
   | dropped(fill: Value?)                    // It's none if there's no fill.
@@ -175,7 +178,7 @@ pub spec fn Lineage.has_final_fills(self) -> Bool {
 
 // Whether each column that was dropped with a fill, at or before `version`, has that fill in the
 // row.
-pub spec fn Lineage.is_filled(self, row: Row, version: Version) -> Bool {
+pub spec fn Lineage.has_fills(self, row: Row, version: Version) -> Bool {
   every step in @steps {
     if step.migration <= version and step.effect.fill() is some(fill) { row.at(step.slot) == fill }
   }
@@ -188,7 +191,7 @@ pub fn Lineage.new_row(self, version: Version) -> Row {
     result.cells[slot] == default or any step in @steps { step.ends(slot, version) }
   }
 
-  claim if @has_final_fills() { @is_filled(result, version) }
+  claim if @has_final_fills() { @has_fills(result, version) }
 
   var row = Row { cells: @defaults }
   for done, step in @steps {

@@ -37,6 +37,8 @@ pub Drop is store.Row {
 }
 
 // A drop as earlier builds saved it. They took a null as no fill, and such a drop stays that way.
+// drop_v1_data/ is a data folder that one of them saved, which migrations.tests opens to guard the
+// upgrade. This build can't make it again.
 data DropV1 { column: Name, fill: Value? }
 pub DropV1 is store.Row
 

@@ -6,14 +6,15 @@ import ./scenes/helpers { blame_of, read_row, send, speak }
 
 with scenarios
 
-// An earlier build saved this. It has the two versions of `drop_plan_with_null`, and no rows. Then
-// version 3 creates "people", with "name" text(10), "n" int8 and "b" bool. Versions 4 and 5 drop
-// "n" with 0 and "b" with false, 6 splits "name" at a space, and 7 drops "last" with "(no value)".
-const earlier_state_0: [u8] = embed "earlier_data/state.0"
-const earlier_state_1: [u8] = embed "earlier_data/state.1"
+// The folder has no rows. Version 1 creates "users", with "id" int32 and "plan" text(10)?, whose
+// default is "free", and 2 drops "plan" with a fill of null. Version 3 creates "people", with
+// "name" text(10), "n" int8 and "b" bool. Versions 4 and 5 drop "n" with 0 and "b" with false, 6
+// splits "name" at a space, and 7 drops "last" with "(no value)".
+const saved_state_0: [u8] = embed "drop_v1_data/state.0"
+const saved_state_1: [u8] = embed "drop_v1_data/state.1"
 
 test "the drops that an earlier build saved behave as they did, and there a null was no fill" {
-  files: List<(Str, [u8])> = [("data/state.0", earlier_state_0), ("data/state.1", earlier_state_1)]
+  files: List<(Str, [u8])> = [("data/state.0", saved_state_0), ("data/state.1", saved_state_1)]
   with_server(files, () => {
     for key in ["a", "b"] {
       for version in [1, 2] { speak("{key}{version}", version, ["users"]) }

@@ -32,7 +32,9 @@ pub spec fn serves(schema: Schema, view: View, version: Version) -> Bool {
   opaque
   view.suits(schema.lineage, version)
     and (every column in view.columns { is_remembered(schema, column, version) })
-    and every column in schema.view.columns { is_filled_by(column, view, schema.lineage, version) }
+    and every column in schema.view.columns {
+      gets_value_from(column, view, schema.lineage, version)
+    }
 }
 
 // Whether the type of an older version's column is still the newest's, or a step checks it.
@@ -43,7 +45,7 @@ spec fn is_remembered(schema: Schema, column: Column, version: Version) -> Bool 
 }
 
 // Whether a column of the newest version gets a value of its type when an older version writes.
-spec fn is_filled_by(column: Column, view: View, lineage: Lineage, version: Version) -> Bool {
+spec fn gets_value_from(column: Column, view: View, lineage: Lineage, version: Version) -> Bool {
   (any older in view.columns { older.slot == column.slot and column.type.covers(older.type) })
     or (every older in view.columns { older.slot != column.slot })
       and (column.type.holds(lineage.defaults.get(column.slot) else none)

@@ -130,7 +130,7 @@ pub spec fn State.shows_afresh(
 // has that fill. Every version that has such a column reads it from the same slot.
 spec fn State.has_fills(self, table: Name, version: Version, key: RowKey) -> Bool {
   lineage = @lineages.row(table) else return false
-  @full_row(table, key) is some(row) and lineage.is_filled(row, version)
+  @full_row(table, key) is some(row) and lineage.has_fills(row, version)
 }
 
 // Whether the column now has `sum`, which is exactly `amount` more than it had, and the version's
@@ -332,7 +332,7 @@ pub fn State.insert(edit self, table: Name, version: Version, key: RowKey, value
 
   // A new row that suits its own version is accepted, unless a migration is named.
   claim if was.is_valid() and was.translator_at(table, version) is some(writer) {
-    if was.rows.row((table, key)) is none and writer.is_complete(values) {
+    if was.rows.row((table, key)) is none and writer.can_take_as_row(values) {
       succeeds
         or (fails Refusal { error: :unfaithful, migration: some(blamed), .. }
           and writer.may_blame(blamed))
@@ -430,7 +430,7 @@ pub fn State.put(edit self, table: Name, version: Version, key: RowKey, values: 
 
   // A row that suits its own version is accepted under any key, unless a migration is named.
   claim if was.is_valid() and was.translator_at(table, version) is some(writer) {
-    if writer.is_complete(values) {
+    if writer.can_take_as_row(values) {
       succeeds
         or (fails Refusal { error: :unfaithful, migration: some(blamed), .. }
           and writer.may_blame(blamed))

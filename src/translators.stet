@@ -16,7 +16,7 @@ pub spec fn Translator.is_sound(self) -> Bool {
 }
 
 // Whether these values, with the defaults of the columns that they leave out, suit this version.
-pub spec fn Translator.is_complete(self, values: Values) -> Bool {
+pub spec fn Translator.can_take_as_row(self, values: Values) -> Bool {
   @view.can_take(values) and every column in @view.columns {
     values.has(column.name) or column.type.holds(@lineage.defaults.get(column.slot) else none)
   }
@@ -57,7 +57,7 @@ pub fn Translator.insert(self, values: Values) -> Row {
 
   // A row that suits this version can only be refused by a migration whose older version is served.
   claim if @is_sound() {
-    (succeeds or fails Unfaithful { .. }) == @is_complete(values)
+    (succeeds or fails Unfaithful { .. }) == @can_take_as_row(values)
   }
 
   claim if fails Unfaithful { migration: blamed } { @may_blame(blamed) }
@@ -73,7 +73,7 @@ pub fn Translator.insert(self, values: Values) -> Row {
   }
 
   claim if succeeds and @is_sound() and @lineage.has_final_fills() {
-    @lineage.is_filled(result, @version)
+    @lineage.has_fills(result, @version)
   }
 
   var row = @fresh_row(values)
@@ -102,7 +102,7 @@ pub fn Translator.put(self, stored: Row?, values: Values) -> Row {
 
 // Returns all of this version's columns, as an insert of these values would set them.
 fn Translator.with_defaults(self, values: Values) -> Values {
-  claim if @is_sound() { succeeds == @is_complete(values) }
+  claim if @is_sound() { succeeds == @can_take_as_row(values) }
   claim if succeeds and @is_sound() {
     @view.can_take(result) and every column in @view.columns {
       result.get(column.name) == some(values.get(column.name) else @lineage.defaults[column.slot])
