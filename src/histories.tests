@@ -254,7 +254,7 @@ fn World.retire(edit self) {
 }
 
 fn World.write(edit self, table: Text) {
-  version = max(@pick_version(), @pick_version())  // Newer versions have more steps to cross.
+  version = max(@pick_version(), @pick_version())  // Newer versions have more migrations to cross.
   key = @pick(keys)
   row = @pick_row(table, version)
   if not @models[table].exists_in(version) {

@@ -12,8 +12,9 @@ pub type Slot = Size
 
 pub data Row { cells: List<Cell> }
 
-// A migration after which a client can write something that the version before it can't hold.
-pub data Step { migration: Version, slot: Slot, earlier_type: ColumnType, effect: Effect }
+// A migration that a write has to be carried across, since the version before it can't hold all
+// that later ones can write.
+pub data Crossing { migration: Version, slot: Slot, earlier_type: ColumnType, effect: Effect }
 
 // Elsewhere a fill is a `Cell?`, which `of_drop` and `fill` convert. It takes two cases here
 // because saved data needs that: the first builds saved `dropped(none)` for a drop with no fill, so
@@ -48,8 +49,8 @@ fn Row.parts(self, head: Slot) -> Parts { Parts { head: @cells[head], tail: @cel
 // The cell in this slot. Unlike an index, it has a value for any row.
 pub spec fn Row.at(self, slot: Int) -> Cell { @cells.get(slot) else none }
 
-// Whether the version before this step can hold the row, and sees the same thing in it.
-pub spec fn Step.is_true_of(self, row: Row) -> Bool {
+// Whether the version before this crossing can hold the row, and sees the same thing in it.
+pub spec fn Crossing.is_true_of(self, row: Row) -> Bool {
   @earlier_type.holds(row.at(@slot))
     and if @effect is :split(separator, head) {
       parts = separators.cut(row.at(@slot), separator)
@@ -57,7 +58,7 @@ pub spec fn Step.is_true_of(self, row: Row) -> Bool {
     }
 }
 
-fn Step.accepts(self, row: Row) -> Bool {
+fn Crossing.accepts(self, row: Row) -> Bool {
   claim result == @is_true_of(row)
 
   cell = row.cells[@slot]
@@ -66,9 +67,10 @@ fn Step.accepts(self, row: Row) -> Bool {
   separators.cut(cell, separator) == row.parts(head)
 }
 
-// Whether the version before this step can take a fill. `cells` has the fill, and each whole that
-// it has been joined into so far. A split adds its own, with the other part as blank as it can be.
-fn Step.takes_fill(self, edit cells: Map<Slot, Cell>) -> Bool {
+// Whether the version before this crossing can take a fill. `cells` has the fill, and each whole
+// that it has been joined into so far. A split adds its own, with the other part as blank as it can
+// be.
+fn Crossing.takes_fill(self, edit cells: Map<Slot, Cell>) -> Bool {
   if @effect is :split(separator, head) and (cells.has(head) or cells.has(head + 1)) {
     parts = Parts { head: cells.get(head) else :text(""), tail: cells.get(head + 1) else none }
     whole = separators.join(parts, separator)
@@ -79,15 +81,15 @@ fn Step.takes_fill(self, edit cells: Map<Slot, Cell>) -> Bool {
   cells.get(@slot) is not some(cell) or @earlier_type.holds(cell)
 }
 
-// Only a split has to move values, since the other steps keep a column in its slot.
-fn Step.carry_forward(self, edit row: Row) {
+// Only a split has to move values, since the other crossings keep a column in its slot.
+fn Crossing.carry_forward(self, edit row: Row) {
   :split(separator, head) = @effect else return
   parts = separators.cut(row.cells[@slot], separator)
   row.cells[head] = parts.head
   row.cells[head + 1] = parts.tail
 }
 
-fn Step.carry_back(self, edit row: Row) {
+fn Crossing.carry_back(self, edit row: Row) {
   :split(separator, head) = @effect else return
   row.cells[@slot] = separators.join(row.parts(head), separator)
 }
@@ -96,15 +98,17 @@ fn Step.carry_back(self, edit row: Row) {
 pub data Unfaithful { migration: Version }
 
 pub type Lineage {
-  pub readonly defaults: List<Cell> = [],  // one for each slot
-  pub readonly steps: List<Step> = [],     // oldest first
+  pub readonly defaults: List<Cell> = [],       // one for each slot
+  pub readonly crossings: List<Crossing> = [],  // oldest first
 }
-  claim every step in @steps {
-    step.slot < @defaults.size
-      and if step.effect is :split(_, head) { step.slot < head and head < @defaults.size - 1 }
+  claim every crossing in @crossings {
+    crossing.slot < @defaults.size
+      and if crossing.effect is :split(_, head) {
+        crossing.slot < head and head < @defaults.size - 1
+      }
   }
 
-pub Lineage is store.Row
+pub Lineage is store.Row { crossings as "steps" }
 
 pub fn Lineage.new() -> Lineage { Lineage {} }
 
@@ -123,7 +127,7 @@ pub fn Lineage.record(
   require slot < @defaults.size
   require if effect is :split(_, head) { slot < head and head < @defaults.size - 1 }
 
-  @steps.push(Step { migration, slot, earlier_type, effect })
+  @crossings.push(Crossing { migration, slot, earlier_type, effect })
 }
 
 // Adds slots for the two parts, and returns the head's.
@@ -144,20 +148,22 @@ pub fn Lineage.split(
 // Returns the newest migration whose older version is served, and couldn't take this fill.
 pub fn Lineage.objector(self, slot: Slot, fill: Cell, oldest: Version) -> Version? {
   claim if result is none {
-    every step in @steps {
-      step.migration <= oldest or step.slot != slot or step.earlier_type.holds(fill)
+    every crossing in @crossings {
+      crossing.migration <= oldest or crossing.slot != slot or crossing.earlier_type.holds(fill)
     }
   }
 
   var cells = Map.of_pairs([(slot, fill)])
-  for done, step in reverse @steps {
+  for done, crossing in reverse @crossings {
     // A whole's slot is before its parts', so the fill itself is never replaced.
     invariant cells.get(slot) == some(fill) and every other, _ in cells { other <= slot }
-    invariant every later in @steps[done..] {
+    invariant every later in @crossings[done..] {
       later.migration <= oldest or later.slot != slot or later.earlier_type.holds(fill)
     }
 
-    if step.migration > oldest and not step.takes_fill(edit cells) { return step.migration }
+    if crossing.migration > oldest and not crossing.takes_fill(edit cells) {
+      return crossing.migration
+    }
   }
 
   none
@@ -166,10 +172,10 @@ pub fn Lineage.objector(self, slot: Slot, fill: Cell, oldest: Version) -> Versio
 // Whether no column is dropped or split again once it's dropped with a fill, or the reverse, and no
 // later split makes a part in its slot.
 pub spec fn Lineage.has_final_fills(self) -> Bool {
-  every drop in @steps {
-    drop.effect.fill() is none or every step in @steps {
-      (step.slot != drop.slot or step.effect is :widened or step.effect == drop.effect)
-        and if step.migration > drop.migration and step.effect is :split(_, head) {
+  every drop in @crossings {
+    drop.effect.fill() is none or every crossing in @crossings {
+      (crossing.slot != drop.slot or crossing.effect is :widened or crossing.effect == drop.effect)
+        and if crossing.migration > drop.migration and crossing.effect is :split(_, head) {
           head > drop.slot
         }
     }
@@ -179,8 +185,10 @@ pub spec fn Lineage.has_final_fills(self) -> Bool {
 // Whether each column that was dropped with a fill, at or before `version`, has that fill in the
 // row.
 pub spec fn Lineage.has_fills(self, row: Row, version: Version) -> Bool {
-  every step in @steps {
-    if step.migration <= version and step.effect.fill() is some(fill) { row.at(step.slot) == fill }
+  every crossing in @crossings {
+    if crossing.migration <= version and crossing.effect.fill() is some(fill) {
+      row.at(crossing.slot) == fill
+    }
   }
 }
 
@@ -188,41 +196,41 @@ pub spec fn Lineage.has_fills(self, row: Row, version: Version) -> Bool {
 pub fn Lineage.new_row(self, version: Version) -> Row {
   claim result.cells.size == @defaults.size
   claim every slot, default in @defaults {
-    result.cells[slot] == default or any step in @steps { step.ends(slot, version) }
+    result.cells[slot] == default or any crossing in @crossings { crossing.ends(slot, version) }
   }
 
   claim if @has_final_fills() { @has_fills(result, version) }
 
   var row = Row { cells: @defaults }
-  for done, step in @steps {
+  for done, crossing in @crossings {
     invariant if @has_final_fills() {
-      every earlier in @steps[..done] {
+      every earlier in @crossings[..done] {
         if earlier.migration <= version and earlier.effect.fill() is some(fill) {
           row.at(earlier.slot) == fill
         }
       }
     }
 
-    if step.migration <= version and step.effect.fill() is some(fill) {
-      row.cells[step.slot] = fill
+    if crossing.migration <= version and crossing.effect.fill() is some(fill) {
+      row.cells[crossing.slot] = fill
     }
   }
 
   row
 }
 
-// What a stored row has in a slot after these steps. If it was stored before the slot was added,
-// that's a part of the column that was split, or else the default.
-spec fn cell_after(steps: [Step], defaults: [Cell], stored: Row, slot: Int) -> Cell {
+// What a stored row has in a slot after these crossings. If it was stored before the slot was
+// added, that's a part of the column that was split, or else the default.
+spec fn cell_after(crossings: [Crossing], defaults: [Cell], stored: Row, slot: Int) -> Cell {
   claim if slot < stored.cells.size { result == stored.at(slot) }
 
-  step = steps.last() else {
+  crossing = crossings.last() else {
     return if slot < stored.cells.size { stored.at(slot) } else { defaults.get(slot) else none }
   }
 
-  earlier = steps[..steps.size - 1]
-  if step.effect is :split(separator, head) and head >= stored.cells.size {
-    whole = cell_after(earlier, defaults, stored, step.slot)
+  earlier = crossings[..crossings.size - 1]
+  if crossing.effect is :split(separator, head) and head >= stored.cells.size {
+    whole = cell_after(earlier, defaults, stored, crossing.slot)
     if slot == head { return separators.cut(whole, separator).head }
     if slot == head + 1 { return separators.cut(whole, separator).tail }
   }
@@ -236,22 +244,23 @@ pub spec fn Lineage.completed(self, stored: Row) -> Row {
 
   claim result.cells.size == @defaults.size
   claim every slot in 0..@defaults.size {
-    result.cells[slot] == cell_after(@steps, @defaults, stored, slot)
+    result.cells[slot] == cell_after(@crossings, @defaults, stored, slot)
   }
 
   Row {
-    cells: range_list(0, @defaults.size).map(slot => cell_after(@steps, @defaults, stored, slot)),
+    cells: range_list(0, @defaults.size)
+      .map(slot => cell_after(@crossings, @defaults, stored, slot)),
   }
 }
 
-// Whether this is `before` with any number of new slots, and at most one new step. If that's a
+// Whether this is `before` with any number of new slots, and at most one new crossing. If that's a
 // split, its parts are the first of the new slots.
 pub spec fn Lineage.extends(self, before: Lineage) -> Bool {
   before.defaults.is_prefix_of(@defaults)
-    and (@steps == before.steps
-      or @steps.last() is some(step)
-        and @steps == before.steps + [step]
-        and if step.effect is :split(_, head) { head == before.defaults.size })
+    and (@crossings == before.crossings
+      or @crossings.last() is some(crossing)
+        and @crossings == before.crossings + [crossing]
+        and if crossing.effect is :split(_, head) { head == before.defaults.size })
 }
 
 // A stored row keeps what it had in the old slots. A new slot has its part of the whole if it comes
@@ -262,41 +271,47 @@ pub proof fn completion_is_extended(after: Lineage, before: Lineage, stored: Row
   require after.extends(before), stored.cells.size <= before.defaults.size
 
   claim every slot in 0..before.defaults.size { row.at(slot) == before.completed(stored).at(slot) }
-  claim if after.steps == before.steps {
+  claim if after.crossings == before.crossings {
     every slot in before.defaults.size..after.defaults.size { row.at(slot) == after.defaults[slot] }
   }
 
-  claim if after.steps != before.steps and after.steps.last() is some(step) {
-    if step.effect is :split(separator, head) {
-      parts = separators.cut(row.at(step.slot), separator)
+  claim if after.crossings != before.crossings and after.crossings.last() is some(crossing) {
+    if crossing.effect is :split(separator, head) {
+      parts = separators.cut(row.at(crossing.slot), separator)
       parts.head == row.at(head) and parts.tail == row.at(head + 1)
     }
   }
 
   prove every slot in 0..after.defaults.size {
-    cell_after(before.steps, after.defaults, stored, slot)
+    cell_after(before.crossings, after.defaults, stored, slot)
       == if slot < before.defaults.size {
-        cell_after(before.steps, before.defaults, stored, slot)
+        cell_after(before.crossings, before.defaults, stored, slot)
       } else {
         after.defaults[slot]
       }
   } by {
-    steps_ignore_new_slots(before.steps, before.defaults, after.defaults, stored, slot)
+    crossings_ignore_new_slots(before.crossings, before.defaults, after.defaults, stored, slot)
   }
 }
 
-proof fn steps_ignore_new_slots(steps: [Step], few: [Cell], more: [Cell], stored: Row, slot: Int) {
+proof fn crossings_ignore_new_slots(
+  crossings: [Crossing],
+  few: [Cell],
+  more: [Cell],
+  stored: Row,
+  slot: Int,
+) {
   require few.is_prefix_of(more), stored.cells.size <= few.size, 0 <= slot < more.size
-  require every step in steps {
-    step.slot < few.size and if step.effect is :split(_, head) { head + 1 < few.size }
+  require every crossing in crossings {
+    crossing.slot < few.size and if crossing.effect is :split(_, head) { head + 1 < few.size }
   }
 
-  claim cell_after(steps, more, stored, slot)
-    == if slot < few.size { cell_after(steps, few, stored, slot) } else { more[slot] }
+  claim cell_after(crossings, more, stored, slot)
+    == if slot < few.size { cell_after(crossings, few, stored, slot) } else { more[slot] }
 
-  if steps.last() is some(step) {
-    steps_ignore_new_slots(steps[..steps.size - 1], few, more, stored, slot)
-    steps_ignore_new_slots(steps[..steps.size - 1], few, more, stored, step.slot)
+  if crossings.last() is some(crossing) {
+    crossings_ignore_new_slots(crossings[..crossings.size - 1], few, more, stored, slot)
+    crossings_ignore_new_slots(crossings[..crossings.size - 1], few, more, stored, crossing.slot)
   }
 }
 
@@ -309,43 +324,46 @@ pub fn Lineage.complete(self, stored: Row) -> Row {
 
   var row = stored
   row.cells.extend(@defaults[stored.cells.size..])
-  for done, step in @steps {
-    // The row is what the steps so far make of it.
+  for done, crossing in @crossings {
+    // The row is what the crossings so far make of it.
     invariant row.cells.size == @defaults.size and every slot in 0..@defaults.size {
-      row.cells[slot] == cell_after(@steps[..done], @defaults, stored, slot)
+      row.cells[slot] == cell_after(@crossings[..done], @defaults, stored, slot)
     }
 
-    if step.effect is :split(_, head) and head >= stored.cells.size { step.carry_forward(edit row) }
+    if crossing.effect is :split(_, head) and head >= stored.cells.size {
+      crossing.carry_forward(edit row)
+    }
   }
 
   row
 }
 
 pub spec fn Lineage.is_in_order(self) -> Bool {
-  every j in 0..@steps.size {
-    every i in 0..j { @steps[i].migration < @steps[j].migration }
+  every j in 0..@crossings.size {
+    every i in 0..j { @crossings[i].migration < @crossings[j].migration }
   }
 }
 
 // Whether every served version can hold the row, and they all agree on it.
 pub spec fn Lineage.is_faithful(self, row: Row, oldest: Version) -> Bool {
-  every step in @steps { step.migration <= oldest or step.is_true_of(row) }
+  every crossing in @crossings { crossing.migration <= oldest or crossing.is_true_of(row) }
 }
 
-// Whether this step works out the slot from others when `version` writes. That's the whole of a
+// Whether this crossing works out the slot from others when `version` writes. That's the whole of a
 // split that the version knows of, or a part of one that it doesn't.
-pub spec fn Step.derives(self, slot: Int, version: Version) -> Bool {
+pub spec fn Crossing.derives(self, slot: Int, version: Version) -> Bool {
   :split(_, head) = @effect else return false
   if @migration <= version { slot == @slot } else { slot == head or slot == head + 1 }
 }
 
-// Whether the column in this slot was dropped or split by this step, at or before `version`.
-pub spec fn Step.ends(self, slot: Int, version: Version) -> Bool {
+// Whether the column in this slot was dropped or split by this crossing, at or before `version`.
+pub spec fn Crossing.ends(self, slot: Int, version: Version) -> Bool {
   @migration <= version and slot == @slot and @effect is not :widened
 }
 
-// Whether the slots that this step works from, when `version` writes, are the same in both rows.
-pub spec fn Step.has_same_source(self, a: Row, b: Row, version: Version) -> Bool {
+// Whether the slots that this crossing works from, when `version` writes, are the same in both
+// rows.
+pub spec fn Crossing.has_same_source(self, a: Row, b: Row, version: Version) -> Bool {
   :split(_, head) = @effect else return true
   if @migration <= version {
     a.cells.get(head) == b.cells.get(head) and a.cells.get(head + 1) == b.cells.get(head + 1)
@@ -365,7 +383,9 @@ pub fn Lineage.carry(self, edit row: Row, version: Version, oldest: Version) fai
   // for a refusal is one that really can't.
   claim succeeds == @is_faithful(row, oldest)
   claim if fails Unfaithful { migration: blamed } {
-    blamed > oldest and any step in @steps { step.migration == blamed and not step.is_true_of(row) }
+    blamed > oldest and any crossing in @crossings {
+      crossing.migration == blamed and not crossing.is_true_of(row)
+    }
   }
 
   // No newer one objects.
@@ -376,22 +396,22 @@ pub fn Lineage.carry(self, edit row: Row, version: Version, oldest: Version) fai
 
   // A slot changes only by being worked out from the other side of a split.
   claim every slot in 0..row.cells.size {
-    row.cells[slot] == (old row).cells[slot] or any step in @steps {
-      step.migration > min(oldest, version) and step.derives(slot, version)
+    row.cells[slot] == (old row).cells[slot] or any crossing in @crossings {
+      crossing.migration > min(oldest, version) and crossing.derives(slot, version)
     }
   }
 
-  for step in reverse @steps {
-    if oldest < step.migration <= version { step.carry_back(edit row) }
+  for crossing in reverse @crossings {
+    if oldest < crossing.migration <= version { crossing.carry_back(edit row) }
   }
 
-  for step in @steps {
-    if step.migration > version { step.carry_forward(edit row) }
+  for crossing in @crossings {
+    if crossing.migration > version { crossing.carry_forward(edit row) }
   }
 
-  for step in reverse @steps {
-    if step.migration > oldest and not step.accepts(row) {
-      fail Unfaithful { migration: step.migration }
+  for crossing in reverse @crossings {
+    if crossing.migration > oldest and not crossing.accepts(row) {
+      fail Unfaithful { migration: crossing.migration }
     }
   }
 }

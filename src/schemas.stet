@@ -18,11 +18,14 @@ pub spec fn Schema.is_next(self, before: Schema, version: Version) -> Bool {
   }
 }
 
-// Whether the column can hold the fill, and could before each step whose older version is served.
+// Whether the column can hold the fill, and could before each crossing whose older version is
+// served.
 pub spec fn Schema.can_fill(self, name: Name, fill: Cell, oldest: Version) -> Bool {
   column = @view.columns.first_where(column => column.name == name) else return false
-  column.type.holds(fill) and every step in @lineage.steps {
-    step.migration <= oldest or step.slot != column.slot or step.earlier_type.holds(fill)
+  column.type.holds(fill) and every crossing in @lineage.crossings {
+    crossing.migration <= oldest
+      or crossing.slot != column.slot
+      or crossing.earlier_type.holds(fill)
   }
 }
 

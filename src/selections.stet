@@ -3,10 +3,10 @@ part of lineages
 
 // The slots that a read will ask for, and the wholes that those may have to be cut from.
 pub type Selection { pub readonly lineage: read Lineage, pub readonly slots: Set<Slot> }
-  claim every step in @lineage.steps { not step.lacks_whole(@slots) }
+  claim every crossing in @lineage.crossings { not crossing.lacks_whole(@slots) }
 
 // Whether this is a split, and the slots have one of its parts but not its whole.
-fn Step.lacks_whole(self, slots: Set<Slot>) -> Bool {
+fn Crossing.lacks_whole(self, slots: Set<Slot>) -> Bool {
   :split(_, head) = @effect else return false
   (slots.has(head) or slots.has(head + 1)) and not slots.has(@slot)
 }
@@ -16,9 +16,9 @@ pub fn Lineage.select(self, wanted: [Slot]) -> Selection {
 
   // A whole may be a part of an older split, so going from the newest finds them all in one round.
   var slots = Set.of(wanted)
-  while @steps.any(step => step.lacks_whole(slots)) {
-    for step in reverse @steps {
-      if step.lacks_whole(slots) { slots.add(step.slot) }
+  while @crossings.any(crossing => crossing.lacks_whole(slots)) {
+    for crossing in reverse @crossings {
+      if crossing.lacks_whole(slots) { slots.add(crossing.slot) }
     }
   }
 
@@ -54,22 +54,23 @@ pub fn Selection.of(self, stored: Row) -> SelectedRow {
   claim every slot: Slot { result.has(slot) == @slots.has(slot) }
 
   var parts = Map<Slot, Cell>()
-  for done, step in @lineage.steps {
-    // The selected cells are what the steps so far make of them.
+  for done, crossing in @lineage.crossings {
+    // The selected cells are what the crossings so far make of them.
     invariant every slot in 0..@lineage.defaults.size {
       not @slots.has(slot)
         or @lineage.cell_of(stored, parts, slot)
-          == cell_after(@lineage.steps[..done], @lineage.defaults, stored, slot)
+          == cell_after(@lineage.crossings[..done], @lineage.defaults, stored, slot)
     }
 
-    :split(separator, head) = step.effect else continue
+    :split(separator, head) = crossing.effect else continue
     if head < stored.cells.size { continue }
     if @slots.has(head) {
-      parts[head] = separators.head_of(@lineage.cell_of(stored, parts, step.slot), separator)
+      parts[head] = separators.head_of(@lineage.cell_of(stored, parts, crossing.slot), separator)
     }
 
     if @slots.has(head + 1) {
-      parts[head + 1] = separators.tail_of(@lineage.cell_of(stored, parts, step.slot), separator)
+      parts[head + 1] =
+        separators.tail_of(@lineage.cell_of(stored, parts, crossing.slot), separator)
     }
   }
 

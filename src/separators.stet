@@ -21,7 +21,8 @@ pub fn tail_of(whole: Cell, separator: Separator) -> Cell {
   :text(try text.cut_text(separator).1)
 }
 
-// Some parts are lost by this, as when the head contains the separator. `Step.accepts` finds those.
+// Some parts are lost by this, as when the head contains the separator. `Crossing.accepts` finds
+// those.
 pub fn join(parts: Parts, separator: Separator) -> Cell {
   match (parts.head, parts.tail) {
     (some(:text(head)), some(:text(tail))) => :text("{head}{separator}{tail}")

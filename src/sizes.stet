@@ -63,10 +63,13 @@ fn size_of_row(key: (Name, RowKey), row: Row) -> Int {
 }
 
 fn size_of_lineage(lineage: Lineage) -> Int {
-  fills =
-    lineage.steps.sum(step => if step.effect.fill() is some(fill) { size_of_cell(fill) } else { 0 })
+  fills = lineage.crossings.sum(crossing => if crossing.effect.fill() is some(fill) {
+    size_of_cell(fill)
+  } else {
+    0
+  })
 
-  lineage.defaults.sum(size_of_cell) + 24 * lineage.steps.size + fills
+  lineage.defaults.sum(size_of_cell) + 24 * lineage.crossings.size + fills
 }
 
 fn size_of_cell(cell: Cell) -> Int {

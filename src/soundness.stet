@@ -1,9 +1,9 @@
 // What's true of a table after any history of migrations and writes, and why. None of this runs.
 //
-// A stored row fits the newest view, and each step whose older version is served is true of it.
-// Every column of an older view is either still in the newest one or was recorded by a step, so the
-// row fits that view too.
-import ./lineages { Lineage, Row, Step }
+// A stored row fits the newest view, and each crossing whose older version is served is true of it.
+// Every column of an older view is either still in the newest one or was recorded by a crossing, so
+// the row fits that view too.
+import ./lineages { Lineage, Row, Crossing }
 import ./schemas { Schema }
 import ./translators { Translator }
 import ./values { Values, Version }
@@ -15,16 +15,17 @@ pub spec fn is_sound(schema: Schema, newest: Version) -> Bool {
   schema.view.suits(schema.lineage, newest)
     and schema.lineage.is_in_order()
     and schema.lineage.has_final_fills()
-    and every step in schema.lineage.steps {
-      step.migration <= newest and every column in schema.view.columns { has_room(column, step) }
+    and every crossing in schema.lineage.crossings {
+      crossing.migration <= newest
+        and every column in schema.view.columns { has_room(column, crossing) }
     }
 }
 
 // If the column is a part of this split, whether it holds that part of any value of the whole.
-pub spec fn has_room(column: Column, step: Step) -> Bool {
-  :split(_, head) = step.effect else return true
-  if column.slot == head { return column.type.covers(step.earlier_type) }
-  column.slot != head + 1 or column.type.is_nullable and column.type.covers(step.earlier_type)
+pub spec fn has_room(column: Column, crossing: Crossing) -> Bool {
+  :split(_, head) = crossing.effect else return true
+  if column.slot == head { return column.type.covers(crossing.earlier_type) }
+  column.slot != head + 1 or column.type.is_nullable and column.type.covers(crossing.earlier_type)
 }
 
 // Whether `view`, which is what `version` sees of the table, can be used on the schema's rows.
@@ -37,10 +38,12 @@ pub spec fn serves(schema: Schema, view: View, version: Version) -> Bool {
     }
 }
 
-// Whether the type of an older version's column is still the newest's, or a step checks it.
+// Whether the type of an older version's column is still the newest's, or a crossing checks it.
 spec fn is_remembered(schema: Schema, column: Column, version: Version) -> Bool {
-  schema.view.has_like(column) or any step in schema.lineage.steps {
-    step.migration > version and step.slot == column.slot and step.earlier_type == column.type
+  schema.view.has_like(column) or any crossing in schema.lineage.crossings {
+    crossing.migration > version
+      and crossing.slot == column.slot
+      and crossing.earlier_type == column.type
   }
 }
 
@@ -49,8 +52,8 @@ spec fn gets_value_from(column: Column, view: View, lineage: Lineage, version: V
   (any older in view.columns { older.slot == column.slot and column.type.covers(older.type) })
     or (every older in view.columns { older.slot != column.slot })
       and (column.type.holds(lineage.defaults.get(column.slot) else none)
-        or any step in lineage.steps {
-          step.migration > version and step.derives(column.slot, version)
+        or any crossing in lineage.crossings {
+          crossing.migration > version and crossing.derives(column.slot, version)
         })
 }
 
@@ -82,7 +85,7 @@ pub proof fn written_row_is_complete(lineage: Lineage, row: Row) {
 }
 
 // What an insert and an update both claim of the row that they return. A column of the newest view
-// that the writer can't see has its old value, its default, or one that a step gave it.
+// that the writer can't see has its old value, its default, or one that a crossing gave it.
 pub spec fn is_write(row: Row, writer: Translator, newest: View) -> Bool {
   lineage = writer.lineage
   row.cells.size == lineage.defaults.size
@@ -92,8 +95,9 @@ pub spec fn is_write(row: Row, writer: Translator, newest: View) -> Bool {
       column.type.holds(row.at(column.slot))
         or row.at(column.slot) == (lineage.defaults.get(column.slot) else none)
         or any older in writer.view.columns { older.slot == column.slot }
-        or any step in lineage.steps {
-          step.ends(column.slot, writer.version) or step.derives(column.slot, writer.version)
+        or any crossing in lineage.crossings {
+          crossing.ends(column.slot, writer.version)
+            or crossing.derives(column.slot, writer.version)
         }
     }
 }
@@ -111,17 +115,17 @@ pub proof fn written_row_is_held(schema: Schema, newest: Version, writer: Transl
 pub spec fn follows(after: Schema, before: Schema, version: Version) -> Bool {
   opaque
   after.lineage.extends(before.lineage)
-    and if after.lineage.steps == before.lineage.steps {
-      follows_without_step(after, before)
+    and if after.lineage.crossings == before.lineage.crossings {
+      follows_without_crossing(after, before)
     } else {
-      after.lineage.steps.last() is some(step)
-        and step.migration == version
-        and follows_by_step(after, before, step)
+      after.lineage.crossings.last() is some(crossing)
+        and crossing.migration == version
+        and follows_by_crossing(after, before, crossing)
     }
 }
 
 // Each column stays, and a new one has a default that fits it.
-spec fn follows_without_step(after: Schema, before: Schema) -> Bool {
+spec fn follows_without_crossing(after: Schema, before: Schema) -> Bool {
   (every column in before.view.columns { after.view.has_like(column) })
     and every column in after.view.columns {
       before.view.has_like(column)
@@ -130,18 +134,19 @@ spec fn follows_without_step(after: Schema, before: Schema) -> Bool {
     }
 }
 
-// The step records one column, and the others stay. What takes its place is wider, or a part of it.
-spec fn follows_by_step(after: Schema, before: Schema, step: Step) -> Bool {
+// The crossing records one column, and the others stay. What takes its place is wider, or a part of
+// it.
+spec fn follows_by_crossing(after: Schema, before: Schema, crossing: Crossing) -> Bool {
   (any column in before.view.columns {
-    column.slot == step.slot and column.type == step.earlier_type
+    column.slot == crossing.slot and column.type == crossing.earlier_type
   })
     and (every column in before.view.columns {
-      column.slot == step.slot or after.view.has_like(column)
+      column.slot == crossing.slot or after.view.has_like(column)
     })
     and every column in after.view.columns {
       before.view.has_like(column)
-        or (column.slot == step.slot and column.type.covers(step.earlier_type))
-        or (step.effect is :split(_, head) and (column.slot == head or column.slot == head + 1))
+        or (column.slot == crossing.slot and column.type.covers(crossing.earlier_type))
+        or (crossing.effect is :split(_, head) and (column.slot == head or column.slot == head + 1))
     }
 }
 

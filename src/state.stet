@@ -569,7 +569,7 @@ fn no_row() -> Refusal { Refusal(:no_row, "no row has that key") }
 
 fn State.blame(self, reason: Unfaithful) -> Refusal {
   number = reason.migration
-  migration = @migrations.get(number) else panic("each step comes from a saved migration")
+  migration = @migrations.get(number) else panic("each crossing comes from a saved migration")
   message = "migration {number} ({migration.change.summary()}) can't carry this write back to "
     + "version {number - 1}"
   Refusal { error: :unfaithful, migration: number, message }

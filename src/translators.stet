@@ -23,7 +23,7 @@ pub spec fn Translator.can_take_as_row(self, values: Values) -> Bool {
 }
 
 pub spec fn Translator.may_blame(self, migration: Version) -> Bool {
-  migration > @oldest and any step in @lineage.steps { step.migration == migration }
+  migration > @oldest and any crossing in @lineage.crossings { crossing.migration == migration }
 }
 
 // **Hidden columns.** A slot changes only if it belongs to one of this version's columns that's
@@ -37,8 +37,8 @@ pub spec fn Translator.changes_only(
   after.cells.size == before.cells.size and every slot in 0..before.cells.size {
     after.cells[slot] == before.cells[slot]
       or any column in @view.columns { column.slot == slot and is_written(column.name) }
-      or any step in @lineage.steps {
-        step.derives(slot, @version) and not step.has_same_source(before, after, @version)
+      or any crossing in @lineage.crossings {
+        crossing.derives(slot, @version) and not crossing.has_same_source(before, after, @version)
       }
   }
 }
@@ -68,7 +68,9 @@ pub fn Translator.insert(self, values: Values) -> Row {
     every slot in 0..defaults.cells.size {
       result.at(slot) == defaults.at(slot)
         or any column in @view.columns { column.slot == slot }
-        or any step in @lineage.steps { step.ends(slot, @version) or step.derives(slot, @version) }
+        or any crossing in @lineage.crossings {
+          crossing.ends(slot, @version) or crossing.derives(slot, @version)
+        }
     }
   }
 

@@ -95,7 +95,7 @@ proof fn write_keeps_state(
 
 // ## Migrations
 
-// A served version's column either has the newest type, or one that a later step recorded.
+// A served version's column either has the newest type, or one that a later crossing recorded.
 proof fn served_versions_hold_fill(state: State, table: Name, name: Name, fill: Cell) {
   require state.is_valid()
   claim if state.schema(table) is some(schema) and schema.can_fill(name, fill, state.oldest) {

@@ -33,12 +33,12 @@ pub spec fn View.is_distinct(self) -> Bool {
   }
 }
 
-// Whether `version` can write these columns. Each has a slot of its own, which no step has ended
-// by then, and which no step would overwrite.
+// Whether `version` can write these columns. Each has a slot of its own, which no crossing has
+// ended by then, and which no crossing would overwrite.
 pub spec fn View.suits(self, lineage: Lineage, version: Version) -> Bool {
   @is_distinct() and every column in @columns {
-    column.slot < lineage.defaults.size and every step in lineage.steps {
-      not step.ends(column.slot, version) and not step.derives(column.slot, version)
+    column.slot < lineage.defaults.size and every crossing in lineage.crossings {
+      not crossing.ends(column.slot, version) and not crossing.derives(column.slot, version)
     }
   }
 }
