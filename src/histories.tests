@@ -7,7 +7,7 @@ import ./batches { StepResult }
 import ./cursors { Page, PageLimit, PageRow }
 import ./filters { Comparison, Condition }
 import ./migrations { Change, Create, Migration, NewColumn, Rename, Split, Widen }
-import ./model { Action, Answer, Criterion, Edit, Field, Kind, Model, Outcome, RowCopy, Sort }
+import ./model { Action, Answer, Criterion, Edit, Field, Kind, Model, RowCopy, Sort }
 import ./protocol { Check, Fetch, Increment, Lookup, Open, Prepare, Step, Write }
 import ./queries { Queries }
 import ./refusals { Refusal }
@@ -111,6 +111,36 @@ fn values_of(row: RowCopy) -> Values {
   values
 }
 
+fn step_of(table: Text, key: Text, action: Action) -> Step {
+  match action {
+    :get => :get(Lookup { table, key })
+    :insert(row) => :insert(Write { table, key, row: values_of(row) })
+    :update(row) => :update(Write { table, key, row: values_of(row) })
+    :put(row) => :put(Write { table, key, row: values_of(row) })
+    :delete => :delete(Lookup { table, key })
+    :check(criteria) => :check(Check { table, key, conditions: criteria.map(condition_of) })
+    :check_absent => :check(Check { table, key, absent: true })
+    :increment(column, by) => :increment(Increment { table, key, column, by })
+  }
+}
+
+fn condition_of(criterion: Criterion) -> Condition {
+  comparison = Comparison.all.first_where(each => each.symbol == criterion.symbol)
+    else panic("a criterion's symbol comes from a comparison")
+  Condition { column: criterion.column, comparison, value: some(criterion.operand), param: none }
+}
+
+fn answer_of(step_result: StepResult) -> Answer {
+  match step_result {
+    :ok(is_ok) => if is_ok { :done } else { panic("a step's ok is never false") }
+    :row(values) => :row(Map.of(values.keys(), name => (Text(name), values[name])))
+    :value(sum) => :sum(sum)
+    :created(is_new) => :created(is_new)
+  }
+}
+
+fn answer_of_refusal(refusal: Refusal) -> Answer { :refused(refusal.error.name, refusal.migration) }
+
 // ## Random choices
 
 fn World.pick<T: Copy>(edit self, items: [T]) -> T { items[@rng.below(items.size)] }
@@ -197,18 +227,18 @@ fn World.pick_edit(edit self, table: Text) -> Edit? {
   }
 }
 
-// ## Steps
+// ## Migrations and writes
 
 fn World.migrate(edit self, table: Text) {
   change = @pick_edit(table) else return
-  outcome = if change is :drop(name, fill) {
+  answer: Answer = if change is :drop(name, fill) {
     @models[table].judge_fill(name, fill)
   } else {
-    :accepted
+    :done
   }
 
-  expect outcome_of_migration(edit @state, table, change) == outcome
-  if outcome is not :accepted { return }
+  expect answer_to_migration(edit @state, table, change) == answer
+  if answer is not :done { return }
 
   if change is :drop(_, some(none)) { @tally.null_fills += 1 }
   @newest += 1
@@ -217,14 +247,10 @@ fn World.migrate(edit self, table: Text) {
   }
 }
 
-fn outcome_of_migration(edit state: State, table: Text, change: Edit) -> Outcome {
+fn answer_to_migration(edit state: State, table: Text, change: Edit) -> Answer {
   migration = Migration { version: state.newest() + 1, table, change: change_of(change) }
-  state.migrate(test_admin(), migration) catch refusal {
-    expect refusal.error == :bad_migration
-    return if refusal.migration is some(number) { :unfaithful(number) } else { :bad_value }
-  }
-
-  :accepted
+  state.migrate(test_admin(), migration) catch refusal { return answer_of_refusal(refusal) }
+  :done
 }
 
 // Few of a history's own drops meet a widening or a split, so this tries one of each column, on a
@@ -232,11 +258,11 @@ fn outcome_of_migration(edit state: State, table: Text, change: Edit) -> Outcome
 fn World.try_drops(edit self, table: Text) {
   for name, kind in copy @models[table].kinds[@newest] {
     fill = some(@pick_fill(kind.sort))
-    outcome = @models[table].judge_fill(name, fill)
+    answer = @models[table].judge_fill(name, fill)
     var state = copy @state
-    expect outcome_of_migration(edit state, table, :drop(name, fill)) == outcome
+    expect answer_to_migration(edit state, table, :drop(name, fill)) == answer
 
-    :unfaithful(number) = outcome else continue
+    :refused(_, some(number)) = answer else continue
     if @models[table].edits[number - 1] is :widen(_, _) {
       @tally.too_wide_fills += 1
     } else {
@@ -253,61 +279,40 @@ fn World.retire(edit self) {
   @watches.retain(watch => watch.version >= oldest)
 }
 
+// Does one action in both the State and the model, and returns the answer that they agree on. It
+// uses no draft, so whatever a refused one leaves behind is a difference between the two.
+fn World.act(edit self, table: Text, version: Int, key: Text, action: Action) -> Answer {
+  steps = [step_of(table, key, action)]
+  answer = answer_of(batches.run(edit @state, version, steps)[0]) catch refusal {
+    answer_of_refusal(refusal)
+  }
+
+  expect answer == @models[table].act(version, key, action)
+  answer
+}
+
 fn World.write(edit self, table: Text) {
   version = max(@pick_version(), @pick_version())  // Newer versions have more migrations to cross.
   key = @pick(keys)
   row = @pick_row(table, version)
-  if not @models[table].exists_in(version) {
-    expect @send_write(table, version, key, row) fails Refusal { error: :no_table, .. }
-    return
+  action: Action = if @models[table].rows.has(key) { :update(row) } else { :insert(row) }
+  match @act(table, version, key, action) {
+    :done => @tally.accepted += 1
+    :refused("unfaithful", _) => @tally.unfaithful += 1
+    else => {}
   }
-
-  outcome = @outcome_of_write(table, version, key, row)
-  expect outcome == @models[table].write(version, key, row)
-  if outcome is :accepted { @tally.accepted += 1 }
-  if outcome is :unfaithful(_) { @tally.unfaithful += 1 }
-}
-
-fn World.send_write(edit self, table: Text, version: Int, key: Text, row: RowCopy) {
-  if @models[table].rows.has(key) {
-    @state.update(table, version, key, values_of(row))
-  } else {
-    @state.insert(table, version, key, values_of(row))
-  }
-}
-
-fn World.outcome_of_write(
-  edit self,
-  table: Text,
-  version: Int,
-  key: Text,
-  row: RowCopy,
-) -> Outcome {
-  @send_write(table, version, key, row) catch refusal {
-    if refusal is Refusal { error: :unfaithful, migration: some(number), .. } {
-      return :unfaithful(number)
-    }
-
-    expect refusal.error == :bad_value
-    return :bad_value
-  }
-
-  :accepted
 }
 
 fn World.put(edit self, table: Text) {
   version = @pick_version()
   key = @pick(keys)
   row = @pick_row(table, version)
-  answer = @models[table].act(version, key, :put(row))
-  is_new = @state.put(table, version, key, values_of(row)) catch refusal {
-    expect answer == :refused(refusal.error.name, refusal.migration)
-    if refusal.error is :unfaithful { @tally.unfaithful_puts += 1 }
-    return
+  match @act(table, version, key, :put(row)) {
+    :created(true) => @tally.creating_puts += 1
+    :created(false) => @tally.replacing_puts += 1
+    :refused("unfaithful", _) => @tally.unfaithful_puts += 1
+    else => {}
   }
-
-  expect answer == :created(is_new)
-  if is_new { @tally.creating_puts += 1 } else { @tally.replacing_puts += 1 }
 }
 
 // The model isn't told, so any change that this makes is a difference between the two.
@@ -323,13 +328,7 @@ fn World.write_back(edit self, table: Text) {
 fn World.delete(edit self, table: Text) {
   version = @pick_version()
   key = @pick(keys)
-  if not @models[table].exists_in(version) {
-    expect @state.delete(table, version, key) fails Refusal { error: :no_table, .. }
-  } else if @models[table].rows.swap_remove(key) is none {
-    expect @state.delete(table, version, key) fails Refusal { error: :no_row, .. }
-  } else {
-    @state.delete(table, version, key)
-  }
+  _ = @act(table, version, key, :delete)
 }
 
 // ## Batches
@@ -354,30 +353,11 @@ fn World.pick_action(edit self, table: Text, version: Int) -> Action {
   }
 }
 
-fn step_of(table: Text, key: Text, action: Action) -> Step {
-  match action {
-    :get => :get(Lookup { table, key })
-    :insert(row) => :insert(Write { table, key, row: values_of(row) })
-    :update(row) => :update(Write { table, key, row: values_of(row) })
-    :put(row) => :put(Write { table, key, row: values_of(row) })
-    :delete => :delete(Lookup { table, key })
-    :check(criteria) => :check(Check { table, key, conditions: criteria.map(condition_of) })
-    :check_absent => :check(Check { table, key, absent: true })
-    :increment(column, by) => :increment(Increment { table, key, column, by })
-  }
-}
-
-fn condition_of(criterion: Criterion) -> Condition {
-  comparison = Comparison.all.first_where(each => each.symbol == criterion.symbol)
-    else panic("a criterion's symbol comes from a comparison")
-  Condition { column: criterion.column, comparison, value: some(criterion.operand), param: none }
-}
-
 // Most of the steps that the model refuses are drawn again, or few batches would get far.
 fn World.batch(edit self) {
   version = max(@pick_version(), @pick_version())
-  var models = copy @models, steps = List<Step>(), expected = List<StepResult>()
-  var first_refusal: (Text, Int?, Int?)? = none
+  var models = copy @models, steps = List<Step>(), expected = List<Answer>()
+  var first_refusal: (Answer, Int?)? = none
   for _ in 0..12 {
     table = @pick_table()
     key = @pick(keys[..3])
@@ -387,24 +367,22 @@ fn World.batch(edit self) {
 
     steps.push(step_of(table, key, action))
     if first_refusal is not none { continue }
-    match answer {
-      :done => expected.push(:ok(true))
-      :row(row) => expected.push(:row(values_of(row)))
-      :sum(sum) => expected.push(:value(sum))
-      :created(is_new) => expected.push(:created(is_new))
-      :refused(error, migration) => first_refusal = (error, migration, steps.size)
+    if answer is :refused(_, _) {
+      first_refusal = (answer, steps.size)
+    } else {
+      expected.push(answer)
     }
   }
 
   // The store discards its draft in the same way.
   var draft = copy @state
   results = batches.run(edit draft, version, steps) catch refusal {
-    expect first_refusal == (refusal.error.name, refusal.migration, refusal.step)
+    expect first_refusal == (answer_of_refusal(refusal), refusal.step)
     if not expected.is_empty() { @tally.late_refusals += 1 }
     return
   }
 
-  expect first_refusal is none and results == expected
+  expect first_refusal is none and results.map(answer_of) == expected
   @state = draft
   @models = models
   if steps.size >= 4 { @tally.long_batches += 1 }

@@ -20,7 +20,16 @@ pub type Edit =
   | split(name: Text, at: Text, head: Text, tail: Text)
   | other_table
 
-pub type Outcome = accepted | bad_value | unfaithful(migration: Int)
+// The model's verdict on a migration, a request or a batch's step. An error is named as a client
+// would see it.
+pub type Answer =
+  | done
+  | row(RowCopy)
+  | sum(Int)
+  | created(Bool)
+  | refused(error: Text, migration: Int?)
+
+fn refused(error: Text, migration: Int? = none) -> Answer { :refused(error, migration) }
 
 // Each list is indexed by version, and edits[n] turns version n into n + 1.
 pub data Model {
@@ -134,9 +143,9 @@ pub fn Model.migrate(edit self, change: Edit) {
 
 // What a drop of the newest version's column comes to. It follows the fill back through the served
 // versions, and into each whole that the column was cut from, to where that was made.
-pub fn Model.judge_fill(self, name: Text, given: Cell?) -> Outcome {
-  var fill = given else return :accepted
-  if not fits(@kinds[@edits.size][name], fill) { return :bad_value }
+pub fn Model.judge_fill(self, name: Text, given: Cell?) -> Answer {
+  var fill = given else return :done
+  if not fits(@kinds[@edits.size][name], fill) { return refused("bad_migration") }
 
   var column = name
   for n in reverse @oldest..@edits.size {
@@ -144,7 +153,7 @@ pub fn Model.judge_fill(self, name: Text, given: Cell?) -> Outcome {
       :create(_) => break
       :add(added, _, _) if added == column => break
       :split(whole, at, head, _) if head == column => {
-        if pieces(fill, at).1 is not none { return :unfaithful(n + 1) }
+        if pieces(fill, at).1 is not none { return refused("bad_migration", n + 1) }
         column = whole
       }
       :split(whole, at, _, tail) if tail == column => {
@@ -155,33 +164,33 @@ pub fn Model.judge_fill(self, name: Text, given: Cell?) -> Outcome {
       else => {}
     }
 
-    if not fits(@kinds[n][column], fill) { return :unfaithful(n + 1) }
+    if not fits(@kinds[n][column], fill) { return refused("bad_migration", n + 1) }
   }
 
-  :accepted
+  :done
 }
 
 pub fn Model.suits(self, version: Int, row: RowCopy) -> Bool {
   row.all((name, cell) => fits(@kinds[version][name], cell))
 }
 
-// Updates the row, or inserts it if there's none.
-pub fn Model.write(edit self, version: Int, key: Text, values: RowCopy) -> Outcome {
+// Updates the row, or inserts it if there's none. Returns `success` unless it's refused.
+fn Model.write(edit self, version: Int, key: Text, values: RowCopy, success: Answer) -> Answer {
   is_insert = not @rows.has(key)
   var copies = @rows.get(key) else @defaults
   for name, cell in values { copies[version][name] = cell }
-  if not @suits(version, copies[version]) { return :bad_value }
+  if not @suits(version, copies[version]) { return refused("bad_value") }
 
   for n in reverse @oldest..version {
     if not @exists_in(n) { break }
     copies[n] = backward(@edits[n], copies[n + 1], copies[n], is_insert)
     reads_back = forward(@edits[n], copies[n], copies[n + 1]) == copies[n + 1]
-    if not reads_back or not @suits(n, copies[n]) { return :unfaithful(n + 1) }
+    if not reads_back or not @suits(n, copies[n]) { return refused("unfaithful", n + 1) }
   }
 
   for n in version..@edits.size { copies[n + 1] = forward(@edits[n], copies[n], copies[n + 1]) }
   @rows[key] = copies
-  :accepted
+  success
 }
 
 // ## Filters
@@ -234,7 +243,7 @@ pub fn Model.select(self, version: Int, criteria: [Criterion], last_key: Str) ->
   keys
 }
 
-// ## The steps of a batch
+// ## Requests, and the steps of a batch
 
 pub type Action =
   | get
@@ -246,22 +255,13 @@ pub type Action =
   | check_absent
   | increment(column: Text, by: Int)
 
-pub type Answer =
-  | done
-  | row(RowCopy)
-  | sum(Int)
-  | created(Bool)
-  | refused(error: Text, migration: Int?)
-
-fn refused(error: Text) -> Answer { :refused(error, none) }
-
-// Does one step by itself. Its columns have to be ones that the version has.
+// Does one of them by itself. Its columns have to be ones that the version has.
 pub fn Model.act(edit self, version: Int, key: Text, action: Action) -> Answer {
   if not @exists_in(version) { return refused("no_table") }
 
   copies = @rows.get(key) else return match action {
-    :insert(values) => @answer_write(version, key, values, :done)
-    :put(values) => @answer_write(version, key, values, :created(true))
+    :insert(values) => @write(version, key, values, :done)
+    :put(values) => @write(version, key, values, :created(true))
     :check(_) => refused("check_failed")
     :check_absent => :done
     :get | :update(_) | :delete | :increment(_, _) => refused("no_row")
@@ -271,11 +271,11 @@ pub fn Model.act(edit self, version: Int, key: Text, action: Action) -> Answer {
   match action {
     :get => :row(row)
     :insert(_) => refused("exists")
-    :update(values) => @answer_write(version, key, values, :done)
+    :update(values) => @write(version, key, values, :done)
     :put(values) => {
       var whole = copy @defaults[version]
       for name, cell in values { whole[name] = cell }
-      @answer_write(version, key, whole, :created(false))
+      @write(version, key, whole, :created(false))
     }
     :delete => {
       @rows.swap_remove(key)
@@ -285,21 +285,7 @@ pub fn Model.act(edit self, version: Int, key: Text, action: Action) -> Answer {
     :check(_) | :check_absent => refused("check_failed")
     :increment(column, by) => {
       some(:int(value)) = row[column] else return refused("bad_value")
-      @answer_write(version, key, Map.of_pairs([(column, :int(value + by))]), :sum(value + by))
+      @write(version, key, Map.of_pairs([(column, :int(value + by))]), :sum(value + by))
     }
-  }
-}
-
-fn Model.answer_write(
-  edit self,
-  version: Int,
-  key: Text,
-  values: RowCopy,
-  success: Answer,
-) -> Answer {
-  match @write(version, key, values) {
-    :accepted => success
-    :bad_value => refused("bad_value")
-    :unfaithful(migration) => :refused("unfaithful", migration)
   }
 }
