@@ -1,25 +1,16 @@
 // Checks batches on the built server, where memory really runs out and a kill is real.
-import exec
 import json
 import net
 import settings
 import tasks
 import server/listener
-import ./clients { about, batch, Client, migration, ok, signed_in, speaking, start_server, write }
-
-fn increment(table: Str, key: Str, by: Int) -> Text {
-  about("increment", table, key).put("column", "balance").put("by", by).finish()
+import ./clients { accepted, Client, Expected, kill, signed_in, speaking, start_server }
+import ./requests {
+  add, batch, check, check_absent, check_exists, close, column, condition, create, delete, drop,
+  fetch, get, increment, insert, migrate, ok, open, prepare, put, split, update, widen,
 }
 
-fn expect_reply(edit client: Client, request: Str, start: Str) {
-  reply = client.ask(request)
-  if not reply.starts_with(start) {
-    panic("{request.first_bytes(100)} gave {reply.first_bytes(200)}")
-  }
-}
-
-const accepted: Str = `{"results":[`
-const no_room: Str = `{"error":"unavailable","message"`
+const no_room: Expected = :starting_with(`{"error":"unavailable","message"`)
 
 // ## Large batches
 
@@ -31,11 +22,11 @@ fn long_column(name: Str) -> json.Writer {
 fn create_long_rows(edit admin: Client) {
   balance = json.object().put("name", "balance").put("type", "int32").put("default", 0).finish()
   columns = [balance] + List.filled_by(99, i => long_column("c{i}").finish())
-  admin.confirm(migration(1, "long", `{"kind":"create","columns":[` + columns.join(",") + "]}"))
+  admin.confirm(migrate(1, "long", `{"kind":"create","columns":[` + columns.join(",") + "]}"))
 }
 
 fn insert_long_rows(prefix: Str) -> Text {
-  batch(List.filled_by(100, i => write("insert", "long", "{prefix}-{i}", `{}`)))
+  batch(List.filled_by(100, i => insert("long", "{prefix}-{i}", `{}`)))
 }
 
 // Each of these batches stores 40 MB, so most run out of memory before the store can judge them.
@@ -44,52 +35,49 @@ fn check_batches_fill_memory(port: net.Port) {
   var admin = signed_in(port)
   create_long_rows(edit admin)
   var client = speaking(port, 1)
-  client.confirm(write("insert", "long", "b", `{"balance":32760}`))
+  client.confirm(insert("long", "b", `{"balance":32760}`))
   replies = tasks.map_index(10, number => {
     var writer = speaking(port, 1)
     writer.ask(insert_long_rows("{number}"))
   })
 
-  if not replies.any(reply => reply.starts_with(accepted)) { panic("no large batch was accepted") }
+  if not replies.any(reply => accepted.is_met_by(reply)) { panic("no large batch was accepted") }
   for number, reply in replies {
-    is_made = reply.starts_with(accepted)
-    if not is_made and not reply.starts_with(no_room) { panic("a large batch gave {reply}") }
+    is_made = accepted.is_met_by(reply)
+    if not is_made and not no_room.is_met_by(reply) { panic("a large batch gave {reply}") }
     checks = List.filled_by(100, i => {
-      check = about("check", "long", "{number}-{i}")
-      if is_made { check.finish() } else { check.put("absent", true).finish() }
+      key = "{number}-{i}"
+      if is_made { check_exists("long", key) } else { check_absent("long", key) }
     })
 
-    expect_reply(edit client, batch(checks), accepted)
+    client.confirm(batch(checks), accepted)
   }
 
   var count = 0
-  while client.ask(write("insert", "long", "{count}", `{}`)) == ok { count += 1 }
+  while client.ask(insert("long", "{count}", `{}`)) == ok { count += 1 }
 
   // The store goes by the memory in use before a write, which varies by a few KB. So this leaves it
   // a whole row over the limit, where the last insert may have left it only just over.
-  for key in ["0", "1"] { client.confirm(about("delete", "long", key).finish()) }
-  inserts = ["0", "1", "extra"].map(key => write("insert", "long", key, `{}`))
-  expect_reply(edit client, batch(inserts), accepted)
+  for key in ["0", "1"] { client.confirm(delete("long", key)) }
+  inserts = ["0", "1", "extra"].map(key => insert("long", key, `{}`))
+  client.confirm(batch(inserts), accepted)
 
-  refused = write("insert", "long", "{count}", `{}`)
-  expect_reply(edit client, refused, no_room)
-  expect_reply(edit client, batch([increment("long", "b", 1), refused]), no_room)
-  expect_reply(edit client, insert_long_rows("more"), no_room)
+  refused = insert("long", "{count}", `{}`)
+  client.confirm(refused, no_room)
+  client.confirm(batch([increment("long", "b", "balance", 1), refused]), no_room)
+  client.confirm(insert_long_rows("more"), no_room)
 
-  is_unchanged = `[{"column":"balance","is":"=","value":32760}]`
-  get = about("get", "long", "b").finish()
   steps = [
-    about("check", "long", "b").raw("where", is_unchanged).finish(),
-    write("update", "long", "b", `{"balance":32760}`),
-    get,
-    get,
+    check("long", "b", [condition("balance", "=", "32760")]),
+    update("long", "b", `{"balance":32760}`),
+    get("long", "b"),
+    get("long", "b"),
   ]
-  expect_reply(
-    edit client,
+  client.confirm(
     batch(steps),
-    accepted + `{"ok":true},{"ok":true},{"row":{"balance":32760,`,
+    :starting_with(`{"results":[{"ok":true},{"ok":true},{"row":{"balance":32760,`),
   )
-  _ = exec.stop(server, :kill, 10s)
+  kill(server)
 }
 
 // A row stores its dropped columns too, so these hundred take 140 MB.
@@ -98,19 +86,19 @@ fn check_largest_batch(port: net.Port) {
   var admin = signed_in(port)
   create_long_rows(edit admin)
   for i in 1..=250 {
-    admin.confirm(migration(2 * i, "long", `{"kind":"drop","column":"c0"}`))
-    admin.confirm(migration(2 * i + 1, "long", long_column("c0").put("kind", "add").finish()))
+    admin.confirm(migrate(2 * i, "long", drop("c0")))
+    admin.confirm(migrate(2 * i + 1, "long", long_column("c0").put("kind", "add").finish()))
   }
 
   var client = speaking(port, 501)
-  expect_reply(edit client, insert_long_rows("k"), accepted)
+  client.confirm(insert_long_rows("k"), accepted)
 
-  _ = exec.stop(first_server, :kill, 10s)
+  kill(first_server)
   second_server = start_server(port, "1G")
   client = speaking(port, 1)
-  checks = List.filled_by(100, i => about("check", "long", "k-{i}").finish())
-  expect_reply(edit client, batch(checks), accepted)
-  _ = exec.stop(second_server, :kill, 10s)
+  checks = List.filled_by(100, i => check_exists("long", "k-{i}"))
+  client.confirm(batch(checks), accepted)
+  kill(second_server)
 }
 
 // These replies could be so large that only some fit in memory at once, and the others have to
@@ -120,15 +108,14 @@ fn check_closed_sending_side(port: net.Port) {
   columns =
     List.filled_by(100, i => json.object().put("name", "c{i}").put("type", "text(4096)?").finish())
   var admin = signed_in(port)
-  admin.confirm(migration(1, "wide", `{"kind":"create","columns":[` + columns.join(",") + "]}"))
+  admin.confirm(migrate(1, "wide", `{"kind":"create","columns":[` + columns.join(",") + "]}"))
   var reader = speaking(port, 1)
-  reader.confirm(write("insert", "wide", "k", `{}`))
+  reader.confirm(insert("wide", "k", `{}`))
 
   for closes in [false, true] {
     var clients = List.filled_by(20, _ => speaking(port, 1))
     for i, edit client in clients {
-      steps = List.filled(3, about("get", "wide", "k").finish())
-        + [write("put", "wide", "{closes}-{i}", `{}`)]
+      steps = List.filled(3, get("wide", "k")) + [put("wide", "{closes}-{i}", `{}`)]
       client.send(batch(steps))
       if closes { client.close_sending_side() }
     }
@@ -136,13 +123,15 @@ fn check_closed_sending_side(port: net.Port) {
     for i, edit client in clients {
       reply = client.read_reply()
       is_refused = closes and reply == `{"error":"unavailable","message":"the server is full"}`
-      if not is_refused and not reply.starts_with(accepted) { panic("a batch gave {reply}") }
-      get = about("get", "wide", "{closes}-{i}").finish()
-      expect_reply(edit reader, get, if is_refused { `{"error":"no_row"` } else { `{"row":` })
+      if not is_refused and not accepted.is_met_by(reply) { panic("a batch gave {reply}") }
+      reader.confirm(
+        get("wide", "{closes}-{i}"),
+        :starting_with(if is_refused { `{"error":"no_row"` } else { `{"row":` }),
+      )
     }
   }
 
-  _ = exec.stop(server, :kill, 10s)
+  kill(server)
 }
 
 // ## Sharing rows
@@ -150,43 +139,37 @@ fn check_closed_sending_side(port: net.Port) {
 // It has "a" with a balance of 5, and "c" with 0. Versions 1 and 5 have different columns.
 fn create_accounts(port: net.Port) {
   var admin = signed_in(port)
-  changes = [
-    `{"kind":"create","columns":[{"name":"name","type":"text(20)"},`
-      + `{"name":"balance","type":"int16"}]}`,
-    `{"kind":"widen","column":"balance","to":"int32"}`,
-    `{"kind":"split","column":"name","at":" ","into":["first","last"]}`,
-    `{"kind":"add","name":"email","type":"text(40)?"}`,
-  ]
-  for i, change in changes { admin.confirm(migration(i + 1, "accounts", change)) }
-  admin.confirm(
-    migration(5, "log", `{"kind":"create","columns":[{"name":"note","type":"text(20)"}]}`)
-  )
+  admin.confirm(migrate(1, "accounts", create([
+    column("name", "text(20)"),
+    column("balance", "int16"),
+  ])))
+  admin.confirm(migrate(2, "accounts", widen("balance", "int32")))
+  admin.confirm(migrate(3, "accounts", split("name", " ", "first", "last")))
+  admin.confirm(migrate(4, "accounts", add("email", "text(40)?")))
+  admin.confirm(migrate(5, "log", create([column("note", "text(20)")])))
 
   var client = speaking(port, 1)
-  client.confirm(write("insert", "accounts", "a", `{"name":"Al","balance":5}`))
-  client.confirm(write("insert", "accounts", "c", `{"name":"Cy Oz","balance":0}`))
+  client.confirm(insert("accounts", "a", `{"name":"Al","balance":5}`))
+  client.confirm(insert("accounts", "c", `{"name":"Cy Oz","balance":0}`))
 }
 
-fn get_account(key: Str) -> Text { about("get", "accounts", key).finish() }
-
 fn check_balance(key: Str, symbol: Str, value: Int) -> Text {
-  condition = json.object().put("column", "balance").put("is", symbol).put("value", value)
-  about("check", "accounts", key).raw_list("where", [condition.finish()]).finish()
+  check("accounts", key, [condition("balance", symbol, "{value}")])
 }
 
 // Returns false if a check failed.
 fn try_batch(edit client: Client, steps: [Text]) -> Bool {
   reply = client.ask(batch(steps))
   if reply.starts_with(`{"error":"check_failed","step":1,`) { return false }
-  if not reply.starts_with(accepted) { panic("a batch gave {reply}") }
+  if not accepted.is_met_by(reply) { panic("a batch gave {reply}") }
   true
 }
 
 fn add_one(edit client: Client) {
   loop {
-    balance = json.parse(client.ask(get_account("c"))).at("row").at("balance").int()
-    update = write("update", "accounts", "c", json.object().put("balance", balance + 1).finish())
-    if try_batch(edit client, [check_balance("c", "=", balance), update]) { return }
+    balance = json.parse(client.ask(get("accounts", "c"))).at("row").at("balance").int()
+    write_back = update("accounts", "c", json.object().put("balance", balance + 1).finish())
+    if try_batch(edit client, [check_balance("c", "=", balance), write_back]) { return }
   }
 }
 
@@ -195,8 +178,8 @@ fn transfer(edit client: Client) {
   amount = 1 + Random.below(400)
   steps = [
     check_balance(from, ">=", amount),
-    increment("accounts", from, -amount),
-    increment("accounts", to, amount),
+    increment("accounts", from, "balance", -amount),
+    increment("accounts", to, "balance", amount),
   ]
   _ = try_batch(edit client, steps)
 }
@@ -210,12 +193,14 @@ fn expect_total(rows: json.Node) {
 
 fn audit(port: net.Port, version: Int, times: Int) {
   var client = speaking(port, version)
-  client.confirm(`{"op":"prepare","filter":"f","table":"accounts"}`)
+  client.confirm(prepare("f", "accounts"))
   for _ in 0..times {
-    expect_total(json.parse(client.ask(batch([get_account("a"), get_account("c")]))).at("results"))
-    client.confirm(`{"op":"open","cursor":"c","filter":"f"}`)
-    expect_total(json.parse(client.ask(`{"op":"fetch","cursor":"c"}`)).at("rows"))
-    client.confirm(`{"op":"close","cursor":"c"}`)
+    expect_total(
+      json.parse(client.ask(batch([get("accounts", "a"), get("accounts", "c")]))).at("results")
+    )
+    client.confirm(open("c", "f"))
+    expect_total(json.parse(client.ask(fetch("c"))).at("rows"))
+    client.confirm(close("c"))
   }
 }
 
@@ -224,7 +209,7 @@ fn check_shared_rows(port: net.Port) {
   create_accounts(port)
   var clients = [1, 1, 5, 5].map(version => speaking(port, version))
   tasks.each(edit clients, (_, client) => for _ in 0..200 { add_one(edit client) })
-  expect_reply(edit clients[0], get_account("c"), `{"row":{"name":"Cy Oz","balance":800}}`)
+  clients[0].confirm(get("accounts", "c"), :exactly(`{"row":{"name":"Cy Oz","balance":800}}`))
 
   // The transfers go on until the kill ends their connections.
   _ = tasks.all(
@@ -235,13 +220,13 @@ fn check_shared_rows(port: net.Port) {
     }),
     () => {
       audit(port, 5, 200)
-      _ = exec.stop(first_server, :kill, 10s)
+      kill(first_server)
     },
   )
 
   second_server = start_server(port)
   for version in [1, 5] { audit(port, version, 1) }
-  _ = exec.stop(second_server, :kill, 10s)
+  kill(second_server)
 }
 
 fn main() {

@@ -1,6 +1,5 @@
 // Checks that whatever keeps rewriting the built server's data, it's never refused, and the data
 // folder stays within twelve times the size of the rows plus 256 MB.
-import exec
 import io
 import json
 import net
@@ -8,8 +7,10 @@ import random
 import settings
 import tasks
 import ./clients {
-  about, batch, Client, folder_size, keep_folder_within, migration, signed_in, speaking,
-  start_server, write,
+  Client, folder_size, keep_folder_within, kill, signed_in, speaking, start_server,
+}
+import ./requests {
+  add, batch, column, create, delete, drop, increment, insert, migrate, put, rename, update,
 }
 
 const text_size = 4_096
@@ -30,18 +31,16 @@ fn max_folder_size(rows_size: Int) -> Int { 12 * rows_size + 256_000_000 }
 // that don't fit in one version are dropped, since a row stores them even so.
 fn create_table(port: net.Port, texts: Int) -> Int {
   var admin = signed_in(port), version = 0
-  var changes: List<Text> = [`{"kind":"create","columns":[{"name":"n","type":"int64"}]}`]
+  var changes: List<Text> = [create([column("n", "int64")])]
   for i in 0..texts {
-    add = json.object().put("kind", "add").put("name", "c{i}").put("type", "text({text_size})")
-    changes.push(add.put("default", "x".repeat(text_size)).finish())
-    if i >= 98 {
-      changes.push(json.object().put("kind", "drop").put("column", "c{i}").finish())
-    }
+    added = json.object().put("kind", "add").put("name", "c{i}").put("type", "text({text_size})")
+    changes.push(added.put("default", "x".repeat(text_size)).finish())
+    if i >= 98 { changes.push(drop("c{i}")) }
   }
 
   for change in changes {
     version += 1
-    admin.confirm(migration(version, "t", change))
+    admin.confirm(migrate(version, "t", change))
   }
 
   version
@@ -54,20 +53,18 @@ fn send_steps(edit client: Client, steps: [Text]) {
   if reply.starts_with(`{"error"`) { panic("{request.first_bytes(100)} gave {reply}") }
 }
 
-fn set_n(op: Str, key: Str, n: Int) -> Text {
-  write(op, "t", key, json.object().put("n", n).finish())
-}
+fn row_with(n: Int) -> Text { json.object().put("n", n).finish() }
 
 fn steps_for(rewrite: Rewrite, key: Str, round: Int) -> List<Text> {
   match rewrite {
-    :increment => [about("increment", "t", key).put("column", "n").put("by", 1).finish()]
-    :update => [set_n("update", key, round)]
-    :put => [set_n("put", key, round)]
+    :increment => [increment("t", key, "n", 1)]
+    :update => [update("t", key, row_with(round))]
+    :put => [put("t", key, row_with(round))]
     :move => {
       (from, to) = if round % 2 == 1 { ("", "'") } else { ("'", "") }
-      [about("delete", "t", key + from).finish(), set_n("insert", key + to, round)]
+      [delete("t", key + from), insert("t", key + to, row_with(round))]
     }
-    :restore => [set_n("update", key, round), set_n("update", key, 0)]
+    :restore => [update("t", key, row_with(round)), update("t", key, row_with(0))]
     :add_and_drop | :rename => panic("a migration isn't a step")
   }
 }
@@ -76,13 +73,13 @@ fn steps_for(rewrite: Rewrite, key: Str, round: Int) -> List<Text> {
 fn keep_migrating(port: net.Port, rewrite: Rewrite, newest: Int, rounds: Int) {
   var admin = signed_in(port)
   changes = if rewrite is :rename {
-    [`{"kind":"rename","column":"n","to":"m"}`, `{"kind":"rename","column":"m","to":"n"}`]
+    [rename("n", "m"), rename("m", "n")]
   } else {
-    [`{"kind":"add","name":"flag","type":"bool?"}`, `{"kind":"drop","column":"flag"}`]
+    [add("flag", "bool?"), drop("flag")]
   }
 
   for round in 0..rounds {
-    admin.confirm(migration(newest + 1 + round, "t", changes[round % 2]))
+    admin.confirm(migrate(newest + 1 + round, "t", changes[round % 2]))
   }
 }
 
@@ -96,7 +93,7 @@ fn check_load(port: net.Port, load: Load) {
     _ = tasks.map_index(load.clients, number => {
       var client = speaking(port, newest)
       keys = List.filled_by(load.steps, i => "{number}-{i}")
-      send_steps(edit client, keys.map(key => set_n("insert", key, 0)))
+      send_steps(edit client, keys.map(key => insert("t", key, row_with(0))))
       if load.rewrite is :add_and_drop | :rename {
         return keep_migrating(port, load.rewrite, newest, rounds)
       }
@@ -107,7 +104,7 @@ fn check_load(port: net.Port, load: Load) {
     })
   })
 
-  _ = exec.stop(server, :kill, 10s)
+  kill(server)
   io.remove_tree("data-{port}")
 }
 
@@ -124,12 +121,10 @@ fn check_deletes(port: net.Port) {
   var client = speaking(port, create_table(port, 98))
   batches = List.filled_by(8, i => List.filled_by(100, j => "{i}-{j}"))
   for keys in batches {
-    send_steps(edit client, keys.map(key => set_n("insert", key, 0)))
+    send_steps(edit client, keys.map(key => insert("t", key, row_with(0))))
   }
 
-  for keys in batches {
-    send_steps(edit client, keys.map(key => about("delete", "t", key).finish()))
-  }
+  for keys in batches { send_steps(edit client, keys.map(key => delete("t", key))) }
 
   started = Clock.monotonic()
   while folder_size(port) > max_folder_size(0) {
@@ -137,7 +132,7 @@ fn check_deletes(port: net.Port) {
     _ = tasks.sleep(10ms)
   }
 
-  _ = exec.stop(server, :kill, 10s)
+  kill(server)
 }
 
 fn main() {

@@ -1,12 +1,12 @@
 // What the scripts use to start the built server and talk to it.
+//
+// A script runs in an empty folder, with the program's path in PROGRAM and a free port in PORT.
 import exec
 import io
-import json
 import net
 import tasks
 import server/listener
-
-pub const ok: Str = `{"ok":true}`
+import ./requests { admin_token, hello, ok, sign_in }
 
 pub type Client { socket: net.Conn, connection: listener.Connection }
 
@@ -30,43 +30,42 @@ pub fn Client.read_reply(edit self) -> Text { @connection.read_line(8 << 20).utf
 
 pub fn Client.close_sending_side(self) { Net.shutdown(@socket.id()) }
 
-pub fn Client.confirm(edit self, request: Str, expected: Str = ok) {
+pub type Expected = exactly(Str) | starting_with(Str)
+
+// Any reply to a batch that's accepted.
+pub const accepted: Expected = :starting_with(`{"results":[`)
+
+pub fn Expected.is_met_by(self, reply: Str) -> Bool {
+  match self {
+    :exactly(whole) => reply == whole
+    :starting_with(start) => reply.starts_with(start)
+  }
+}
+
+// Sends the request, and panics unless its reply is as expected.
+pub fn Client.confirm(edit self, request: Str, expected: Expected = :exactly(ok)) {
   reply = @ask(request)
-  if reply != expected {
+  if not expected.is_met_by(reply) {
     panic("{request.first_bytes(100)} gave {reply.first_bytes(200)}")
   }
 }
 
 pub fn speaking(port: net.Port, version: Int) -> Client {
   var client = Client(port)
-  reply = client.ask(json.object().put("op", "hello").put("version", version).finish())
-  if not reply.starts_with(`{"tables":`) { panic("hello gave {reply}") }
+  client.confirm(hello(version), :starting_with(`{"tables":`))
   client
 }
 
 pub fn signed_in(port: net.Port) -> Client {
   var admin = Client(port)
-  admin.confirm(`{"op":"sign_in","token":"0123456789abcdef0123456789abcdef"}`)
+  admin.confirm(sign_in(admin_token))
   admin
-}
-
-pub fn migration(version: Int, table: Str, change: Str) -> Text {
-  json.object()
-    .put("op", "migrate")
-    .put("version", version)
-    .put("table", table)
-    .raw("change", change)
-    .finish()
-}
-
-pub fn write(op: Str, table: Str, key: Str, row: Str) -> Text {
-  json.object().put("op", op).put("table", table).put("key", key).raw("row", row).finish()
 }
 
 pub fn start_server(port: net.Port, memory_limit: Setting = "256M") -> exec.Child {
   program = Env.get("PROGRAM") else panic("PROGRAM isn't set")
   command = exec.any_program(program, ["--listen", "127.0.0.1:{port}", "--data", "data-{port}"])
-  token = exec.EnvVar { name: "ADMIN_TOKEN", value: "0123456789abcdef0123456789abcdef" }
+  token = exec.EnvVar { name: "ADMIN_TOKEN", value: admin_token }
   memory = exec.EnvVar { name: "STET_MEMORY", value: memory_limit }
   :started(server) = exec.start(command, exec.Start {
     output: :pipe,
@@ -78,13 +77,7 @@ pub fn start_server(port: net.Port, memory_limit: Setting = "256M") -> exec.Chil
   server
 }
 
-pub fn batch(steps: [Text]) -> Text {
-  json.object().put("op", "batch").raw_list("steps", steps).finish()
-}
-
-pub fn about(op: Str, table: Str, key: Str) -> json.Writer {
-  json.object().put("op", op).put("table", table).put("key", key)
-}
+pub fn kill(server: exec.Child) { _ = exec.stop(server, :kill, 10s) }
 
 // The bytes in the data folder of the server at this port.
 pub fn folder_size(port: net.Port) -> Int {

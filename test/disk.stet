@@ -7,9 +7,8 @@ import random
 import settings
 import tasks
 import server/listener
-import ./clients {
-  about, batch, Client, keep_folder_within, migration, signed_in, speaking, start_server, write,
-}
+import ./clients { accepted, Client, keep_folder_within, kill, signed_in, speaking, start_server }
+import ./requests { batch, created, get, increment, migrate, put }
 
 const row_count = 400
 const max_folder_size = 470_000_000
@@ -27,28 +26,24 @@ fn create_rows(port: net.Port) {
   columns = [Text(`{"name":"n","type":"int64","default":0}`)]
     + names.map(name => json.object().put("name", name).put("type", "text(4096)").finish())
   var admin = signed_in(port)
-  admin.confirm(migration(1, "t", `{"kind":"create","columns":[` + columns.join(",") + "]}"))
+  admin.confirm(migrate(1, "t", `{"kind":"create","columns":[` + columns.join(",") + "]}"))
 
   row = json.encode(Map.of(names, name => (name, "x".repeat(4096))))
   var client = speaking(port, 1)
-  for i in 0..row_count {
-    client.confirm(write("put", "t", "k{i}", row), `{"created":true}`)
-  }
+  for i in 0..row_count { client.confirm(put("t", "k{i}", row), :exactly(created)) }
 }
 
 fn increment_100_rows(edit client: Client, edit rng: random.Rng) {
   var keys = List.filled_by(row_count, i => "k{i}")
   rng.shuffle(edit keys)
-  steps =
-    keys[..100].map(key => about("increment", "t", key).put("column", "n").put("by", 1).finish())
-  reply = client.ask(batch(steps))
-  if not reply.starts_with(`{"results":[`) { panic("a batch gave {reply}") }
+  steps = keys[..100].map(key => increment("t", key, "n", 1))
+  client.confirm(batch(steps), accepted)
 }
 
 fn sum_of_rows(port: net.Port) -> Int {
   var client = speaking(port, 1), sum = 0
   for i in 0..row_count {
-    sum += json.parse(client.ask(about("get", "t", "k{i}").finish())).at("row").at("n").int()
+    sum += json.parse(client.ask(get("t", "k{i}"))).at("row").at("n").int()
   }
 
   sum
@@ -78,7 +73,7 @@ fn kill_among_eight_clients(port: net.Port, server: exec.Child) -> Int {
       }),
       () => {
         while Confirmed.total() < 200 and tasks.sleep(1ms) is :woke {}
-        _ = exec.stop(server, :kill, 10s)
+        kill(server)
       },
     )
 
@@ -100,6 +95,6 @@ fn main() {
       panic("{confirmed} batches were confirmed, and the rows add up to {sum}")
     }
 
-    _ = exec.stop(second_server, :kill, 10s)
+    kill(second_server)
   })
 }

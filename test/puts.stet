@@ -1,28 +1,28 @@
 // Checks puts on the built server, with clients that really race, the largest rows and a real kill.
-import exec
 import json
 import net
 import settings
 import tasks
-import ./clients { about, batch, Client, migration, signed_in, speaking, start_server, write }
-
-const created: Str = `{"created":true}`
-const replaced: Str = `{"created":false}`
+import ./clients { Client, kill, signed_in, speaking, start_server }
+import ./requests {
+  batch, column, create, created, get, migrate, put, rename, replaced, results, retire, row_reply,
+  split, widen,
+}
 
 fn expect_row(edit client: Client, table: Str, key: Str, row: Str) {
-  client.confirm(about("get", table, key).finish(), `{"row":` + row + "}")
+  client.confirm(get(table, key), :exactly(row_reply(row)))
 }
 
 // This registers versions 1 to 4.
 fn create_people(edit admin: Client) {
-  changes = [
-    `{"kind":"create","columns":[{"name":"name","type":"text(20)"},`
-      + `{"name":"visits","type":"int16","default":0},{"name":"note","type":"text(20)?"}]}`,
-    `{"kind":"widen","column":"visits","to":"int32"}`,
-    `{"kind":"split","column":"name","at":" ","into":["first","last"]}`,
-    `{"kind":"rename","column":"note","to":"remark"}`,
-  ]
-  for i, change in changes { admin.confirm(migration(i + 1, "people", change)) }
+  admin.confirm(migrate(1, "people", create([
+    column("name", "text(20)"),
+    column("visits", "int16", "0"),
+    column("note", "text(20)?"),
+  ])))
+  admin.confirm(migrate(2, "people", widen("visits", "int32")))
+  admin.confirm(migrate(3, "people", split("name", " ", "first", "last")))
+  admin.confirm(migrate(4, "people", rename("note", "remark")))
 }
 
 // Four clients each put all of the keys. Returns each client's replies.
@@ -30,7 +30,7 @@ fn put_at_once(port: net.Port, keys: [Text]) -> List<List<Text>> {
   tasks.map([1, 1, 4, 4], version => {
     var client = speaking(port, version)
     row = if version == 1 { `{"name":"Di Wu"}` } else { `{"first":"Di","last":"Wu"}` }
-    keys.map(key => client.ask(write("put", "people", key, row)))
+    keys.map(key => client.ask(put("people", key, row)))
   })
 }
 
@@ -62,20 +62,20 @@ fn check_widest_rows(port: net.Port, edit admin: Client) {
     json.object().put("name", name).put("type", "text(4096)").put("default", default).finish()
   })
 
-  admin.confirm(migration(5, "wide", `{"kind":"create","columns":[` + columns.join(",") + "]}"))
+  admin.confirm(migrate(5, "wide", `{"kind":"create","columns":[` + columns.join(",") + "]}"))
 
   row = json.encode(Map.of(names, name => (name, "\u{1}".repeat(4096))))
   var client = speaking(port, 5)
-  for reply in [created, replaced] { client.confirm(write("put", "wide", "0", row), reply) }
+  for reply in [created, replaced] { client.confirm(put("wide", "0", row), :exactly(reply)) }
   expect_row(edit client, "wide", "0", row)
 
-  steps = List.filled_by(100, i => write("put", "wide", "{i}", `{}`))
-  client.confirm(batch(steps), `{"results":[` + replaced + ",{created}".repeat(99) + "]}")
+  steps = List.filled_by(100, i => put("wide", "{i}", `{}`))
+  client.confirm(batch(steps), :exactly(results([Text(replaced)] + List.filled(99, Text(created)))))
   expect_row(edit client, "wide", "0", json.encode(Map.of(names, name => (name, default))))
 
   changed = json.object().put(names[0], "y").finish()
-  replacements = List.filled_by(100, i => write("put", "wide", "{i}", changed))
-  client.confirm(batch(replacements), `{"results":[` + replaced + ",{replaced}".repeat(99) + "]}")
+  replacements = List.filled_by(100, i => put("wide", "{i}", changed))
+  client.confirm(batch(replacements), :exactly(results(List.filled(100, Text(replaced)))))
 }
 
 fn main() {
@@ -86,13 +86,13 @@ fn main() {
   check_races(port)
   check_widest_rows(port, edit admin)
 
-  admin.confirm(`{"op":"retire","before":2}`)
+  admin.confirm(retire(2))
   var client = speaking(port, 4)
-  client.confirm(write("put", "people", "r1", `{"first":"Bo","visits":40000}`), replaced)
-  _ = exec.stop(first_server, :kill, 10s)
+  client.confirm(put("people", "r1", `{"first":"Bo","visits":40000}`), :exactly(replaced))
+  kill(first_server)
 
   second_server = start_server(port)
   client = speaking(port, 2)
   expect_row(edit client, "people", "r1", `{"name":"Bo","visits":40000,"note":null}`)
-  _ = exec.stop(second_server, :kill, 10s)
+  kill(second_server)
 }

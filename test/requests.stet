@@ -6,7 +6,7 @@ pub const ok: Str = `{"ok":true}`
 pub const created: Str = `{"created":true}`
 pub const replaced: Str = `{"created":false}`
 
-pub const admin_token: Str = "0123456789abcdef0123456789abcdef"
+pub const admin_token: Setting = "0123456789abcdef0123456789abcdef"
 
 fn request(op: Str) -> json.Writer { json.object().put("op", op) }
 

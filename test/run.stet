@@ -1,43 +1,39 @@
 // Checks the built server for what a simulation can't show: real sockets, the largest requests,
 // many clients, and a real kill.
-//
-// It runs in an empty folder, with the program's path in PROGRAM and a free port in PORT.
 import exec
 import json
 import net
 import settings
 import tasks
-import ./clients { about, batch, Client, migration, ok, signed_in, speaking, start_server, write }
+import ./clients { Client, kill, signed_in, speaking, start_server }
+import ./requests {
+  batch, column, condition, create, delete, fetch, get, insert, migrate, ok, open, prepare,
+  row_reply, split, update,
+}
 
 // It has the most columns, the longest names, and the longest texts with every byte escaped.
 fn check_widest_row(port: net.Port, edit admin: Client) {
   names = List.filled_by(100, i => i.zero_pad(64))
   columns = names.map(name => json.object().put("name", name).put("type", "text(4096)").finish())
-  admin.confirm(migration(1, "wide", `{"kind":"create","columns":[` + columns.join(",") + "]}"))
+  admin.confirm(migrate(1, "wide", `{"kind":"create","columns":[` + columns.join(",") + "]}"))
 
   row = "\{" + names.map(name => `"` + name + `":"` + `\u0001`.repeat(4096) + `"`).join(",") + "}"
   var client = speaking(port, 1)
-  client.confirm(write("insert", "wide", "k", row))
-  client.confirm(write("update", "wide", "k", row))
-  if client.ask(`{"op":"get","table":"wide","key":"k"}`) != `{"row":` + row + "}" {
-    panic("the widest row didn't read back")
-  }
-
-  if not client.ask(" ".repeat((4 << 20) + 1)).starts_with(`{"error":"limit"`) {
-    panic("a line that's too long wasn't refused")
-  }
+  client.confirm(insert("wide", "k", row))
+  client.confirm(update("wide", "k", row))
+  client.confirm(get("wide", "k"), :exactly(row_reply(row)))
+  client.confirm(" ".repeat((4 << 20) + 1), :starting_with(`{"error":"limit"`))
 }
 
 // Together, these replies are several times the server's memory.
 fn read_widest_row_at_once(port: net.Port) {
   var clients = List.filled_by(300, _ => speaking(port, 1))
   for edit client in clients {
-    client.confirm(`{"op":"prepare","filter":"f","table":"wide"}`)
-    client.confirm(`{"op":"open","cursor":"c","filter":"f"}`)
+    client.confirm(prepare("f", "wide"))
+    client.confirm(open("c", "f"))
   }
 
-  get = about("get", "wide", "k").finish()
-  reads = [get, `{"op":"fetch","cursor":"c"}`, batch([get, get])]
+  reads = [get("wide", "k"), fetch("c"), batch([get("wide", "k"), get("wide", "k")])]
   tasks.each(edit clients, (i, client) => {
     reply = client.ask(reads[i % 3])
     if reply.size < 100 * 4096 * 6 { panic("a large read gave {reply.first_bytes(200)}") }
@@ -46,30 +42,22 @@ fn read_widest_row_at_once(port: net.Port) {
 
 // 100 clients insert 100 people each, half of them on each side of a split.
 fn insert_people(port: net.Port, edit admin: Client) {
-  admin.confirm(
-    migration(2, "people", `{"kind":"create","columns":[{"name":"name","type":"text(40)"}]}`)
-  )
-  admin.confirm(
-    migration(3, "people", `{"kind":"split","column":"name","at":" ","into":["first","last"]}`)
-  )
+  admin.confirm(migrate(2, "people", create([column("name", "text(40)")])))
+  admin.confirm(migrate(3, "people", split("name", " ", "first", "last")))
   _ = tasks.map_index(100, number => {
     is_old = number % 2 == 0
     var client = speaking(port, if is_old { 2 } else { 3 })
     row = if is_old { `{"name":"Ann Lee"}` } else { `{"first":"Ann","last":"Lee"}` }
-    for i in 0..100 {
-      client.confirm(write("insert", "people", "{number}-{i}", row))
-    }
+    for i in 0..100 { client.confirm(insert("people", "{number}-{i}", row)) }
   })
 }
 
 fn count_lees(port: net.Port) -> Int {
   var client = speaking(port, 3), count = 0
-  client.confirm(
-    `{"op":"prepare","filter":"f","table":"people","where":[{"column":"last","is":"=","value":"Lee"}]}`
-  )
-  client.confirm(`{"op":"open","cursor":"c","filter":"f"}`)
+  client.confirm(prepare("f", "people", [condition("last", "=", `"Lee"`)]))
+  client.confirm(open("c", "f"))
   loop {
-    page = json.parse(client.ask(`{"op":"fetch","cursor":"c","limit":1000}`))
+    page = json.parse(client.ask(fetch("c", 1_000)))
     count += page.at("rows").items().count()
     if page.at("done").bool() { return count }
   }
@@ -77,12 +65,12 @@ fn count_lees(port: net.Port) -> Int {
 
 // Rows can still be read, written back and deleted once there's no memory for more.
 fn check_full_server(port: net.Port, edit admin: Client) {
-  column = json.object().put("name", "a").put("type", "text(4096)").put("default", "x".repeat(4096))
-  admin.confirm(migration(4, "notes", `{"kind":"create","columns":[` + column.finish() + "]}"))
+  note = json.object().put("name", "a").put("type", "text(4096)").put("default", "x".repeat(4096))
+  admin.confirm(migrate(4, "notes", `{"kind":"create","columns":[` + note.finish() + "]}"))
   _ = tasks.map_index(100, number => {
     var client = speaking(port, 4), count = 0
     loop {
-      reply = client.ask(write("insert", "notes", "{number}-{count}", `{}`))
+      reply = client.ask(insert("notes", "{number}-{count}", `{}`))
       if reply.starts_with(`{"error":"unavailable"`) { return }
       if reply != ok { panic("an insert gave {reply}") }
       count += 1
@@ -90,44 +78,40 @@ fn check_full_server(port: net.Port, edit admin: Client) {
   })
 
   var client = speaking(port, 4)
-  client.confirm(`{"op":"prepare","filter":"f","table":"notes"}`)
-  client.confirm(`{"op":"open","cursor":"c","filter":"f"}`)
-  page = json.parse(client.ask(`{"op":"fetch","cursor":"c"}`))
+  client.confirm(prepare("f", "notes"))
+  client.confirm(open("c", "f"))
+  page = json.parse(client.ask(fetch("c")))
   if page.at("rows").items().count() != 100 { panic("a full server didn't give a page") }
-  client.confirm(write("update", "notes", "0-0", json.object().put("a", "x".repeat(4096)).finish()))
-  client.confirm(`{"op":"delete","table":"notes","key":"0-0"}`)
+  client.confirm(update("notes", "0-0", json.object().put("a", "x".repeat(4096)).finish()))
+  client.confirm(delete("notes", "0-0"))
 }
 
 // Version 1 gets 300,000 rows, and the next 98 each add a column with a default of this size.
 fn fill_and_add_columns(port: net.Port, default_size: Size) {
   var admin = signed_in(port)
-  columns = `[{"name":"name","type":"text(40)"},{"name":"n","type":"int32"}]`
-  admin.confirm(migration(1, "items", `{"kind":"create","columns":` + columns + "}"))
+  admin.confirm(migrate(1, "items", create([column("name", "text(40)"), column("n", "int32")])))
   _ = tasks.map_index(200, number => {
     var client = speaking(port, 1)
     for i in 0..1_500 {
       row = json.object().put("name", "item").put("n", i).finish()
-      client.confirm(write("insert", "items", "{number}-{i}", row))
+      client.confirm(insert("items", "{number}-{i}", row))
     }
   })
 
   for version in 2..=99 {
-    add = json.object().put("kind", "add").put("name", "c{version}").put("type", "text(4096)")
+    added = json.object().put("kind", "add").put("name", "c{version}").put("type", "text(4096)")
     admin.confirm(
-      migration(version, "items", add.put("default", "x".repeat(default_size)).finish())
+      migrate(version, "items", added.put("default", "x".repeat(default_size)).finish())
     )
   }
 }
 
 fn time_empty_scan(port: net.Port, version: Int) -> Duration {
   var client = speaking(port, version)
-  client.confirm(
-    `{"op":"prepare","filter":"f","table":"items","where":[{"column":"n","is":"=","value":-1}]}`
-  )
-  client.confirm(`{"op":"open","cursor":"c","filter":"f"}`)
+  client.confirm(prepare("f", "items", [condition("n", "=", "-1")]))
+  client.confirm(open("c", "f"))
   started = Clock.monotonic()
-  reply = client.ask(`{"op":"fetch","cursor":"c"}`)
-  if reply != `{"rows":[],"done":true}` { panic("the scan gave {reply.first_bytes(200)}") }
+  client.confirm(fetch("c"), :exactly(`{"rows":[],"done":true}`))
   Clock.monotonic() - started
 }
 
@@ -150,7 +134,7 @@ fn check_scan_ignores_defaults(short_port: net.Port, long_port: net.Port) {
     }
   }
 
-  for server in servers { _ = exec.stop(server, :kill, 10s) }
+  for server in servers { kill(server) }
 }
 
 fn main() {
@@ -161,7 +145,7 @@ fn main() {
   read_widest_row_at_once(port)
   insert_people(port, edit admin)
 
-  _ = exec.stop(first_server, :kill, 10s)
+  kill(first_server)
   second_server = start_server(port)
   if count_lees(port) != 10_000 { panic("a confirmed row was lost") }
   admin = signed_in(port)

@@ -23,7 +23,7 @@ test "a wrong token gets the same reply however near it is to the right one" {
     guess = each<Text>(
       "",
       admin_token[..31],
-      admin_token + "0",
+      "{admin_token}0",
       admin_token[..31] + "0",
       admin_token.upper_ascii(),
     )
