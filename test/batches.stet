@@ -5,6 +5,7 @@ import settings
 import tasks
 import server/listener
 import ./clients { accepted, Client, Expected, kill, signed_in, speaking, start_server }
+import ./long_texts { add_long_column, full_text, long_columns, short_names }
 import ./requests {
   add, batch, check, check_absent, check_exists, close, column, condition, create, delete, drop,
   fetch, get, increment, insert, migrate, ok, open, prepare, put, split, update, widen,
@@ -14,15 +15,10 @@ const no_room: Expected = :starting_with(`{"error":"unavailable","message"`)
 
 // ## Large batches
 
-fn long_column(name: Str) -> json.Writer {
-  json.object().put("name", name).put("type", "text(4096)").put("default", "x".repeat(4096))
-}
-
 // Version 1 gets the table "long", whose rows take 400 KB if they're left with their defaults.
 fn create_long_rows(edit admin: Client) {
-  balance = json.object().put("name", "balance").put("type", "int32").put("default", 0).finish()
-  columns = [balance] + List.filled_by(99, i => long_column("c{i}").finish())
-  admin.confirm(migrate(1, "long", `{"kind":"create","columns":[` + columns.join(",") + "]}"))
+  columns = [column("balance", "int32", "0")] + long_columns(short_names(99), :full)
+  admin.confirm(migrate(1, "long", create(columns)))
 }
 
 fn insert_long_rows(prefix: Str) -> Text {
@@ -87,7 +83,7 @@ fn check_largest_batch(port: net.Port) {
   create_long_rows(edit admin)
   for i in 1..=250 {
     admin.confirm(migrate(2 * i, "long", drop("c0")))
-    admin.confirm(migrate(2 * i + 1, "long", long_column("c0").put("kind", "add").finish()))
+    admin.confirm(migrate(2 * i + 1, "long", add_long_column("c0", full_text)))
   }
 
   var client = speaking(port, 501)
@@ -105,10 +101,8 @@ fn check_largest_batch(port: net.Port) {
 // wait.
 fn check_closed_sending_side(port: net.Port) {
   server = start_server(port)
-  columns =
-    List.filled_by(100, i => json.object().put("name", "c{i}").put("type", "text(4096)?").finish())
   var admin = signed_in(port)
-  admin.confirm(migrate(1, "wide", `{"kind":"create","columns":[` + columns.join(",") + "]}"))
+  admin.confirm(migrate(1, "wide", create(long_columns(short_names(100), :null))))
   var reader = speaking(port, 1)
   reader.confirm(insert("wide", "k", `{}`))
 

@@ -9,11 +9,10 @@ import tasks
 import ./clients {
   Client, folder_size, keep_folder_within, kill, signed_in, speaking, start_server,
 }
+import ./long_texts { add_long_column, full_text, text_size }
 import ./requests {
   add, batch, column, create, delete, drop, increment, insert, migrate, put, rename, update,
 }
-
-const text_size = 4_096
 
 // Each load rewrites this much, which is enough to pass the bound if no room is won back.
 const load_size = 300_000_000
@@ -33,8 +32,7 @@ fn create_table(port: net.Port, texts: Int) -> Int {
   var admin = signed_in(port), version = 0
   var changes: List<Text> = [create([column("n", "int64")])]
   for i in 0..texts {
-    added = json.object().put("kind", "add").put("name", "c{i}").put("type", "text({text_size})")
-    changes.push(added.put("default", "x".repeat(text_size)).finish())
+    changes.push(add_long_column("c{i}", full_text))
     if i >= 98 { changes.push(drop("c{i}")) }
   }
 

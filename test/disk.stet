@@ -8,7 +8,8 @@ import settings
 import tasks
 import server/listener
 import ./clients { accepted, Client, keep_folder_within, kill, signed_in, speaking, start_server }
-import ./requests { batch, created, get, increment, migrate, put }
+import ./long_texts { full_text, long_columns, row_of, short_names }
+import ./requests { batch, column, create, created, get, increment, migrate, put }
 
 const row_count = 400
 const max_folder_size = 470_000_000
@@ -22,13 +23,12 @@ fn Counter.total(self) -> Int { @count }
 
 // Each row takes 40 KB.
 fn create_rows(port: net.Port) {
-  names = List.filled_by(10, i => "c{i}")
-  columns = [Text(`{"name":"n","type":"int64","default":0}`)]
-    + names.map(name => json.object().put("name", name).put("type", "text(4096)").finish())
+  names = short_names(10)
+  columns = [column("n", "int64", "0")] + long_columns(names, :no_default)
   var admin = signed_in(port)
-  admin.confirm(migrate(1, "t", `{"kind":"create","columns":[` + columns.join(",") + "]}"))
+  admin.confirm(migrate(1, "t", create(columns)))
 
-  row = json.encode(Map.of(names, name => (name, "x".repeat(4096))))
+  row = row_of(names, full_text)
   var client = speaking(port, 1)
   for i in 0..row_count { client.confirm(put("t", "k{i}", row), :exactly(created)) }
 }

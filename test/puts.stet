@@ -1,9 +1,9 @@
 // Checks puts on the built server, with clients that really race, the largest rows and a real kill.
-import json
 import net
 import settings
 import tasks
 import ./clients { Client, kill, signed_in, speaking, start_server }
+import ./long_texts { escaped_text, full_text, long_columns, row_of, widest_names }
 import ./requests {
   batch, column, create, created, get, migrate, put, rename, replaced, results, retire, row_reply,
   split, widen,
@@ -56,24 +56,18 @@ fn check_races(port: net.Port) {
 
 // It has the most columns, the longest names, and the longest texts with every byte escaped.
 fn check_widest_rows(port: net.Port, edit admin: Client) {
-  names = List.filled_by(100, i => i.zero_pad(64))
-  default = "x".repeat(4096)
-  columns = names.map(name => {
-    json.object().put("name", name).put("type", "text(4096)").put("default", default).finish()
-  })
+  admin.confirm(migrate(5, "wide", create(long_columns(widest_names, :full))))
 
-  admin.confirm(migrate(5, "wide", `{"kind":"create","columns":[` + columns.join(",") + "]}"))
-
-  row = json.encode(Map.of(names, name => (name, "\u{1}".repeat(4096))))
+  row = row_of(widest_names, escaped_text)
   var client = speaking(port, 5)
   for reply in [created, replaced] { client.confirm(put("wide", "0", row), :exactly(reply)) }
   expect_row(edit client, "wide", "0", row)
 
   steps = List.filled_by(100, i => put("wide", "{i}", `{}`))
   client.confirm(batch(steps), :exactly(results([Text(replaced)] + List.filled(99, Text(created)))))
-  expect_row(edit client, "wide", "0", json.encode(Map.of(names, name => (name, default))))
+  expect_row(edit client, "wide", "0", row_of(widest_names, full_text))
 
-  changed = json.object().put(names[0], "y").finish()
+  changed = row_of(widest_names[..1], "y")
   replacements = List.filled_by(100, i => put("wide", "{i}", changed))
   client.confirm(batch(replacements), :exactly(results(List.filled(100, Text(replaced)))))
 }

@@ -6,6 +6,9 @@ import net
 import settings
 import tasks
 import ./clients { Client, kill, signed_in, speaking, start_server }
+import ./long_texts {
+  add_long_column, escaped_text, full_text, long_columns, row_of, text_size, widest_names,
+}
 import ./requests {
   batch, column, condition, create, delete, fetch, get, insert, migrate, ok, open, prepare,
   row_reply, split, update,
@@ -13,11 +16,9 @@ import ./requests {
 
 // It has the most columns, the longest names, and the longest texts with every byte escaped.
 fn check_widest_row(port: net.Port, edit admin: Client) {
-  names = List.filled_by(100, i => i.zero_pad(64))
-  columns = names.map(name => json.object().put("name", name).put("type", "text(4096)").finish())
-  admin.confirm(migrate(1, "wide", `{"kind":"create","columns":[` + columns.join(",") + "]}"))
+  admin.confirm(migrate(1, "wide", create(long_columns(widest_names, :no_default))))
 
-  row = "\{" + names.map(name => `"` + name + `":"` + `\u0001`.repeat(4096) + `"`).join(",") + "}"
+  row = row_of(widest_names, escaped_text)
   var client = speaking(port, 1)
   client.confirm(insert("wide", "k", row))
   client.confirm(update("wide", "k", row))
@@ -36,7 +37,7 @@ fn read_widest_row_at_once(port: net.Port) {
   reads = [get("wide", "k"), fetch("c"), batch([get("wide", "k"), get("wide", "k")])]
   tasks.each(edit clients, (i, client) => {
     reply = client.ask(reads[i % 3])
-    if reply.size < 100 * 4096 * 6 { panic("a large read gave {reply.first_bytes(200)}") }
+    if reply.size < 100 * text_size * 6 { panic("a large read gave {reply.first_bytes(200)}") }
   })
 }
 
@@ -65,8 +66,7 @@ fn count_lees(port: net.Port) -> Int {
 
 // Rows can still be read, written back and deleted once there's no memory for more.
 fn check_full_server(port: net.Port, edit admin: Client) {
-  note = json.object().put("name", "a").put("type", "text(4096)").put("default", "x".repeat(4096))
-  admin.confirm(migrate(4, "notes", `{"kind":"create","columns":[` + note.finish() + "]}"))
+  admin.confirm(migrate(4, "notes", create(long_columns(["a"], :full))))
   _ = tasks.map_index(100, number => {
     var client = speaking(port, 4), count = 0
     loop {
@@ -82,7 +82,7 @@ fn check_full_server(port: net.Port, edit admin: Client) {
   client.confirm(open("c", "f"))
   page = json.parse(client.ask(fetch("c")))
   if page.at("rows").items().count() != 100 { panic("a full server didn't give a page") }
-  client.confirm(update("notes", "0-0", json.object().put("a", "x".repeat(4096)).finish()))
+  client.confirm(update("notes", "0-0", row_of(["a"], full_text)))
   client.confirm(delete("notes", "0-0"))
 }
 
@@ -99,9 +99,8 @@ fn fill_and_add_columns(port: net.Port, default_size: Size) {
   })
 
   for version in 2..=99 {
-    added = json.object().put("kind", "add").put("name", "c{version}").put("type", "text(4096)")
     admin.confirm(
-      migrate(version, "items", added.put("default", "x".repeat(default_size)).finish())
+      migrate(version, "items", add_long_column("c{version}", full_text[..default_size]))
     )
   }
 }
@@ -120,7 +119,7 @@ fn check_scan_ignores_defaults(short_port: net.Port, long_port: net.Port) {
   servers = [start_server(short_port), start_server(long_port)]
   _ = tasks.all(
     () => fill_and_add_columns(short_port, 1),
-    () => fill_and_add_columns(long_port, 4096),
+    () => fill_and_add_columns(long_port, text_size),
   )
   for version in [1, 99] {
     var short = forever, long = forever
