@@ -7,17 +7,20 @@ import random
 import settings
 import tasks
 import ./clients {
-  Client, folder_size, keep_folder_within, kill, signed_in, speaking, start_server,
+  accepted, Client, folder_size, keep_folder_within, kill, signed_in, speaking, start_server,
 }
 import ./long_texts { add_long_column, full_text, text_size }
 import ./requests {
-  add, batch, column, create, delete, drop, increment, insert, migrate, put, rename, update,
+  add, batch, column, create, delete, drop, increment, insert, migrate, put, rename, replaced,
+  update,
 }
 
 // Each load rewrites this much, which is enough to pass the bound if no room is won back.
 const load_size = 300_000_000
 
-type Rewrite = increment | update | put | move | restore | add_and_drop | rename
+type RowChange = increment | update | put | move | restore
+type SchemaChange = add_and_drop | rename
+type Rewrite = rows(RowChange) | schema(SchemaChange)
 
 // Each client has `steps` rows of its own, and rewrites them all in each request.
 data Load { rewrite: Rewrite, texts: Int, steps: Int, clients: Int }
@@ -44,17 +47,10 @@ fn create_table(port: net.Port, texts: Int) -> Int {
   version
 }
 
-// A single step is sent as a request of its own, if it can be.
-fn send_steps(edit client: Client, steps: [Text]) {
-  request = if steps is [step] and not step.contains("increment") { step } else { batch(steps) }
-  reply = client.ask(request)
-  if reply.starts_with(`{"error"`) { panic("{request.first_bytes(100)} gave {reply}") }
-}
-
 fn row_with(n: Int) -> Text { json.object().put("n", n).finish() }
 
-fn steps_for(rewrite: Rewrite, key: Str, round: Int) -> List<Text> {
-  match rewrite {
+fn steps_for(change: RowChange, key: Str, round: Int) -> List<Text> {
+  match change {
     :increment => [increment("t", key, "n", 1)]
     :update => [update("t", key, row_with(round))]
     :put => [put("t", key, row_with(round))]
@@ -63,17 +59,32 @@ fn steps_for(rewrite: Rewrite, key: Str, round: Int) -> List<Text> {
       [delete("t", key + from), insert("t", key + to, row_with(round))]
     }
     :restore => [update("t", key, row_with(round)), update("t", key, row_with(0))]
-    :add_and_drop | :rename => panic("a migration isn't a step")
+  }
+}
+
+// A single write is sent as a request of its own, here and in `keep_writing`.
+fn insert_rows(edit client: Client, keys: [Text]) {
+  steps = keys.map(key => insert("t", key, row_with(0)))
+  if steps is [step] { client.confirm(step) } else { client.confirm(batch(steps), accepted) }
+}
+
+fn keep_writing(edit client: Client, change: RowChange, keys: [Text], rounds: Int) {
+  for round in 1..=rounds {
+    steps = keys.flat_map(key => steps_for(change, key, round))
+    match (change, steps[..]) {
+      (:update, [step]) => client.confirm(step)
+      (:put, [step]) => client.confirm(step, :exactly(replaced))
+      else => client.confirm(batch(steps), accepted)
+    }
   }
 }
 
 // A migration may save all of its table's defaults again.
-fn keep_migrating(port: net.Port, rewrite: Rewrite, newest: Int, rounds: Int) {
+fn keep_migrating(port: net.Port, change: SchemaChange, newest: Int, rounds: Int) {
   var admin = signed_in(port)
-  changes = if rewrite is :rename {
-    [rename("n", "m"), rename("m", "n")]
-  } else {
-    [add("flag", "bool?"), drop("flag")]
+  changes = match change {
+    :add_and_drop => [add("flag", "bool?"), drop("flag")]
+    :rename => [rename("n", "m"), rename("m", "n")]
   }
 
   for round in 0..rounds {
@@ -91,13 +102,10 @@ fn check_load(port: net.Port, load: Load) {
     _ = tasks.map_index(load.clients, number => {
       var client = speaking(port, newest)
       keys = List.filled_by(load.steps, i => "{number}-{i}")
-      send_steps(edit client, keys.map(key => insert("t", key, row_with(0))))
-      if load.rewrite is :add_and_drop | :rename {
-        return keep_migrating(port, load.rewrite, newest, rounds)
-      }
-
-      for round in 1..=rounds {
-        send_steps(edit client, keys.flat_map(key => steps_for(load.rewrite, key, round)))
+      insert_rows(edit client, keys)
+      match load.rewrite {
+        :rows(change) => keep_writing(edit client, change, keys, rounds)
+        :schema(change) => keep_migrating(port, change, newest, rounds)
       }
     })
   })
@@ -118,11 +126,10 @@ fn check_deletes(port: net.Port) {
   server = start_server(port, "1G")
   var client = speaking(port, create_table(port, 98))
   batches = List.filled_by(8, i => List.filled_by(100, j => "{i}-{j}"))
+  for keys in batches { insert_rows(edit client, keys) }
   for keys in batches {
-    send_steps(edit client, keys.map(key => insert("t", key, row_with(0))))
+    client.confirm(batch(keys.map(key => delete("t", key))), accepted)
   }
-
-  for keys in batches { send_steps(edit client, keys.map(key => delete("t", key))) }
 
   started = Clock.monotonic()
   while folder_size(port) > max_folder_size(0) {
@@ -136,13 +143,18 @@ fn check_deletes(port: net.Port) {
 fn main() {
   port = settings.port("PORT") else panic("PORT isn't set")
   var rng = random.new(1)
-  for rewrite in [Rewrite.increment, :update, :put, :move] {
+  for change in [RowChange.increment, :update, :put, :move] {
     for request_size in [20_000 + rng.below(300_000), 1_000_000 + rng.below(3_000_000)] {
-      check_load(port, draw_load(edit rng, rewrite, request_size))
+      check_load(port, draw_load(edit rng, :rows(change), request_size))
     }
   }
 
-  for rewrite in [Rewrite.update, :restore, :add_and_drop, :rename] {
+  for rewrite in [
+    Rewrite.rows(:update),
+    :rows(:restore),
+    :schema(:add_and_drop),
+    :schema(:rename),
+  ] {
     check_load(port, Load { rewrite, texts: 400, steps: 1, clients: 1 })
   }
 
