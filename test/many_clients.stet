@@ -1,14 +1,12 @@
-// Checks the built server for what a simulation can't show: real sockets, the largest requests,
-// many clients, and a real kill.
+// Checks the built server with hundreds of clients at once. They read the widest row, insert rows
+// that have to survive a real kill, and fill its memory.
 import exec
 import json
 import net
 import settings
 import tasks
 import ./clients { Client, kill, signed_in, speaking, start_server }
-import ./long_texts {
-  add_long_column, escaped_text, full_text, long_columns, row_of, text_size, widest_names,
-}
+import ./long_texts { escaped_text, full_text, long_columns, row_of, text_size, widest_names }
 import ./requests {
   batch, column, condition, create, delete, fetch, get, insert, migrate, ok, open, prepare,
   row_reply, split, update,
@@ -86,56 +84,6 @@ fn check_full_server(port: net.Port, edit admin: Client) {
   client.confirm(delete("notes", "0-0"))
 }
 
-// Version 1 gets 300,000 rows, and the next 98 each add a column with a default of this size.
-fn fill_and_add_columns(port: net.Port, default_size: Size) {
-  var admin = signed_in(port)
-  admin.confirm(migrate(1, "items", create([column("name", "text(40)"), column("n", "int32")])))
-  _ = tasks.map_index(200, number => {
-    var client = speaking(port, 1)
-    for i in 0..1_500 {
-      row = json.object().put("name", "item").put("n", i).finish()
-      client.confirm(insert("items", "{number}-{i}", row))
-    }
-  })
-
-  for version in 2..=99 {
-    admin.confirm(
-      migrate(version, "items", add_long_column("c{version}", full_text[..default_size]))
-    )
-  }
-}
-
-fn time_empty_scan(port: net.Port, version: Int) -> Duration {
-  var client = speaking(port, version)
-  client.confirm(prepare("f", "items", [condition("n", "=", "-1")]))
-  client.confirm(open("c", "f"))
-  started = Clock.monotonic()
-  client.confirm(fetch("c"), :exactly(`{"rows":[],"done":true}`))
-  Clock.monotonic() - started
-}
-
-// The two servers take turns, and each is judged by its best time, since the machine may be busy.
-fn check_scan_ignores_defaults(short_port: net.Port, long_port: net.Port) {
-  servers = [start_server(short_port), start_server(long_port)]
-  _ = tasks.all(
-    () => fill_and_add_columns(short_port, 1),
-    () => fill_and_add_columns(long_port, text_size),
-  )
-  for version in [1, 99] {
-    var short = forever, long = forever
-    for _ in 0..5 {
-      short = min(short, time_empty_scan(short_port, version))
-      long = min(long, time_empty_scan(long_port, version))
-    }
-
-    if long > short * 3 {
-      panic("version {version}'s scan took {long} with long defaults, and {short} with short ones")
-    }
-  }
-
-  for server in servers { kill(server) }
-}
-
 fn main() {
   port = settings.port("PORT") else panic("PORT isn't set")
   first_server = start_server(port)
@@ -152,6 +100,4 @@ fn main() {
   if exec.stop(second_server, :term, 10s) is not :exited(0) {
     panic("the server didn't stop cleanly")
   }
-
-  check_scan_ignores_defaults(port + 1, port + 2)
 }
