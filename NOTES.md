@@ -35,10 +35,6 @@
 - Retiring doesn't wait for sessions. Retiring what's already retired is confirmed, and does nothing.
 - A split's parts have the type of the whole, and the second also allows null. Their defaults are the
   parts of its default.
-- A fill is only checked when its drop is registered. Saved data may have one that a served version
-  can't take, and newer inserts then get `unfaithful` until that version is retired.
-- A drop that an earlier build saved with `"fill":null` has no fill. Such a build refuses a data folder
-  once this one has saved a drop in it, as it may by rewriting the files.
 - A column that takes the name of a renamed or dropped one is a different column.
 - A cursor isn't a snapshot. Each page shows the rows after its last key as they are then, and once
   it's done it stays done. A page ends early after about 1 MiB of names and texts.
@@ -49,8 +45,6 @@
 - The server closes a connection after a `bad_request`, a `bad_token`, a line that's too long, or ten
   idle minutes. A request with an unknown member, a fraction or an integer past 64 bits is a
   `bad_request`.
-- When memory or the disk is nearly full, a write that adds data gets `unavailable`. An update or a
-  put that changes nothing needs no room.
 - Smaller writes may go ahead of a large one that waits its turn, and it's judged on the rows as they
   are when that comes. If the server stops first, it gets `unavailable`.
 - A put that replaces a row is judged with the hidden values that it keeps, and uses no drop's fill.
@@ -65,4 +59,3 @@
 - Like an update, an increment gets `no_row` before its column is looked at.
 - A check's `where` or `absent` can't be null. In a filter or a check, `"param":null` is no param.
 - A client may send several requests without waiting, and gets each reply before the next starts.
-- When memory is short, large reads take turns, and a client that stops reading one is cut off.
