@@ -105,6 +105,7 @@ pub fn run(edit state: State, version: Version, steps: [Step]) -> List<StepResul
 
   var results = List<StepResult>(), rows_size = 0
   for done, step in steps {
+    // The steps so far have been taken one at a time.
     invariant if (old state).is_valid() {
       state.is_valid() and are_taken(steps[..done], version, old state, state, results)
     }

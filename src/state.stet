@@ -544,6 +544,8 @@ fn State.store_row(edit self, table: Name, key: RowKey, writer: Translator, take
   claim @full_row(table, key) == old row
 
   spec written = row
+
+  // It has all of its slots, so it reads back just as it's stored.
   proof soundness.written_row_is_complete(writer.lineage, written)
   @rows.put((table, key), row)
   proof if was.is_valid() { write_keeps_state(self, was, table, key, writer, written) }
